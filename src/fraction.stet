@@ -1,0 +1,60 @@
+// Exact fractions. Scaling and converting never round, so three thirds of a cup are one cup.
+import big { Nat }
+
+// It isn't kept in lowest terms, since that costs more than the larger numbers do.
+pub type Fraction { pub readonly numerator: Nat, pub readonly denominator: Nat }
+  claim @denominator.value() > 0
+
+pub fn Fraction.new(take numerator: Nat, take denominator: Nat) -> Fraction {
+  require not denominator.is_zero()
+
+  Fraction { numerator, denominator }
+}
+
+pub fn Fraction.of(numerator: Size, denominator: Size = 1) -> Fraction {
+  require denominator > 0
+
+  Fraction(Nat.from_u64(u64(numerator)), Nat.from_u64(u64(denominator)))
+}
+
+pub fn Fraction.times(self, other: Fraction) -> Fraction {
+  Fraction(@numerator.mul(other.numerator), @denominator.mul(other.denominator))
+}
+
+pub fn Fraction.over(self, other: Fraction) -> Fraction {
+  require not other.numerator.is_zero()
+
+  Fraction(@numerator.mul(other.denominator), @denominator.mul(other.numerator))
+}
+
+pub fn Fraction.round_up(self) -> Nat {
+  claim result.value() * @denominator.value() >= @numerator.value()
+  claim (result.value() - 1) * @denominator.value() < @numerator.value()
+
+  division = divide(@numerator, @denominator)
+  if division.remainder.is_zero() { return division.quotient }
+  division.quotient.add(Nat.from_u64(1))
+}
+
+// Rounds to the nearest whole number, and a half goes up.
+pub fn Fraction.round(self) -> Nat {
+  divide(@numerator.add(@denominator.shr(1)), @denominator).quotient
+}
+
+// Returns the numerator that this fraction has over `denominator`, which is a multiple of its own.
+pub fn Fraction.numerator_over(self, denominator: Nat) -> Nat {
+  claim result.value() * @denominator.value() == @numerator.value() * denominator.value()
+
+  division = divide(denominator, @denominator)
+  if not division.remainder.is_zero() { panic("that isn't a multiple of the denominator") }
+  @numerator.mul(division.quotient)
+}
+
+// Returns the least multiple of `denominator` that this fraction can also be written over.
+pub fn Fraction.common_denominator(self, denominator: Nat) -> Nat {
+  denominator.mul(divide(@denominator, denominator.gcd(@denominator)).quotient)
+}
+
+fn divide(number: Nat, divisor: Nat) -> big.NatDivision {
+  number.div_rem(divisor) else panic("a denominator isn't zero")
+}
