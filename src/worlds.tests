@@ -1,0 +1,78 @@
+// Small made-up kitchens, and a slow model that tries every choice of replacements in them.
+import big { Nat }
+import random
+import ./demand { Demand, Pantry }
+import ./fraction { Fraction }
+import ./measures { Shelf, Shelved }
+import ./samples { named }
+
+pub const shelf_count = 4
+
+// Amounts are in thirds of a unit, so that purchases have to be rounded.
+pub data Use { shelf: Size, thirds: Size }
+pub data World { stock: List<Size>, needs: List<List<List<Use>>> }
+
+pub fn random_needs(edit rng: random.Rng, most: Size) -> List<List<List<Use>>> {
+  List.filled_by(1 + rng.below(most), _ => List.filled_by(1 + rng.below(3), pick => {
+    parts = if pick == 0 { 1 } else { 1 + rng.below(2) }
+    List.filled_by(parts, _ => Use { shelf: rng.below(shelf_count), thirds: 1 + rng.below(8) })
+  }))
+}
+
+pub fn random_world(seed: u64) -> World {
+  var rng = random.new(seed)
+  stock = List<Size>.filled_by(shelf_count, _ => rng.below(14))
+  World { stock, needs: random_needs(edit rng, 6) }
+}
+
+pub fn shelf_at(at: Size) -> Shelf { Shelf { ingredient: named("{at}"), kind: :weight } }
+
+pub fn World.demand(self) -> Demand {
+  var pantry: Pantry = Map()
+  for at, thirds in @stock { pantry[shelf_at(at)] = [Fraction.of(thirds, 3)] }
+  needs = @needs.map(need => need.map(way => way.map(use => {
+    Shelved { shelf: shelf_at(use.shelf), size: Fraction.of(use.thirds, 3) }
+  })))
+
+  Demand(needs, pantry)
+}
+
+pub fn shelf_number(shelf: Shelf) -> Size {
+  Size(shelf.ingredient.text().to_int() else panic("these shelves are named by number"))
+}
+
+pub fn World.after_buying(self, shelf: Size, units: Int) -> World {
+  var world = self
+  world.stock[shelf] += 3 * units
+  world
+}
+
+pub fn World.allows(self, picks: [Size]) -> Bool {
+  var left = @stock.map(thirds => Int(thirds))
+  for at, need in @needs {
+    for use in need[picks[at]] { left[use.shelf] -= use.thirds }
+  }
+
+  left.all(thirds => thirds >= 0)
+}
+
+pub fn World.is_possible(self) -> Bool {
+  var choices: List<List<Size>> = [[]]
+  for need in @needs {
+    choices = choices.flat_map(picks => List.filled_by(need.size, pick => picks + [pick]))
+  }
+
+  choices.any(picks => @allows(picks))
+}
+
+pub fn World.has_needless_replacement(self, picks: [Size]) -> Bool {
+  for at, pick in picks {
+    var as_written = copy picks
+    as_written[at] = 0
+    if pick != 0 and @allows(as_written) { return true }
+  }
+
+  false
+}
+
+pub fn small(number: Nat) -> Int { Int(number.to_u64() else panic("these numbers are small")) }
