@@ -1,0 +1,62 @@
+// What to buy when the stock isn't enough.
+import big { Nat }
+import ./demand { Demand }
+import ./search { Effort }
+
+// `bought` has an amount for each supply, in whole base units. `is_least` is false if a search ran
+// out of steps, and then less might have done.
+pub data Plan { picks: List<Size>, bought: List<Nat>, is_least: Bool = true }
+
+// Starts from what the recipes lack as they're written, and lowers each amount in turn as far as
+// replacements allow. No amount ever goes up, so none that's been lowered can go lower later.
+pub fn shopping_plan(demand: Demand, steps: Size) -> Plan {
+  claim demand.is_met(result.picks, result.bought)
+
+  picks = demand.as_written()
+  var plan = Plan { picks, bought: demand.shortfall(picks) }, steps_left: Int = steps
+  lacking =
+    List<Size>.filled_by(plan.bought.size, at => at).filter(at => not plan.bought[at].is_zero())
+
+  for done, at in lacking {
+    invariant demand.is_met(plan.picks, plan.bought)
+
+    // Each gets its share of the steps, so that a hard one doesn't starve the rest.
+    share = steps_left / (lacking.size - done)
+    var effort = Effort { steps_left: share }
+    plan.lower(demand, at, edit effort)
+    steps_left -= share - effort.steps_left
+  }
+
+  plan
+}
+
+// Lowers what's bought for one supply as far as it can go, without raising anything else.
+fn Plan.lower(edit self, demand: Demand, at: Size, edit effort: Effort) {
+  proved require demand.is_met(@picks, @bought)
+  claim demand.is_met(@picks, @bought)
+
+  one = Nat.from_u64(1)
+  var floor = Nat.zero()  // Anything less is known not to do.
+
+  // Usually even one unit less won't do, so that's tried first. After that it's a binary search.
+  var trial = @bought[at].checked_sub(one) else return
+  while floor.compare(@bought[at]) < 0 {
+    invariant demand.is_met(@picks, @bought)
+
+    var allowed = copy @bought
+    allowed[at] = trial
+    match search.fit(demand, allowed, edit effort) {
+      :found(picks) => {
+        @bought = demand.shortfall(picks)
+        @picks = picks
+      }
+      :impossible(_) => floor = trial.add(one)
+      :undecided => {
+        @is_least = false
+        return
+      }
+    }
+
+    trial = floor.add(@bought[at]).shr(1)
+  }
+}
