@@ -55,6 +55,7 @@ fn supply_of(shelf: Shelf, take needed_grains: Nat, held: [Fraction]) -> Supply 
 }
 
 pub fn Demand.as_written(self) -> List<Size> { List.filled(@needs.size, 0) }
+pub fn Demand.no_purchases(self) -> List<Nat> { List.filled(@supplies.size, Nat.zero()) }
 
 // All that the picked ways take from one supply, whether directly or as part of a replacement.
 pub spec fn Demand.taken(self, picks: [Size], from: Int) -> Int {

@@ -1,6 +1,8 @@
 // What to buy when the stock isn't enough.
 import big { Nat }
 import ./demand { Demand }
+import ./fraction { Fraction }
+import ./measures { Shelf }
 import ./search { Effort }
 
 // `bought` has an amount for each supply, in whole base units. `is_least` is false if a search ran
@@ -59,4 +61,73 @@ fn Plan.lower(edit self, demand: Demand, at: Size, edit effort: Effort) {
 
     trial = floor.add(@bought[at]).shr(1)
   }
+}
+
+// `amount` is in whole base units.
+pub data Purchase { shelf: Shelf, amount: Nat }
+
+// Each purchase that would make an impossible meal possible all by itself. A meal that's possible
+// already has none. If a search ran out of steps, some may be missing or larger than need be.
+pub data Remedies { purchases: List<Purchase> = [], is_complete: Bool = true }
+
+pub fn remedies(demand: Demand, edit effort: Effort) -> Remedies {
+  nothing = demand.no_purchases()
+  blockers = match search.fit(demand, nothing, edit effort) {
+    :found(_) => return Remedies {}
+    :undecided => return Remedies { is_complete: false }
+    :impossible(supplies) => supplies
+  }
+
+  var found = Remedies {}
+  for at in blockers {
+    var allowed = copy nothing
+    allowed[at] = plenty(demand, at)
+    match search.fit(demand, allowed, edit effort) {
+      :found(picks) => {
+        var plan = Plan { bought: demand.shortfall(picks), picks }
+        plan.lower(demand, at, edit effort)
+        found.purchases.push(Purchase { shelf: demand.supplies[at].shelf, amount: plan.bought[at] })
+        if not plan.is_least { found.is_complete = false }
+      }
+      :impossible(_) => {}
+      :undecided => found.is_complete = false
+    }
+  }
+
+  found
+}
+
+// Returns at least as many base units of one supply as any picks could take.
+fn plenty(demand: Demand, at: Size) -> Nat {
+  var total = Nat.zero()
+  for need in demand.needs {
+    for way in need {
+      for draw in way {
+        if draw.from == at { total = total.add(draw.amount) }
+      }
+    }
+  }
+
+  Fraction(total, demand.supplies[at].grains).round_up()
+}
+
+// `meals` are the positions of those that the purchase makes possible, one at a time.
+pub data Best { purchase: Purchase, meals: List<Size> }
+
+// Returns the purchase that helps the most meals, with enough for whichever of them takes most.
+// A tie goes to the ingredient whose name comes first.
+pub fn best_of(meals: [Remedies]) -> Best? {
+  var tallies = Map<Shelf, Best>()
+  for at, meal in meals {
+    for purchase in meal.purchases {
+      edit tally = tallies.get_or_insert(purchase.shelf, Best { purchase, meals: [] })
+      tally.meals.push(at)
+      if purchase.amount.compare(tally.purchase.amount) > 0 { tally.purchase = purchase }
+    }
+  }
+
+  tallies.values().min_by(tally => {
+    shelf = tally.purchase.shelf
+    (-tally.meals.size, shelf.ingredient.text(), Int(shelf.kind))
+  })
 }

@@ -2,7 +2,7 @@ import ./worlds { Use, World, random_world, shelf_count, shelf_number }
 
 fn fit_stock(demand: Demand, steps: Int = 1_000_000) -> Fit {
   var effort = Effort { steps_left: steps }
-  fit(demand, List.filled(demand.supplies.size, Nat.zero()), edit effort)
+  fit(demand, demand.no_purchases(), edit effort)
 }
 
 test "the search agrees with trying every choice" (seed: u64) {
