@@ -32,6 +32,10 @@ pub data Measure { kind: Kind, size: Fraction }
 pub data Shelf { ingredient: Name, kind: Kind }
 pub data Shelved { shelf: Shelf, size: Fraction }
 
+pub fn Shelved.times(self, factor: Fraction) -> Shelved {
+  Shelved { shelf: @shelf, size: @size.times(factor) }
+}
+
 // Returns the measure in the conversion's first kind, or as it is if its own kind isn't listed.
 fn convert(take measure: Measure, conversion: [Measure]) -> Measure {
   claim match conversion.first_where(listed => listed.kind == measure.kind) {

@@ -1,0 +1,94 @@
+import ./kitchen { Replacement }
+import ./measures { Portion }
+import ./samples { portion, usual_measures }
+
+// Reads a text such as "1 cup flour, 2 each egg".
+fn portions(text: Str) -> List<Portion> {
+  text.split_text(", ").filter(part => not part.is_empty()).map(part => portion(part))
+}
+
+fn written(list: [Portion]) -> Text {
+  list.map(part => "{part.amount} {part.unit} {part.ingredient}").join(", ")
+}
+
+fn recipe(id: Int, serves: People, lines: Str) -> Recipe {
+  Recipe { id, title: "Recipe {id}", serves, ingredients: portions(lines) }
+}
+
+fn kitchen_with(stock: Str) -> Kitchen {
+  replacements = [
+    ("250 ml buttermilk", "235 ml milk, 15 ml lemon"),
+    ("100 ml milk", "50 ml cream, 50 ml water"),
+    ("1 cup flour", "100 g oats"),
+  ].map(((replaces, parts)) => Replacement {
+    id: 1,
+    replaces: portion(replaces),
+    parts: portions(parts),
+  })
+
+  Kitchen(usual_measures(), replacements, portions(stock))
+}
+
+// Returns what's used to cook a recipe for four, or none if it can't be made.
+fn cook(lines: Str, stock: Str, eating: People = 4) -> Text? {
+  found = menu(kitchen_with(stock), [recipe(1, 4, lines)], eating, 10)
+  expect found.undecided.is_empty()
+  dinner = try found.dinners.first()
+  written(dinner.ingredients.flat_map(line => {
+    line.replaced_by
+      else [Portion { ingredient: line.ingredient, amount: line.amount, unit: line.unit }]
+  }))
+}
+
+test "a recipe is scaled to the number eating" {
+  expect cook("200 g rice", "0.3 kg rice", eating: 6) == "300 g rice"
+  expect cook("200 g rice", "0.3 kg rice", eating: 7) is none
+  expect cook("200 g rice", "299.999999999999 g rice", eating: 6) is none
+}
+
+test "an ingredient that's used directly and in a replacement is needed for both" {
+  lines = "100 ml milk, 500 ml buttermilk"
+  expect cook(lines, "570 ml milk, 30 ml lemon") == "100 ml milk, 470 ml milk, 30 ml lemon"
+  expect cook(lines, "569 ml milk, 30 ml lemon") is none
+}
+
+test "a line that's in stock is replaced if another line needs that stock" {
+  stock = "235 ml milk, 15 ml lemon, 50 ml cream, 50 ml water"
+  expect cook("100 ml milk, 250 ml buttermilk", stock)
+    == "50 ml cream, 50 ml water, 235 ml milk, 15 ml lemon"
+}
+
+test "a recipe is cooked as it's written if it can be" {
+  stock = "250 ml buttermilk, 235 ml milk, 15 ml lemon"
+  expect cook("250 ml buttermilk", stock) == "250 ml buttermilk"
+}
+
+test "a line is replaced whole, and a replacement's parts aren't replaced" {
+  expect cook("250 ml buttermilk", "125 ml buttermilk, 200 ml milk, 15 ml lemon") is none
+  expect cook("250 ml buttermilk", "500 ml cream, 500 ml water, 15 ml lemon") is none
+}
+
+test "weight meets volume only through the ingredient's own conversion" {
+  expect cook("1 cup flour", "60 g flour, 8 tbsp flour") == "1 cup flour"
+  expect cook("1 cup flour", "119 g flour") is none
+  expect cook("1 cup sugar", "100 kg sugar, 100 kg flour") is none
+  expect cook("60 g flour", "50 g oats") == "50 g oats"
+  expect cook("250 g buttermilk", "999 ml milk, 999 ml lemon") is none
+}
+
+test "a menu stops at its limit, and says where to go on" {
+  recipes = [recipe(1, 4, "1 g rice"), recipe(2, 4, "1 g tea"), recipe(3, 4, "2 g rice")]
+  kitchen = kitchen_with("2 g rice")
+  expect menu(kitchen, recipes, 4, 1).next == 1
+  expect menu(kitchen, recipes, 4, 2) is Menu { dinners: [_, _], next: none, .. }
+}
+
+// Each line can take either milk, or cream and water. There's enough in all, but in odd amounts.
+fn hard_recipe(id: Int) -> Recipe { recipe(id, 4, List.filled(40, "2 ml milk").join(", ")) }
+const hard_stock: Str = "41 ml milk, 19.5 ml cream, 99 ml water"
+
+test "a recipe that's too hard to decide is named, and doesn't hide the others" {
+  found = menu(kitchen_with(hard_stock), [hard_recipe(1), recipe(2, 4, "1 ml milk")], 4, 10)
+  expect found.undecided.map(one => one.recipe_id) == [1]
+  expect found.dinners.map(one => one.recipe_id) == [2]
+}
