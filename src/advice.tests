@@ -92,3 +92,79 @@ test "a recipe that's too hard to decide is named, and doesn't hide the others" 
   expect found.undecided.map(one => one.recipe_id) == [1]
   expect found.dinners.map(one => one.recipe_id) == [2]
 }
+
+fn to_buy(lines: [Str], stock: Str) -> Text {
+  meals = lines.map(text => Meal { recipe: recipe(1, 3, text), eating: 1 })
+  list = shopping_list(kitchen_with(stock), meals)
+  expect list.is_least
+  written(list.buy)
+}
+
+test "meals share the stock, and only their total is rounded up" {
+  expect to_buy(["100 g rice", "100 g rice", "100 g rice"], "100 g rice") == ""
+  expect to_buy(["100 g rice", "100 g rice", "100 g rice"], "40 g rice") == "60 g rice"
+  expect to_buy(["1 each egg", "50 g egg"], "") == "1 each egg"
+}
+
+test "a list has one item for each kind that doesn't convert" {
+  expect to_buy(["3 cup flour, 30 g sugar", "30 g flour, 30 ml sugar"], "")
+    == "130 g flour, 10 g sugar, 10 ml sugar"
+}
+
+test "a replacement that's at home is used once, and the rest is bought" {
+  meals: List<Str> = ["750 ml buttermilk", "750 ml buttermilk"]
+  expect to_buy(meals, "300 ml milk, 99 ml lemon") == "250 ml buttermilk"
+  expect to_buy(meals, "470 ml milk, 99 ml lemon") == ""
+}
+
+type Food = milk | buttermilk | lemon | cream | water | flour | oats | egg
+type Spoon = g | ml | tbsp | cup | each_one
+type Few = Int where 1 <= it <= 7
+data Sample { food: Food, spoon: Spoon, tenths: u8 }
+
+fn described(samples: [Sample]) -> Text {
+  samples
+    .map(sample => {
+      "{sample.tenths / 10}.{sample.tenths % 10}1 {sample.spoon.name.cut('_').0} {sample.food.name}"
+    })
+    .join(", ")
+}
+
+test "once a list is bought, its meals need nothing more" (
+  stock: [Sample; 12],
+  chosen: [([Sample; 3], Few, Few); 3],
+) {
+  meals = chosen.map(((lines, serves, eating)) => {
+    Meal { recipe: recipe(1, serves, described(lines)), eating }
+  })
+
+  list = shopping_list(kitchen_with(described(stock)), meals)
+  after = kitchen_with("{described(stock)}, {written(list.buy)}")
+  expect shopping_list(after, meals).buy.is_empty()
+  for meal in meals {
+    expect menu(after, [meal.recipe], meal.eating, 1).dinners.size == 1
+  }
+}
+
+test "the best purchase may be a replacement's part, and is enough for each dinner" {
+  recipes = [
+    recipe(1, 4, "500 ml buttermilk"),
+    recipe(2, 4, "10 ml lemon"),
+    recipe(3, 4, "100 ml milk"),               // It's possible already.
+    recipe(4, 4, "10 ml lemon, 1 g saffron"),  // It takes two purchases.
+  ]
+
+  found = best_purchase(kitchen_with("999 ml milk, 4.5 ml lemon"), recipes, 4)
+  expect found.buy == portion("26 ml lemon")
+  expect found.new_dinners.map(one => one.recipe_id) == [1, 2]
+  expect best_purchase(kitchen_with("999 ml milk"), recipes[2..], 4).buy is none
+}
+
+test "a search that's cut short is reported by the list and by the suggestion" {
+  kitchen = kitchen_with(hard_stock)
+  expect best_purchase(kitchen, [hard_recipe(1)], 4).undecided.size == 1
+  list = shopping_list(kitchen, [Meal { recipe: hard_recipe(1), eating: 4 }])
+
+  // The cream covers 19 lines, and the other 21 take 42 ml.
+  expect not list.is_least and written(list.buy) == "1 ml milk"
+}
