@@ -7,6 +7,7 @@ import sql { Row }
 import server/auth
 import server/http { Staff }
 import server/tables
+import server/verbs
 
 // ## Callers
 // In order of rank, since the library knows a role by its number.
@@ -15,6 +16,8 @@ pub Role is Json
 pub Role is Row
 
 pub type Admin = Staff<Text>
+pub type Editor = verbs.HasRole<Text, 1>  // An admin is an editor too.
+expect Int(Role.editor) == 1
 
 // The first migration adds this account, which is an admin.
 const admin_id: Str = "1"
@@ -49,3 +52,16 @@ Accounts is tables.OfMember {
 pub fn accounts_for_admin(admin: Admin) -> sql.Writable<Accounts, sql.Everyone> {
   Accounts.whole().for_staff(admin)
 }
+
+// ### What's published
+// Anyone who's signed in may read these, and only an editor may change them.
+
+pub type Units {}
+
+Units is tables.Shared {
+  name = "unit"
+  fixed = ["name", "kind"]
+}
+
+pub fn units() -> sql.Rows<Units> { Units.rows().read_only() }
+pub fn units_for_editor(_: Editor) -> sql.Writable<Units, sql.Everyone> { Units.rows() }

@@ -21,5 +21,15 @@ pub Migrations is db.Schema {
         insert into account (name, role) values ('admin', 'admin')
         """,
     ),
+    db.step(
+      "create_unit",
+      """
+        create table unit (
+          name text primary key,
+          kind text not null check (kind in ('weight', 'volume', 'count')),
+          size numeric not null check (size > 0));
+        insert into unit values ('g', 'weight', 1), ('ml', 'volume', 1), ('each', 'count', 1)
+        """,
+    ),
   ]
 }

@@ -32,7 +32,11 @@ data Swap { covers: Fraction, parts: List<Shelved>, as_published: List<Portion> 
 // given by weight only if the ingredient's own conversion connects them.
 pub type Kitchen { measures: Measures, swaps: Map<Shelf, List<Swap>>, pantry: Pantry }
 
-pub fn Kitchen.new(take measures: Measures, replacements: [Replacement], stock: [Portion]) -> Kitchen {
+pub fn Kitchen.new(
+  take measures: Measures,
+  replacements: [Replacement],
+  stock: [Portion],
+) -> Kitchen {
   var swaps = Map<Shelf, List<Swap>>(), pantry: Pantry = Map()
   for replacement in replacements {
     replaced = measures.shelve(replacement.replaces)
@@ -81,7 +85,12 @@ pub fn Kitchen.dinners(self, meals: [Meal], picks: [Size]) -> List<Dinner> {
     }
 
     recipe = meal.recipe
-    dinners.push(Dinner { recipe_id: recipe.id, title: recipe.title, eating: meal.eating, ingredients })
+    dinners.push(Dinner {
+      recipe_id: recipe.id,
+      title: recipe.title,
+      eating: meal.eating,
+      ingredients,
+    })
   }
 
   dinners
@@ -95,7 +104,12 @@ fn Kitchen.line(self, written: Portion, scale: Fraction, pick: Size) -> Line {
   swaps = @swaps.get(wanted.shelf) else panic("a replacement was picked, so there is one")
   swap = swaps[pick - 1]
   batches = wanted.size.over(swap.covers)
-  Line { ingredient, amount, unit, replaced_by: swap.as_published.map(part => shown(part, batches)) }
+  Line {
+    ingredient,
+    amount,
+    unit,
+    replaced_by: swap.as_published.map(part => shown(part, batches)),
+  }
 }
 
 fn shown(portion: Portion, scale: Fraction) -> Portion {

@@ -45,3 +45,22 @@ test "only an admin hands out tokens, and a new token ends the last one" {
     }
   })
 }
+
+fn put_unit(client: TestClient, name: Str, kind: Str, size: Str) -> Int {
+  client.put("/units/{name}", json.object().text("kind", kind).text("size", size).finish()).status()
+}
+
+test "an editor publishes a unit, and can correct its size but not its kind" {
+  with_server(() => {
+    (ed, ann) = (add_account("ed", "editor").client, add_account("ann", "member").client)
+    expect put_unit(ann, "cup", "volume", "250") == 403
+    expect put_unit(ed, "cup", "volume", "250") == 204
+    expect put_unit(ed, "Cup", "volume", "236.5882365") == 204
+    expect put_unit(ed, "cup", "weight", "120") == 409
+    expect put_unit(ed, "g", "weight", "2") == 409
+    expect put_unit(ed, "pinch", "volume", "0") == 400
+    expect ann.get("/units").json_at("items.0")
+      == `{"name":"cup","kind":"volume","size":"236.5882365"}`
+    expect anonymous().get("/units").status() == 401
+  })
+}

@@ -1,0 +1,12 @@
+// How much may be stored. These keep a question about the whole catalog to a few seconds.
+import error
+import server/row
+
+pub const units = 500
+
+// Fails unless one more fits beside the `others`.
+pub fn check_room(others: Int?, most: Int) {
+  if row.required(others) >= most {
+    fail error.conflict("there's no room for more", code: "full")
+  }
+}

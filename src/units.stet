@@ -1,0 +1,45 @@
+// Editors publish units. Each is some number of its kind's base unit, for every ingredient.
+import error
+import json { Json }
+import server/db { Tx }
+import server/http { SignedIn }
+import server/verbs { Verbs }
+import ./access { Editor }
+import ./amount { Amount }
+import ./measures { Kind, Unit }
+import ./name { Name }
+import ./quota
+
+pub fn add_routes(edit router: http.Router<Text>) {
+  router.query("GET /units", list_units)
+  router.change("PUT /units/:name", put_unit)
+}
+
+pub fn load(edit tx: Tx) -> List<Unit> {
+  tx.all<Unit>("select * from {access.units()} order by name")
+}
+
+data UnitList is Json { items: List<Unit> }
+
+fn list_units(_: SignedIn<Text>, edit tx: Tx) -> UnitList { UnitList { items: load(edit tx) } }
+
+data Definition is Json { kind: Kind, size: Amount }
+
+// A size can be corrected. A kind can't, since conversions and replacements rely on it.
+fn put_unit(editor: Editor, edit tx: Tx, name: Name, new: Definition) {
+  if Kind.all.any(kind => kind.base_unit == name.text()) {
+    fail error.conflict("a base unit can't be changed", code: "base_unit")
+  }
+
+  units = access.units_for_editor(editor)
+  if tx.one<Kind>("select kind from {units} where name = {name}") is some(kind) {
+    if kind != new.kind {
+      fail error.conflict("a unit keeps its kind", code: "other_kind")
+    }
+
+    tx.must_change("update {units} set size = {new.size} where name = {name}")
+  } else {
+    quota.check_room(tx.one<Int>("select count(*) from {units}"), quota.units)
+    tx.insert(units, Unit { name, kind: new.kind, size: new.size })
+  }
+}
