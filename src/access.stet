@@ -65,3 +65,21 @@ Units is tables.Shared {
 
 pub fn units() -> sql.Rows<Units> { Units.rows().read_only() }
 pub fn units_for_editor(_: Editor) -> sql.Writable<Units, sql.Everyone> { Units.rows() }
+
+pub type Ingredients {}
+Ingredients is tables.Shared { name = "ingredient" }
+
+pub fn ingredients() -> sql.Rows<Ingredients> { Ingredients.rows().read_only() }
+
+pub fn ingredients_for_editor(_: Editor) -> sql.Writable<Ingredients, sql.Everyone> {
+  Ingredients.rows()
+}
+
+pub type Conversions {}
+Conversions is tables.Shared { name = "conversion" }
+
+pub fn conversions() -> sql.Rows<Conversions> { Conversions.rows().read_only() }
+
+pub fn conversions_for_editor(_: Editor) -> sql.Writable<Conversions, sql.Everyone> {
+  Conversions.rows()
+}

@@ -31,5 +31,17 @@ pub Migrations is db.Schema {
         insert into unit values ('g', 'weight', 1), ('ml', 'volume', 1), ('each', 'count', 1)
         """,
     ),
+    db.step(
+      "create_ingredient",
+      """
+        create table ingredient (name text primary key);
+        create table conversion (
+          ingredient text not null references ingredient,
+          position integer not null,
+          amount numeric not null check (amount > 0),
+          unit text not null references unit,
+          primary key (ingredient, position))
+        """,
+    ),
   ]
 }

@@ -11,11 +11,13 @@ import server/http
 import ./access { Role }
 import ./accounts
 import ./database
+import ./ingredients
 import ./units
 
 fn add_routes(edit router: http.Router<Text>) {
   accounts.add_routes(edit router)
   units.add_routes(edit router)
+  ingredients.add_routes(edit router)
   router.health("/healthz", () => true)
 }
 

@@ -7,6 +7,7 @@ import server/scenarios {
   Reply, TestClient, anonymous, as_user, becomes_true, day, kill, start, wait,
 }
 import server/test_db
+import ./samples { quantity }
 
 with scenarios
 
@@ -62,5 +63,24 @@ test "an editor publishes a unit, and can correct its size but not its kind" {
     expect ann.get("/units").json_at("items.0")
       == `{"name":"cup","kind":"volume","size":"236.5882365"}`
     expect anonymous().get("/units").status() == 401
+  })
+}
+
+fn put_ingredient(client: TestClient, name: Str, conversion: [Str] = []) -> Reply {
+  body = json.object().put("conversion", conversion.map(text => quantity(text))).finish()
+  client.put("/ingredients/{name.percent_encode()}", body)
+}
+
+test "an editor publishes an ingredient with a conversion that can't contradict itself" {
+  with_server(() => {
+    (ed, ann) = (add_account("ed", "editor").client, add_account("ann", "member").client)
+    expect put_ingredient(ann, "flour").status() == 403
+    expect put_ingredient(ed, "Rye Flour", ["1 ml", "1 each"]).status() == 204
+    expect put_ingredient(ed, "rye flour", ["120 g", "240 ml"]).status() == 204
+    expect put_ingredient(ed, "salt", ["1 g"]).status() == 400
+    expect put_ingredient(ed, "salt", ["1 g", "2 g"]).text_at("field") == "conversion"
+    expect put_ingredient(ed, "salt", ["1 g", "1 pinch"]).text_at("field") == "conversion[1].unit"
+    expect ann.get("/ingredients").json_at("items")
+      == `[{"name":"rye flour","conversion":[{"amount":"120","unit":"g"},{"amount":"240","unit":"ml"}]}]`
   })
 }

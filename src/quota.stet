@@ -3,6 +3,7 @@ import error
 import server/row
 
 pub const units = 500
+pub const ingredients = 5_000
 
 // Fails unless one more fits beside the `others`.
 pub fn check_room(others: Int?, most: Int) {

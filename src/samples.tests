@@ -7,7 +7,7 @@ pub fn named(text: Str) -> Name { Name.read(text) else panic("that isn't a name"
 fn amount_of(text: Str) -> Amount { Amount.read(text) else panic("that isn't an amount") }
 
 // Reads a text such as "1 cup".
-fn quantity(text: Str) -> Quantity {
+pub fn quantity(text: Str) -> Quantity {
   (number, unit) = text.cut(' ')
   Quantity { amount: amount_of(number), unit: named(unit else "") }
 }

@@ -19,6 +19,16 @@ pub fn load(edit tx: Tx) -> List<Unit> {
   tx.all<Unit>("select * from {access.units()} order by name")
 }
 
+// Returns each unit's kind. It fails with 400 for one that isn't published, and `field` says where
+// the request had that one.
+pub fn kinds_of(edit tx: Tx, names: [Name], field: fn(Size) -> Text) -> List<Kind> {
+  known = tx.all<Unit>("select * from {access.units()} where name = any({names})")
+  List.filled_by(names.size, at => {
+    unit = known.first_where(unit => unit.name == names[at])
+    error.check_field(field(at), unit?.kind, "isn't a published unit")
+  })
+}
+
 data UnitList is Json { items: List<Unit> }
 
 fn list_units(_: SignedIn<Text>, edit tx: Tx) -> UnitList { UnitList { items: load(edit tx) } }

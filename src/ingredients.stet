@@ -1,0 +1,58 @@
+// Editors publish ingredients, each with its own conversion between weight, volume and count.
+import error
+import json { Json }
+import sql { Row }
+import server/db { Tx }
+import server/http { SignedIn }
+import server/verbs { Verbs }
+import ./access { Editor }
+import ./measures { Ingredient, Quantity }
+import ./name { Name }
+import ./quota
+import ./units
+
+pub fn add_routes(edit router: http.Router<Text>) {
+  router.query("GET /ingredients", list_ingredients)
+  router.change("PUT /ingredients/:name", put_ingredient)
+}
+
+data ConversionRow is Row { ingredient: Name, position: Int, quantity: Quantity }
+
+pub fn load(edit tx: Tx) -> List<Ingredient> {
+  rows = tx.all<ConversionRow>("select * from {access.conversions()} order by ingredient, position")
+  conversions = rows.group_by(row => row.ingredient)
+  tx.all<Name>("select name from {access.ingredients()} order by name").map(name => {
+    Ingredient { name, conversion: (conversions.get(name) else []).map(row => row.quantity) }
+  })
+}
+
+data IngredientList is Json { items: List<Ingredient> }
+
+fn list_ingredients(_: SignedIn<Text>, edit tx: Tx) -> IngredientList {
+  IngredientList { items: load(edit tx) }
+}
+
+type Conversion = List<Quantity>
+  where it.size != 1 and it.size <= 3, "must have two or three quantities, or none"
+
+data Definition is Json { conversion: Conversion = [] }
+
+fn put_ingredient(editor: Editor, edit tx: Tx, name: Name, new: Definition) {
+  // Two quantities of one kind could contradict their units' sizes.
+  kinds =
+    units.kinds_of(edit tx, new.conversion.map(same => same.unit), at => "conversion[{at}].unit")
+  if Set.of(kinds).size < kinds.size {
+    fail error.with_field(error.bad_request("can't have two quantities of one kind"), "conversion")
+  }
+
+  ingredients = access.ingredients_for_editor(editor)
+  others = tx.one<Int>("select count(*) from {ingredients} where name <> {name}")
+  quota.check_room(others, quota.ingredients)
+  tx.execute("insert into {ingredients} (name) values ({name}) on conflict (name) do nothing")
+
+  conversions = access.conversions_for_editor(editor)
+  tx.execute("delete from {conversions} where ingredient = {name}")
+  _ = tx.insert_all(conversions, List.filled_by(new.conversion.size, position => {
+    ConversionRow { ingredient: name, position, quantity: new.conversion[position] }
+  }))
+}
