@@ -83,3 +83,18 @@ pub fn conversions() -> sql.Rows<Conversions> { Conversions.rows().read_only() }
 pub fn conversions_for_editor(_: Editor) -> sql.Writable<Conversions, sql.Everyone> {
   Conversions.rows()
 }
+
+pub type Recipes {}
+Recipes is tables.Shared { name = "recipe" }
+
+pub fn recipes() -> sql.Rows<Recipes> { Recipes.rows().read_only() }
+pub fn recipes_for_editor(_: Editor) -> sql.Writable<Recipes, sql.Everyone> { Recipes.rows() }
+
+pub type RecipeLines {}
+RecipeLines is tables.Shared { name = "recipe_line" }
+
+pub fn recipe_lines() -> sql.Rows<RecipeLines> { RecipeLines.rows().read_only() }
+
+pub fn recipe_lines_for_editor(_: Editor) -> sql.Writable<RecipeLines, sql.Everyone> {
+  RecipeLines.rows()
+}

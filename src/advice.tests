@@ -1,15 +1,6 @@
 import ./kitchen { Replacement }
 import ./measures { Portion }
-import ./samples { portion, usual_measures }
-
-// Reads a text such as "1 cup flour, 2 each egg".
-fn portions(text: Str) -> List<Portion> {
-  text.split_text(", ").filter(part => not part.is_empty()).map(part => portion(part))
-}
-
-fn written(list: [Portion]) -> Text {
-  list.map(part => "{part.amount} {part.unit} {part.ingredient}").join(", ")
-}
+import ./samples { portion, portions, usual_measures, written }
 
 fn recipe(id: Int, serves: People, lines: Str) -> Recipe {
   Recipe { id, title: "Recipe {id}", serves, ingredients: portions(lines) }

@@ -43,5 +43,22 @@ pub Migrations is db.Schema {
           primary key (ingredient, position))
         """,
     ),
+    db.step(
+      "create_recipe",
+      """
+        create table recipe (
+          id bigserial primary key,
+          title text not null,
+          serves integer not null check (serves > 0),
+          method text not null);
+        create table recipe_line (
+          recipe_id bigint not null references recipe on delete cascade,
+          position integer not null,
+          ingredient text not null references ingredient,
+          amount numeric not null check (amount > 0),
+          unit text not null references unit,
+          primary key (recipe_id, position))
+        """,
+    ),
   ]
 }

@@ -6,7 +6,7 @@ import server/db { Tx }
 import server/http { SignedIn }
 import server/verbs { Verbs }
 import ./access { Editor }
-import ./measures { Ingredient, Quantity }
+import ./measures { Ingredient, Portion, Quantity }
 import ./name { Name }
 import ./quota
 import ./units
@@ -24,6 +24,21 @@ pub fn load(edit tx: Tx) -> List<Ingredient> {
   tx.all<Name>("select name from {access.ingredients()} order by name").map(name => {
     Ingredient { name, conversion: (conversions.get(name) else []).map(row => row.quantity) }
   })
+}
+
+// Fails with 400 unless each portion's ingredient and unit are published. `field` says where the
+// request had that portion.
+pub fn check_published(edit tx: Tx, portions: [Portion], field: fn(Size) -> Text) {
+  names = portions.map(portion => portion.ingredient)
+  known = Set.of(tx.all<Name>("select name from {access.ingredients()} where name = any({names})"))
+  if names.find_where(name => not known.has(name)) is some(at) {
+    fail error.with_field(
+      error.bad_request("isn't a published ingredient"),
+      "{field(at)}.ingredient",
+    )
+  }
+
+  _ = units.kinds_of(edit tx, portions.map(portion => portion.unit), at => "{field(at)}.unit")
 }
 
 data IngredientList is Json { items: List<Ingredient> }

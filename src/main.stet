@@ -12,12 +12,14 @@ import ./access { Role }
 import ./accounts
 import ./database
 import ./ingredients
+import ./recipes
 import ./units
 
 fn add_routes(edit router: http.Router<Text>) {
   accounts.add_routes(edit router)
   units.add_routes(edit router)
   ingredients.add_routes(edit router)
+  recipes.add_routes(edit router)
   router.health("/healthz", () => true)
 }
 

@@ -7,7 +7,7 @@ import server/scenarios {
   Reply, TestClient, anonymous, as_user, becomes_true, day, kill, start, wait,
 }
 import server/test_db
-import ./samples { quantity }
+import ./samples { portions, quantity }
 
 with scenarios
 
@@ -82,5 +82,61 @@ test "an editor publishes an ingredient with a conversion that can't contradict 
     expect put_ingredient(ed, "salt", ["1 g", "1 pinch"]).text_at("field") == "conversion[1].unit"
     expect ann.get("/ingredients").json_at("items")
       == `[{"name":"rye flour","conversion":[{"amount":"120","unit":"g"},{"amount":"240","unit":"ml"}]}]`
+  })
+}
+
+// Returns an editor, who has published a few units and ingredients.
+fn editor_with_basics() -> TestClient {
+  ed = add_account("ed", "editor").client
+  expect put_unit(ed, "kg", "weight", "1000") == 204 and put_unit(ed, "cup", "volume", "250") == 204
+  expect put_ingredient(ed, "flour", ["120 g", "1 cup"]).status() == 204
+  for name in ["milk", "buttermilk", "lemon", "sugar", "egg"] {
+    expect put_ingredient(ed, name).status() == 204
+  }
+
+  ed
+}
+
+fn recipe_body(title: Str, serves: Int, lines: Str) -> Text {
+  json.object()
+    .text("title", title)
+    .int("serves", serves)
+    .put("ingredients", portions(lines))
+    .finish()
+}
+
+test "an editor publishes, corrects and withdraws a recipe" {
+  with_server(() => {
+    (ed, ann) = (editor_with_basics(), add_account("ann", "member").client)
+    draft = recipe_body("Pancakes", 4, "1 cup flour, 2 each egg")
+    path = "/recipes/{ed.post("/recipes", draft).int_at("id")}"
+    expect ann.post("/recipes", draft).status() == 403
+    expect ann.put(path, draft).status() == 403 and ann.delete(path).status() == 403
+
+    expect ed.put(path, recipe_body("Crepes", 2, "0.5 cup milk")).status() == 204
+    expect ann.get(path).json_at("ingredients") == json.encode(portions("0.5 cup milk"))
+    expect ann.get("/recipes").json_at("items") == `[{"id":1,"title":"Crepes","serves":2}]`
+
+    expect ed.delete(path).status() == 204
+    expect ann.get(path).status() == 404 and ed.put(path, draft).status() == 404
+  })
+}
+
+test "a recipe that can't be measured is refused, and leaves the last one as it was" {
+  with_server(() => {
+    ed = editor_with_basics()
+    path = "/recipes/{ed.post("/recipes", recipe_body("Tea", 1, "1 cup milk")).int_at("id")}"
+    before = ed.get(path).body
+    for (draft, field) in [
+      (recipe_body("Chai", 1, "1 g sugar, 1 g tea"), "ingredients[1].ingredient"),
+      (recipe_body("Chai", 1, "1 lump sugar"), "ingredients[0].unit"),
+      (recipe_body("Chai", 1, ""), "ingredients"),
+      (recipe_body("Chai", 0, "1 g sugar"), "serves"),
+    ] {
+      reply = ed.put(path, draft)
+      expect reply.status() == 400 and reply.text_at("field") == field
+    }
+
+    expect ed.get(path).body == before
   })
 }

@@ -4,6 +4,8 @@ import server/row
 
 pub const units = 500
 pub const ingredients = 5_000
+pub const recipes = 5_000
+pub const lines_in_a_recipe = 40
 
 // Fails unless one more fits beside the `others`.
 pub fn check_room(others: Int?, most: Int) {

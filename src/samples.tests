@@ -19,6 +19,15 @@ pub fn portion(text: Str) -> Portion {
   Portion { ingredient: named(ingredient else ""), amount, unit }
 }
 
+// Reads a text such as "1 cup flour, 2 each egg".
+pub fn portions(text: Str) -> List<Portion> {
+  text.split_text(", ").filter(part => not part.is_empty()).map(part => portion(part))
+}
+
+pub fn written(list: [Portion]) -> Text {
+  list.map(part => "{part.amount} {part.unit} {part.ingredient}").join(", ")
+}
+
 // Flour and eggs have conversions, and nothing else does.
 pub fn usual_measures() -> Measures {
   units = [
