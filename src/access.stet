@@ -98,3 +98,21 @@ pub fn recipe_lines() -> sql.Rows<RecipeLines> { RecipeLines.rows().read_only() 
 pub fn recipe_lines_for_editor(_: Editor) -> sql.Writable<RecipeLines, sql.Everyone> {
   RecipeLines.rows()
 }
+
+pub type Replacements {}
+Replacements is tables.Shared { name = "replacement" }
+
+pub fn replacements() -> sql.Rows<Replacements> { Replacements.rows().read_only() }
+
+pub fn replacements_for_editor(_: Editor) -> sql.Writable<Replacements, sql.Everyone> {
+  Replacements.rows()
+}
+
+pub type ReplacementParts {}
+ReplacementParts is tables.Shared { name = "replacement_part" }
+
+pub fn replacement_parts() -> sql.Rows<ReplacementParts> { ReplacementParts.rows().read_only() }
+
+pub fn replacement_parts_for_editor(_: Editor) -> sql.Writable<ReplacementParts, sql.Everyone> {
+  ReplacementParts.rows()
+}

@@ -60,5 +60,23 @@ pub Migrations is db.Schema {
           primary key (recipe_id, position))
         """,
     ),
+    db.step(
+      "create_replacement",
+      """
+        create table replacement (
+          id bigserial primary key,
+          ingredient text not null references ingredient,
+          amount numeric not null check (amount > 0),
+          unit text not null references unit);
+        create index replacement_by_ingredient on replacement (ingredient, id);
+        create table replacement_part (
+          replacement_id bigint not null references replacement on delete cascade,
+          position integer not null,
+          ingredient text not null references ingredient,
+          amount numeric not null check (amount > 0),
+          unit text not null references unit,
+          primary key (replacement_id, position))
+        """,
+    ),
   ]
 }

@@ -13,6 +13,7 @@ import ./accounts
 import ./database
 import ./ingredients
 import ./recipes
+import ./replacements
 import ./units
 
 fn add_routes(edit router: http.Router<Text>) {
@@ -20,6 +21,7 @@ fn add_routes(edit router: http.Router<Text>) {
   units.add_routes(edit router)
   ingredients.add_routes(edit router)
   recipes.add_routes(edit router)
+  replacements.add_routes(edit router)
   router.health("/healthz", () => true)
 }
 

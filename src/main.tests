@@ -7,7 +7,7 @@ import server/scenarios {
   Reply, TestClient, anonymous, as_user, becomes_true, day, kill, start, wait,
 }
 import server/test_db
-import ./samples { portions, quantity }
+import ./samples { portion, portions, quantity }
 
 with scenarios
 
@@ -138,5 +138,38 @@ test "a recipe that can't be measured is refused, and leaves the last one as it 
     }
 
     expect ed.get(path).body == before
+  })
+}
+
+fn add_replacement(client: TestClient, replaces: Str, parts: Str) -> Reply {
+  body = json.object().put("replaces", portion(replaces)).put("parts", portions(parts)).finish()
+  client.post("/replacements", body)
+}
+
+test "an editor publishes and withdraws a replacement" {
+  with_server(() => {
+    (ed, ann) = (editor_with_basics(), add_account("ann", "member").client)
+    parts = "235 ml milk, 15 ml lemon"
+    expect add_replacement(ann, "1 cup buttermilk", parts).status() == 403
+    expect add_replacement(ed, "1 cup kefir", parts).text_at("field") == "replaces.ingredient"
+    expect add_replacement(ed, "1 cup buttermilk", "").status() == 400
+    expect add_replacement(ed, "1 cup milk", "1 cup buttermilk").status() == 201
+    id = add_replacement(ed, "1 cup buttermilk", parts).int_at("id")
+
+    found = ann.get("/replacements?ingredient=Buttermilk")
+    expect found.int_at("items.size") == 1
+    expect found.json_at("items.0.parts") == json.encode(portions(parts))
+    expect ann.delete("/replacements/{id}").status() == 403
+    expect ed.delete("/replacements/{id}").status() == 204
+    expect ann.get("/replacements").int_at("items.size") == 1
+  })
+}
+
+test "editors who publish at once can't pass a quota together" {
+  with_server(() => {
+    ed = editor_with_basics()
+    statuses =
+      tasks.map_index(7, _ => add_replacement(ed, "1 cup milk", "1 cup buttermilk").status())
+    expect statuses.sorted() == [201, 201, 201, 201, 201, 409, 409]
   })
 }
