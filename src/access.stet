@@ -1,12 +1,16 @@
 // Who is calling, and which rows they may reach. A statement takes each table from one of these
 // functions, and the library adds the owner's condition, so a handler can't forget it.
 
+import error
 import json { Json }
 import keys
 import sql { Row }
 import server/auth
-import server/http { Staff }
-import server/tables
+import server/db { Tx }
+import server/http { SignedIn, Staff }
+import server/owned
+import server/row_ids
+import server/tables { Admits, OfTenant }
 import server/verbs
 
 // ## Callers
@@ -51,6 +55,80 @@ Accounts is tables.OfMember {
 
 pub fn accounts_for_admin(admin: Admin) -> sql.Writable<Accounts, sql.Everyone> {
   Accounts.whole().for_staff(admin)
+}
+
+data AccountId is Row { id: Int }
+
+pub fn has_account(edit tx: Tx, id: Int) -> Bool {
+  tx.one<Int>("select id from {Accounts.whole().any_owner_read<AccountId>("id = {id}")}")
+    is not none
+}
+
+// ### Households
+
+// Whoever starts a household is its owner, and decides who else is in it.
+pub type Standing = owner | member
+pub Standing is Json
+pub Standing is Row
+
+data Membership is Row { role: Standing }
+type Seats = tables.Seats<Membership>
+
+// A caller who belongs to the household in the path. Anyone else gets 404, even an admin.
+pub check Member { household: owned.Tenant, account_id: Text, standing: Standing }
+
+data InHousehold { household: Text }
+
+pub Member is verbs.Caller<Text> {
+  checks = ["member"]
+
+  fn admit(take by: SignedIn<Text>, given: InHousehold, edit tx: Tx) -> Member {
+    (household, found) = Seats.admit_in(edit tx, by.owner(), given.household)
+    Member { household, account_id: by.id, standing: found.role }
+  }
+}
+
+pub type Households {}
+
+Households is tables.OfTenant {
+  name = "household"
+  tenant_column = "id"
+}
+
+pub Households is row_ids.Table {
+  Key = Text
+  fn column() -> row_ids.Column { Households.whole().ids_in("id") }
+}
+
+pub fn households_of(caller: SignedIn<Text>) -> sql.Rows<Households> {
+  Households.readable_in(Seats.tenants_of(caller.owner()))
+}
+
+// Returns where to put the row of a new household, which the caller owns.
+pub fn new_household(edit tx: Tx, caller: SignedIn<Text>) -> sql.Writable<Households> {
+  Households.writable(owned.create_tenant(edit tx, caller.owner(), Standing.owner.name))
+}
+
+pub data Seat is Json, Row { account_id: Int, role: Standing }
+
+pub fn seats(member: Member) -> sql.Rows<Seat> {
+  "select who::bigint as account_id, role from {Seats.readable(member.household)}"
+}
+
+pub fn add_seat(member: Member, account_id: Int) -> sql.Statement {
+  if member.standing is not :owner { fail error.forbidden() }
+  who = "{account_id}"
+  """
+    insert into {Seats.writable(member.household)} (who, role) values ({who}, 'member')
+    on conflict (tenant, who) do nothing
+    """
+}
+
+// An owner removes others, and others remove only themselves. So a household keeps its owner.
+pub fn remove_seat(member: Member, account_id: Int) -> sql.Statement {
+  who = "{account_id}"
+  if (who == member.account_id) == (member.standing is :owner) { fail error.forbidden() }
+  "delete from {Seats.writable(member.household)} where who = {who}"
 }
 
 // ### What's published

@@ -1,6 +1,7 @@
 // The tables.
 import server/db
 import server/idempotency_sql
+import server/owned
 
 pub type Migrations {}
 
@@ -76,6 +77,13 @@ pub Migrations is db.Schema {
           amount numeric not null check (amount > 0),
           unit text not null references unit,
           primary key (replacement_id, position))
+        """,
+    ),
+    owned.create_memberships_table,
+    db.step(
+      "create_household",
+      """
+        create table household (id text primary key, name text not null, owner_id text not null)
         """,
     ),
   ]

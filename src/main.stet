@@ -11,6 +11,7 @@ import server/http
 import ./access { Role }
 import ./accounts
 import ./database
+import ./households
 import ./ingredients
 import ./recipes
 import ./replacements
@@ -22,6 +23,7 @@ fn add_routes(edit router: http.Router<Text>) {
   ingredients.add_routes(edit router)
   recipes.add_routes(edit router)
   replacements.add_routes(edit router)
+  households.add_routes(edit router)
   router.health("/healthz", () => true)
 }
 

@@ -173,3 +173,31 @@ test "editors who publish at once can't pass a quota together" {
     expect statuses.sorted() == [201, 201, 201, 201, 201, 409, 409]
   })
 }
+
+// Returns the household's path.
+fn add_household(owner: TestClient, name: Str = "Home") -> Text {
+  "/households/{owner.post("/households", json.object().text("name", name).finish()).text_at("id")}"
+}
+
+test "an owner decides who is in a household, and the others may leave" {
+  with_server(() => {
+    (ann, bo, cy) =
+      (add_account("ann", "member"), add_account("bo", "member"), add_account("cy", "member"))
+    members = "{add_household(ann.client)}/members"
+    expect bo.client.put("{members}/{bo.id}", "").status() == 404
+    expect admin().get(members).status() == 404
+    expect ann.client.put("{members}/999", "").status() == 404
+    for id in [bo.id, bo.id, ann.id] { expect ann.client.put("{members}/{id}", "").status() == 204 }
+    expect bo.client.get("/households").text_at("items.0.name") == "Home"
+    expect bo.client.get(members).json_at("items")
+      == `[{"account_id":2,"role":"owner"},{"account_id":3,"role":"member"}]`
+
+    expect bo.client.put("{members}/{cy.id}", "").status() == 403
+    expect ann.client.put("{members}/{cy.id}", "").status() == 204
+    expect bo.client.delete("{members}/{cy.id}").status() == 403
+    expect ann.client.delete("{members}/{ann.id}").status() == 403
+    expect ann.client.delete("{members}/{cy.id}").status() == 204
+    expect bo.client.delete("{members}/{bo.id}").status() == 204
+    expect bo.client.get(members).status() == 404 and cy.client.get(members).status() == 404
+  })
+}

@@ -8,6 +8,8 @@ pub const recipes = 5_000
 pub const lines_in_a_recipe = 40
 pub const replacements_of_an_ingredient = 5
 pub const parts_in_a_replacement = 4
+pub const households_of_an_owner = 20
+pub const members_of_a_household = 50
 
 // Fails unless one more fits beside the `others`.
 pub fn check_room(others: Int?, most: Int) {
