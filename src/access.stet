@@ -131,6 +131,15 @@ pub fn remove_seat(member: Member, account_id: Int) -> sql.Statement {
   "delete from {Seats.writable(member.household)} where who = {who}"
 }
 
+pub type Stock {}
+
+Stock is tables.OfTenant {
+  name = "stock"
+  tenant_column = "household"
+}
+
+pub fn stock(member: Member) -> sql.Writable<Stock> { Stock.writable(member.household) }
+
 // ### What's published
 // Anyone who's signed in may read these, and only an editor may change them.
 

@@ -86,5 +86,16 @@ pub Migrations is db.Schema {
         create table household (id text primary key, name text not null, owner_id text not null)
         """,
     ),
+    db.step(
+      "create_stock",
+      """
+        create table stock (
+          household text not null references household,
+          ingredient text not null references ingredient,
+          unit text not null references unit,
+          amount numeric not null check (amount > 0),
+          primary key (household, ingredient, unit))
+        """,
+    ),
   ]
 }

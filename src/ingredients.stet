@@ -26,6 +26,10 @@ pub fn load(edit tx: Tx) -> List<Ingredient> {
   })
 }
 
+pub fn is_published(edit tx: Tx, name: Name) -> Bool {
+  tx.one<Name>("select name from {access.ingredients()} where name = {name}") is not none
+}
+
 // Fails with 400 unless each portion's ingredient and unit are published. `field` says where the
 // request had that portion.
 pub fn check_published(edit tx: Tx, portions: [Portion], field: fn(Size) -> Text) {

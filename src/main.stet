@@ -13,6 +13,7 @@ import ./accounts
 import ./database
 import ./households
 import ./ingredients
+import ./pantry
 import ./recipes
 import ./replacements
 import ./units
@@ -24,6 +25,7 @@ fn add_routes(edit router: http.Router<Text>) {
   recipes.add_routes(edit router)
   replacements.add_routes(edit router)
   households.add_routes(edit router)
+  pantry.add_routes(edit router)
   router.health("/healthz", () => true)
 }
 
@@ -37,7 +39,7 @@ fn main() {
     fail config.invalid("ADMIN_TOKEN", "it's under 16 bytes, so it could be guessed")
   }
 
-  http_config = http.Config { max_body: 65_536, staff_role: Int(Role.admin) }
+  http_config = http.Config { max_body: 1 << 20, staff_role: Int(Role.admin) }
 
   // Check the settings first, since a migration can't be undone.
   http_config.validate(host)

@@ -7,7 +7,8 @@ import server/scenarios {
   Reply, TestClient, anonymous, as_user, becomes_true, day, kill, start, wait,
 }
 import server/test_db
-import ./samples { portion, portions, quantity }
+import ./measures { Portion }
+import ./samples { portion, portions, quantity, written }
 
 with scenarios
 
@@ -199,5 +200,61 @@ test "an owner decides who is in a household, and the others may leave" {
     expect ann.client.delete("{members}/{cy.id}").status() == 204
     expect bo.client.delete("{members}/{bo.id}").status() == 204
     expect bo.client.get(members).status() == 404 and cy.client.get(members).status() == 404
+  })
+}
+
+fn buy(client: TestClient, home: Str, items: Str) -> Reply {
+  client.post("{home}/purchases", json.object().put("items", portions(items)).finish())
+}
+
+fn portions_at(reply: Reply, path: Str) -> Text {
+  written(json.decode<List<Portion>>(reply.json_at(path)))
+}
+
+fn pantry_of(client: TestClient, home: Str) -> Text {
+  portions_at(client.get("{home}/pantry"), "items")
+}
+
+test "a purchase adds to the pantry, and a new measurement replaces what was there" {
+  with_server(() => {
+    (_, ann) = (editor_with_basics(), add_account("ann", "member").client)
+    home = add_household(ann)
+    expect buy(ann, home, "0.1 kg flour, 1 cup flour, 0.2 kg flour, 2 each egg").status() == 204
+    expect buy(ann, home, "1 each egg, 1 g saffron").text_at("field") == "items[1].ingredient"
+    expect pantry_of(ann, home) == "2 each egg, 1 cup flour, 0.3 kg flour"
+
+    expect ann.put("{home}/pantry/Flour", `{"amount":250,"unit":"g"}`).status() == 204
+    expect ann.put("{home}/pantry/flour", `{"amount":1,"unit":"sack"}`).status() == 400
+    expect ann.put("{home}/pantry/saffron", `{"amount":1,"unit":"g"}`).status() == 404
+    expect ann.delete("{home}/pantry/egg").status() == 204
+    expect pantry_of(ann, home) == "250 g flour"
+  })
+}
+
+test "purchases that members record at once all count" {
+  with_server(() => {
+    (_, ann, bo) = (editor_with_basics(), add_account("ann", "member"), add_account("bo", "member"))
+    home = add_household(ann.client)
+    expect ann.client.put("{home}/members/{bo.id}", "").status() == 204
+    statuses = tasks.map_index(6, at => {
+      if at % 2 == 0 {
+        buy(ann.client, home, "1 each egg, 100 ml milk").status()
+      } else {
+        buy(bo.client, home, "10 ml milk, 2 each egg").status()
+      }
+    })
+
+    expect statuses.all(status => status == 204)
+    expect pantry_of(bo.client, home) == "9 each egg, 330 ml milk"
+  })
+}
+
+test "a purchase that's sent again under its key counts once, whatever failed" {
+  with_server(() => {
+    (_, ann) = (editor_with_basics(), add_account("ann", "member").client)
+    (home, retrying) = (add_household(ann), ann.with_header("idempotency-key", "k"))
+    _ = simulate(() => buy(retrying, home, "6 each egg, 1 kg flour"))
+    expect buy(retrying, home, "6 each egg, 1 kg flour").status() == 204
+    expect pantry_of(ann, home) == "6 each egg, 1 kg flour"
   })
 }

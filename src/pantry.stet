@@ -1,0 +1,68 @@
+// Members record what's in their household's pantry. An ingredient has a row for each unit that it
+// was recorded in, so nothing is converted or rounded on the way in.
+import error
+import json { Json }
+import server/db { Tx }
+import server/http
+import server/verbs { Verbs }
+import ./access { Member }
+import ./ingredients
+import ./measures { Portion, Quantity }
+import ./name { Name }
+import ./quota
+import ./units
+
+pub fn add_routes(edit router: http.Router<Text>) {
+  router.query("GET /households/:household/pantry", show_pantry)
+  router.change("PUT /households/:household/pantry/:ingredient", set_stock)
+  router.change("DELETE /households/:household/pantry/:ingredient", clear_stock)
+  router.change("POST /households/:household/purchases", add_purchase)
+}
+
+pub fn load(member: Member, edit tx: Tx) -> List<Portion> {
+  tx.all<Portion>("select * from {access.stock(member)} order by ingredient, unit")
+}
+
+data Contents is Json { items: List<Portion> }
+
+fn show_pantry(member: Member, edit tx: Tx) -> Contents {
+  Contents { items: load(member, edit tx) }
+}
+
+// This is all that there is of the ingredient, whatever units it was recorded in before.
+fn set_stock(member: Member, edit tx: Tx, ingredient: Name, measured: Quantity) {
+  if not ingredients.is_published(edit tx, ingredient) {
+    fail error.not_found("that isn't a published ingredient")
+  }
+
+  _ = units.kinds_of(edit tx, [measured.unit], _ => "unit")
+  tx.execute("delete from {access.stock(member)} where ingredient = {ingredient}")
+  add_stock(member, edit tx, [Portion { ingredient, amount: measured.amount, unit: measured.unit }])
+}
+
+fn clear_stock(member: Member, edit tx: Tx, ingredient: Name) {
+  tx.must_change("delete from {access.stock(member)} where ingredient = {ingredient}")
+}
+
+type Items = List<Portion> where it.size <= quota.items_in_a_purchase
+data Bought is Json { items: Items }
+
+fn add_purchase(member: Member, edit tx: Tx, bought: Bought) {
+  ingredients.check_published(edit tx, bought.items, at => "items[{at}]")
+  add_stock(member, edit tx, bought.items)
+}
+
+fn add_stock(member: Member, edit tx: Tx, portions: [Portion]) {
+  stock = access.stock(member)
+
+  // Rows are changed in one order, so that two purchases can't deadlock.
+  for portion in portions.sorted_by(one => (one.ingredient, one.unit)) {
+    tx.execute("""
+      insert into {stock} (ingredient, unit, amount)
+      values ({portion.ingredient}, {portion.unit}, {portion.amount})
+      on conflict (household, ingredient, unit) do update set amount = stock.amount + excluded.amount
+      """)
+  }
+
+  quota.check_total(tx.one<Int>("select count(*) from {stock}"), quota.items_in_a_pantry)
+}
