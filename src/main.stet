@@ -14,6 +14,7 @@ import ./database
 import ./households
 import ./ingredients
 import ./pantry
+import ./questions
 import ./recipes
 import ./replacements
 import ./units
@@ -26,6 +27,7 @@ fn add_routes(edit router: http.Router<Text>) {
   replacements.add_routes(edit router)
   households.add_routes(edit router)
   pantry.add_routes(edit router)
+  questions.add_routes(edit router)
   router.health("/healthz", () => true)
 }
 

@@ -258,3 +258,91 @@ test "a purchase that's sent again under its key counts once, whatever failed" {
     expect pantry_of(ann, home) == "6 each egg, 1 kg flour"
   })
 }
+
+// Publishes pancakes, scones and lemonade, whose ids are 1 to 3, and returns the editor.
+fn editor_with_recipes() -> TestClient {
+  ed = editor_with_basics()
+  expect add_replacement(ed, "1 cup buttermilk", "235 ml milk, 15 ml lemon").status() == 201
+  for body in [
+    recipe_body("Pancakes", 4, "2 cup flour, 2 cup buttermilk, 100 ml milk"),
+    recipe_body("Scones", 6, "300 g flour, 150 ml buttermilk, 1 each egg"),
+    recipe_body("Lemonade", 2, "50 ml lemon, 40 g sugar"),
+  ] {
+    expect ed.post("/recipes", body).status() == 201
+  }
+
+  ed
+}
+
+test "a household is told what it can cook, a page at a time" {
+  with_server(() => {
+    (_, ann) = (editor_with_recipes(), add_account("ann", "member").client)
+    home = add_household(ann)
+    _ = buy(ann, home, "120 g flour, 284 ml milk, 50 ml lemon, 1 kg sugar")
+    expect ann.get("{home}/dinners?eating=2").int_at("dinners.size") == 1
+
+    // The pancakes take 50 ml of milk directly, and 235 ml in place of buttermilk.
+    _ = buy(ann, home, "1 ml milk")
+    first = ann.get("{home}/dinners?eating=2&limit=1")
+    expect first.text_at("dinners.0.title") == "Pancakes"
+    expect portions_at(first, "dinners.0.ingredients")
+      == "1 cup flour, 1 cup buttermilk, 50 ml milk"
+    expect portions_at(first, "dinners.0.ingredients.1.replaced_by") == "235 ml milk, 15 ml lemon"
+    second = ann.get("{home}/dinners?eating=2&after={first.int_at("next")}")
+    expect second.int_at("dinners.size") == 1 and second.text_at("dinners.0.title") == "Lemonade"
+
+    expect ann.get("{home}/dinners?eating=3").int_at("dinners.size") == 0
+    for query in ["", "?eating=0"] { expect ann.get("{home}/dinners{query}").status() == 400 }
+  })
+}
+
+fn ask_for_list(client: TestClient, home: Str) -> Reply {
+  meals = `[{"recipe_id":1,"eating":3},{"recipe_id":2,"eating":2},{"recipe_id":1,"eating":1}]`
+  client.post("{home}/shopping-list", "\{\"meals\":{meals}}")
+}
+
+test "buying exactly the shopping list makes its meals possible together" {
+  with_server(() => {
+    (_, ann) = (editor_with_recipes(), add_account("ann", "member").client)
+    home = add_household(ann)
+    _ = buy(ann, home, "1 cup flour, 300 ml milk, 20 ml lemon")
+
+    // The spare 200 ml of milk stands in for the buttermilk of the two smaller meals.
+    list = ask_for_list(ann, home)
+    expect portions_at(list, "buy") == "375 ml buttermilk, 1 each egg, 220 g flour"
+    expect portions_at(list, "meals.1.ingredients.1.replaced_by") == "47 ml milk, 3 ml lemon"
+    expect buy(ann, home, portions_at(list, "buy")).status() == 204
+    expect ask_for_list(ann, home).int_at("buy.size") == 0
+
+    unknown = ann.post("{home}/shopping-list", `{"meals":[{"recipe_id":9,"eating":1}]}`)
+    expect unknown.status() == 400 and unknown.text_at("field") == "meals[0].recipe_id"
+  })
+}
+
+test "the suggested purchase makes its dinners possible" {
+  with_server(() => {
+    (_, ann) = (editor_with_recipes(), add_account("ann", "member").client)
+    home = add_household(ann)
+    expect ann.get("{home}/best-purchase?eating=4").json_at("buy") == "null"
+
+    _ = buy(ann, home, "1 kg flour, 1000 ml milk, 6 each egg, 1 kg sugar")
+    best = ann.get("{home}/best-purchase?eating=4")
+    expect best.json_at("buy") == json.encode(portion("100 ml lemon"))
+    expect best.int_at("new_dinners.size") == 3
+    _ = buy(ann, home, "100 ml lemon")
+    expect ann.get("{home}/dinners?eating=4").int_at("dinners.size") == 3
+  })
+}
+
+test "answers follow an editor's correction of a conversion" {
+  with_server(() => {
+    (ed, ann) = (editor_with_recipes(), add_account("ann", "member").client)
+    home = add_household(ann)
+    _ = buy(ann, home, "1 kg flour, 1000 ml milk, 1000 ml buttermilk")
+    expect ann.get("{home}/dinners?eating=4").int_at("dinners.size") == 1
+    expect put_ingredient(ed, "flour").status() == 204
+    expect ann.get("{home}/dinners?eating=4").int_at("dinners.size") == 0
+    best = ann.get("{home}/best-purchase?eating=4")
+    expect best.json_at("buy") == json.encode(portion("1 each egg"))
+  })
+}

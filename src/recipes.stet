@@ -9,7 +9,7 @@ import server/row
 import server/verbs { Verbs }
 import ./access { Editor }
 import ./ingredients
-import ./kitchen { People }
+import ./kitchen { People, Recipe }
 import ./measures { Portion }
 import ./quota
 
@@ -23,6 +23,22 @@ pub fn add_routes(edit router: http.Router<Text>) {
 
 data Heading is Json, Row { id: Int, title: Text, serves: People }
 data LineRow is Row { recipe_id: Int, position: Int, portion: Portion }
+
+// Returns these recipes with their lines, in order of id.
+pub fn load(edit tx: Tx, rows: sql.Rows<access.Recipes>) -> List<Recipe> {
+  headings = tx.all<Heading>("select id, title, serves from {rows} order by id")
+  ids = headings.map(heading => heading.id)
+  lines = tx.all<LineRow>("""
+    select * from {access.recipe_lines()} where recipe_id = any({ids}) order by recipe_id, position
+    """)
+    .group_by(line => line.recipe_id)
+
+  headings.map(heading => {
+    Heading { id, title, serves } = heading
+    own = lines.get(id) else panic("a recipe is saved with its lines")
+    Recipe { id, title, serves, ingredients: own.map(line => line.portion) }
+  })
+}
 
 fn list_recipes(_: SignedIn<Text>, paging: owned.Wanted<100>) -> Page<Heading> {
   db.page<Heading>(access.recipes(), "id", paging.page())
