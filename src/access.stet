@@ -4,12 +4,13 @@
 import error
 import json { Json }
 import keys
+import sha256
 import sql { Row }
 import server/auth
 import server/db { Tx }
 import server/http { SignedIn, Staff }
 import server/owned
-import server/row_ids
+import server/row_ids { Id }
 import server/tables { Admits, OfTenant }
 import server/verbs
 
@@ -55,13 +56,6 @@ Accounts is tables.OfMember {
 
 pub fn accounts_for_admin(admin: Admin) -> sql.Writable<Accounts, sql.Everyone> {
   Accounts.whole().for_staff(admin)
-}
-
-data AccountId is Row { id: Int }
-
-pub fn has_account(edit tx: Tx, id: Int) -> Bool {
-  tx.one<Int>("select id from {Accounts.whole().any_owner_read<AccountId>("id = {id}")}")
-    is not none
 }
 
 // ### Households
@@ -115,20 +109,39 @@ pub fn seats(member: Member) -> sql.Rows<Seat> {
   "select who::bigint as account_id, role from {Seats.readable(member.household)}"
 }
 
-pub fn add_seat(member: Member, account_id: Int) -> sql.Statement {
+// A household has at most one invitation, so a new one ends the last.
+pub fn invite(member: Member, hash: [u8]) -> sql.Statement {
   if member.standing is not :owner { fail error.forbidden() }
-  who = "{account_id}"
-  """
-    insert into {Seats.writable(member.household)} (who, role) values ({who}, 'member')
+  "update {Households.writable(member.household)} set invitation_hash = {hash}"
+}
+
+// Uses up the invitation that has this code, and makes the caller a member. Returns the household's
+// id, and how many members it now has.
+pub fn join(edit tx: Tx, caller: SignedIn<Text>, code: Str) -> (Id<Households>, Int?) {
+  hash = sha256.sha256(code)
+  household =
+    error.found(owned.owner_by_row_in(edit tx, Households.whole(), "invitation_hash", hash))
+  id = error.found(tx.execute_one<Id<Households>>("""
+    update {Households.writable(household)} set invitation_hash = null
+    where invitation_hash = {hash} returning id
+    """))
+
+  tx.execute("""
+    insert into {Seats.writable(household)} (who, role) values ({caller.id}, 'member')
     on conflict (tenant, who) do nothing
-    """
+    """)
+
+  (id, tx.one<Int>("select count(*) from {Seats.readable(household)}"))
 }
 
 // An owner removes others, and others remove only themselves. So a household keeps its owner.
-pub fn remove_seat(member: Member, account_id: Int) -> sql.Statement {
+pub fn remove_seat(member: Member, edit tx: Tx, account_id: Int) {
   who = "{account_id}"
   if (who == member.account_id) == (member.standing is :owner) { fail error.forbidden() }
-  "delete from {Seats.writable(member.household)} where who = {who}"
+
+  // They may have seen an invitation that's still open, and could come back with it.
+  tx.execute("update {Households.writable(member.household)} set invitation_hash = null")
+  tx.must_change("delete from {Seats.writable(member.household)} where who = {who}")
 }
 
 pub type Stock {}

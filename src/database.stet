@@ -83,7 +83,11 @@ pub Migrations is db.Schema {
     db.step(
       "create_household",
       """
-        create table household (id text primary key, name text not null, owner_id text not null)
+        create table household (
+          id text primary key,
+          name text not null,
+          owner_id text not null,
+          invitation_hash bytea unique)
         """,
     ),
     db.step(

@@ -1,7 +1,7 @@
-// Anyone who's signed in can start a household, and add other accounts to it.
-import error
+// Anyone who's signed in can start a household, and invite others to it.
 import json { Json }
 import sql { Row }
+import server/auth
 import server/db { Page, Tx }
 import server/http { Created, SignedIn }
 import server/owned
@@ -15,8 +15,9 @@ pub fn add_routes(edit router: http.Router<Text>) {
   router.read("GET /households", list_households)
   router.change("POST /households", add_household)
   router.query("GET /households/:household/members", list_members)
-  router.change("PUT /households/:household/members/:account_id", add_member)
   router.change("DELETE /households/:household/members/:account_id", remove_member)
+  router.change("POST /households/:household/invitation", invite, key: :ignored)
+  router.change("POST /memberships", join)
 }
 
 data Household is Json, Row { id: Text, name: Text }
@@ -32,7 +33,6 @@ data NewHousehold is Json { name: Title }
 data Added is Json, Row { id: Id<access.Households> }
 
 fn add_household(caller: SignedIn<Text>, edit tx: Tx, new: NewHousehold) -> Created<Added> {
-  // Only their own count, or others could use up their quota by adding them as a member.
   others =
     tx.one<Int>("select count(*) from {access.households_of(caller)} where owner_id = {caller.id}")
   quota.check_room(others, quota.households_of_an_owner)
@@ -53,15 +53,21 @@ fn list_members(member: Member, edit tx: Tx) -> MemberList {
   MemberList { items: tx.all<Seat>("select * from {access.seats(member)} order by account_id") }
 }
 
-fn add_member(member: Member, edit tx: Tx, account_id: Int) {
-  insert = access.add_seat(member, account_id)
-  if not access.has_account(edit tx, account_id) { fail error.not_found("there's no such account") }
-  others =
-    tx.one<Int>("select count(*) from {access.seats(member)} where account_id <> {account_id}")
-  quota.check_room(others, quota.members_of_a_household)
-  tx.execute(insert)
+fn remove_member(member: Member, edit tx: Tx, account_id: Int) {
+  access.remove_seat(member, edit tx, account_id)
 }
 
-fn remove_member(member: Member, edit tx: Tx, account_id: Int) {
-  tx.must_change(access.remove_seat(member, account_id))
+// A code is never stored, so a retry can't be sent the same one. It gets a new one.
+fn invite(member: Member, edit tx: Tx) -> http.Response {
+  code = auth.new_token()
+  tx.must_change(access.invite(member, code.hash))
+  http.json_with_token(201, "code", code)
+}
+
+data Invitation is Json { code: Text }
+
+fn join(caller: SignedIn<Text>, edit tx: Tx, invitation: Invitation) -> Created<Added> {
+  (id, members) = access.join(edit tx, caller, invitation.code)
+  quota.check_total(members, quota.members_of_a_household)
+  Created(Added { id })
 }

@@ -2,7 +2,9 @@
 import json
 import keys { FakeKeys }
 import tasks
+import server/access_test { Customer }
 import server/db { Schema }
+import server/request_search
 import server/scenarios {
   Reply, TestClient, anonymous, as_user, becomes_true, day, kill, start, wait,
 }
@@ -180,24 +182,48 @@ fn add_household(owner: TestClient, name: Str = "Home") -> Text {
   "/households/{owner.post("/households", json.object().text("name", name).finish()).text_at("id")}"
 }
 
-test "an owner decides who is in a household, and the others may leave" {
+fn invitation(owner: TestClient, home: Str) -> Text {
+  json.object().text("code", owner.post("{home}/invitation", "").text_at("code")).finish()
+}
+
+fn let_in(owner: TestClient, home: Str, guest: TestClient) {
+  expect guest.post("/memberships", invitation(owner, home)).status() == 201
+}
+
+test "only the owner's latest invitation lets someone in, and only once" {
   with_server(() => {
-    (ann, bo, cy) =
-      (add_account("ann", "member"), add_account("bo", "member"), add_account("cy", "member"))
-    members = "{add_household(ann.client)}/members"
-    expect bo.client.put("{members}/{bo.id}", "").status() == 404
-    expect admin().get(members).status() == 404
-    expect ann.client.put("{members}/999", "").status() == 404
-    for id in [bo.id, bo.id, ann.id] { expect ann.client.put("{members}/{id}", "").status() == 204 }
-    expect bo.client.get("/households").text_at("items.0.name") == "Home"
+    ann = add_account("ann", "member").client
+    guests = [add_account("bo", "member").client, add_account("cy", "member").client]
+    home = add_household(ann)
+    expect admin().post("{home}/invitation", "").status() == 404
+
+    (earlier, latest) = (invitation(ann, home), invitation(ann, home))
+    expect guests[0].post("/memberships", earlier).status() == 404
+    statuses = tasks.map_index(2, at => guests[at].post("/memberships", latest).status())
+    expect statuses.sorted() == [201, 404]
+
+    joined = guests[statuses.find(201) else panic("one joined")]
+    expect joined.get("/households").text_at("items.0.name") == "Home"
+    expect joined.post("{home}/invitation", "").status() == 403
+  })
+}
+
+test "an owner removes members, and the others may only leave" {
+  with_server(() => {
+    ann = add_account("ann", "member")
+    (bo, cy) = (add_account("bo", "member"), add_account("cy", "member"))
+    home = add_household(ann.client)
+    members = "{home}/members"
+    for guest in [bo, bo, ann] { let_in(ann.client, home, guest.client) }
     expect bo.client.get(members).json_at("items")
       == `[{"account_id":2,"role":"owner"},{"account_id":3,"role":"member"}]`
 
-    expect bo.client.put("{members}/{cy.id}", "").status() == 403
-    expect ann.client.put("{members}/{cy.id}", "").status() == 204
+    let_in(ann.client, home, cy.client)
+    unused = invitation(ann.client, home)
     expect bo.client.delete("{members}/{cy.id}").status() == 403
     expect ann.client.delete("{members}/{ann.id}").status() == 403
     expect ann.client.delete("{members}/{cy.id}").status() == 204
+    expect cy.client.post("/memberships", unused).status() == 404
     expect bo.client.delete("{members}/{bo.id}").status() == 204
     expect bo.client.get(members).status() == 404 and cy.client.get(members).status() == 404
   })
@@ -235,7 +261,7 @@ test "purchases that members record at once all count" {
   with_server(() => {
     (_, ann, bo) = (editor_with_basics(), add_account("ann", "member"), add_account("bo", "member"))
     home = add_household(ann.client)
-    expect ann.client.put("{home}/members/{bo.id}", "").status() == 204
+    let_in(ann.client, home, bo.client)
     statuses = tasks.map_index(6, at => {
       if at % 2 == 0 {
         buy(ann.client, home, "1 each egg, 100 ml milk").status()
@@ -345,4 +371,81 @@ test "answers follow an editor's correction of a conversion" {
     best = ann.get("{home}/best-purchase?eating=4")
     expect best.json_at("buy") == json.encode(portion("1 each egg"))
   })
+}
+
+test "someone in two households is answered from the pantry that they ask about" {
+  with_server(() => {
+    (_, ann) = (editor_with_recipes(), add_account("ann", "member").client)
+    (home, cabin) = (add_household(ann), add_household(ann, "Cabin"))
+    _ = buy(ann, home, "50 ml lemon")
+    _ = buy(ann, cabin, "40 g sugar")
+    for (path, lacking) in [(home, "40 g sugar"), (cabin, "50 ml lemon")] {
+      expect ann.get("{path}/dinners?eating=2").int_at("dinners.size") == 0
+      expect ann.get("{path}/best-purchase?eating=2").json_at("buy")
+        == json.encode(portion(lacking))
+    }
+  })
+}
+
+fn with_catalog(scene: fn()) {
+  with_server(() => {
+    _ = editor_with_recipes()
+    scene()
+  })
+}
+
+fn set_up_household(name: Str) -> Customer {
+  owner = add_account(name, "member")
+  (other, spare) = (add_account("{name} two", "member"), add_account("{name} three", "member"))
+  home = add_household(owner.client, name)
+  for guest in [other, spare] { let_in(owner.client, home, guest.client) }
+  _ = buy(owner.client, home, "1 kg flour, 1000 ml milk, 100 ml lemon")
+  _ = owner.client.put("{home}/pantry/sugar", `{"amount":1,"unit":"kg"}`)
+  _ = owner.client.get("{home}/dinners?eating=2")
+  _ = owner.client.get("{home}/best-purchase?eating=2")
+  _ = ask_for_list(owner.client, home)
+  Customer {
+    people: [owner.client, other.client],
+    leavers: [(spare.client, owner.client.new_request("DELETE", "{home}/members/{spare.id}", ""))],
+  }
+}
+
+// This finds each route by itself, and fails if one household can see or change another's data.
+test "each route keeps households apart" {
+  set_time_limit(5m)
+  access_test.run(with_catalog, set_up_household, [
+    :shared("/units/*"),
+    :shared("/ingredients/*"),
+    :shared("/recipes/*"),
+    :shared("/replacements/*"),
+    :shared_input("POST /memberships", "code"),  // An invitation is for whoever is given it.
+    :untested("/accounts/*"),  // Only an admin can call these, which the first test checks.
+  ])
+}
+
+fn set_up_editor(name: Str) -> Customer {
+  var customer = set_up_household(name)
+  ed = add_account("{name} editor", "editor").client
+  _ = put_unit(ed, "spoon", "volume", "15")
+  _ = put_ingredient(ed, "sugar", ["200 g", "1 cup"])
+  _ = add_replacement(ed, "1 cup milk", "1 cup buttermilk")
+  draft = recipe_body(name, 1, "1 spoon sugar")
+  _ = ed.put("/recipes/{ed.post("/recipes", draft).int_at("id")}", draft)
+  customer.people.push(ed)
+  customer
+}
+
+test "no generated request gets a 500" (seed: request_search.Seed) {
+  set_time_limit(5m)
+  request_search.run(
+    with_catalog,
+    seed,
+    set_up_editor,
+    except: [
+      "POST /accounts",
+      "POST /accounts/:id/token",
+      "POST /households/:household/shopping-list",
+    ],
+    requests: 250,
+  )
 }
