@@ -1,0 +1,136 @@
+#!/usr/bin/env python3
+# Runs the built server on a catalog that fills every quota, and asks it each question.
+import json, os, random, subprocess, sys, time, urllib.error, urllib.request
+from concurrent.futures import ThreadPoolExecutor
+
+TOKEN = "the-admins-token-for-this-script"
+INGREDIENTS, RECIPES, UNITS = 5000, 5000, 497
+rng = random.Random(1)
+
+
+def call(method, path, body=None, status=200, timed=True):
+    data = None if body is None else json.dumps(body).encode()
+    headers = {"Authorization": f"Bearer {TOKEN}", "Content-Type": "application/json"}
+    request = urllib.request.Request(os.environ["URL"] + path, data, headers, method=method)
+    start = time.monotonic()
+    try:
+        reply = urllib.request.urlopen(request, timeout=120)
+    except urllib.error.HTTPError as refusal:
+        reply = refusal
+    text = reply.read()
+    if timed:
+        print(f"{time.monotonic() - start:6.2f} s  {method} {path.split('/')[-1]}", flush=True)
+    assert reply.status == status, (method, path, reply.status, text[:300])
+    return json.loads(text) if text else None
+
+
+def portion(ingredient=None):
+    at = rng.randrange(INGREDIENTS) if ingredient is None else ingredient
+    return f"food {at}", rng.randint(10, 500) / 100, f"unit {rng.randrange(UNITS)}"
+
+
+# The catalog goes straight into the database, since 35,000 requests would take minutes.
+def fill_catalog():
+    kinds = ["weight", "volume", "count"]
+    foods, swaps, recipes = range(INGREDIENTS), range(1, 5 * INGREDIENTS + 1), range(1, RECIPES + 1)
+    tables = {
+        "unit": [(f"unit {at}", kinds[at % 3], f"{rng.uniform(20, 40):.12f}") for at in range(UNITS)],
+        "ingredient": [(f"food {at}",) for at in foods],
+        "conversion": [(f"food {at}", k, rng.randint(80, 120), f"unit {k}") for at in foods for k in range(3)],
+        "replacement": [(id, *portion((id - 1) // 5)) for id in swaps],
+        "replacement_part": [(id, k, *portion()) for id in swaps for k in range(4)],
+        "recipe": [(id, f"Recipe {id}", rng.randint(1, 12), "Stir.") for id in recipes],
+        "recipe_line": [(id, k, *portion()) for id in recipes for k in range(40)],
+    }
+    script = "".join(
+        f"copy {name} from stdin;\n" + "".join("\t".join(map(str, row)) + "\n" for row in rows) + "\\.\n"
+        for name, rows in tables.items()
+    )
+    command = ["psql", "-q", "-v", "ON_ERROR_STOP=1", os.environ["DATABASE_URL"]]
+    subprocess.run(command, input=script + "analyze;\n", text=True, check=True)
+
+
+def household(items):
+    home = "/households/" + call("POST", "/households", {"name": "Home"}, 201, timed=False)["id"]
+    for at in range(0, len(items), 1200):
+        call("POST", f"{home}/purchases", {"items": items[at : at + 1200]}, 204, timed=at == 0)
+    return home
+
+
+def item(at, amount, unit="g"):
+    return {"ingredient": f"food {at}", "amount": amount, "unit": unit}
+
+
+def check_quotas():
+    line = item(0, 1)
+    for method, path, body in [
+        ("PUT", "/units/another", {"kind": "weight", "size": 2}),
+        ("PUT", "/ingredients/another", {}),
+        ("POST", "/recipes", {"title": "Another", "serves": 1, "ingredients": [line]}),
+        ("POST", "/replacements", {"replaces": line, "parts": [line]}),
+    ]:
+        assert call(method, path, body, 409)["code"] == "full"
+    call("PUT", "/recipes/1", {"title": "t" * 200, "serves": 1, "ingredients": [line] * 40, "method": "é" * 20000}, 204)
+    assert len(call("GET", "/ingredients")["items"]) == INGREDIENTS
+
+
+def check_shopping(home, eating):
+    chosen = {"meals": [{"recipe_id": id, "eating": eating} for id in range(2, 32)]}
+    first = call("POST", f"{home}/shopping-list", chosen)
+    print(f"          {len(first['buy'])} to buy, is_least: {first['is_least']}")
+    assert first["buy"] and len(first["meals"]) == 30
+    call("POST", f"{home}/purchases", {"items": first["buy"]}, 204)
+    second = call("POST", f"{home}/shopping-list", chosen)
+    print(f"          {len(second['buy'])} to buy, is_least: {second['is_least']}")
+    assert second["buy"] == [] or not second["is_least"]
+
+
+def check_questions():
+    empty = household([])
+    assert call("GET", f"{empty}/dinners?eating=4")["dinners"] == []
+    check_shopping(empty, 1000)
+
+    # Many recipes here need replacements, or are one purchase away.
+    tight = household([item(at, rng.randint(1, 400)) for at in range(INGREDIENTS)])
+    menu = call("GET", f"{tight}/dinners?eating=4")
+    best = call("GET", f"{tight}/best-purchase?eating=4")
+    print(f"          {len(menu['dinners'])} dinners, {len(best['new_dinners'])} new, {len(best['undecided'])} undecided")
+    assert menu["dinners"] and best["new_dinners"]
+    call("POST", f"{tight}/purchases", {"items": [best["buy"]]}, 204)
+    promised = best["new_dinners"][0]["recipe_id"]
+    assert call("GET", f"{tight}/dinners?eating=4&limit=1&after={promised - 1}")["dinners"][0]["recipe_id"] == promised
+    check_shopping(tight, 4)
+
+    most = "999999999999.999999999999"
+    full = household([item(at, most, f"unit {k}") for at in range(INGREDIENTS) for k in range(4)])
+    assert len(call("GET", f"{full}/pantry")["items"]) == 20000
+    assert call("POST", f"{full}/purchases", {"items": [item(0, 1)]}, 409)["code"] == "full"
+    assert len(call("GET", f"{full}/dinners?eating=1000")["dinners"]) == 100
+
+
+def check_race():
+    home = household([])
+    with ThreadPoolExecutor(4) as pool:
+        list(pool.map(lambda _: call("POST", f"{home}/purchases", {"items": [item(0, 0.1)]}, 204, timed=False), range(40)))
+    assert call("GET", f"{home}/pantry")["items"] == [item(0, "4")]
+
+
+def wait_for_server():
+    for _ in range(300):
+        try:
+            return urllib.request.urlopen(os.environ["URL"] + "/healthz", timeout=5)
+        except OSError:
+            time.sleep(0.2)
+    sys.exit("the server didn't start")
+
+
+server = subprocess.Popen([os.environ["PROGRAM"]], env={**os.environ, "ADMIN_TOKEN": TOKEN})
+try:
+    wait_for_server()
+    fill_catalog()
+    check_quotas()
+    check_questions()
+    check_race()
+finally:
+    server.terminate()
+    server.wait()
