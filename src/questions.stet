@@ -2,15 +2,17 @@
 // of the catalog and the pantry, and lets go of the database before it works out the answer.
 import error
 import json { Json }
+import semaphore { Semaphore }
 import sql
+import tasks
 import server/db { Tx }
 import server/http
 import server/verbs { Verbs }
 import ./access { Member }
 import ./advice { Menu, ShoppingList, Suggestion }
 import ./ingredients
-import ./kitchen { Kitchen, Meal, People, Recipe }
-import ./measures { Measures }
+import ./kitchen { Kitchen, Meal, People, Recipe, Replacement }
+import ./measures { Ingredient, Measures, Portion, Unit }
 import ./name { Name }
 import ./pantry
 import ./quota
@@ -19,15 +21,36 @@ import ./replacements
 import ./units
 
 pub fn add_routes(edit router: http.Router<Text>) {
-  // Reading a full catalog takes more than a request's usual share.
-  router.with(http.Options { cpu: 2s }, group => {
+  // The best purchase takes about ten seconds if the catalog fills every quota.
+  router.with(http.Options { cpu: 1s, time_limit: 2m }, group => {
     group.read("GET /households/:household/dinners", list_dinners)
     group.read("GET /households/:household/best-purchase", suggest_purchase)
     group.write("POST /households/:household/shopping-list", make_shopping_list)
   })
 }
 
-data Facts { recipes: List<Recipe>, kitchen: Kitchen }
+// A question holds the catalog in memory, and keeps a core busy. So only a few are worked on at
+// once, and other routes stay quick however many are waiting.
+pub locked port Turns = Semaphore
+pub fn new_turns() -> Semaphore { Semaphore.new(4) }
+
+fn in_turn<R>(work: fn() -> R fails error.Error) -> R {
+  semaphore.with_permit(Turns, work) catch tasks.CancelReason(_) {
+    fail error.unavailable("too many questions are waiting")
+  }
+}
+
+data Facts {
+  recipes: List<Recipe>,
+  units: List<Unit>,
+  ingredients: List<Ingredient>,
+  replacements: List<Replacement>,
+  stock: List<Portion>,
+}
+
+fn Facts.kitchen(self) -> Kitchen {
+  Kitchen(Measures(@units, @ingredients), @replacements, @stock)
+}
 
 fn read_facts(member: Member, rows: sql.Rows<access.Recipes>) -> Facts {
   db.snapshot(tx => {
@@ -37,10 +60,13 @@ fn read_facts(member: Member, rows: sql.Rows<access.Recipes>) -> Facts {
       for line in recipe.ingredients { named.add(line.ingredient) }
     }
 
-    measures = Measures(units.load(edit tx), ingredients.load(edit tx))
-    kitchen =
-      Kitchen(measures, replacements.load(edit tx, named.keys()), pantry.load(member, edit tx))
-    Facts { recipes: found, kitchen }
+    Facts {
+      recipes: found,
+      units: units.load(edit tx),
+      ingredients: ingredients.load(edit tx),
+      replacements: replacements.load(edit tx, named.keys()),
+      stock: pantry.load(member, edit tx),
+    }
   })
 }
 
@@ -51,13 +77,17 @@ data Paging is http.Query { after: Int? = none, limit: PageSize = 100 }
 fn list_dinners(member: Member, request: http.Request, tonight: Tonight, paging: Paging) -> Menu {
   var rows = access.recipes()
   if paging.after is some(id) { rows = rows.where("id > {id}") }
-  facts = read_facts(member, rows)
-  request.compute(() => advice.menu(facts.kitchen, facts.recipes, tonight.eating, paging.limit))
+  in_turn(() => {
+    facts = read_facts(member, rows)
+    request.compute(() => advice.menu(facts.kitchen(), facts.recipes, tonight.eating, paging.limit))
+  })
 }
 
 fn suggest_purchase(member: Member, request: http.Request, tonight: Tonight) -> Suggestion {
-  facts = read_facts(member, access.recipes())
-  request.compute(() => advice.best_purchase(facts.kitchen, facts.recipes, tonight.eating))
+  in_turn(() => {
+    facts = read_facts(member, access.recipes())
+    request.compute(() => advice.best_purchase(facts.kitchen(), facts.recipes, tonight.eating))
+  })
 }
 
 data Choice { recipe_id: Int, eating: People }
@@ -67,12 +97,14 @@ data Chosen is Json { meals: Choices }
 // It's a POST for the sake of its body, and saves nothing.
 fn make_shopping_list(member: Member, request: http.Request, chosen: Chosen) -> ShoppingList {
   ids = chosen.meals.map(choice => choice.recipe_id)
-  facts = read_facts(member, access.recipes().where("id = any({ids})"))
-  meals = List.filled_by(ids.size, at => {
-    found = facts.recipes.find_where(recipe => recipe.id == ids[at])
-    position = error.check_field("meals[{at}].recipe_id", found, "isn't a published recipe")
-    Meal { recipe: facts.recipes[position], eating: chosen.meals[at].eating }
-  })
+  in_turn(() => {
+    facts = read_facts(member, access.recipes().where("id = any({ids})"))
+    meals = List.filled_by(ids.size, at => {
+      found = facts.recipes.find_where(recipe => recipe.id == ids[at])
+      position = error.check_field("meals[{at}].recipe_id", found, "isn't a published recipe")
+      Meal { recipe: facts.recipes[position], eating: chosen.meals[at].eating }
+    })
 
-  request.compute(() => advice.shopping_list(facts.kitchen, meals))
+    request.compute(() => advice.shopping_list(facts.kitchen(), meals))
+  })
 }

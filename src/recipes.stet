@@ -27,6 +27,14 @@ data LineRow is Row { recipe_id: Int, position: Int, portion: Portion }
 // Returns these recipes with their lines, in order of id.
 pub fn load(edit tx: Tx, rows: sql.Rows<access.Recipes>) -> List<Recipe> {
   headings = tx.all<Heading>("select id, title, serves from {rows} order by id")
+
+  // Other requests get their turns between batches.
+  var recipes = List<Recipe>()
+  for batch in headings.chunks(500) { recipes.append(with_lines(edit tx, batch)) }
+  recipes
+}
+
+fn with_lines(edit tx: Tx, headings: [Heading]) -> List<Recipe> {
   ids = headings.map(heading => heading.id)
   lines = tx.all<LineRow>("""
     select * from {access.recipe_lines()} where recipe_id = any({ids}) order by recipe_id, position

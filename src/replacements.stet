@@ -41,7 +41,11 @@ pub fn load(edit tx: Tx, names: [Name]) -> List<Replacement> {
   rows = tx.all<ReplacementRow>(
     "select * from {access.replacements()} where ingredient = any({names}) order by id"
   )
-  with_parts(edit tx, rows)
+
+  // Other requests get their turns between batches.
+  var replacements = List<Replacement>()
+  for batch in rows.chunks(5_000) { replacements.append(with_parts(edit tx, batch)) }
+  replacements
 }
 
 data Filter is http.Query { ingredient: Name? = none }

@@ -51,7 +51,10 @@ fn hardest_first(needs: [Need], room: [Nat]) -> List<Size> {
 type Search { room: List<Nat>, picks: List<Size> }
 
 // Meets the needs in `order`. If that's impossible, `room` is left as it was.
+// allow(deep-input): It goes one level deeper for each need, and the quotas allow 1,200.
 fn Search.meet(edit self, needs: [Need], order: [Size], edit effort: Effort) -> Fit {
+  claim terminates
+
   at = order.first() else return :found(@picks)
   var blockers = Set<Size>()
   for pick, way in needs[at] {

@@ -47,7 +47,7 @@ def fill_catalog():
         for name, rows in tables.items()
     )
     command = ["psql", "-q", "-v", "ON_ERROR_STOP=1", os.environ["DATABASE_URL"]]
-    subprocess.run(command, input=script + "analyze;\n", text=True, check=True)
+    subprocess.run(command, input=script + f"analyze {', '.join(tables)};\n", text=True, check=True)
 
 
 def household(items):
