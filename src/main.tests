@@ -426,6 +426,11 @@ test "each route keeps households apart" {
 fn set_up_editor(name: Str) -> Customer {
   var customer = set_up_household(name)
   ed = add_account("{name} editor", "editor").client
+  guest = add_account("{name} guest", "member")
+  home = add_household(ed, name)
+  let_in(ed, home, guest.client)
+  _ = ed.delete("{home}/members/{guest.id}")
+  let_in(ed, home, guest.client)
   _ = put_unit(ed, "spoon", "volume", "15")
   _ = put_ingredient(ed, "sugar", ["200 g", "1 cup"])
   _ = add_replacement(ed, "1 cup milk", "1 cup buttermilk")
