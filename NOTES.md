@@ -15,3 +15,20 @@ The spec is a short brief. These are the readings that the program takes.
 5. The suggested purchase makes possible the dinners that it promises, and no other single purchase makes more.
 6. Only a household's members see or change its pantry, and only editors change what's published.
 7. A purchase that's recorded is neither lost nor counted twice.
+
+## Other rules
+- Names of ingredients and units ignore case and outer spaces, come back in lower case, and have at most 80 characters and no slash.
+- An amount is a decimal above zero, with at most 12 digits on each side of the point. So a third of a cup is entered as 0.333, and running out of something is a `DELETE`.
+- A dinner's amounts are shown to the nearest 0.001, and never as zero. Whether it can be made is decided on the exact ones.
+- What to buy is rounded up to whole `g`, `ml` or `each`, after the meals have been added up.
+- An ingredient that's needed in two kinds which its conversion doesn't connect counts as two things: it's on a list twice, and is two purchases.
+- A line is cooked as written unless a replacement is needed, for that line or to free its stock for another. Older replacements are tried first.
+- A shopping list never has more of anything than the recipes lack as written.
+- The best purchase is the least amount that allows each of its dinners. A tie goes to the ingredient whose name sorts first.
+- Asking a question or cooking takes nothing out of the pantry. Members record what's left.
+- Units and ingredients can be corrected but not deleted. A unit keeps its kind, and `g`, `ml` and `each` can't be changed. A correction applies at once to every recipe and pantry.
+- A household has one open invitation at most. It ends when it's used or replaced, or when anyone leaves or is removed. An owner can't leave, and a household can't be deleted.
+- Someone outside a household gets 404 for it, even an admin. An admin can, however, issue a token for any account.
+- Quotas, which give 409 `full`: 500 units, 5,000 ingredients, 5,000 recipes, 5 replacements for an ingredient, 20 households for an owner, 50 members, and 20,000 items in a pantry.
+- Sizes, which give 400: 1,000 people, 40 lines in a recipe, 4 parts in a replacement, 30 meals on a list, and 1,200 items in a purchase.
+- A server works on four questions at once. The rest wait, and a question that isn't answered in two minutes gets a 5xx.
