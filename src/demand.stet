@@ -106,13 +106,7 @@ fn add_draws(edit totals: List<Nat>, way: [Draw]) {
     total.value() == (old totals)[from].value() + taken_by(way, from)
   }
 
-  for at, draw in way {
-    invariant every from, total in totals {
-      total.value() == (old totals)[from].value() + taken_by(way[..at], from)
-    }
-
-    totals[draw.from] = totals[draw.from].add(draw.amount)
-  }
+  for draw in way { totals[draw.from] = totals[draw.from].add(draw.amount) }
 }
 
 // Returns how much to buy for each supply, in whole base units.

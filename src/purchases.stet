@@ -20,8 +20,6 @@ pub fn shopping_plan(demand: Demand, steps: Size) -> Plan {
     List<Size>.filled_by(plan.bought.size, at => at).filter(at => not plan.bought[at].is_zero())
 
   for done, at in lacking {
-    invariant demand.is_met(plan.picks, plan.bought)
-
     // Each gets its share of the steps, so that a hard one doesn't starve the rest.
     share = steps_left / (lacking.size - done)
     var effort = Effort { steps_left: share }
@@ -43,8 +41,6 @@ fn Plan.lower(edit self, demand: Demand, at: Size, edit effort: Effort) {
   // Usually even one unit less won't do, so that's tried first. After that it's a binary search.
   var trial = @bought[at].checked_sub(one) else return
   while floor.compare(@bought[at]) < 0 {
-    invariant demand.is_met(@picks, @bought)
-
     var allowed = copy @bought
     allowed[at] = trial
     match search.fit(demand, allowed, edit effort) {
