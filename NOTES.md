@@ -24,7 +24,7 @@ The spec is a short brief. These are the readings that the program takes.
 - An ingredient that's needed in two kinds which its conversion doesn't connect counts as two things: it's on a list twice, and is two purchases.
 - A line is cooked as written unless a replacement is needed, for that line or to free its stock for another. Older replacements are tried first.
 - A shopping list never has more of anything than the recipes lack as written.
-- The best purchase is the least amount that allows each of its dinners. A tie goes to the ingredient whose name sorts first.
+- The best purchase is the least amount that allows each of its dinners. A tie goes to the ingredient whose name sorts first, and between two kinds of one ingredient, to weight, then volume, then count.
 - Asking a question or cooking takes nothing out of the pantry. Members record what's left.
 - Units and ingredients can be corrected but not deleted. A unit keeps its kind, and `g`, `ml` and `each` can't be changed. A correction applies at once to every recipe and pantry.
 - A household has one open invitation at most. It ends when it's used or replaced, or when anyone leaves or is removed. An owner can't leave, and a household can't be deleted.

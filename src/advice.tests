@@ -11,6 +11,9 @@ fn kitchen_with(stock: Str) -> Kitchen {
     ("250 ml buttermilk", "235 ml milk, 15 ml lemon"),
     ("100 ml milk", "50 ml cream, 50 ml water"),
     ("1 cup flour", "100 g oats"),
+    ("100 g butter", "80 g oil"),
+    ("50 g butter", "45 g lard, 5 ml water"),
+    ("10 g butter", "11 g margarine"),
   ].map(((replaces, parts)) => Replacement {
     id: 1,
     replaces: portion(replaces),
@@ -52,6 +55,20 @@ test "a line that's in stock is replaced if another line needs that stock" {
 test "a recipe is cooked as it's written if it can be" {
   stock = "250 ml buttermilk, 235 ml milk, 15 ml lemon"
   expect cook("250 ml buttermilk", stock) == "250 ml buttermilk"
+}
+
+test "the cook is told the oldest replacement that's in stock, in its own proportions" {
+  butter = "200 g butter"
+  expect cook(butter, "160 g oil, 180 g lard, 20 ml water, 220 g margarine") == "160 g oil"
+  expect cook(butter, "159 g oil, 180 g lard, 20 ml water, 220 g margarine")
+    == "180 g lard, 20 ml water"
+  expect cook(butter, "159 g oil, 180 g lard, 19 ml water, 220 g margarine") == "220 g margarine"
+  expect cook(butter, "159 g oil, 180 g lard, 19 ml water, 219 g margarine") is none
+}
+
+test "two lines of one ingredient can take different replacements" {
+  expect cook("100 g butter, 200 g butter", "160 g oil, 110 g margarine")
+    == "110 g margarine, 160 g oil"
 }
 
 test "a line is replaced whole, and a replacement's parts aren't replaced" {
@@ -149,6 +166,18 @@ test "the best purchase may be a replacement's part, and is enough for each dinn
   expect found.buy == portion("26 ml lemon")
   expect found.new_dinners.map(one => one.recipe_id) == [1, 2]
   expect best_purchase(kitchen_with("999 ml milk"), recipes[2..], 4).buy is none
+}
+
+test "a tie goes to the first name, and then to weight, volume and count in that order" {
+  for (first, second) in [
+    ("1 each rice", "1 g sugar"),
+    ("9 g sugar", "1 ml sugar"),
+    ("9 ml sugar", "1 each sugar"),
+  ] {
+    recipes = [recipe(1, 4, first), recipe(2, 4, second)]
+    expect best_purchase(kitchen_with(""), recipes, 4).buy == portion(first)
+    expect best_purchase(kitchen_with(""), recipes.reversed(), 4).buy == portion(first)
+  }
 }
 
 test "a search that's cut short is reported by the list and by the suggestion" {

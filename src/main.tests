@@ -322,6 +322,26 @@ test "a household is told what it can cook, a page at a time" {
   })
 }
 
+test "older replacements are tried first, and the next takes over when one is withdrawn" {
+  with_server(() => {
+    (ed, ann) = (editor_with_basics(), add_account("ann", "member").client)
+    expect ed.post("/recipes", recipe_body("Lassi", 1, "1 cup buttermilk")).status() == 201
+
+    // Neither the names nor the amounts are in the order of age.
+    published = ["200 ml milk", "300 g sugar", "2 each egg"]
+    ids = published.map(parts => add_replacement(ed, "1 cup buttermilk", parts).int_at("id"))
+    home = add_household(ann)
+    _ = buy(ann, home, published.join(", "))
+    for at, parts in published {
+      menu = ann.get("{home}/dinners?eating=1")
+      expect portions_at(menu, "dinners.0.ingredients.0.replaced_by") == parts
+      expect ed.delete("/replacements/{ids[at]}").status() == 204
+    }
+
+    expect ann.get("{home}/dinners?eating=1").int_at("dinners.size") == 0
+  })
+}
+
 fn ask_for_list(client: TestClient, home: Str) -> Reply {
   meals = `[{"recipe_id":1,"eating":3},{"recipe_id":2,"eating":2},{"recipe_id":1,"eating":1}]`
   client.post("{home}/shopping-list", "\{\"meals\":{meals}}")

@@ -111,7 +111,7 @@ fn plenty(demand: Demand, at: Size) -> Nat {
 pub data Best { purchase: Purchase, meals: List<Size> }
 
 // Returns the purchase that helps the most meals, with enough for whichever of them takes most.
-// A tie goes to the ingredient whose name comes first.
+// A tie goes to the ingredient whose name comes first, and then to the kind that does.
 pub fn best_of(meals: [Remedies]) -> Best? {
   var tallies = Map<Shelf, Best>()
   for at, meal in meals {
