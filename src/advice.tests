@@ -1,5 +1,7 @@
+import random
 import ./kitchen { Replacement }
 import ./measures { Portion }
+import ./model { Model, one_unit_less, random_model, random_people }
 import ./samples { portion, portions, usual_measures, written }
 
 fn recipe(id: Int, serves: People, lines: Str) -> Recipe {
@@ -187,4 +189,67 @@ test "a search that's cut short is reported by the list and by the suggestion" {
 
   // The cream covers 19 lines, and the other 21 take 42 ml.
   expect not list.is_least and written(list.buy) == "1 ml milk"
+}
+
+// ## Against a model of the whole kitchen
+// Few of these catalogs need a second replacement or have a tie, so each seed makes several.
+const catalogs_for_a_seed = 10
+
+fn possible(model: Model, eating: People) -> List<Recipe> {
+  model.recipes.filter(recipe => model.can_cook([Meal { recipe, eating }]))
+}
+
+test "a menu has just the dinners that the model can cook, and says how" (seed: u64) {
+  var rng = random.new(seed)
+  for _ in 0..catalogs_for_a_seed {
+    (model, eating) = (random_model(edit rng), random_people(edit rng))
+    found = menu(model.kitchen(), model.recipes, eating, 10)
+    expected = possible(model, eating)
+    expect found.undecided.is_empty() and found.dinners.size == expected.size
+    for at, recipe in expected {
+      expect model.agrees_with([found.dinners[at]], [Meal { recipe, eating }])
+    }
+  }
+}
+
+test "the model can cook a list's meals once it's bought, and not with a unit less" (seed: u64) {
+  var rng = random.new(seed)
+  for _ in 0..catalogs_for_a_seed {
+    model = random_model(edit rng)
+    meals = model.random_meals(edit rng)
+    list = shopping_list(model.kitchen(), meals)
+    expect list.is_least and model.after_buying(list.buy).agrees_with(list.meals, meals)
+    expect Set.of(list.buy.map(item => (item.ingredient, item.unit))).size == list.buy.size
+
+    named = Set.of(meals.flat_map(meal => meal.recipe.ingredients.map(line => line.ingredient)))
+    for at, item in list.buy {
+      expect named.has(item.ingredient)
+      expect model.plenty_of_each().any(sold => Portion { ..sold, amount: item.amount } == item)
+      less = list.buy[..at] + one_unit_less(item) + list.buy[at + 1..]
+      expect not model.after_buying(less).can_cook(meals)
+    }
+  }
+}
+
+fn new_dinners(model: Model, eating: People, bought: [Portion]) -> List<Listed> {
+  before = possible(model, eating)
+  possible(model.after_buying(bought), eating).filter(one => not before.has(one)).map(listed)
+}
+
+test "the best purchase is the model's, in the least amount that keeps its promise" (seed: u64) {
+  var rng = random.new(seed)
+  for _ in 0..catalogs_for_a_seed {
+    (model, eating) = (random_model(edit rng), random_people(edit rng))
+    found = best_purchase(model.kitchen(), model.recipes, eating)
+    rivals = model.plenty_of_each()
+    best =
+      rivals.min_by(rival => -new_dinners(model, eating, [rival]).size) else panic("some are sold")
+    expect found.undecided.is_empty() and found.new_dinners == new_dinners(model, eating, [best])
+    expect (found.buy is none) == found.new_dinners.is_empty()
+    if found.buy is some(buy) {
+      expect buy == Portion { ..best, amount: buy.amount }
+      expect new_dinners(model, eating, [buy]) == found.new_dinners
+      expect new_dinners(model, eating, one_unit_less(buy)).size < found.new_dinners.size
+    }
+  }
 }

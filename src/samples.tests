@@ -4,7 +4,7 @@ import ./measures { Ingredient, Measures, Portion, Quantity, Unit }
 import ./name { Name }
 
 pub fn named(text: Str) -> Name { Name.read(text) else panic("that isn't a name") }
-fn amount_of(text: Str) -> Amount { Amount.read(text) else panic("that isn't an amount") }
+pub fn amount_of(text: Str) -> Amount { Amount.read(text) else panic("that isn't an amount") }
 
 // Reads a text such as "1 cup".
 pub fn quantity(text: Str) -> Quantity {

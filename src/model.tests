@@ -1,0 +1,241 @@
+// A slow model of the whole service, from what's published to what a reply says. It has its own
+// arithmetic, and shares no code with the program but the records and an amount's text.
+import random
+import ./amount { Amount }
+import ./kitchen { Dinner, Kitchen, Line, Meal, People, Recipe, Replacement }
+import ./measures { Ingredient, Kind, Measures, Portion, Quantity, Unit }
+import ./name { Name }
+import ./samples { amount_of, named }
+
+// In lowest terms.
+data Exact { top: Int, bottom: Int }
+
+fn exact(top: Int, bottom: Int = 1) -> Exact {
+  common = top.gcd(bottom)
+  Exact { top: top / common, bottom: bottom / common }
+}
+
+fn Exact.times(self, other: Exact) -> Exact { exact(@top * other.top, @bottom * other.bottom) }
+fn Exact.over(self, other: Exact) -> Exact { exact(@top * other.bottom, @bottom * other.top) }
+
+fn Exact.plus(self, other: Exact) -> Exact {
+  common = @bottom.gcd(other.bottom)
+  exact(
+    @top * (other.bottom / common) + other.top * (@bottom / common),
+    @bottom / common * other.bottom,
+  )
+}
+
+fn value_of(amount: Amount) -> Exact {
+  text = amount.text()
+  digits = text.replace(".", "").to_int() else panic("these amounts are small")
+  exact(digits, 10.pow((text.cut('.').1 else "").size))
+}
+
+fn shown(portion: Portion, factor: Exact) -> Portion {
+  Exact { top, bottom } = value_of(portion.amount).times(factor)
+  thousandths = max((2_000 * top + bottom) / (2 * bottom), 1)
+  Portion {
+    ..portion,
+    amount: amount_of("{thousandths / 1_000}.{(thousandths % 1_000).zero_pad(3)}"),
+  }
+}
+
+pub data Model {
+  units: List<Unit>,
+  ingredients: List<Ingredient>,
+  replacements: List<Replacement>,
+  recipes: List<Recipe>,
+  stock: List<Portion>,
+}
+
+pub fn Model.kitchen(self) -> Kitchen {
+  Kitchen(Measures(@units, @ingredients), @replacements, @stock)
+}
+
+// `kind` is none for all that the ingredient's conversion connects, which is counted in multiples
+// of that conversion.
+data Thing { ingredient: Name, kind: Kind? }
+data Some { thing: Thing, size: Exact }
+
+fn Model.unit(self, name: Name) -> Unit {
+  @units.first_where(unit => unit.name == name) else panic("every unit is published")
+}
+
+fn Model.conversion(self, name: Name) -> List<Quantity> {
+  @ingredients.first_where(one => one.name == name)?.conversion else []
+}
+
+fn Model.weigh(self, portion: Portion, factor: Exact = exact(1)) -> Some {
+  Portion { ingredient, amount, unit } = portion
+  size = value_of(amount).times(value_of(@unit(unit).size)).times(factor)
+  for same in @conversion(ingredient) {
+    if @unit(same.unit).kind != @unit(unit).kind { continue }
+    whole = value_of(same.amount).times(value_of(@unit(same.unit).size))
+    return Some { thing: Thing { ingredient, kind: none }, size: size.over(whole) }
+  }
+
+  Some { thing: Thing { ingredient, kind: @unit(unit).kind }, size }
+}
+
+// One way to cook a line: what the cook is told, and what that takes.
+data Option { told: Line, takes: List<Some> }
+
+// The line as it's written comes first, and then its replacements from the oldest.
+fn Model.options(self, line: Portion, scale: Exact) -> List<Option> {
+  Portion { ingredient, amount, unit } = shown(line, scale)
+  wanted = @weigh(line, scale)
+  var options: List<Option> = [Option { told: Line { ingredient, amount, unit }, takes: [wanted] }]
+  for replacement in @replacements {
+    replaced = @weigh(replacement.replaces)
+    if replaced.thing != wanted.thing { continue }
+    batches = wanted.size.over(replaced.size)
+    replaced_by = replacement.parts.map(part => shown(part, batches))
+    options.push(Option {
+      told: Line { ingredient, amount, unit, replaced_by },
+      takes: replacement.parts.map(part => @weigh(part, batches)),
+    })
+  }
+
+  options
+}
+
+fn Model.lines(self, meals: [Meal]) -> List<List<Option>> {
+  meals.flat_map(meal => {
+    meal.recipe.ingredients.map(line => @options(line, exact(meal.eating, meal.recipe.serves)))
+  })
+}
+
+// Returns every choice of an option for each line that the stock is enough for.
+fn Model.choices(self, lines: [List<Option>]) -> List<List<Size>> {
+  held = @stock.map(portion => @weigh(portion))
+  var choices: List<List<Size>> = [[]]
+  for options in lines {
+    choices = choices
+      .flat_map(picks => List.filled_by(options.size, pick => picks + [pick]))
+      .filter(picks => {
+        taken = List.filled_by(picks.size, at => lines[at][picks[at]].takes).flat_map(all => all)
+        taken.all(one => {
+          (used, there) = (total(taken, one.thing), total(held, one.thing))
+          i128(used.top) * there.bottom <= i128(there.top) * used.bottom
+        })
+      })
+  }
+
+  choices
+}
+
+fn total(all: [Some], thing: Thing) -> Exact {
+  var sum = exact(0)
+  for one in all {
+    if one.thing == thing { sum = sum.plus(one.size) }
+  }
+
+  sum
+}
+
+pub fn Model.can_cook(self, meals: [Meal]) -> Bool { not @choices(@lines(meals)).is_empty() }
+
+// The dinners are these meals, cooked in a way that the stock allows. No line could go back to how
+// it's written, or to an older replacement.
+pub fn Model.agrees_with(self, dinners: [Dinner], meals: [Meal]) -> Bool {
+  headings = dinners.map(one => (one.recipe_id, one.title, one.eating, one.ingredients.size))
+  expect headings == meals.map(meal => {
+    (meal.recipe.id, meal.recipe.title, meal.eating, meal.recipe.ingredients.size)
+  })
+
+  (lines, told) = (@lines(meals), dinners.flat_map(dinner => dinner.ingredients))
+  choices = @choices(lines)
+  choices.any(picks => {
+    List.filled_by(picks.size, at => lines[at][picks[at]].told) == told
+      and not choices.any(other => other < picks and differences(other, picks) == 1)
+  })
+}
+
+fn differences(first: [Size], second: [Size]) -> Size {
+  List.filled_by(first.size, at => first[at] != second[at]).count(differs => differs)
+}
+
+pub fn Model.after_buying(self, portions: [Portion]) -> Model {
+  Model { ..self, stock: @stock + portions }
+}
+
+// Returns more than enough of each thing that can be bought, in the unit that it's bought by. They
+// come in the order that breaks a tie.
+pub fn Model.plenty_of_each(self) -> List<Portion> {
+  @ingredients.sorted_by(one => one.name).flat_map(ingredient => {
+    kinds = ingredient.conversion.map(same => @unit(same.unit).kind)
+    Kind.all.filter(kind => (kinds.find(kind) else 0) == 0).map(kind => {
+      Portion {
+        ingredient: ingredient.name,
+        amount: amount_of("99999"),
+        unit: named(kind.base_unit),
+      }
+    })
+  })
+}
+
+// Returns nothing, if it was the last unit.
+pub fn one_unit_less(portion: Portion) -> List<Portion> {
+  units = portion.amount.text().to_int() else panic("what's bought is a whole number")
+  if units == 1 { [] } else { [Portion { ..portion, amount: amount_of("{units - 1}") }] }
+}
+
+// ## Made-up catalogs
+// They have few foods and small amounts, so that lines compete and often fit exactly.
+
+const foods: List<Text> = ["rye", "egg", "oil"]
+const amounts: List<Text> = ["0.5", "1", "1", "1.5", "2", "3", "4"]
+
+fn one_of<T: Copy>(edit rng: random.Rng, all: [T]) -> T { all[rng.below(all.size)] }
+
+fn random_portions(edit rng: random.Rng, units: [Unit], count: Size) -> List<Portion> {
+  List.filled_by(count, _ => Portion {
+    ingredient: named(one_of(edit rng, foods)),
+    amount: amount_of(one_of(edit rng, amounts)),
+    unit: one_of(edit rng, units).name,
+  })
+}
+
+pub fn random_people(edit rng: random.Rng) -> People { People(1 + rng.below(4)) }
+
+pub fn random_model(edit rng: random.Rng) -> Model {
+  units = Kind.all.flat_map(kind => [
+    Unit { name: named(kind.base_unit), kind, size: amount_of("1") },
+    Unit { name: named("{kind.name} unit"), kind, size: amount_of(one_of(edit rng, amounts)) },
+  ])
+
+  ingredients = foods.map(food => {
+    var kinds = copy Kind.all[..]
+    rng.shuffle(edit kinds)
+    conversion = kinds[..one_of(edit rng, [0, 2, 3, 3])].map(kind => Quantity {
+      amount: amount_of(one_of(edit rng, amounts)),
+      unit: one_of(edit rng, units.filter(unit => unit.kind == kind)).name,
+    })
+
+    Ingredient { name: named(food), conversion }
+  })
+
+  replacements = List.filled_by(rng.below(6), at => Replacement {
+    id: at + 1,
+    replaces: random_portions(edit rng, units, 1)[0],
+    parts: random_portions(edit rng, units, 1 + rng.below(2)),
+  })
+
+  recipes = List.filled_by(4, at => Recipe {
+    id: at + 1,
+    title: "Recipe {at + 1}",
+    serves: random_people(edit rng),
+    ingredients: random_portions(edit rng, units, 1 + rng.below(3)),
+  })
+
+  stock = random_portions(edit rng, units, rng.below(9))
+  Model { units, ingredients, replacements, recipes, stock }
+}
+
+// A recipe may be chosen more than once.
+pub fn Model.random_meals(self, edit rng: random.Rng) -> List<Meal> {
+  List.filled_by(1 + rng.below(3), _ => {
+    Meal { recipe: one_of(edit rng, @recipes), eating: random_people(edit rng) }
+  })
+}
