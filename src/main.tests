@@ -1,6 +1,7 @@
 // These tests run the real server beside an empty database, on a simulated network and clock.
 import json
 import keys { FakeKeys }
+import random
 import tasks
 import server/access_test { Customer }
 import server/db { Schema }
@@ -9,7 +10,9 @@ import server/scenarios {
   Reply, TestClient, anonymous, as_user, becomes_true, day, kill, start, wait,
 }
 import server/test_db
+import ./advice
 import ./measures { Portion }
+import ./model { Model, random_model, random_people }
 import ./samples { portion, portions, quantity, written }
 
 with scenarios
@@ -403,6 +406,54 @@ test "someone in two households is answered from the pantry that they ask about"
       expect ann.get("{path}/dinners?eating=2").int_at("dinners.size") == 0
       expect ann.get("{path}/best-purchase?eating=2").json_at("buy")
         == json.encode(portion(lacking))
+    }
+  })
+}
+
+// Each ingredient is first given another conversion, so that the real one is a correction.
+fn publish(ed: TestClient, model: Model) {
+  for unit in model.units {
+    if unit.name.text() == unit.kind.base_unit { continue }
+    expect put_unit(ed, unit.name.text(), unit.kind.name, unit.size.text()) == 204
+  }
+
+  for ingredient in model.ingredients {
+    expect put_ingredient(ed, ingredient.name.text(), ["7 ml", "5 each", "3 g"]).status() == 204
+    body = json.object().put("conversion", ingredient.conversion).finish()
+    expect ed.put("/ingredients/{ingredient.name}", body).status() == 204
+  }
+
+  for one in model.replacements {
+    expect add_replacement(ed, written([one.replaces]), written(one.parts)).int_at("id") == one.id
+  }
+
+  for recipe in model.recipes {
+    body = recipe_body(recipe.title, recipe.serves, written(recipe.ingredients))
+    expect ed.post("/recipes", body).int_at("id") == recipe.id
+  }
+}
+
+// advice.tests has the model judge these answers. This shows that saving and loading loses nothing.
+test "the server answers from just what was published and recorded" (seed: u64) {
+  with_server(() => {
+    var rng = random.new(seed)
+    (model, ann) = (random_model(edit rng), add_account("ann", "member").client)
+    publish(admin(), model)
+    for _ in 0..3 {
+      stocked = Model { ..model, stock: model.random_stock(edit rng) }
+      (home, kitchen) = (add_household(ann), stocked.kitchen())
+      expect buy(ann, home, written(stocked.stock)).status() == 204
+
+      eating = random_people(edit rng)
+      expect ann.get("{home}/dinners?eating={eating}").body
+        == json.encode(advice.menu(kitchen, model.recipes, eating, 100))
+      expect ann.get("{home}/best-purchase?eating={eating}").body
+        == json.encode(advice.best_purchase(kitchen, model.recipes, eating))
+
+      meals = model.random_meals(edit rng)
+      chosen = meals.map(meal => "\{\"recipe_id\":{meal.recipe.id},\"eating\":{meal.eating}}")
+      expect ann.post("{home}/shopping-list", "\{\"meals\":[{chosen.join(",")}]}").body
+        == json.encode(advice.shopping_list(kitchen, meals))
     }
   })
 }

@@ -202,7 +202,7 @@ pub fn random_people(edit rng: random.Rng) -> People { People(1 + rng.below(4)) 
 pub fn random_model(edit rng: random.Rng) -> Model {
   units = Kind.all.flat_map(kind => [
     Unit { name: named(kind.base_unit), kind, size: amount_of("1") },
-    Unit { name: named("{kind.name} unit"), kind, size: amount_of(one_of(edit rng, amounts)) },
+    Unit { name: named("{kind.name}-unit"), kind, size: amount_of(one_of(edit rng, amounts)) },
   ])
 
   ingredients = foods.map(food => {
@@ -229,8 +229,12 @@ pub fn random_model(edit rng: random.Rng) -> Model {
     ingredients: random_portions(edit rng, units, 1 + rng.below(3)),
   })
 
-  stock = random_portions(edit rng, units, rng.below(9))
-  Model { units, ingredients, replacements, recipes, stock }
+  catalog = Model { units, ingredients, replacements, recipes, stock: [] }
+  catalog.after_buying(catalog.random_stock(edit rng))
+}
+
+pub fn Model.random_stock(self, edit rng: random.Rng) -> List<Portion> {
+  random_portions(edit rng, @units, rng.below(9))
 }
 
 // A recipe may be chosen more than once.
