@@ -10,6 +10,7 @@ import server/scenarios {
   Reply, TestClient, anonymous, as_user, becomes_true, day, kill, start, wait,
 }
 import server/test_db
+import server/two_worlds
 import ./advice
 import ./measures { Portion }
 import ./model { Model, random_model, random_people }
@@ -462,6 +463,32 @@ fn with_catalog(scene: fn()) {
   with_server(() => {
     _ = editor_with_recipes()
     scene()
+  })
+}
+
+// The test below knows a leak by a customer's name, and these answers have none. So this compares
+// all that outsiders are sent when Ann's pantry has something in it, and when it doesn't.
+test "nothing that an outsider is sent depends on a household's pantry" {
+  set_time_limit(5m)
+  two_worlds.run(with_catalog, worlds => {
+    // Bo is as close as an outsider gets: an admin, who used to live with Ann.
+    (ann, bo) = (add_account("ann", "member").client, add_account("bo", "admin"))
+    (home, next_door) = (add_household(ann), add_household(bo.client, "Next door"))
+    let_in(ann, home, bo.client)
+    expect ann.delete("{home}/members/{bo.id}").status() == 204
+    _ = buy(bo.client, next_door, "40 g sugar")
+
+    stock = "1 kg flour, 1000 ml milk, 100 ml lemon, 1 kg sugar"
+    _ = worlds.secretly(owner: ann, outsiders: [bo.client], () => buy(ann, home, stock))
+
+    // Ann asks first, in case her answer is kept for the next caller.
+    for client in [ann, bo.client] {
+      for path in [home, next_door] {
+        _ = client.get("{path}/dinners?eating=2")
+        _ = client.get("{path}/best-purchase?eating=2")
+        _ = ask_for_list(client, path)
+      }
+    }
   })
 }
 
