@@ -16,22 +16,29 @@ pub fn shopping_plan(demand: Demand, steps: Size) -> Plan {
 
   picks = demand.as_written()
   var plan = Plan { picks, bought: demand.shortfall(picks) }, steps_left: Int = steps
-  lacking =
+  var open =
     List<Size>.filled_by(plan.bought.size, at => at).filter(at => not plan.bought[at].is_zero())
 
-  for done, at in lacking {
-    // Each gets its share of the steps, so that a hard one doesn't starve the rest.
-    share = steps_left / (lacking.size - done)
-    var effort = Effort { steps_left: share }
-    plan.lower(demand, at, edit effort)
-    steps_left -= share - effort.steps_left
+  // Each gets its share of the steps, so that a hard one doesn't starve the rest. Most need far
+  // less, so the hard ones then get another try with what's left.
+  for _ in 0..2 {
+    var still_open = List<Size>()
+    for done, at in open {
+      share = steps_left / (open.size - done)
+      var effort = Effort { steps_left: share }
+      if not plan.lower(demand, at, edit effort) { still_open.push(at) }
+      steps_left -= share - effort.steps_left
+    }
+
+    open = still_open
   }
 
-  plan
+  Plan { ..plan, is_least: open.is_empty() }
 }
 
-// Lowers what's bought for one supply as far as it can go, without raising anything else.
-fn Plan.lower(edit self, demand: Demand, at: Size, edit effort: Effort) {
+// Lowers what's bought for one supply as far as it can go, without raising anything else. Returns
+// false if it ran out of steps, and then less might have done.
+fn Plan.lower(edit self, demand: Demand, at: Size, edit effort: Effort) -> Bool {
   proved require demand.is_met(@picks, @bought)
   claim demand.is_met(@picks, @bought)
 
@@ -39,7 +46,7 @@ fn Plan.lower(edit self, demand: Demand, at: Size, edit effort: Effort) {
   var floor = Nat.zero()  // Anything less is known not to do.
 
   // Usually even one unit less won't do, so that's tried first. After that it's a binary search.
-  var trial = @bought[at].checked_sub(one) else return
+  var trial = @bought[at].checked_sub(one) else return true
   while floor.compare(@bought[at]) < 0 {
     var allowed = copy @bought
     allowed[at] = trial
@@ -49,14 +56,13 @@ fn Plan.lower(edit self, demand: Demand, at: Size, edit effort: Effort) {
         @picks = picks
       }
       :impossible(_) => floor = trial.add(one)
-      :undecided => {
-        @is_least = false
-        return
-      }
+      :undecided => return false
     }
 
     trial = floor.add(@bought[at]).shr(1)
   }
+
+  true
 }
 
 // `amount` is in whole base units.
@@ -81,9 +87,8 @@ pub fn remedies(demand: Demand, edit effort: Effort) -> Remedies {
     match search.fit(demand, allowed, edit effort) {
       :found(picks) => {
         var plan = Plan { bought: demand.shortfall(picks), picks }
-        plan.lower(demand, at, edit effort)
+        if not plan.lower(demand, at, edit effort) { found.is_complete = false }
         found.purchases.push(Purchase { shelf: demand.supplies[at].shelf, amount: plan.bought[at] })
-        if not plan.is_least { found.is_complete = false }
       }
       :impossible(_) => {}
       :undecided => found.is_complete = false

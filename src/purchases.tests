@@ -1,5 +1,5 @@
 import random
-import ./worlds { World, random_needs, random_world, shelf_count, shelf_number, small }
+import ./worlds { Use, World, either, random_needs, random_world, shelf_count, shelf_number, small }
 
 fn after_shopping(world: World, demand: Demand, bought: [Nat]) -> World {
   var after = copy world
@@ -10,6 +10,12 @@ fn after_shopping(world: World, demand: Demand, bought: [Nat]) -> World {
   after
 }
 
+fn is_least(after: World, demand: Demand, bought: [Nat]) -> Bool {
+  every at, supply in demand.supplies {
+    bought[at].is_zero() or not after.after_buying(shelf_number(supply.shelf), -1).is_possible()
+  }
+}
+
 test "a shopping plan is enough, and one unit less of anything isn't" (seed: u64) {
   world = random_world(seed)
   demand = world.demand()
@@ -18,18 +24,24 @@ test "a shopping plan is enough, and one unit less of anything isn't" (seed: u64
   expect plan.is_least and after.allows(plan.picks)
   expect not after.has_needless_replacement(plan.picks)
   expect plan.bought.all(amount => amount.is_zero()) == world.is_possible()
-  for at, supply in demand.supplies {
-    if plan.bought[at].is_zero() { continue }
-    expect not after.after_buying(shelf_number(supply.shelf), -1).is_possible()
-  }
+  expect is_least(after, demand, plan.bought)
 }
 
 test "a shopping plan is enough even if its search is cut short" (seed: u64, steps: u8) {
   world = random_world(seed)
   demand = world.demand()
   plan = shopping_plan(demand, steps)
-  expect after_shopping(world, demand, plan.bought).allows(plan.picks)
-  expect not plan.is_least or plan == shopping_plan(demand, 1_000_000)
+  after = after_shopping(world, demand, plan.bought)
+  expect after.allows(plan.picks) and not after.has_needless_replacement(plan.picks)
+  expect not plan.is_least or is_least(after, demand, plan.bought)
+}
+
+test "a hard amount gets the steps that the easy ones didn't need" {
+  // Even amounts can't fill the first two stocks, and the other 30 are simply missing.
+  hard = List.filled(12, either(0, 1, 2))
+  easy = List<List<List<Use>>>.filled_by(30, at => [[Use { shelf: 2 + at, thirds: 3 }]])
+  world = World { stock: [13, 11], needs: hard + easy }
+  expect shopping_plan(world.demand(), 30_000).is_least
 }
 
 fn newly_possible(meals: [World], shelf: Size, units: Int) -> List<Size> {

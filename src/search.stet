@@ -16,8 +16,8 @@ pub fn fit(demand: Demand, bought: [Nat], edit effort: Effort) -> Fit {
   claim if result is :found(picks) { demand.is_met(picks, bought) }
 
   room = List.filled_by(bought.size, at => demand.supplies[at].after_buying(bought[at]))
-  order = hardest_first(demand.needs, room)
-  effort.steps_left -= room.size + demand.needs.sum(need => need.sum(way => way.size))
+  effort.steps_left -= room.size
+  order = hardest_first(demand.needs, room, edit effort)
 
   var search = Search { room, picks: demand.as_written() }
   outcome = search.meet(demand.needs, order, edit effort)
@@ -36,15 +36,42 @@ fn is_enough(demand: Demand, picks: [Size], bought: [Nat]) -> Bool {
   every at in 0..missing.size { missing[at].compare(bought[at]) <= 0 }
 }
 
-// Needs with no choice come first, so that a dead end is met early. The needs of one ingredient are
-// kept together, so that backing up among them has little else to redo.
-fn hardest_first(needs: [Need], room: [Nat]) -> List<Size> {
-  keys = needs.map(need => {
-    choices = need.count(way => way.all(draw => draw.amount.compare(room[draw.from]) <= 0))
-    (min(choices, 2), need[0][0].from)
+// Needs with no choice come first, so that a dead end is met early. Then come the ingredients with
+// the most needs, each with its largest first. The needs of one ingredient are kept together, so
+// that backing up among them has little else to redo.
+fn hardest_first(needs: [Need], room: [Nat], edit effort: Effort) -> List<Size> {
+  var order = List<Size>(), open = List<Size>.filled_by(needs.size, at => at)
+  var trial = Search { room: copy room, picks: [] }
+
+  // What one need has to take may leave another with no choice.
+  while effort.steps_left > 0 {
+    var still_open = List<Size>()
+    for done, at in open {
+      effort.steps_left -= needs[at].sum(way => way.size)
+      if needs[at].count(way => trial.has_room_for(way)) > 1 {
+        still_open.push(at)
+        continue
+      }
+
+      order.push(at)
+      if not needs[at].any(way => trial.draw_all(way) is none) {
+        return order + still_open + open[done + 1..]
+      }
+    }
+
+    if still_open.size == open.size { break }
+    open = still_open
+  }
+
+  var counts = List.filled(room.size, 0)
+  for at in open { counts[needs[at][0][0].from] += 1 }
+  open.sort_with((first, second) => {
+    (a, b) = (needs[first][0][0], needs[second][0][0])
+    if a.from == b.from { return a.amount.compare(b.amount) > 0 }
+    (-counts[a.from], a.from) < (-counts[b.from], b.from)
   })
 
-  List<Size>.filled_by(needs.size, at => at).sorted_by(at => keys[at])
+  order + open
 }
 
 // `room` is what's left of each supply after the ways that are picked so far.
@@ -77,6 +104,10 @@ fn Search.meet(edit self, needs: [Need], order: [Size], edit effort: Effort) -> 
   }
 
   :impossible(blockers)
+}
+
+fn Search.has_room_for(self, way: [Draw]) -> Bool {
+  way.all(draw => draw.amount.compare(@room[draw.from]) <= 0)
 }
 
 // Takes all of a way's draws, or else takes nothing and returns the supply that ran out.

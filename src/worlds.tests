@@ -12,6 +12,10 @@ pub const shelf_count = 4
 pub data Use { shelf: Size, thirds: Size }
 pub data World { stock: List<Size>, needs: List<List<List<Use>>> }
 
+pub fn either(first: Size, second: Size, thirds: Size) -> List<List<Use>> {
+  [[Use { shelf: first, thirds }], [Use { shelf: second, thirds }]]
+}
+
 pub fn random_needs(edit rng: random.Rng, most: Size) -> List<List<List<Use>>> {
   List.filled_by(1 + rng.below(most), _ => List.filled_by(1 + rng.below(3), pick => {
     parts = if pick == 0 { 1 } else { 1 + rng.below(2) }
