@@ -2,6 +2,7 @@
 
 ## Open questions about the spec
 The spec is a short brief. These are the readings that the program takes.
+- **May a long shopping list be more than the least?** Rule 4 says no, and the program can't always keep that half of it. Finding the least is a knapsack problem, and a list of 30 meals whose commonest ingredients have several replacements usually reaches the search's limit. The program then answers with `is_least: false`, and doesn't refuse. That list is still enough, and has only what its meals take, cooked as it shows. Other replacements might have needed less.
 - **Can a replacement cover part of a line?** No. A recipe's line is cooked as written, or is replaced whole by one replacement. A replacement's own parts aren't replaced in turn.
 - **What is "one purchase"?** One ingredient, in whatever amount it takes. There are no prices or packet sizes. The new dinners are alternatives for tonight, so each has to be possible, but not all together.
 - **Which shopping list, if several would do?** One that buys only what the recipes themselves name, and on which no amount could be lowered. So it may buy buttermilk where a lemon would have done.
@@ -23,6 +24,7 @@ The spec is a short brief. These are the readings that the program takes.
 - What to buy is rounded up to whole `g`, `ml` or `each`, after the meals have been added up.
 - An ingredient that's needed in two kinds which its conversion doesn't connect counts as two things: it's on a list twice, and is two purchases.
 - A line is cooked as written unless a replacement is needed, for that line or to free its stock for another. Older replacements are tried first.
+- After exactly a shopping list is bought, asking for the same meals in the same order gives an empty list, even if `is_least` was false.
 - A shopping list never has more of anything than the recipes lack as written.
 - The best purchase is the least amount that allows each of its dinners. A tie goes to the ingredient whose name sorts first, and between two kinds of one ingredient, to weight, then volume, then count.
 - Asking a question or cooking takes nothing out of the pantry. Members record what's left.

@@ -11,11 +11,19 @@ pub data Plan { picks: List<Size>, bought: List<Nat>, is_least: Bool = true }
 
 // Starts from what the recipes lack as they're written, and lowers each amount in turn as far as
 // replacements allow. No amount ever goes up, so none that's been lowered can go lower later.
+//
+// Once the plan is bought, asking again finds nothing to buy, even if steps ran out.
 pub fn shopping_plan(demand: Demand, steps: Size) -> Plan {
   claim demand.is_met(result.picks, result.bought)
 
+  (nothing, steps_for_a_look) = (demand.no_purchases(), steps / 4)
+  var total = Effort { steps_left: steps }
+  if look_for_picks(demand, nothing, steps_for_a_look, edit total) is some(picks) {
+    return Plan { picks, bought: nothing }
+  }
+
   picks = demand.as_written()
-  var plan = Plan { picks, bought: demand.shortfall(picks) }, steps_left: Int = steps
+  var plan = Plan { picks, bought: demand.shortfall(picks) }
   var open =
     List<Size>.filled_by(plan.bought.size, at => at).filter(at => not plan.bought[at].is_zero())
 
@@ -24,16 +32,49 @@ pub fn shopping_plan(demand: Demand, steps: Size) -> Plan {
   for _ in 0..2 {
     var still_open = List<Size>()
     for done, at in open {
-      share = steps_left / (open.size - done)
+      share = total.steps_left / (open.size - done)
       var effort = Effort { steps_left: share }
-      if not plan.lower(demand, at, edit effort) { still_open.push(at) }
-      steps_left -= share - effort.steps_left
+      if not plan.lower_for_good(demand, at, min(share, steps_for_a_look), edit effort) {
+        still_open.push(at)
+      }
+
+      total.steps_left -= share - effort.steps_left
     }
 
     open = still_open
   }
 
   Plan { ..plan, is_least: open.is_empty() }
+}
+
+// Searches for at most `steps`, and charges those that it took to `effort`.
+fn look_for_picks(demand: Demand, bought: [Nat], steps: Int, edit effort: Effort) -> List<Size>? {
+  claim if result is some(picks) { demand.is_met(picks, bought) }
+
+  var own = Effort { steps_left: steps }
+  outcome = search.fit(demand, bought, edit own)
+  effort.steps_left -= steps - own.steps_left
+  if outcome is :found(picks) { picks } else { none }
+}
+
+// Like `lower`, but it keeps the lower plan only if a search that starts afresh finds picks for it.
+// That's the very search that `shopping_plan` begins with when it's asked again after shopping.
+fn Plan.lower_for_good(
+  edit self,
+  demand: Demand,
+  at: Size,
+  steps_for_a_look: Int,
+  edit effort: Effort,
+) -> Bool {
+  proved require demand.is_met(@picks, @bought)
+  claim demand.is_met(@picks, @bought)
+
+  var lowered = copy self
+  is_least = lowered.lower(demand, at, edit effort)
+  if lowered.bought == @bought { return is_least }
+  if look_for_picks(demand, lowered.bought, steps_for_a_look, edit effort) is none { return false }
+  self = lowered
+  is_least
 }
 
 // Lowers what's bought for one supply as far as it can go, without raising anything else. Returns

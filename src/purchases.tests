@@ -1,5 +1,7 @@
 import random
-import ./worlds { Use, World, either, random_needs, random_world, shelf_count, shelf_number, small }
+import ./worlds {
+  Use, World, crowded_world, either, random_needs, random_world, shelf_count, shelf_number, small,
+}
 
 fn after_shopping(world: World, demand: Demand, bought: [Nat]) -> World {
   var after = copy world
@@ -34,6 +36,16 @@ test "a shopping plan is enough even if its search is cut short" (seed: u64, ste
   after = after_shopping(world, demand, plan.bought)
   expect after.allows(plan.picks) and not after.has_needless_replacement(plan.picks)
   expect not plan.is_least or is_least(after, demand, plan.bought)
+}
+
+test "once a plan is bought, asking again finds nothing to buy, however few the steps" (seed: u64) {
+  world = crowded_world(seed)
+  demand = world.demand()
+  for steps in [0, 500, 1_000, 2_000, 4_000, 8_000, 16_000] {
+    after = after_shopping(world, demand, shopping_plan(demand, steps).bought)
+    again = shopping_plan(after.demand(), steps)
+    expect again.bought.all(amount => amount.is_zero()) and again.is_least
+  }
 }
 
 test "a hard amount gets the steps that the easy ones didn't need" {

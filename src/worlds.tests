@@ -29,6 +29,16 @@ pub fn random_world(seed: u64) -> World {
   World { stock, needs: random_needs(edit rng, 6) }
 }
 
+// This has too many choices to try them all, and a search in it often runs out of steps.
+pub fn crowded_world(seed: u64) -> World {
+  var rng = random.new(seed)
+  needs = List.filled_by(24, _ => List.filled_by(3, _ => {
+    List.filled(1, Use { shelf: rng.below(6), thirds: 20 + rng.below(80) })
+  }))
+
+  World { stock: List<Size>.filled_by(6, _ => rng.below(300)), needs }
+}
+
 pub fn shelf_at(at: Size) -> Shelf { Shelf { ingredient: named("{at}"), kind: :weight } }
 
 pub fn World.demand(self) -> Demand {

@@ -82,7 +82,7 @@ def check_shopping(home, eating):
     call("POST", f"{home}/purchases", {"items": first["buy"]}, 204)
     second = call("POST", f"{home}/shopping-list", chosen)
     print(f"          {len(second['buy'])} to buy, is_least: {second['is_least']}")
-    assert second["buy"] == [] or not second["is_least"]
+    assert second["buy"] == [] and second["is_least"]
 
 
 def check_questions():
