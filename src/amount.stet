@@ -1,7 +1,7 @@
 // A positive decimal number, as people write it. JSON may send it as a number or a string, and is
 // sent a string, so that no client's parser rounds it.
 import big { Nat }
-import ./fraction { Fraction }
+import ./fraction { Fraction, Ratio }
 
 // The most digits that are read on each side of the point.
 const max_digits = 12
@@ -47,17 +47,48 @@ fn parse(text: Str) -> Amount? {
   Amount { digits, places: try Places.of(places.size) }
 }
 
+pub spec fn Amount.value(self) -> Ratio {
+  Ratio { top: @digits.value(), bottom: 10.power(@places) }
+}
+
+pub fn Amount.exact(self) -> Fraction {
+  claim result.value() == @value()
+
+  Fraction(@digits, Nat.from_u64(u64(10.pow(@places))))
+}
+
 pub fn Amount.whole(take number: Nat) -> Amount {
   require not number.is_zero()
+  claim result.value() == Ratio { top: number.value(), bottom: 1 }
 
   Amount { digits: number, places: 0 }
 }
 
-// Returns the nearest amount of three places, for a cook to read. So a trace is shown as 0.001.
-pub fn Amount.nearest(exact: Fraction) -> Amount {
-  rounded = exact.times(Fraction.of(10.pow(shown_places))).round()
-  digits = if rounded.is_zero() { Nat.from_u64(1) } else { rounded }
-  parse(Amount { digits, places: shown_places }.text()) else panic("an amount's text reads back")
+// It's within half a thousandth of `exact`, or is one thousandth in place of less.
+pub spec fn Amount.shows(self, exact: Ratio) -> Bool {
+  thousandths = @digits.value() * 10.power(max(3 - @places, 0))
+  excess = thousandths * exact.bottom - 1_000 * exact.top
+  @places <= 3 and -exact.bottom < 2 * excess and (2 * excess <= exact.bottom or thousandths == 1)
 }
 
-pub fn Amount.exact(self) -> Fraction { Fraction(@digits, Nat.from_u64(u64(10.pow(@places)))) }
+// Returns the nearest amount of three places, for a cook to read. So a trace is shown as 0.001.
+pub fn Amount.nearest(exact: Fraction) -> Amount {
+  claim result.shows(exact.value())
+
+  rounded = exact.times(Fraction.of(10.pow(shown_places))).round()
+  if rounded.is_zero() {
+    return Amount { digits: Nat.from_u64(1), places: shown_places }
+  }
+
+  var digits = copy rounded, places: Places = shown_places
+  while places > 0 {
+    invariant places <= 3 and digits.value() * 10.power(3 - places) == rounded.value()
+
+    tenth = digits.div_rem(Nat.from_u64(10)) else panic("ten isn't zero")
+    if not tenth.remainder.is_zero() { break }
+    digits = tenth.quotient
+    places -= 1
+  }
+
+  Amount { digits, places }
+}

@@ -5,24 +5,44 @@ import big { Nat }
 pub type Fraction { pub readonly numerator: Nat, pub readonly denominator: Nat }
   claim @denominator.value() > 0
 
+// A fraction's value, for claims. Its arithmetic is the schoolbook's, on numbers of any size.
+pub spec data Ratio { top: Int, bottom: Int }
+
+pub spec fn Ratio.times(self, other: Ratio) -> Ratio {
+  Ratio { top: @top * other.top, bottom: @bottom * other.bottom }
+}
+
+pub spec fn Ratio.over(self, other: Ratio) -> Ratio {
+  Ratio { top: @top * other.bottom, bottom: @bottom * other.top }
+}
+
+pub spec fn Fraction.value(self) -> Ratio {
+  Ratio { top: @numerator.value(), bottom: @denominator.value() }
+}
+
 pub fn Fraction.new(take numerator: Nat, take denominator: Nat) -> Fraction {
   require not denominator.is_zero()
+  claim result.value() == Ratio { top: numerator.value(), bottom: denominator.value() }
 
   Fraction { numerator, denominator }
 }
 
 pub fn Fraction.of(numerator: Size, denominator: Size = 1) -> Fraction {
   require denominator > 0
+  claim result.value() == Ratio { top: numerator, bottom: denominator }
 
   Fraction(Nat.from_u64(u64(numerator)), Nat.from_u64(u64(denominator)))
 }
 
 pub fn Fraction.times(self, other: Fraction) -> Fraction {
+  claim result.value() == @value().times(other.value())
+
   Fraction(@numerator.mul(other.numerator), @denominator.mul(other.denominator))
 }
 
 pub fn Fraction.over(self, other: Fraction) -> Fraction {
   require not other.numerator.is_zero()
+  claim result.value() == @value().over(other.value())
 
   Fraction(@numerator.mul(other.denominator), @denominator.mul(other.numerator))
 }
@@ -38,6 +58,9 @@ pub fn Fraction.round_up(self) -> Nat {
 
 // Rounds to the nearest whole number, and a half goes up.
 pub fn Fraction.round(self) -> Nat {
+  claim 2 * (result.value() * @denominator.value() - @numerator.value()) <= @denominator.value()
+  claim 2 * (@numerator.value() - result.value() * @denominator.value()) < @denominator.value()
+
   divide(@numerator.add(@denominator.shr(1)), @denominator).quotient
 }
 

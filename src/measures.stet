@@ -2,7 +2,7 @@
 import json { Json }
 import sql { Row }
 import ./amount { Amount }
-import ./fraction { Fraction }
+import ./fraction { Fraction, Ratio }
 import ./name { Name }
 
 pub table Kind | base_unit: Str {
@@ -32,7 +32,57 @@ pub data Measure { kind: Kind, size: Fraction }
 pub data Shelf { ingredient: Name, kind: Kind }
 pub data Shelved { shelf: Shelf, size: Fraction }
 
+// What a Measure and a Shelved are worth, for claims.
+spec data Sized { kind: Kind, size: Ratio }
+pub spec data Placed { shelf: Shelf, size: Ratio }
+
+spec fn Measure.value(self) -> Sized { Sized { kind: @kind, size: @size.value() } }
+pub spec fn Shelved.value(self) -> Placed { Placed { shelf: @shelf, size: @size.value() } }
+
+pub spec fn Placed.times(self, factor: Ratio) -> Placed {
+  Placed { shelf: @shelf, size: @size.times(factor) }
+}
+
+// The units and ingredients as editors published them. Claims go by these, and not by the tables
+// that are made from them.
+pub spec data Published { units: List<Unit>, ingredients: List<Ingredient> }
+
+spec fn unit_named(units: [Unit], name: Name) -> Sized? {
+  unit = units.last() else return none
+  if unit.name != name { return unit_named(units[..units.size - 1], name) }
+  Sized { kind: unit.kind, size: unit.size.value() }
+}
+
+spec fn conversion_of(ingredients: [Ingredient], name: Name) -> List<Quantity> {
+  ingredient = ingredients.last() else return []
+  if ingredient.name == name { return ingredient.conversion }
+  conversion_of(ingredients[..ingredients.size - 1], name)
+}
+
+// The code panics on a unit that isn't published, so no claim rests on what this makes of one.
+spec fn sized(units: [Unit], amount: Amount, name: Name) -> Sized {
+  unit = unit_named(units, name) else return Sized { kind: :count, size: amount.value() }
+  Sized { kind: unit.kind, size: amount.value().times(unit.size) }
+}
+
+// Where a portion goes, and how much it is there. Only its own ingredient's conversion is read.
+pub spec fn Published.place(self, portion: Portion) -> Placed {
+  own = conversion_of(@ingredients, portion.ingredient)
+    .map(same => sized(@units, same.amount, same.unit))
+  found = converted(sized(@units, portion.amount, portion.unit), own)
+  Placed { shelf: Shelf { ingredient: portion.ingredient, kind: found.kind }, size: found.size }
+}
+
+spec fn converted(given: Sized, conversion: [Sized]) -> Sized {
+  at = conversion.find_where(listed => listed.kind == given.kind) else return given
+  if at == 0 { return given }
+  (from, to) = (conversion[at], conversion[0])
+  Sized { kind: to.kind, size: given.size.times(to.size).over(from.size) }
+}
+
 pub fn Shelved.times(self, factor: Fraction) -> Shelved {
+  claim result.value() == @value().times(factor.value())
+
   Shelved { shelf: @shelf, size: @size.times(factor) }
 }
 
@@ -43,6 +93,8 @@ fn convert(take measure: Measure, conversion: [Measure]) -> Measure {
       and are_in_proportion(result.size, measure.size, conversion[0].size, from.size)
     none => result == measure
   }
+
+  claim result.value() == converted(measure.value(), conversion.map(listed => listed.value()))
 
   from = conversion.first_where(listed => listed.kind == measure.kind) else return measure
   to = conversion[0]
@@ -56,28 +108,64 @@ spec fn are_in_proportion(a: Fraction, b: Fraction, c: Fraction, d: Fraction) ->
     == b.numerator.value() * c.numerator.value() * a.denominator.value() * d.denominator.value()
 }
 
-pub type Measures { units: Map<Name, Measure>, conversions: Map<Name, List<Measure>> }
+pub type Measures {
+  units: Map<Name, Measure>,
+  conversions: Map<Name, List<Measure>>,
+  pub readonly published: ProofOnly<Published>,
+}
+  claim are_units(@units, @published.units)
+  claim are_conversions(@conversions, @published.units, @published.ingredients)
 
-pub fn Measures.new(units: [Unit], ingredients: [Ingredient]) -> Measures {
-  var measures = Measures {
-    units: Map.of(units, unit => (unit.name, Measure { kind: unit.kind, size: unit.size.exact() })),
-    conversions: Map(),
+spec fn are_units(by_name: Map<Name, Measure>, units: [Unit]) -> Bool {
+  every name: Name {
+    match by_name.get(name) {
+      some(one) => unit_named(units, name) == some(one.value())
+      none => unit_named(units, name) is none
+    }
   }
-
-  for ingredient in ingredients {
-    conversion = ingredient.conversion.map(same => measures.measure(same.amount, same.unit))
-    measures.conversions[ingredient.name] = conversion
-  }
-
-  measures
 }
 
-fn Measures.measure(self, amount: Amount, unit: Name) -> Measure {
-  one = @units.get(unit) else panic("a foreign key keeps each unit published")
+spec fn are_conversions(
+  by_name: Map<Name, List<Measure>>,
+  units: [Unit],
+  ingredients: [Ingredient],
+) -> Bool {
+  every name: Name {
+    (by_name.get(name) else []).map(listed => listed.value())
+      == conversion_of(ingredients, name).map(same => sized(units, same.amount, same.unit))
+  }
+}
+
+pub fn Measures.new(units: [Unit], ingredients: [Ingredient]) -> Measures {
+  claim result.published == Published { units, ingredients }
+
+  var sizes = Map<Name, Measure>(), conversions = Map<Name, List<Measure>>()
+  for at, unit in units {
+    invariant are_units(sizes, units[..at])
+
+    sizes[unit.name] = Measure { kind: unit.kind, size: unit.size.exact() }
+  }
+
+  for at, ingredient in ingredients {
+    invariant are_conversions(conversions, units, ingredients[..at])
+
+    conversion = ingredient.conversion.map(same => measure_by(sizes, same.amount, same.unit))
+    conversions[ingredient.name] = conversion
+  }
+
+  Measures { units: sizes, conversions, published: proof_only(Published { units, ingredients }) }
+}
+
+fn measure_by(units: Map<Name, Measure>, amount: Amount, unit: Name) -> Measure {
+  claim units.get(unit) is some(one)
+    and result.value() == Sized { kind: one.kind, size: amount.value().times(one.size.value()) }
+
+  one = units.get(unit) else panic("a foreign key keeps each unit published")
   Measure { kind: one.kind, size: amount.exact().times(one.size) }
 }
 
 pub fn Measures.shelve(self, portion: Portion) -> Shelved {
+  claim result.value() == @published.place(portion)
   claim result.shelf.ingredient == portion.ingredient
 
   // A portion changes kind only if that ingredient's own conversion has both kinds.
@@ -87,7 +175,7 @@ pub fn Measures.shelve(self, portion: Portion) -> Shelved {
         and own.any(listed => listed.kind == unit.kind)
         and own.any(listed => listed.kind == result.shelf.kind)))
 
-  var measure = @measure(portion.amount, portion.unit)
+  var measure = measure_by(@units, portion.amount, portion.unit)
   if @conversions.get(portion.ingredient) is some(own) { measure = convert(measure, own) }
   Shelved {
     shelf: Shelf { ingredient: portion.ingredient, kind: measure.kind },
