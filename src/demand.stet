@@ -2,15 +2,15 @@
 // ways: the first is as it's written, and the others are its replacements. `picks` is a list that
 // has the way that's chosen for each need.
 import big { Nat }
-import ./fraction { Fraction }
-import ./measures { Shelf, Shelved }
+import ./fraction { Fraction, Ratio }
+import ./measures { Placed, Shelf, Shelved }
 
 // The sizes of what's on each shelf, which may have been recorded in several units.
 pub type Pantry = Map<Shelf, List<Fraction>>
 
 // Each shelf is counted in grains of its own, which are so small that every amount on it is a whole
 // number of them. `grains` is how many make one of its base unit.
-pub data Supply { shelf: Shelf, grains: Nat, stock: Nat }
+pub data Supply { shelf: Shelf, grains: Nat, stock: Nat } where not grains.is_zero()
 
 // `from` is the position of a supply, and `amount` is in its grains.
 pub data Draw { from: Size, amount: Nat }
@@ -19,38 +19,111 @@ pub type Need = List<Way>
 
 pub data Demand { supplies: List<Supply>, needs: List<Need> }
 
+// Each draw is exactly its part, from the one supply that's for that part's shelf.
+pub spec fn Demand.stands_for(self, needs: [List<List<Placed>>]) -> Bool {
+  @needs.size == needs.size
+    and every at, need in needs { is_need_of(@supplies, @needs[at], need) }
+    and every second in 0..@supplies.size {
+      every first in 0..second { @supplies[first].shelf != @supplies[second].shelf }
+    }
+}
+
+spec fn is_need_of(supplies: [Supply], need: [Way], ways: [List<Placed>]) -> Bool {
+  need.size == ways.size and every pick, parts in ways { is_way_of(supplies, need[pick], parts) }
+}
+
+spec fn is_way_of(supplies: [Supply], way: [Draw], parts: [Placed]) -> Bool {
+  way.size == parts.size and every at, part in parts { is_draw_of(supplies, way[at], part) }
+}
+
+spec fn is_draw_of(supplies: [Supply], draw: Draw, part: Placed) -> Bool {
+  supplies.get(draw.from) is some(supply)
+    and supply.shelf == part.shelf
+    and part.size.is_exactly(draw.amount.value(), supply.grains.value())
+}
+
+// Its stock is exactly the sum of these sizes.
+pub spec fn Supply.holds(self, sizes: [Ratio]) -> Bool {
+  grains = @grains.value()
+  @stock.value() == sizes.sum(size => size.rounded_down(grains))
+    and every size in sizes { size.is_exactly(size.rounded_down(grains), grains) }
+}
+
+pub spec fn sizes_in(pantry: Pantry, shelf: Shelf) -> List<Ratio> {
+  (pantry.get(shelf) else []).map(size => size.value())
+}
+
+pub spec fn way_value(way: [Shelved]) -> List<Placed> { way.map(part => part.value()) }
+
+pub spec fn need_value(need: [List<Shelved>]) -> List<List<Placed>> {
+  need.map(way => way_value(way))
+}
+
 pub fn Demand.new(needs: [List<List<Shelved>>], pantry: Pantry) -> Demand {
-  var positions = Map<Shelf, Size>(), grains = List<Nat>()
+  claim result.stands_for(needs.map(need => need_value(need)))
+  claim every supply in result.supplies { supply.holds(sizes_in(pantry, supply.shelf)) }
+
+  var index = Index {}
   for need in needs {
     for way in need {
-      for part in way {
-        at = positions.get_or_insert(part.shelf, grains.size)
-        if at == grains.size {
-          grains.push(part.size.denominator)
-        } else {
-          grains[at] = part.size.common_denominator(grains[at])
-        }
-      }
+      for part in way { index.add(part) }
     }
   }
 
-  var supplies = List<Supply>()
-  for shelf, at in positions {
-    supplies.push(supply_of(shelf, grains[at], pantry.get(shelf) else []))
-  }
+  supplies = List.filled_by(index.shelves.size, at => {
+    supply_of(index.shelves[at], index.grains[at], pantry.get(index.shelves[at]) else [])
+  })
 
   draws = needs.map(need => need.map(way => way.map(part => {
-    from = positions.get(part.shelf) else panic("every shelf was given a position")
+    from = index.positions.get(part.shelf) else panic("every shelf was given a position")
     Draw { from, amount: part.size.numerator_over(supplies[from].grains) }
   })))
 
   Demand { supplies, needs: draws }
 }
 
+// The shelves that are needed, each with the grains that its needs can be counted in.
+type Index {
+  positions: Map<Shelf, Size> = Map(),
+  shelves: List<Shelf> = [],
+  grains: List<Nat> = [],
+}
+  claim every at, shelf in @shelves { @positions.get(shelf) == at }
+  claim every shelf, at in @positions { @shelves.get(at) == shelf }
+
+fn Index.add(edit self, part: Shelved) {
+  if @positions.get(part.shelf) is some(at) {
+    @grains[at] = part.size.common_denominator(@grains[at])
+    return
+  }
+
+  @positions[part.shelf] = @shelves.size
+  @shelves.push(part.shelf)
+  @grains.push(part.size.denominator)
+}
+
 fn supply_of(shelf: Shelf, take needed_grains: Nat, held: [Fraction]) -> Supply {
+  claim result.shelf == shelf and result.holds(held.map(size => size.value()))
+
   var grains = needed_grains, stock = Nat.zero()
   for size in held { grains = size.common_denominator(grains) }
-  for size in held { stock = stock.add(size.numerator_over(grains)) }
+  for at, size in held {
+    invariant if grains.value() > 0 {
+      stock.value()
+          == held[..at].map(done => done.value()).sum(done => done.rounded_down(grains.value()))
+        and every done in held[..at] {
+          done.value().is_exactly(done.value().rounded_down(grains.value()), grains.value())
+        }
+    }
+
+    counted = size.numerator_over(grains)
+    proof if grains.value() > 0 {
+      fraction.needs_no_rounding(size.value(), counted.value(), grains.value())
+    }
+
+    stock = stock.add(counted)
+  }
+
   Supply { shelf, grains, stock }
 }
 

@@ -16,6 +16,29 @@ pub spec fn Ratio.over(self, other: Ratio) -> Ratio {
   Ratio { top: @top * other.bottom, bottom: @bottom * other.top }
 }
 
+// It's exactly `count` grains, where `grains` of them make one.
+pub spec fn Ratio.is_exactly(self, count: Int, grains: Int) -> Bool {
+  @top >= 0 and @bottom > 0 and count * @bottom == @top * grains
+}
+
+// How many whole grains it has, and how many it takes to cover it.
+pub spec fn Ratio.rounded_down(self, grains: Int) -> Int {
+  claim result >= 0
+
+  if @top < 0 or @bottom <= 0 or grains <= 0 { 0 } else { @top * grains / @bottom }
+}
+
+pub spec fn Ratio.rounded_up(self, grains: Int) -> Int {
+  claim result >= 0
+
+  if @top < 0 or @bottom <= 0 or grains <= 0 { 0 } else { (@top * grains + @bottom - 1) / @bottom }
+}
+
+pub proof fn needs_no_rounding(size: Ratio, count: Int, grains: Int) {
+  require grains > 0 and size.is_exactly(count, grains)
+  claim size.rounded_down(grains) == count and size.rounded_up(grains) == count
+}
+
 pub spec fn Fraction.value(self) -> Ratio {
   Ratio { top: @numerator.value(), bottom: @denominator.value() }
 }
@@ -67,6 +90,7 @@ pub fn Fraction.round(self) -> Nat {
 // Returns the numerator that this fraction has over `denominator`, which is a multiple of its own.
 pub fn Fraction.numerator_over(self, denominator: Nat) -> Nat {
   claim result.value() * @denominator.value() == @numerator.value() * denominator.value()
+  claim @value().is_exactly(result.value(), denominator.value())
 
   division = divide(denominator, @denominator)
   if not division.remainder.is_zero() { panic("that isn't a multiple of the denominator") }
