@@ -4,6 +4,7 @@
 import big { Nat }
 import ./fraction { Fraction, Ratio }
 import ./measures { Placed, Shelf, Shelved }
+import ./rules
 
 // The sizes of what's on each shelf, which may have been recorded in several units.
 pub type Pantry = Map<Shelf, List<Fraction>>
@@ -47,6 +48,10 @@ pub spec fn Supply.holds(self, sizes: [Ratio]) -> Bool {
   grains = @grains.value()
   @stock.value() == sizes.sum(size => size.rounded_down(grains))
     and every size in sizes { size.is_exactly(size.rounded_down(grains), grains) }
+}
+
+pub spec fn Demand.has_stock(self, held: [Placed]) -> Bool {
+  every supply in @supplies { supply.holds(rules.sizes_on(held, supply.shelf)) }
 }
 
 pub spec fn sizes_in(pantry: Pantry, shelf: Shelf) -> List<Ratio> {

@@ -1,10 +1,11 @@
 // Sets recipes against one household's pantry: scales them, and finds their replacements.
 import json { Json }
 import ./amount { Amount }
-import ./demand { Demand, Pantry }
-import ./fraction { Fraction }
-import ./measures { Measures, Portion, Shelf, Shelved }
+import ./demand { Demand, Pantry, need_value, sizes_in, way_value }
+import ./fraction { Fraction, Ratio }
+import ./measures { Measures, Portion, Published, Shelf, Shelved }
 import ./name { Name }
+import ./rules { Facts, Wanted, all_lines, lines_of, shows, sizes_on }
 
 pub type People = Int where 1 <= it <= 1_000
 
@@ -28,75 +29,151 @@ pub data Dinner is Json { recipe_id: Int, title: Text, eating: People, ingredien
 // A replacement with its portions measured. `covers` is the size of the one that it replaces.
 data Swap { covers: Fraction, parts: List<Shelved>, as_published: List<Portion> }
 
+spec fn Swap.is_of(self, replacement: Replacement, published: Published) -> Bool {
+  @covers.value() == published.place(replacement.replaces).size
+    and way_value(@parts) == replacement.parts.map(part => published.place(part))
+    and @as_published == replacement.parts
+}
+
+spec fn are_swaps(swaps: [Swap], replacements: [Replacement], published: Published) -> Bool {
+  swaps.size == replacements.size
+    and every at, replacement in replacements { swaps[at].is_of(replacement, published) }
+}
+
 // A replacement is filed under its shelf, so one that's given by volume applies to a line that's
 // given by weight only if the ingredient's own conversion connects them.
-pub type Kitchen { measures: Measures, swaps: Map<Shelf, List<Swap>>, pantry: Pantry }
+pub type Kitchen {
+  measures: Measures,
+  swaps: Map<Shelf, List<Swap>>,
+  pantry: Pantry,
+  pub readonly facts: ProofOnly<Facts>,
+}
+  claim @facts.published == @measures.published
+
+  // No replacement and no stock is lost, repeated, out of order or on another shelf.
+  claim every shelf: Shelf {
+    are_swaps(@swaps.get(shelf) else [], @facts.replacements_for(shelf), @facts.published)
+  }
+
+  claim every shelf: Shelf {
+    sizes_in(@pantry, shelf) == sizes_on(@facts.placed(@facts.stock), shelf)
+  }
 
 pub fn Kitchen.new(
   take measures: Measures,
   replacements: [Replacement],
   stock: [Portion],
 ) -> Kitchen {
+  claim result.facts == Facts { published: measures.published, replacements, stock }
+
+  spec facts = Facts { published: measures.published, replacements, stock }
   var swaps = Map<Shelf, List<Swap>>(), pantry: Pantry = Map()
-  for replacement in replacements {
+  for at, replacement in replacements {
+    invariant every shelf: Shelf {
+      are_swaps(
+        swaps.get(shelf) else [],
+        Facts { ..facts, replacements: replacements[..at] }.replacements_for(shelf),
+        facts.published,
+      )
+    }
+
     replaced = measures.shelve(replacement.replaces)
-    swaps.get_or_insert(replaced.shelf, []).push(Swap {
-      covers: replaced.size,
-      parts: replacement.parts.map(part => measures.shelve(part)),
-      as_published: replacement.parts,
-    })
+    parts = shelve_all(measures, replacement.parts)
+    swap = Swap { covers: replaced.size, parts, as_published: replacement.parts }
+    prove swap.is_of(replacement, facts.published)
+    swaps.get_or_insert(replaced.shelf, []).push(swap)
   }
 
-  for portion in stock {
+  for at, portion in stock {
+    invariant every shelf: Shelf {
+      sizes_in(pantry, shelf) == sizes_on(facts.placed(stock[..at]), shelf)
+    }
+
     held = measures.shelve(portion)
     pantry.get_or_insert(held.shelf, []).push(held.size)
   }
 
-  Kitchen { measures, swaps, pantry }
+  Kitchen { measures, swaps, pantry, facts: proof_only(facts) }
+}
+
+fn shelve_all(measures: Measures, portions: [Portion]) -> List<Shelved> {
+  claim way_value(result) == portions.map(portion => measures.published.place(portion))
+
+  portions.map(portion => measures.shelve(portion))
 }
 
 fn Meal.scale(self) -> Fraction { Fraction.of(@eating, @recipe.serves) }
 
 // The needs are the meals' lines, in order.
 pub fn Kitchen.demand(self, meals: [Meal]) -> Demand {
-  needs = meals.flat_map(meal => meal.recipe.ingredients.map(line => @ways(line, meal.scale())))
+  claim result.stands_for(@facts.needs(meals))
+  claim result.has_stock(@facts.placed(@facts.stock))
+
+  var needs = List<List<List<Shelved>>>()
+  for at, meal in meals {
+    invariant needs.map(need => need_value(need)) == @facts.needs(meals[..at])
+
+    needs.append(@needs_of(meal))
+  }
+
   Demand(needs, @pantry)
 }
 
+fn Kitchen.needs_of(self, meal: Meal) -> List<List<List<Shelved>>> {
+  claim result.map(need => need_value(need)) == lines_of(meal).map(wanted => @facts.ways(wanted))
+
+  scale = meal.scale()
+  meal.recipe.ingredients.map(line => @ways(line, scale))
+}
+
 fn Kitchen.ways(self, line: Portion, scale: Fraction) -> List<List<Shelved>> {
+  claim need_value(result) == @facts.ways(Wanted { line, scale: scale.value() })
+
   wanted = @measures.shelve(line).times(scale)
   var ways: List<List<Shelved>> = [[wanted]]
-  for swap in @swaps.get(wanted.shelf) else [] {
-    batches = wanted.size.over(swap.covers)
-    ways.push(swap.parts.map(part => part.times(batches)))
-  }
+  replaced = (@swaps.get(wanted.shelf) else []).map(swap => swap.parts_for(wanted.size))
+  prove need_value(replaced) == @facts.replacements_for(wanted.shelf)
+    .map(one => @facts.replaced(Wanted { line, scale: scale.value() }, one))
 
+  ways.append(replaced)
   ways
+}
+
+fn Swap.parts_for(self, size: Fraction) -> List<Shelved> {
+  claim way_value(result)
+    == way_value(@parts).map(part => part.times(size.value().over(@covers.value())))
+
+  batches = size.over(@covers)
+  @parts.map(part => part.times(batches))
 }
 
 // Says what to use for each line. `picks` are for the demand of these same meals.
 pub fn Kitchen.dinners(self, meals: [Meal], picks: [Size]) -> List<Dinner> {
-  var dinners = List<Dinner>(), at = 0
-  for meal in meals {
-    var ingredients = List<Line>()
-    for line in meal.recipe.ingredients {
-      ingredients.push(@line(line, meal.scale(), picks[at]))
-      at += 1
-    }
+  claim if picks.size == all_lines(meals).size { @facts.tells(result, meals, picks) }
 
-    recipe = meal.recipe
+  var dinners = List<Dinner>(), done: Size = 0
+  for at, meal in meals {
+    invariant done == all_lines(meals[..at]).size and done <= picks.size
+    invariant @facts.tells(dinners, meals[..at], picks[..done])
+
+    (recipe, scale) = (meal.recipe, meal.scale())
+    own = picks[done..done + recipe.ingredients.size]
     dinners.push(Dinner {
       recipe_id: recipe.id,
       title: recipe.title,
       eating: meal.eating,
-      ingredients,
+      ingredients: List.filled_by(own.size, k => @line(recipe.ingredients[k], scale, own[k])),
     })
+
+    done += own.size
   }
 
   dinners
 }
 
 fn Kitchen.line(self, written: Portion, scale: Fraction, pick: Size) -> Line {
+  claim @facts.tells_line(result, Wanted { line: written, scale: scale.value() }, pick)
+
   Portion { ingredient, amount, unit } = shown(written, scale)
   if pick == 0 { return Line { ingredient, amount, unit } }
 
@@ -113,5 +190,7 @@ fn Kitchen.line(self, written: Portion, scale: Fraction, pick: Size) -> Line {
 }
 
 fn shown(portion: Portion, scale: Fraction) -> Portion {
+  claim shows(result, portion, scale.value())
+
   Portion { ..portion, amount: Amount.nearest(portion.amount.exact().times(scale)) }
 }

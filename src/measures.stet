@@ -67,6 +67,7 @@ spec fn sized(units: [Unit], amount: Amount, name: Name) -> Sized {
 
 // Where a portion goes, and how much it is there. Only its own ingredient's conversion is read.
 pub spec fn Published.place(self, portion: Portion) -> Placed {
+  opaque
   own = conversion_of(@ingredients, portion.ingredient)
     .map(same => sized(@units, same.amount, same.unit))
   found = converted(sized(@units, portion.amount, portion.unit), own)
