@@ -1,10 +1,11 @@
 // The answers to a household's questions.
+import big { Nat }
 import json { Json }
-import ./amount { Amount }
+import ./demand { Demand, bought_is_there, met_is_covered }
 import ./kitchen { Dinner, Kitchen, Meal, People, Recipe }
 import ./measures { Portion }
-import ./name { Name }
-import ./purchases { Purchase }
+import ./purchases
+import ./rules { Facts }
 import ./search { Effort }
 
 // An everyday recipe takes a few hundred steps.
@@ -23,16 +24,40 @@ pub data Menu is Json {
   next: Int? = none,
 }
 
+type Verdict = possible(Dinner) | impossible | undecided
+
+fn judge(kitchen: Kitchen, meal: Meal) -> Verdict {
+  claim if result is :possible(dinner) { kitchen.facts.allows([dinner], [meal], []) }
+
+  meals = [meal]
+  demand = kitchen.demand(meals)
+  nothing = demand.no_purchases()
+  var effort = Effort { steps_left: steps_for_a_recipe }
+  match search.fit(demand, nothing, edit effort) {
+    :found(picks) => {
+      (dinners, buy) = answer(kitchen, meals, demand, picks, nothing)
+      prove dinners == [dinners[0]] and buy == []
+      :possible(dinners[0])
+    }
+    :impossible(_) => :impossible
+    :undecided => :undecided
+  }
+}
+
 // Lists the first `limit` recipes that can be made, each one by itself.
 pub fn menu(kitchen: Kitchen, recipes: [Recipe], eating: People, limit: Size) -> Menu {
+  // Each dinner is one of the recipes, and the pantry has enough to cook it just as it's shown.
+  claim every dinner in result.dinners {
+    any recipe in recipes {
+      kitchen.facts.allows([dinner], [Meal { recipe, eating }], [])
+    }
+  }
+
   var found = Menu {}
   for at, recipe in recipes {
-    meals = [Meal { recipe, eating }]
-    demand = kitchen.demand(meals)
-    var effort = Effort { steps_left: steps_for_a_recipe }
-    match search.fit(demand, demand.no_purchases(), edit effort) {
-      :found(picks) => found.dinners.append(kitchen.dinners(meals, picks))
-      :impossible(_) => {}
+    match judge(kitchen, Meal { recipe, eating }) {
+      :possible(dinner) => found.dinners.push(dinner)
+      :impossible => {}
       :undecided => found.undecided.push(listed(recipe))
     }
 
@@ -45,9 +70,69 @@ pub fn menu(kitchen: Kitchen, recipes: [Recipe], eating: People, limit: Size) ->
   found
 }
 
-fn portion_to_buy(purchase: Purchase) -> Portion {
-  unit = Name.read(purchase.shelf.kind.base_unit) else panic("a base unit has a valid name")
-  Portion { ingredient: purchase.shelf.ingredient, amount: Amount.whole(purchase.amount), unit }
+// Says how to cook the meals by these picks, and what to buy for them.
+fn answer(
+  kitchen: Kitchen,
+  meals: [Meal],
+  demand: Demand,
+  picks: [Size],
+  bought: [Nat],
+) -> (List<Dinner>, List<Portion>) {
+  proved require demand.stands_for(kitchen.facts.needs(meals))
+  proved require demand.has_stock(kitchen.facts.placed(kitchen.facts.stock))
+  proved require demand.is_met(picks, bought)
+  claim kitchen.facts.allows(result.0, meals, result.1)
+  claim if every amount in bought { amount.value() == 0 } { result.1.size == 0 }
+
+  var buy = List<Portion>()
+  for at, amount in bought {
+    invariant if every done in bought[..at] { done.value() == 0 } { buy.size == 0 }
+    invariant every done in 0..at {
+      bought[done].value() == 0 or any portion in buy {
+        kitchen.facts.is_purchase_of(portion, demand.supplies[done].shelf, bought[done].value())
+      }
+    }
+
+    if not amount.is_zero() {
+      buy.push(kitchen.portion_to_buy(demand.supplies[at].shelf, amount))
+    }
+  }
+
+  buy.sort_by(portion => (portion.ingredient, portion.unit))
+  proof can_cook_after_buying(kitchen.facts, meals, demand, picks, bought, buy)
+  (kitchen.dinners(meals, picks), buy)
+}
+
+proof fn can_cook_after_buying(
+  facts: Facts,
+  meals: [Meal],
+  demand: Demand,
+  picks: [Size],
+  bought: [Nat],
+  buy: [Portion],
+) {
+  require demand.stands_for(facts.needs(meals)) and demand.has_stock(facts.placed(facts.stock))
+  require demand.is_met(picks, bought)
+  require every at, supply in demand.supplies {
+    bought[at].value() == 0 or any portion in buy {
+      facts.is_purchase_of(portion, supply.shelf, bought[at].value())
+    }
+  }
+
+  claim facts.can_cook(meals, picks, buy)
+
+  extra = facts.placed(buy)
+  prove every at, supply in demand.supplies {
+    bought[at].value() * supply.grains.value()
+      <= rules.there(extra, supply.shelf, supply.grains.value())
+  } by {
+    if buy.find_where(portion => facts.is_purchase_of(portion, supply.shelf, bought[at].value()))
+        is some(found) {
+      bought_is_there(extra, found, bought[at].value(), supply.grains.value())
+    }
+  }
+
+  met_is_covered(demand, facts.needs(meals), facts.placed(facts.stock), extra, picks)
 }
 
 // `meals` says how to cook each one once `buy` has been bought. `is_least` is false if the search
@@ -55,16 +140,13 @@ fn portion_to_buy(purchase: Purchase) -> Portion {
 pub data ShoppingList is Json { buy: List<Portion>, meals: List<Dinner>, is_least: Bool }
 
 pub fn shopping_list(kitchen: Kitchen, meals: [Meal]) -> ShoppingList {
+  // Buying exactly the list makes all of its meals possible together, cooked as it shows them.
+  claim kitchen.facts.allows(result.meals, meals, result.buy)
+
   demand = kitchen.demand(meals)
   plan = purchases.shopping_plan(demand, steps_for_a_list)
-  var buy = List<Portion>()
-  for at, amount in plan.bought {
-    if amount.is_zero() { continue }
-    buy.push(portion_to_buy(Purchase { shelf: demand.supplies[at].shelf, amount }))
-  }
-
-  buy.sort_by(portion => (portion.ingredient, portion.unit))
-  ShoppingList { buy, meals: kitchen.dinners(meals, plan.picks), is_least: plan.is_least }
+  (dinners, buy) = answer(kitchen, meals, demand, plan.picks, plan.bought)
+  ShoppingList { buy, meals: dinners, is_least: plan.is_least }
 }
 
 // `buy` is none if no single purchase makes anything new possible. `undecided` has the recipes
@@ -84,5 +166,9 @@ pub fn best_purchase(kitchen: Kitchen, recipes: [Recipe], eating: People) -> Sug
   best = purchases.best_of(remedies)
     else return Suggestion { buy: none, new_dinners: [], undecided }
   new_dinners = best.meals.map(at => listed(recipes[at]))
-  Suggestion { buy: portion_to_buy(best.purchase), new_dinners, undecided }
+  Suggestion {
+    buy: kitchen.portion_to_buy(best.purchase.shelf, best.purchase.amount),
+    new_dinners,
+    undecided,
+  }
 }

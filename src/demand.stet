@@ -1,6 +1,8 @@
 // What some meals ask of a pantry. Each line of a recipe is a need, which can be met in several
 // ways: the first is as it's written, and the others are its replacements. `picks` is a list that
 // has the way that's chosen for each need.
+part proofs/demand
+
 import big { Nat }
 import ./fraction { Fraction, Ratio }
 import ./measures { Placed, Shelf, Shelved }
@@ -24,9 +26,13 @@ pub data Demand { supplies: List<Supply>, needs: List<Need> }
 pub spec fn Demand.stands_for(self, needs: [List<List<Placed>>]) -> Bool {
   @needs.size == needs.size
     and every at, need in needs { is_need_of(@supplies, @needs[at], need) }
-    and every second in 0..@supplies.size {
-      every first in 0..second { @supplies[first].shelf != @supplies[second].shelf }
-    }
+    and has_each_shelf_once(@supplies)
+}
+
+pub spec fn has_each_shelf_once(supplies: [Supply]) -> Bool {
+  every second in 0..supplies.size {
+    every first in 0..second { supplies[first].shelf != supplies[second].shelf }
+  }
 }
 
 spec fn is_need_of(supplies: [Supply], need: [Way], ways: [List<Placed>]) -> Bool {
@@ -150,14 +156,15 @@ spec fn taken_by(way: [Draw], from: Int) -> Int {
   way.sum(draw => if draw.from == from { draw.amount.value() } else { 0 })
 }
 
+pub spec fn Demand.has_picks(self, picks: [Size]) -> Bool {
+  picks.size == @needs.size and every at, need in @needs { picks[at] < need.size }
+}
+
 // Every need is met in one of its ways, and the stock and what's bought are enough for all of them.
 pub spec fn Demand.is_met(self, picks: [Size], bought: [Nat]) -> Bool {
-  picks.size == @needs.size
-    and bought.size == @supplies.size
-    and every at, need in @needs { picks[at] < need.size }
-    and every at, supply in @supplies {
-      @taken(picks, at) <= supply.stock.value() + bought[at].value() * supply.grains.value()
-    }
+  @has_picks(picks) and bought.size == @supplies.size and every at, supply in @supplies {
+    @taken(picks, at) <= supply.stock.value() + bought[at].value() * supply.grains.value()
+  }
 }
 
 fn Demand.totals(self, picks: [Size]) -> List<Nat> {

@@ -1,4 +1,5 @@
 // Sets recipes against one household's pantry: scales them, and finds their replacements.
+import big { Nat }
 import json { Json }
 import ./amount { Amount }
 import ./demand { Demand, Pantry, need_value, sizes_in, way_value }
@@ -193,4 +194,20 @@ fn shown(portion: Portion, scale: Fraction) -> Portion {
   claim shows(result, portion, scale.value())
 
   Portion { ..portion, amount: Amount.nearest(portion.amount.exact().times(scale)) }
+}
+
+// Returns the portion that puts this many base units on a shelf.
+pub fn Kitchen.portion_to_buy(self, shelf: Shelf, amount: Nat) -> Portion {
+  claim @facts.is_purchase_of(result, shelf, amount.value())
+
+  unit = Name.read(shelf.kind.base_unit) else panic("a base unit has a valid name")
+  portion = Portion { ingredient: shelf.ingredient, amount: Amount.whole(amount), unit }
+
+  // The base units are rows in the database, so a proof can't know that they're right.
+  Shelved { shelf: found, size } = @measures.shelve(portion)
+  if found != shelf or size.numerator != amount.mul(size.denominator) {
+    panic("a base unit is one of its kind")
+  }
+
+  portion
 }

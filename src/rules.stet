@@ -53,6 +53,12 @@ pub spec fn Facts.can_cook(self, meals: [Meal], picks: [Size], bought: [Portion]
   covers(@placed(@stock) + @placed(bought), @needs(meals), picks)
 }
 
+// Recording this portion puts exactly `amount` base units on that shelf.
+pub spec fn Facts.is_purchase_of(self, portion: Portion, shelf: Shelf, amount: Int) -> Bool {
+  placed = @published.place(portion)
+  placed.shelf == shelf and placed.size.is_exactly(amount, 1)
+}
+
 // Every need has a pick, and on no shelf do the picked ways together take more than there is.
 pub spec fn covers(held: [Placed], needs: [List<List<Placed>>], picks: [Size]) -> Bool {
   picks.size == needs.size
@@ -98,6 +104,13 @@ pub spec fn sizes_on(held: [Placed], shelf: Shelf) -> List<Ratio> {
 }
 
 // ## What the cook is told
+
+// The dinners are these meals, and can all be cooked just as they say once `bought` is bought.
+pub spec fn Facts.allows(self, dinners: [Dinner], meals: [Meal], bought: [Portion]) -> Bool {
+  any picks: List<Size> {
+    @can_cook(meals, picks, bought) and @tells(dinners, meals, picks)
+  }
+}
 
 // There's a dinner for each meal, and its lines say what these picks use.
 pub spec fn Facts.tells(self, dinners: [Dinner], meals: [Meal], picks: [Size]) -> Bool {
