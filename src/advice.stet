@@ -1,10 +1,12 @@
 // The answers to a household's questions.
+part proofs/advice
+
 import big { Nat }
 import json { Json }
 import ./demand { Demand, bought_is_there, met_is_covered }
 import ./kitchen { Dinner, Kitchen, Meal, People, Recipe }
 import ./measures { Portion }
-import ./purchases
+import ./purchases { Purchase, Remedies }
 import ./rules { Facts }
 import ./search { Effort }
 
@@ -103,38 +105,6 @@ fn answer(
   (kitchen.dinners(meals, picks), buy)
 }
 
-proof fn can_cook_after_buying(
-  facts: Facts,
-  meals: [Meal],
-  demand: Demand,
-  picks: [Size],
-  bought: [Nat],
-  buy: [Portion],
-) {
-  require demand.stands_for(facts.needs(meals)) and demand.has_stock(facts.placed(facts.stock))
-  require demand.is_met(picks, bought)
-  require every at, supply in demand.supplies {
-    bought[at].value() == 0 or any portion in buy {
-      facts.is_purchase_of(portion, supply.shelf, bought[at].value())
-    }
-  }
-
-  claim facts.can_cook(meals, picks, buy)
-
-  extra = facts.placed(buy)
-  prove every at, supply in demand.supplies {
-    bought[at].value() * supply.grains.value()
-      <= rules.there(extra, supply.shelf, supply.grains.value())
-  } by {
-    if buy.find_where(portion => facts.is_purchase_of(portion, supply.shelf, bought[at].value()))
-        is some(found) {
-      bought_is_there(extra, found, bought[at].value(), supply.grains.value())
-    }
-  }
-
-  met_is_covered(demand, facts.needs(meals), facts.placed(facts.stock), extra, picks)
-}
-
 // `meals` says how to cook each one once `buy` has been bought. `is_least` is false if the search
 // ran out of steps. The list is then still enough, but less might have done.
 pub data ShoppingList is Json { buy: List<Portion>, meals: List<Dinner>, is_least: Bool }
@@ -155,20 +125,60 @@ pub data Suggestion { buy: Portion?, new_dinners: List<Listed>, undecided: List<
 pub Suggestion is Json { writes_null = true }
 
 pub fn best_purchase(kitchen: Kitchen, recipes: [Recipe], eating: People) -> Suggestion {
-  var undecided = List<Listed>()
-  remedies = recipes.map(recipe => {
-    var effort = Effort { steps_left: steps_for_a_recipe }
-    found = purchases.remedies(kitchen.demand([Meal { recipe, eating }]), edit effort)
+  // Once just that is bought, each dinner that it promises can be cooked.
+  claim every promised in result.new_dinners {
+    result.buy is some(buy) and any recipe in recipes {
+      promised == listed(recipe) and kitchen.facts.is_possible([Meal { recipe, eating }], [buy])
+    }
+  }
+
+  var remedies = List<Remedies>(), undecided = List<Listed>()
+  for at, recipe in recipes {
+    invariant remedies.size == at
+    invariant every done in 0..at {
+      are_remedies(kitchen.facts, Meal { recipe: recipes[done], eating }, remedies[done])
+    }
+
+    found = remedies_for(kitchen, Meal { recipe, eating })
     if not found.is_complete { undecided.push(listed(recipe)) }
-    found
-  })
+    remedies.push(found)
+  }
 
   best = purchases.best_of(remedies)
     else return Suggestion { buy: none, new_dinners: [], undecided }
-  new_dinners = best.meals.map(at => listed(recipes[at]))
-  Suggestion {
-    buy: kitchen.portion_to_buy(best.purchase.shelf, best.purchase.amount),
-    new_dinners,
-    undecided,
+  buy = kitchen.portion_to_buy(best.purchase.shelf, best.purchase.amount)
+  prove every at in best.meals {
+    kitchen.facts.is_possible([Meal { recipe: recipes[at], eating }], [buy])
   }
+
+  Suggestion { buy, new_dinners: best.meals.map(at => listed(recipes[at])), undecided }
+}
+
+// Each purchase makes the meal possible, and so does any larger one for that shelf.
+spec fn are_remedies(facts: Facts, meal: Meal, found: Remedies) -> Bool {
+  every purchase in found.purchases { is_remedy(facts, meal, purchase) }
+}
+
+spec fn is_remedy(facts: Facts, meal: Meal, purchase: Purchase) -> Bool {
+  every portion: Portion {
+    every amount: Nat {
+      if amount.value() >= purchase.amount.value()
+          and facts.is_purchase_of(portion, purchase.shelf, amount.value()) {
+        facts.is_possible([meal], [portion])
+      }
+    }
+  }
+}
+
+fn remedies_for(kitchen: Kitchen, meal: Meal) -> Remedies {
+  claim are_remedies(kitchen.facts, meal, result)
+
+  demand = kitchen.demand([meal])
+  var effort = Effort { steps_left: steps_for_a_recipe }
+  found = purchases.remedies(demand, edit effort)
+  prove every purchase in found.purchases { is_remedy(kitchen.facts, meal, purchase) } by {
+    helped_is_remedy(kitchen.facts, meal, demand, purchase)
+  }
+
+  found
 }

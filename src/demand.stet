@@ -167,6 +167,19 @@ pub spec fn Demand.is_met(self, picks: [Size], bought: [Nat]) -> Bool {
   }
 }
 
+// Some picks are met if `amount` base units are bought for one shelf, and nothing else is.
+pub spec fn Demand.is_helped_by(self, shelf: Shelf, amount: Int) -> Bool {
+  any picks: List<Size> { @is_met_with(picks, shelf, amount) }
+}
+
+pub spec fn Demand.is_met_with(self, picks: [Size], shelf: Shelf, amount: Int) -> Bool {
+  @has_picks(picks) and every at, supply in @supplies {
+    @taken(picks, at)
+      <= supply.stock.value()
+        + if supply.shelf == shelf { amount * supply.grains.value() } else { 0 }
+  }
+}
+
 fn Demand.totals(self, picks: [Size]) -> List<Nat> {
   require picks.size == @needs.size
   claim result.size == @supplies.size

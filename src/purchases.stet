@@ -77,11 +77,23 @@ fn Plan.lower_for_good(
   is_least
 }
 
+pub spec fn is_within(amounts: [Nat], limits: [Nat]) -> Bool {
+  amounts.size == limits.size and every at, limit in limits { amounts[at].value() <= limit.value() }
+}
+
+// Returns the plan that buys just what these picks lack.
+fn plan_for(demand: Demand, take picks: List<Size>, allowed: [Nat]) -> Plan {
+  proved require demand.is_met(picks, allowed)
+  claim demand.is_met(result.picks, result.bought) and is_within(result.bought, allowed)
+
+  Plan { bought: demand.shortfall(picks), picks }
+}
+
 // Lowers what's bought for one supply as far as it can go, without raising anything else. Returns
 // false if it ran out of steps, and then less might have done.
 fn Plan.lower(edit self, demand: Demand, at: Size, edit effort: Effort) -> Bool {
   proved require demand.is_met(@picks, @bought)
-  claim demand.is_met(@picks, @bought)
+  claim demand.is_met(@picks, @bought) and is_within(@bought, old @bought)
 
   one = Nat.from_u64(1)
   var floor = Nat.zero()  // Anything less is known not to do.
@@ -89,13 +101,14 @@ fn Plan.lower(edit self, demand: Demand, at: Size, edit effort: Effort) -> Bool 
   // Usually even one unit less won't do, so that's tried first. After that it's a binary search.
   var trial = @bought[at].checked_sub(one) else return true
   while floor.compare(@bought[at]) < 0 {
+    invariant demand.is_met(@picks, @bought) and is_within(@bought, old @bought)
+    invariant floor.value() >= @bought[at].value()
+      or floor.value() <= trial.value() < @bought[at].value()
+
     var allowed = copy @bought
     allowed[at] = trial
     match search.fit(demand, allowed, edit effort) {
-      :found(picks) => {
-        @bought = demand.shortfall(picks)
-        @picks = picks
-      }
+      :found(picks) => self = plan_for(demand, picks, allowed)
       :impossible(_) => floor = trial.add(one)
       :undecided => return false
     }
@@ -114,6 +127,10 @@ pub data Purchase { shelf: Shelf, amount: Nat }
 pub data Remedies { purchases: List<Purchase> = [], is_complete: Bool = true }
 
 pub fn remedies(demand: Demand, edit effort: Effort) -> Remedies {
+  claim every purchase in result.purchases {
+    demand.is_helped_by(purchase.shelf, purchase.amount.value())
+  }
+
   nothing = demand.no_purchases()
   blockers = match search.fit(demand, nothing, edit effort) {
     :found(_) => return Remedies {}
@@ -127,8 +144,9 @@ pub fn remedies(demand: Demand, edit effort: Effort) -> Remedies {
     allowed[at] = plenty(demand, at)
     match search.fit(demand, allowed, edit effort) {
       :found(picks) => {
-        var plan = Plan { bought: demand.shortfall(picks), picks }
+        var plan = plan_for(demand, picks, allowed)
         if not plan.lower(demand, at, edit effort) { found.is_complete = false }
+        prove demand.is_met_with(plan.picks, demand.supplies[at].shelf, plan.bought[at].value())
         found.purchases.push(Purchase { shelf: demand.supplies[at].shelf, amount: plan.bought[at] })
       }
       :impossible(_) => {}
@@ -156,12 +174,31 @@ fn plenty(demand: Demand, at: Size) -> Nat {
 // `meals` are the positions of those that the purchase makes possible, one at a time.
 pub data Best { purchase: Purchase, meals: List<Size> }
 
+// Each of its meals has a remedy on that shelf, and the purchase is enough for it.
+pub spec fn Best.is_enough_for(self, meals: [Remedies]) -> Bool {
+  every at in @meals {
+    meals.get(at) is some(meal) and any own in meal.purchases {
+      own.shelf == @purchase.shelf and own.amount.value() <= @purchase.amount.value()
+    }
+  }
+}
+
 // Returns the purchase that helps the most meals, with enough for whichever of them takes most.
 // A tie goes to the ingredient whose name comes first, and then to the kind that does.
 pub fn best_of(meals: [Remedies]) -> Best? {
+  claim if result is some(best) { best.is_enough_for(meals) }
+
   var tallies = Map<Shelf, Best>()
   for at, meal in meals {
+    invariant every shelf, tally in tallies {
+      tally.purchase.shelf == shelf and tally.is_enough_for(meals)
+    }
+
     for purchase in meal.purchases {
+      invariant every shelf, tally in tallies {
+        tally.purchase.shelf == shelf and tally.is_enough_for(meals)
+      }
+
       edit tally = tallies.get_or_insert(purchase.shelf, Best { purchase, meals: [] })
       tally.meals.push(at)
       if purchase.amount.compare(tally.purchase.amount) > 0 { tally.purchase = purchase }

@@ -53,6 +53,10 @@ pub spec fn Facts.can_cook(self, meals: [Meal], picks: [Size], bought: [Portion]
   covers(@placed(@stock) + @placed(bought), @needs(meals), picks)
 }
 
+pub spec fn Facts.is_possible(self, meals: [Meal], bought: [Portion]) -> Bool {
+  any picks: List<Size> { @can_cook(meals, picks, bought) }
+}
+
 // Recording this portion puts exactly `amount` base units on that shelf.
 pub spec fn Facts.is_purchase_of(self, portion: Portion, shelf: Shelf, amount: Int) -> Bool {
   placed = @published.place(portion)

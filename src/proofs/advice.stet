@@ -1,0 +1,84 @@
+// These lemmas carry what's proved of a demand over to the meals that it stands for.
+part of advice
+
+proof fn can_cook_after_buying(
+  facts: Facts,
+  meals: [Meal],
+  demand: Demand,
+  picks: [Size],
+  bought: [Nat],
+  buy: [Portion],
+) {
+  require demand.stands_for(facts.needs(meals)) and demand.has_stock(facts.placed(facts.stock))
+  require demand.is_met(picks, bought)
+  require every at, supply in demand.supplies {
+    bought[at].value() == 0 or any portion in buy {
+      facts.is_purchase_of(portion, supply.shelf, bought[at].value())
+    }
+  }
+
+  claim facts.can_cook(meals, picks, buy)
+
+  extra = facts.placed(buy)
+  prove every at, supply in demand.supplies {
+    bought[at].value() * supply.grains.value()
+      <= rules.there(extra, supply.shelf, supply.grains.value())
+  } by {
+    if buy.find_where(portion => facts.is_purchase_of(portion, supply.shelf, bought[at].value()))
+        is some(found) {
+      bought_is_there(extra, found, bought[at].value(), supply.grains.value())
+    }
+  }
+
+  met_is_covered(demand, facts.needs(meals), facts.placed(facts.stock), extra, picks)
+}
+
+proof fn helped_is_remedy(facts: Facts, meal: Meal, demand: Demand, purchase: Purchase) {
+  require demand.stands_for(facts.needs([meal])) and demand.has_stock(facts.placed(facts.stock))
+  require demand.is_helped_by(purchase.shelf, purchase.amount.value())
+  claim is_remedy(facts, meal, purchase)
+
+  prove every picks: List<Size> {
+    if demand.is_met_with(picks, purchase.shelf, purchase.amount.value()) {
+      is_remedy(facts, meal, purchase)
+    }
+  } by {
+    prove every portion: Portion {
+      every amount: Nat {
+        if amount.value() >= purchase.amount.value()
+            and facts.is_purchase_of(portion, purchase.shelf, amount.value()) {
+          facts.can_cook([meal], picks, [portion])
+        }
+      }
+    } by {
+      can_cook_with(facts, meal, demand, picks, purchase, portion, amount.value())
+    }
+  }
+}
+
+proof fn can_cook_with(
+  facts: Facts,
+  meal: Meal,
+  demand: Demand,
+  picks: [Size],
+  purchase: Purchase,
+  portion: Portion,
+  amount: Int,
+) {
+  require demand.stands_for(facts.needs([meal])) and demand.has_stock(facts.placed(facts.stock))
+  require demand.is_met_with(picks, purchase.shelf, purchase.amount.value())
+  require amount >= purchase.amount.value()
+    and facts.is_purchase_of(portion, purchase.shelf, amount)
+  claim facts.can_cook([meal], picks, [portion])
+
+  extra = facts.placed([portion])
+  prove every at, supply in demand.supplies {
+    demand.taken(picks, at)
+      <= supply.stock.value() + rules.there(extra, supply.shelf, supply.grains.value())
+  } by {
+    bought_is_there(extra, 0, amount, supply.grains.value())
+    prove purchase.amount.value() * supply.grains.value() <= amount * supply.grains.value()
+  }
+
+  met_is_covered(demand, facts.needs([meal]), facts.placed(facts.stock), extra, picks)
+}
