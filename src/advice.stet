@@ -3,7 +3,7 @@ part proofs/advice
 
 import big { Nat }
 import json { Json }
-import ./demand { Demand, bought_is_there, met_is_covered }
+import ./demand { Demand, bought_is_there, covered_is_met, met_is_covered }
 import ./kitchen { Dinner, Kitchen, Meal, People, Recipe }
 import ./measures { Portion }
 import ./purchases { Purchase, Remedies }
@@ -26,10 +26,20 @@ pub data Menu is Json {
   next: Int? = none,
 }
 
+spec fn Menu.accounts_for(self, facts: Facts, recipes: [Recipe], eating: People) -> Bool {
+  every recipe in recipes {
+    not facts.is_possible([Meal { recipe, eating }], [])
+      or @dinners.any(dinner => dinner.recipe_id == recipe.id)
+      or @undecided.any(named => named.recipe_id == recipe.id)
+  }
+}
+
 type Verdict = possible(Dinner) | impossible | undecided
 
 fn judge(kitchen: Kitchen, meal: Meal) -> Verdict {
   claim if result is :possible(dinner) { kitchen.facts.allows([dinner], [meal], []) }
+  claim if result is :possible(dinner) { dinner.recipe_id == meal.recipe.id }
+  claim if result is :impossible { not kitchen.facts.is_possible([meal], []) }
 
   meals = [meal]
   demand = kitchen.demand(meals)
@@ -41,7 +51,10 @@ fn judge(kitchen: Kitchen, meal: Meal) -> Verdict {
       prove dinners == [dinners[0]] and buy == []
       :possible(dinners[0])
     }
-    :impossible(_) => :impossible
+    :impossible(blockers) => {
+      proof short_is_impossible(kitchen.facts, meals, demand, nothing, blockers)
+      :impossible
+    }
     :undecided => :undecided
   }
 }
@@ -55,8 +68,18 @@ pub fn menu(kitchen: Kitchen, recipes: [Recipe], eating: People, limit: Size) ->
     }
   }
 
+  // No recipe that can be cooked is silently left out, up to the one that `next` names.
+  claim any seen in 0..=recipes.size {
+    result.accounts_for(kitchen.facts, recipes[..seen], eating) and match result.next {
+      some(id) => seen > 0 and id == recipes[seen - 1].id and result.dinners.size == limit
+      none => seen == recipes.size
+    }
+  }
+
   var found = Menu {}
   for at, recipe in recipes {
+    invariant found.next is none and found.accounts_for(kitchen.facts, recipes[..at], eating)
+
     match judge(kitchen, Meal { recipe, eating }) {
       :possible(dinner) => found.dinners.push(dinner)
       :impossible => {}
@@ -65,6 +88,7 @@ pub fn menu(kitchen: Kitchen, recipes: [Recipe], eating: People, limit: Size) ->
 
     if found.dinners.size == limit and at + 1 < recipes.size {
       found.next = recipe.id
+      prove found.accounts_for(kitchen.facts, recipes[..at + 1], eating)
       break
     }
   }

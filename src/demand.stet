@@ -146,13 +146,15 @@ pub spec fn Demand.taken(self, picks: [Size], from: Int) -> Int {
   range_list(0, @needs.size).sum(at => taken_by(picked(@needs, picks, at), from))
 }
 
-spec fn picked(needs: [Need], picks: [Size], at: Int) -> [Draw] {
+pub spec fn picked(needs: [Need], picks: [Size], at: Int) -> [Draw] {
   need = needs.get(at) else return []
   pick = picks.get(at) else return []
   need.get(pick) else []
 }
 
-spec fn taken_by(way: [Draw], from: Int) -> Int {
+pub spec fn taken_by(way: [Draw], from: Int) -> Int {
+  claim result >= 0
+
   way.sum(draw => if draw.from == from { draw.amount.value() } else { 0 })
 }
 
@@ -165,6 +167,13 @@ pub spec fn Demand.is_met(self, picks: [Size], bought: [Nat]) -> Bool {
   @has_picks(picks) and bought.size == @supplies.size and every at, supply in @supplies {
     @taken(picks, at) <= supply.stock.value() + bought[at].value() * supply.grains.value()
   }
+}
+
+// These picks take more of one supply than there is, even with what's bought.
+pub spec fn Demand.runs_short(self, picks: [Size], bought: [Nat], from: Int) -> Bool {
+  @supplies.get(from) is some(supply)
+    and bought.get(from) is some(amount)
+    and @taken(picks, from) > supply.stock.value() + amount.value() * supply.grains.value()
 }
 
 // Some picks are met if `amount` base units are bought for one shelf, and nothing else is.

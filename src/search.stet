@@ -1,7 +1,9 @@
 // Chooses a way to meet each need, so that they all fit the stock together. That's a knapsack
 // problem, so a search has a limit on its steps, and says so if it ends without an answer.
+part proofs/search
+
 import big { Nat }
-import ./demand { Demand, Draw, Need }
+import ./demand { Demand, Draw, Need, picked, taken_by }
 
 // One step looks at one draw or one supply.
 pub data Effort { steps_left: Int }
@@ -15,14 +17,28 @@ pub fn fit(demand: Demand, bought: [Nat], edit effort: Effort) -> Fit {
   require bought.size == demand.supplies.size
   claim if result is :found(picks) { demand.is_met(picks, bought) }
 
+  // However the ways are picked, one of the supplies that it names runs short.
+  claim if result is :impossible(blockers) {
+    every picks: List<Size> {
+      if demand.has_picks(picks) {
+        any from in blockers { demand.runs_short(picks, bought, from) }
+      }
+    }
+  }
+
   room = List.filled_by(bought.size, at => demand.supplies[at].after_buying(bought[at]))
   effort.steps_left -= room.size
   order = hardest_first(demand.needs, room, edit effort)
 
+  spec at_first = counts(room)
   var search = Search { room, picks: demand.as_written() }
   outcome = search.meet(demand.needs, order, edit effort)
   if outcome is :found(picks) and not is_enough(demand, picks, bought) {
     panic("the search's picks don't fit")
+  }
+
+  proof if outcome is :impossible(blockers) {
+    blocked_runs_short(demand, bought, order, at_first, blockers)
   }
 
   outcome
@@ -40,67 +56,116 @@ fn is_enough(demand: Demand, picks: [Size], bought: [Nat]) -> Bool {
 // the most needs, each with its largest first. The needs of one ingredient are kept together, so
 // that backing up among them has little else to redo.
 fn hardest_first(needs: [Need], room: [Nat], edit effort: Effort) -> List<Size> {
-  var order = List<Size>(), open = List<Size>.filled_by(needs.size, at => at)
-  var trial = Search { room: copy room, picks: [] }
+  claim is_permutation(result.map(at => Int(at)), range_list(0, needs.size))
 
-  // What one need has to take may leave another with no choice.
-  while effort.steps_left > 0 {
-    var still_open = List<Size>()
-    for done, at in open {
-      effort.steps_left -= needs[at].sum(way => way.size)
-      if needs[at].count(way => trial.has_room_for(way)) > 1 {
-        still_open.push(at)
-        continue
-      }
-
-      order.push(at)
-      if not needs[at].any(way => trial.draw_all(way) is none) {
-        return order + still_open + open[done + 1..]
-      }
-    }
-
-    if still_open.size == open.size { break }
-    open = still_open
+  ranks = forced_ranks(needs, room, edit effort)
+  var rivals = List.filled(room.size, 0)
+  for at, need in needs {
+    if ranks[at] == needs.size { rivals[need[0][0].from] += 1 }
   }
 
-  var counts = List.filled(room.size, 0)
-  for at in open { counts[needs[at][0][0].from] += 1 }
-  open.sort_with((first, second) => {
+  var order = List<Size>.filled_by(needs.size, at => at)
+  prove order.map(at => Int(at)) == range_list(0, needs.size)
+  order.sort_with((first, second) => {
+    if ranks[first] != ranks[second] { return ranks[first] < ranks[second] }
     (a, b) = (needs[first][0][0], needs[second][0][0])
     if a.from == b.from { return a.amount.compare(b.amount) > 0 }
-    (-counts[a.from], a.from) < (-counts[b.from], b.from)
+    (-rivals[a.from], a.from) < (-rivals[b.from], b.from)
   })
 
-  order + open
+  order
+}
+
+// Numbers the needs that have no choice. What one of them has to take may leave another with none,
+// which then comes after it. The rest all get `needs.size`.
+fn forced_ranks(needs: [Need], room: [Nat], edit effort: Effort) -> List<Size> {
+  var ranks = List<Size>.filled(needs.size, needs.size), forced: Size = 0
+  var trial = Search { room: copy room, picks: [] }
+  while effort.steps_left > 0 {
+    forced_before = forced
+    for at, need in needs {
+      if ranks[at] < needs.size { continue }
+      effort.steps_left -= need.sum(way => way.size)
+      if need.count(way => trial.has_room_for(way)) > 1 { continue }
+
+      ranks[at] = forced
+      forced += 1
+      if not need.any(way => trial.draw_all(way) is none) { return ranks }
+    }
+
+    if forced == forced_before { break }
+  }
+
+  ranks
 }
 
 // `room` is what's left of each supply after the ways that are picked so far.
 type Search { room: List<Nat>, picks: List<Size> }
 
+spec fn counts(room: [Nat]) -> List<Int> { room.map(left => left.value()) }
+
+// With these picks, the needs in `order` take more of one of the blockers than there's room for.
+spec fn is_blocked(
+  needs: [Need],
+  order: [Size],
+  room: [Int],
+  blockers: Set<Size>,
+  picks: [Size],
+) -> Bool {
+  any from in blockers {
+    from < room.size and order.sum(at => taken_by(picked(needs, picks, at), from)) > room[from]
+  }
+}
+
+spec fn are_picks(needs: [Need], picks: [Size]) -> Bool {
+  picks.size == needs.size and every at, need in needs { picks[at] < need.size }
+}
+
 // Meets the needs in `order`. If that's impossible, `room` is left as it was.
 // allow(deep-input): It goes one level deeper for each need, and the quotas allow 1,200.
 fn Search.meet(edit self, needs: [Need], order: [Size], edit effort: Effort) -> Fit {
   claim terminates
+  claim if result is :impossible(_) { counts(@room) == counts(old @room) }
+  claim if result is :impossible(blockers) {
+    every picks: List<Size> {
+      if are_picks(needs, picks) { is_blocked(needs, order, counts(old @room), blockers, picks) }
+    }
+  }
 
   at = order.first() else return :found(@picks)
+  spec before = counts(@room)
   var blockers = Set<Size>()
   for pick, way in needs[at] {
+    invariant counts(@room) == before
+    invariant every picks: List<Size> {
+      if are_picks(needs, picks) and picks[at] < pick {
+        is_blocked(needs, order, before, blockers, picks)
+      }
+    }
+
     if effort.steps_left <= 0 { return :undecided }
     effort.steps_left -= way.size
     if @draw_all(way) is some(blocker) {
       blockers.add(blocker)
+      proof way_is_blocked(needs, order, pick, before, blocker, blockers)
       continue
     }
 
+    spec after = counts(@room)
     @picks[at] = pick
     outcome = @meet(needs, order[1..], edit effort)
     :impossible(later_blockers) = outcome else return outcome
     @put_back(way)
 
     // If this way took nothing that the later needs lacked, no other way will help them.
-    if not way.any(draw => later_blockers.has(draw.from)) { return outcome }
+    if not way.any(draw => later_blockers.has(draw.from)) {
+      proof every_way_is_blocked(needs, order, pick, before, after, later_blockers)
+      return outcome
+    }
+
     effort.steps_left -= later_blockers.size
     blockers.add_all(later_blockers)
+    proof rest_is_blocked(needs, order, pick, before, after, later_blockers, blockers)
   }
 
   :impossible(blockers)
@@ -110,10 +175,25 @@ fn Search.has_room_for(self, way: [Draw]) -> Bool {
   way.all(draw => draw.amount.compare(@room[draw.from]) <= 0)
 }
 
+spec fn is_drawn(before: [Int], way: [Draw], after: [Int]) -> Bool {
+  after.size == before.size
+    and every from, left in after { left == before[from] - taken_by(way, from) }
+}
+
 // Takes all of a way's draws, or else takes nothing and returns the supply that ran out.
 fn Search.draw_all(edit self, way: [Draw]) -> Size? {
+  claim match result {
+    some(from) => counts(@room) == counts(old @room)
+      and from < @room.size
+      and taken_by(way, from) > @room[from].value()
+    none => is_drawn(counts(old @room), way, counts(@room))
+  }
+
   for at, draw in way {
+    invariant is_drawn(counts(old @room), way[..at], counts(@room))
+
     @room[draw.from] = @room[draw.from].checked_sub(draw.amount) else {
+      prove taken_by(way, draw.from) >= taken_by(way[..at], draw.from) + draw.amount.value()
       @put_back(way[..at])
       return draw.from
     }
@@ -123,5 +203,11 @@ fn Search.draw_all(edit self, way: [Draw]) -> Size? {
 }
 
 fn Search.put_back(edit self, draws: [Draw]) {
-  for draw in draws { @room[draw.from] = @room[draw.from].add(draw.amount) }
+  claim is_drawn(counts(@room), draws, counts(old @room))
+
+  for at, draw in draws {
+    invariant is_drawn(counts(@room), draws[..at], counts(old @room))
+
+    @room[draw.from] = @room[draw.from].add(draw.amount)
+  }
 }

@@ -82,3 +82,35 @@ proof fn can_cook_with(
 
   met_is_covered(demand, facts.needs([meal]), facts.placed(facts.stock), extra, picks)
 }
+
+// A meal whose every choice runs short can't be cooked.
+proof fn short_is_impossible(
+  facts: Facts,
+  meals: [Meal],
+  demand: Demand,
+  nothing: [Nat],
+  blockers: Set<Size>,
+) {
+  require demand.stands_for(facts.needs(meals)) and demand.has_stock(facts.placed(facts.stock))
+  require every amount in nothing { amount.value() == 0 }
+  require every picks: List<Size> {
+    if demand.has_picks(picks) {
+      any from in blockers { demand.runs_short(picks, nothing, from) }
+    }
+  }
+
+  claim not facts.is_possible(meals, [])
+
+  held = facts.placed(facts.stock)
+  prove held + facts.placed([]) == held
+  prove every picks: List<Size> { not facts.can_cook(meals, picks, []) } by {
+    if facts.can_cook(meals, picks, []) {
+      prove demand.has_picks(picks)
+      prove every from in 0..demand.supplies.size {
+        not demand.runs_short(picks, nothing, from)
+      } by {
+        covered_is_met(demand, facts.needs(meals), held, picks, from)
+      }
+    }
+  }
+}

@@ -114,3 +114,110 @@ proof fn way_is_counted(supplies: [Supply], way: [Draw], parts: [Placed], from: 
     )
   }
 }
+
+// The other way round: picks that the stock covers, in grains of any size, don't run short.
+pub proof fn covered_is_met(
+  demand: Demand,
+  needs: [List<List<Placed>>],
+  held: [Placed],
+  picks: [Size],
+  from: Int,
+) {
+  require demand.stands_for(needs) and demand.has_stock(held) and rules.covers(held, needs, picks)
+  require 0 <= from < demand.supplies.size
+  claim demand.has_picks(picks) and demand.taken(picks, from) <= demand.supplies[from].stock.value()
+
+  supply = demand.supplies[from]
+  own = supply.grains.value()
+  prove rules.covers_shelf(held, needs, picks, supply.shelf)
+  prove every grains: rules.Grains {
+    if grains.count > 0
+        and rules.used(needs, picks, supply.shelf, grains.count)
+          <= rules.there(held, supply.shelf, grains.count) {
+      demand.taken(picks, from) <= supply.stock.value()
+    }
+  } by {
+    taken_is_at_most_used(demand, needs, picks, from, grains.count, needs.size)
+    there_is_at_most_stock(rules.sizes_on(held, supply.shelf), own, grains.count)
+    compare_across(
+      demand.taken(picks, from),
+      supply.stock.value(),
+      rules.used(needs, picks, supply.shelf, grains.count),
+      rules.there(held, supply.shelf, grains.count),
+      own,
+      grains.count,
+    )
+  }
+}
+
+proof fn compare_across(taken: Int, stock: Int, used: Int, there: Int, own: Int, other: Int) {
+  require own > 0 and other > 0 and used <= there
+  require taken * other <= used * own and there * own <= stock * other
+  claim taken <= stock
+}
+
+proof fn there_is_at_most_stock(sizes: [Ratio], own: Int, other: Int) {
+  require own > 0 and other > 0
+  require every size in sizes { size.is_exactly(size.rounded_down(own), own) }
+  claim sizes.sum(size => size.rounded_down(other)) * own
+    <= sizes.sum(size => size.rounded_down(own)) * other
+
+  if sizes.last() is some(last) {
+    there_is_at_most_stock(sizes[..sizes.size - 1], own, other)
+    fraction.rounding_brackets(last, last.rounded_down(own), own, other)
+  }
+}
+
+proof fn taken_is_at_most_used(
+  demand: Demand,
+  needs: [List<List<Placed>>],
+  picks: [Size],
+  from: Int,
+  other: Int,
+  count: Int,
+) {
+  require demand.stands_for(needs) and 0 <= from < demand.supplies.size and other > 0 and count >= 0
+
+  spec supply = demand.supplies[from]
+  claim range_list(0, count).sum(at => taken_by(picked(demand.needs, picks, at), from)) * other
+    <= range_list(0, count)
+        .sum(at => rules.used_by(rules.chosen(needs, picks, at), supply.shelf, other))
+      * supply.grains.value()
+
+  if count > 0 {
+    taken_is_at_most_used(demand, needs, picks, from, other, count - 1)
+    picked_is_chosen(demand, needs, picks, count - 1)
+    way_is_at_most_used(
+      demand.supplies,
+      picked(demand.needs, picks, count - 1),
+      rules.chosen(needs, picks, count - 1),
+      from,
+      other,
+    )
+  }
+}
+
+proof fn way_is_at_most_used(
+  supplies: [Supply],
+  way: [Draw],
+  parts: [Placed],
+  from: Int,
+  other: Int,
+) {
+  require is_way_of(supplies, way, parts) and has_each_shelf_once(supplies)
+  require 0 <= from < supplies.size and other > 0
+  claim taken_by(way, from) * other
+    <= rules.used_by(parts, supplies[from].shelf, other) * supplies[from].grains.value()
+
+  if parts.size > 0 {
+    last = parts.size - 1
+    way_is_at_most_used(supplies, way[..last], parts[..last], from, other)
+    prove is_draw_of(supplies, way[last], parts[last])
+    fraction.rounding_brackets(
+      parts[last].size,
+      way[last].amount.value(),
+      supplies[way[last].from].grains.value(),
+      other,
+    )
+  }
+}
