@@ -169,6 +169,14 @@ pub spec fn Demand.is_met(self, picks: [Size], bought: [Nat]) -> Bool {
   }
 }
 
+// With one unit less of anything that's bought, these picks would run short.
+pub spec fn Demand.has_nothing_spare(self, picks: [Size], bought: [Nat]) -> Bool {
+  bought.size == @supplies.size and every at, supply in @supplies {
+    bought[at].value() == 0
+      or @taken(picks, at) > supply.stock.value() + (bought[at].value() - 1) * supply.grains.value()
+  }
+}
+
 // These picks take more of one supply than there is, even with what's bought.
 pub spec fn Demand.runs_short(self, picks: [Size], bought: [Nat], from: Int) -> Bool {
   @supplies.get(from) is some(supply)
@@ -219,12 +227,7 @@ fn add_draws(edit totals: List<Nat>, way: [Draw]) {
 // Returns how much to buy for each supply, in whole base units.
 pub fn Demand.shortfall(self, picks: [Size]) -> List<Nat> {
   claim @is_met(picks, result)
-
-  // With one unit less of anything, these picks would run short.
-  claim every at, supply in @supplies {
-    result[at].value() == 0
-      or @taken(picks, at) > supply.stock.value() + (result[at].value() - 1) * supply.grains.value()
-  }
+  claim @has_nothing_spare(picks, result)
 
   totals = @totals(picks)
   List.filled_by(totals.size, at => @supplies[at].shortfall(totals[at]))

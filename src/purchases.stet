@@ -1,4 +1,6 @@
 // What to buy when the stock isn't enough.
+part proofs/purchases
+
 import big { Nat }
 import ./demand { Demand }
 import ./fraction { Fraction }
@@ -9,12 +11,36 @@ import ./search { Effort }
 // out of steps, and then less might have done.
 pub data Plan { picks: List<Size>, bought: List<Nat>, is_least: Bool = true }
 
+pub spec fn Plan.is_just_enough(self, demand: Demand) -> Bool {
+  demand.is_met(@picks, @bought) and demand.has_nothing_spare(@picks, @bought)
+}
+
+// Whatever meets the demand within these limits buys at least `floor` for one supply.
+pub spec fn takes_at_least(demand: Demand, limits: [Nat], at: Int, floor: Int) -> Bool {
+  every picks: List<Size> {
+    every other: List<Nat> {
+      if demand.is_met(picks, other) and is_within(other, limits) and 0 <= at < other.size {
+        other[at].value() >= floor
+      }
+    }
+  }
+}
+
+spec fn is_settled(demand: Demand, bought: [Nat], at: Int) -> Bool {
+  bought.get(at) is some(amount) and takes_at_least(demand, bought, at, amount.value())
+}
+
 // Starts from what the recipes lack as they're written, and lowers each amount in turn as far as
 // replacements allow. No amount ever goes up, so none that's been lowered can go lower later.
 //
 // Once the plan is bought, asking again finds nothing to buy, even if steps ran out.
 pub fn shopping_plan(demand: Demand, steps: Size) -> Plan {
-  claim demand.is_met(result.picks, result.bought)
+  claim result.is_just_enough(demand)
+
+  // No other picks could do with less of one thing, unless they took more of another.
+  claim if result.is_least {
+    every at in 0..result.bought.size { is_settled(demand, result.bought, at) }
+  }
 
   (nothing, steps_for_a_look) = (demand.no_purchases(), steps / 4)
   var total = Effort { steps_left: steps }
@@ -30,14 +56,28 @@ pub fn shopping_plan(demand: Demand, steps: Size) -> Plan {
   // Each gets its share of the steps, so that a hard one doesn't starve the rest. Most need far
   // less, so the hard ones then get another try with what's left.
   for _ in 0..2 {
+    invariant plan.is_just_enough(demand)
+    invariant every other in 0..plan.bought.size {
+      open.any(one => one == other) or is_settled(demand, plan.bought, other)
+    }
+
     var still_open = List<Size>()
     for done, at in open {
+      invariant plan.is_just_enough(demand)
+      invariant every other in 0..plan.bought.size {
+        open[done..].any(one => one == other)
+          or still_open.any(one => one == other)
+          or is_settled(demand, plan.bought, other)
+      }
+
+      spec before = plan.bought
       share = total.steps_left / (open.size - done)
       var effort = Effort { steps_left: share }
       if not plan.lower_for_good(demand, at, min(share, steps_for_a_look), edit effort) {
         still_open.push(at)
       }
 
+      proof stays_settled(demand, before, plan.bought)
       total.steps_left -= share - effort.steps_left
     }
 
@@ -66,8 +106,9 @@ fn Plan.lower_for_good(
   steps_for_a_look: Int,
   edit effort: Effort,
 ) -> Bool {
-  proved require demand.is_met(@picks, @bought)
-  claim demand.is_met(@picks, @bought)
+  proved require @is_just_enough(demand)
+  claim @is_just_enough(demand) and is_within(@bought, old @bought)
+  claim if result { is_settled(demand, @bought, at) }
 
   var lowered = copy self
   is_least = lowered.lower(demand, at, edit effort)
@@ -84,7 +125,7 @@ pub spec fn is_within(amounts: [Nat], limits: [Nat]) -> Bool {
 // Returns the plan that buys just what these picks lack.
 fn plan_for(demand: Demand, take picks: List<Size>, allowed: [Nat]) -> Plan {
   proved require demand.is_met(picks, allowed)
-  claim demand.is_met(result.picks, result.bought) and is_within(result.bought, allowed)
+  claim result.is_just_enough(demand) and is_within(result.bought, allowed)
 
   Plan { bought: demand.shortfall(picks), picks }
 }
@@ -92,8 +133,9 @@ fn plan_for(demand: Demand, take picks: List<Size>, allowed: [Nat]) -> Plan {
 // Lowers what's bought for one supply as far as it can go, without raising anything else. Returns
 // false if it ran out of steps, and then less might have done.
 fn Plan.lower(edit self, demand: Demand, at: Size, edit effort: Effort) -> Bool {
-  proved require demand.is_met(@picks, @bought)
-  claim demand.is_met(@picks, @bought) and is_within(@bought, old @bought)
+  proved require @is_just_enough(demand)
+  claim @is_just_enough(demand) and is_within(@bought, old @bought)
+  claim if result { is_settled(demand, @bought, at) }
 
   one = Nat.from_u64(1)
   var floor = Nat.zero()  // Anything less is known not to do.
@@ -101,7 +143,8 @@ fn Plan.lower(edit self, demand: Demand, at: Size, edit effort: Effort) -> Bool 
   // Usually even one unit less won't do, so that's tried first. After that it's a binary search.
   var trial = @bought[at].checked_sub(one) else return true
   while floor.compare(@bought[at]) < 0 {
-    invariant demand.is_met(@picks, @bought) and is_within(@bought, old @bought)
+    invariant @is_just_enough(demand) and is_within(@bought, old @bought)
+    invariant takes_at_least(demand, @bought, at, floor.value())
     invariant floor.value() >= @bought[at].value()
       or floor.value() <= trial.value() < @bought[at].value()
 
@@ -109,7 +152,10 @@ fn Plan.lower(edit self, demand: Demand, at: Size, edit effort: Effort) -> Bool 
     allowed[at] = trial
     match search.fit(demand, allowed, edit effort) {
       :found(picks) => self = plan_for(demand, picks, allowed)
-      :impossible(_) => floor = trial.add(one)
+      :impossible(blockers) => {
+        proof too_little(demand, @bought, allowed, at, blockers)
+        floor = trial.add(one)
+      }
       :undecided => return false
     }
 
