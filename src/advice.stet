@@ -149,16 +149,28 @@ pub data Suggestion { buy: Portion?, new_dinners: List<Listed>, undecided: List<
 pub Suggestion is Json { writes_null = true }
 
 pub fn best_purchase(kitchen: Kitchen, recipes: [Recipe], eating: People) -> Suggestion {
-  // Once just that is bought, each dinner that it promises can be cooked.
+  // Once just that is bought, each dinner that it promises can be cooked. None could before.
   claim every promised in result.new_dinners {
     result.buy is some(buy) and any recipe in recipes {
-      promised == listed(recipe) and kitchen.facts.is_possible([Meal { recipe, eating }], [buy])
+      promised == listed(recipe) and kitchen.facts.is_new(Meal { recipe, eating }, buy)
+    }
+  }
+
+  // No other portion of anything would make more new dinners than it promises.
+  claim if result.undecided.size == 0 {
+    every other: Portion {
+      recipes.count(recipe => kitchen.facts.is_new(Meal { recipe, eating }, other))
+        <= result.new_dinners.size
     }
   }
 
   var remedies = List<Remedies>(), undecided = List<Listed>()
   for at, recipe in recipes {
     invariant remedies.size == at
+    invariant undecided.size > 0 or every done in 0..at {
+      are_all_remedies(kitchen.facts, Meal { recipe: recipes[done], eating }, remedies[done])
+    }
+
     invariant every done in 0..at {
       are_remedies(kitchen.facts, Meal { recipe: recipes[done], eating }, remedies[done])
     }
@@ -168,11 +180,20 @@ pub fn best_purchase(kitchen: Kitchen, recipes: [Recipe], eating: People) -> Sug
     remedies.push(found)
   }
 
+  prove every other: Portion {
+    if undecided.size == 0 {
+      recipes.count(recipe => kitchen.facts.is_new(Meal { recipe, eating }, other))
+        <= remedies.count(found => found.has_one_for(kitchen.facts.published.place(other).shelf))
+    }
+  } by {
+    count_is_at_most(kitchen.facts, recipes, eating, remedies, other)
+  }
+
   best = purchases.best_of(remedies)
     else return Suggestion { buy: none, new_dinners: [], undecided }
   buy = kitchen.portion_to_buy(best.purchase.shelf, best.purchase.amount)
   prove every at in best.meals {
-    kitchen.facts.is_possible([Meal { recipe: recipes[at], eating }], [buy])
+    kitchen.facts.is_new(Meal { recipe: recipes[at], eating }, buy)
   }
 
   Suggestion { buy, new_dinners: best.meals.map(at => listed(recipes[at])), undecided }
@@ -188,14 +209,22 @@ spec fn is_remedy(facts: Facts, meal: Meal, purchase: Purchase) -> Bool {
     every amount: Nat {
       if amount.value() >= purchase.amount.value()
           and facts.is_purchase_of(portion, purchase.shelf, amount.value()) {
-        facts.is_possible([meal], [portion])
+        facts.is_new(meal, portion)
       }
     }
   }
 }
 
+// Whatever one portion would make the meal newly possible, there's a remedy for its shelf.
+spec fn are_all_remedies(facts: Facts, meal: Meal, found: Remedies) -> Bool {
+  every other: Portion {
+    if facts.is_new(meal, other) { found.has_one_for(facts.published.place(other).shelf) }
+  }
+}
+
 fn remedies_for(kitchen: Kitchen, meal: Meal) -> Remedies {
   claim are_remedies(kitchen.facts, meal, result)
+  claim if result.is_complete { are_all_remedies(kitchen.facts, meal, result) }
 
   demand = kitchen.demand([meal])
   var effort = Effort { steps_left: steps_for_a_recipe }
@@ -203,6 +232,8 @@ fn remedies_for(kitchen: Kitchen, meal: Meal) -> Remedies {
   prove every purchase in found.purchases { is_remedy(kitchen.facts, meal, purchase) } by {
     helped_is_remedy(kitchen.facts, meal, demand, purchase)
   }
+
+  proof if found.is_complete { remedies_are_all(kitchen.facts, meal, demand, found) }
 
   found
 }

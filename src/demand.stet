@@ -197,6 +197,21 @@ pub spec fn Demand.is_met_with(self, picks: [Size], shelf: Shelf, amount: Int) -
   }
 }
 
+pub spec fn Demand.is_possible(self) -> Bool {
+  any picks: List<Size> { @is_met_by_stock(picks) }
+}
+
+pub spec fn Demand.is_met_by_stock(self, picks: [Size]) -> Bool {
+  @has_picks(picks) and every at, supply in @supplies { @taken(picks, at) <= supply.stock.value() }
+}
+
+// These picks run short on no shelf but this one.
+pub spec fn Demand.is_met_apart_from(self, picks: [Size], shelf: Shelf) -> Bool {
+  @has_picks(picks) and every at, supply in @supplies {
+    supply.shelf == shelf or @taken(picks, at) <= supply.stock.value()
+  }
+}
+
 fn Demand.totals(self, picks: [Size]) -> List<Nat> {
   require picks.size == @needs.size
   claim result.size == @supplies.size

@@ -2,7 +2,7 @@
 part proofs/purchases
 
 import big { Nat }
-import ./demand { Demand }
+import ./demand { Demand, Need, has_each_shelf_once, picked, taken_by }
 import ./fraction { Fraction }
 import ./measures { Shelf }
 import ./search { Effort }
@@ -172,20 +172,47 @@ pub data Purchase { shelf: Shelf, amount: Nat }
 // already has none. If a search ran out of steps, some may be missing or larger than need be.
 pub data Remedies { purchases: List<Purchase> = [], is_complete: Bool = true }
 
+pub spec fn Remedies.has_one_for(self, shelf: Shelf) -> Bool {
+  @purchases.any(purchase => purchase.shelf == shelf)
+}
+
+// There's a purchase for each shelf that's all that an impossible meal lacks.
+pub spec fn Remedies.is_all_for(self, demand: Demand) -> Bool {
+  demand.is_possible() or every shelf: Shelf {
+    every picks: List<Size> {
+      if demand.is_met_apart_from(picks, shelf) { @has_one_for(shelf) }
+    }
+  }
+}
+
 pub fn remedies(demand: Demand, edit effort: Effort) -> Remedies {
+  proved require has_each_shelf_once(demand.supplies)
+  claim result.purchases.size == 0 or not demand.is_possible()
+  claim if result.is_complete { result.is_all_for(demand) }
   claim every purchase in result.purchases {
     demand.is_helped_by(purchase.shelf, purchase.amount.value())
   }
 
   nothing = demand.no_purchases()
   blockers = match search.fit(demand, nothing, edit effort) {
-    :found(_) => return Remedies {}
+    :found(picks) => {
+      prove demand.is_met_by_stock(picks)
+      return Remedies {}
+    }
     :undecided => return Remedies { is_complete: false }
     :impossible(supplies) => supplies
   }
 
   var found = Remedies {}
   for at in blockers {
+    invariant every purchase in found.purchases {
+      demand.is_helped_by(purchase.shelf, purchase.amount.value())
+    }
+
+    invariant every done in blockers {
+      _rest.has(done) or not found.is_complete or is_tried(demand, found, done)
+    }
+
     var allowed = copy nothing
     allowed[at] = plenty(demand, at)
     match search.fit(demand, allowed, edit effort) {
@@ -195,7 +222,9 @@ pub fn remedies(demand: Demand, edit effort: Effort) -> Remedies {
         prove demand.is_met_with(plan.picks, demand.supplies[at].shelf, plan.bought[at].value())
         found.purchases.push(Purchase { shelf: demand.supplies[at].shelf, amount: plan.bought[at] })
       }
-      :impossible(_) => {}
+      :impossible(others) => {
+        proof plenty_is_no_help(demand, allowed, at, others)
+      }
       :undecided => found.is_complete = false
     }
   }
@@ -203,15 +232,39 @@ pub fn remedies(demand: Demand, edit effort: Effort) -> Remedies {
   found
 }
 
+// There's a purchase for this supply, unless the meal would lack something else anyway.
+spec fn is_tried(demand: Demand, found: Remedies, at: Size) -> Bool {
+  demand.supplies.get(at) is some(supply)
+    and (found.has_one_for(supply.shelf)
+      or every picks: List<Size> { not demand.is_met_apart_from(picks, supply.shelf) })
+}
+
 // Returns at least as many base units of one supply as any picks could take.
 fn plenty(demand: Demand, at: Size) -> Nat {
+  claim at < demand.supplies.size
+  claim every picks: List<Size> {
+    demand.taken(picks, at) <= result.value() * demand.supplies[at].grains.value()
+  }
+
   var total = Nat.zero()
-  for need in demand.needs {
-    for way in need {
-      for draw in way {
+  for done, need in demand.needs {
+    invariant total.value() == demand.needs[..done].sum(one => one.sum(way => taken_by(way, at)))
+
+    spec before_need = total.value()
+    for tried, way in need {
+      invariant total.value() == before_need + need[..tried].sum(one => taken_by(one, at))
+
+      spec before_way = total.value()
+      for drawn, draw in way {
+        invariant total.value() == before_way + taken_by(way[..drawn], at)
+
         if draw.from == at { total = total.add(draw.amount) }
       }
     }
+  }
+
+  prove every picks: List<Size> { demand.taken(picks, at) <= total.value() } by {
+    no_picks_take_more(demand.needs, picks, at, demand.needs.size)
   }
 
   Fraction(total, demand.supplies[at].grains).round_up()
@@ -229,10 +282,18 @@ pub spec fn Best.is_enough_for(self, meals: [Remedies]) -> Bool {
   }
 }
 
+spec fn tallied(tallies: Map<Shelf, Best>, shelf: Shelf) -> Int {
+  if tallies.get(shelf) is some(tally) { tally.meals.size } else { 0 }
+}
+
 // Returns the purchase that helps the most meals, with enough for whichever of them takes most.
 // A tie goes to the ingredient whose name comes first, and then to the kind that does.
 pub fn best_of(meals: [Remedies]) -> Best? {
   claim if result is some(best) { best.is_enough_for(meals) }
+  claim every shelf: Shelf {
+    meals.count(meal => meal.has_one_for(shelf))
+      <= if result is some(best) { best.meals.size } else { 0 }
+  }
 
   var tallies = Map<Shelf, Best>()
   for at, meal in meals {
@@ -240,7 +301,17 @@ pub fn best_of(meals: [Remedies]) -> Best? {
       tally.purchase.shelf == shelf and tally.is_enough_for(meals)
     }
 
-    for purchase in meal.purchases {
+    invariant every shelf: Shelf {
+      meals[..at].count(done => done.has_one_for(shelf)) <= tallied(tallies, shelf)
+    }
+
+    for seen, purchase in meal.purchases {
+      invariant every shelf: Shelf {
+        meals[..at].count(done => done.has_one_for(shelf))
+            + (if meal.purchases[..seen].any(done => done.shelf == shelf) { 1 } else { 0 })
+          <= tallied(tallies, shelf)
+      }
+
       invariant every shelf, tally in tallies {
         tally.purchase.shelf == shelf and tally.is_enough_for(meals)
       }

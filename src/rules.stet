@@ -57,6 +57,11 @@ pub spec fn Facts.is_possible(self, meals: [Meal], bought: [Portion]) -> Bool {
   any picks: List<Size> { @can_cook(meals, picks, bought) }
 }
 
+// The meal can be cooked with this purchase, and not without it.
+pub spec fn Facts.is_new(self, meal: Meal, bought: Portion) -> Bool {
+  @is_possible([meal], [bought]) and not @is_possible([meal], [])
+}
+
 // Recording this portion puts exactly `amount` base units on that shelf.
 pub spec fn Facts.is_purchase_of(self, portion: Portion, shelf: Shelf, amount: Int) -> Bool {
   placed = @published.place(portion)

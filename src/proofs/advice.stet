@@ -35,9 +35,10 @@ proof fn can_cook_after_buying(
 
 proof fn helped_is_remedy(facts: Facts, meal: Meal, demand: Demand, purchase: Purchase) {
   require demand.stands_for(facts.needs([meal])) and demand.has_stock(facts.placed(facts.stock))
-  require demand.is_helped_by(purchase.shelf, purchase.amount.value())
+  require demand.is_helped_by(purchase.shelf, purchase.amount.value()) and not demand.is_possible()
   claim is_remedy(facts, meal, purchase)
 
+  remedied_was_impossible(facts, meal, demand)
   prove every picks: List<Size> {
     if demand.is_met_with(picks, purchase.shelf, purchase.amount.value()) {
       is_remedy(facts, meal, purchase)
@@ -109,8 +110,88 @@ proof fn short_is_impossible(
       prove every from in 0..demand.supplies.size {
         not demand.runs_short(picks, nothing, from)
       } by {
-        covered_is_met(demand, facts.needs(meals), held, picks, from)
+        covered_is_met(demand, facts.needs(meals), held, facts.placed([]), picks, from)
       }
     }
+  }
+}
+
+// A meal's remedies are for just the shelves where one purchase would make it newly possible.
+proof fn remedies_are_all(facts: Facts, meal: Meal, demand: Demand, found: Remedies) {
+  require demand.stands_for(facts.needs([meal])) and demand.has_stock(facts.placed(facts.stock))
+  require found.is_all_for(demand)
+  claim are_all_remedies(facts, meal, found)
+
+  (needs, held) = (facts.needs([meal]), facts.placed(facts.stock))
+  prove every picks: List<Size> {
+    if demand.is_met_by_stock(picks) { facts.can_cook([meal], picks, []) }
+  } by {
+    prove every supply in demand.supplies {
+      rules.there(facts.placed([]), supply.shelf, supply.grains.value()) == 0
+    }
+
+    met_is_covered(demand, needs, held, facts.placed([]), picks)
+  }
+
+  prove every other: Portion {
+    every picks: List<Size> {
+      if facts.can_cook([meal], picks, [other]) {
+        demand.is_met_apart_from(picks, facts.published.place(other).shelf)
+      }
+    }
+  } by {
+    prove demand.has_picks(picks)
+    prove every from, supply in demand.supplies {
+      if supply.shelf != facts.published.place(other).shelf {
+        demand.taken(picks, from) <= supply.stock.value()
+      }
+    } by {
+      covered_is_met(demand, needs, held, facts.placed([other]), picks, from)
+    }
+  }
+}
+
+proof fn remedied_was_impossible(facts: Facts, meal: Meal, demand: Demand) {
+  require demand.stands_for(facts.needs([meal])) and demand.has_stock(facts.placed(facts.stock))
+  require not demand.is_possible()
+  claim not facts.is_possible([meal], [])
+
+  prove every picks: List<Size> {
+    if facts.can_cook([meal], picks, []) { demand.is_met_by_stock(picks) }
+  } by {
+    prove demand.has_picks(picks)
+    prove every from, supply in demand.supplies {
+      demand.taken(picks, from) <= supply.stock.value()
+    } by {
+      covered_is_met(
+        demand,
+        facts.needs([meal]),
+        facts.placed(facts.stock),
+        facts.placed([]),
+        picks,
+        from,
+      )
+    }
+  }
+}
+
+proof fn count_is_at_most(
+  facts: Facts,
+  recipes: [Recipe],
+  eating: People,
+  remedies: [Remedies],
+  other: Portion,
+) {
+  require remedies.size == recipes.size
+  require every at, recipe in recipes {
+    are_all_remedies(facts, Meal { recipe, eating }, remedies[at])
+  }
+
+  claim recipes.count(recipe => facts.is_new(Meal { recipe, eating }, other))
+    <= remedies.count(found => found.has_one_for(facts.published.place(other).shelf))
+
+  if recipes.size > 0 {
+    last = recipes.size - 1
+    count_is_at_most(facts, recipes[..last], eating, remedies[..last], other)
   }
 }

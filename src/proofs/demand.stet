@@ -120,15 +120,21 @@ pub proof fn covered_is_met(
   demand: Demand,
   needs: [List<List<Placed>>],
   held: [Placed],
+  extra: [Placed],
   picks: [Size],
   from: Int,
 ) {
-  require demand.stands_for(needs) and demand.has_stock(held) and rules.covers(held, needs, picks)
+  require demand.stands_for(needs)
+    and demand.has_stock(held)
+    and rules.covers(held + extra, needs, picks)
   require 0 <= from < demand.supplies.size
+  require every one in extra { one.shelf != demand.supplies[from].shelf }
   claim demand.has_picks(picks) and demand.taken(picks, from) <= demand.supplies[from].stock.value()
 
   supply = demand.supplies[from]
   own = supply.grains.value()
+  prove rules.sizes_on(held + extra, supply.shelf) == rules.sizes_on(held, supply.shelf)
+  prove rules.covers_shelf(held + extra, needs, picks, supply.shelf)
   prove rules.covers_shelf(held, needs, picks, supply.shelf)
   prove every grains: rules.Grains {
     if grains.count > 0

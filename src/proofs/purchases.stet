@@ -27,3 +27,34 @@ proof fn too_little(demand: Demand, limits: [Nat], allowed: [Nat], at: Size, blo
     }
   }
 }
+
+proof fn no_picks_take_more(needs: [Need], picks: [Size], from: Int, count: Int) {
+  require 0 <= count <= needs.size
+  claim range_list(0, count).sum(at => taken_by(picked(needs, picks, at), from))
+    <= needs[..count].sum(need => need.sum(way => taken_by(way, from)))
+
+  if count > 0 {
+    no_picks_take_more(needs, picks, from, count - 1)
+    prove taken_by(picked(needs, picks, count - 1), from)
+      <= needs[count - 1].sum(way => taken_by(way, from))
+  }
+}
+
+proof fn plenty_is_no_help(demand: Demand, allowed: [Nat], at: Size, blockers: Set<Size>) {
+  require has_each_shelf_once(demand.supplies)
+    and at < demand.supplies.size
+    and allowed.size == demand.supplies.size
+  require every picks: List<Size> {
+    demand.taken(picks, at) <= allowed[at].value() * demand.supplies[at].grains.value()
+  }
+
+  require every picks: List<Size> {
+    if demand.has_picks(picks) {
+      any from in blockers { demand.runs_short(picks, allowed, from) }
+    }
+  }
+
+  claim every picks: List<Size> {
+    not demand.is_met_apart_from(picks, demand.supplies[at].shelf)
+  }
+}
