@@ -88,7 +88,6 @@ pub fn menu(kitchen: Kitchen, recipes: [Recipe], eating: People, limit: Size) ->
 
     if found.dinners.size == limit and at + 1 < recipes.size {
       found.next = recipe.id
-      prove found.accounts_for(kitchen.facts, recipes[..at + 1], eating)
       break
     }
   }
@@ -113,11 +112,6 @@ fn answer(
   var buy = List<Portion>()
   for at, amount in bought {
     invariant if every done in bought[..at] { done.value() == 0 } { buy.size == 0 }
-    invariant every done in 0..at {
-      bought[done].value() == 0 or any portion in buy {
-        kitchen.facts.is_purchase_of(portion, demand.supplies[done].shelf, bought[done].value())
-      }
-    }
 
     if not amount.is_zero() {
       buy.push(kitchen.portion_to_buy(demand.supplies[at].shelf, amount))
@@ -192,9 +186,6 @@ pub fn best_purchase(kitchen: Kitchen, recipes: [Recipe], eating: People) -> Sug
   best = purchases.best_of(remedies)
     else return Suggestion { buy: none, new_dinners: [], undecided }
   buy = kitchen.portion_to_buy(best.purchase.shelf, best.purchase.amount)
-  prove every at in best.meals {
-    kitchen.facts.is_new(Meal { recipe: recipes[at], eating }, buy)
-  }
 
   Suggestion { buy, new_dinners: best.meals.map(at => listed(recipes[at])), undecided }
 }

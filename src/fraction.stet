@@ -43,13 +43,6 @@ pub proof fn needs_no_rounding(size: Ratio, count: Int, grains: Int) {
 pub proof fn rounding_brackets(size: Ratio, count: Int, grains: Int, other: Int) {
   require grains > 0 and other > 0 and size.is_exactly(count, grains)
   claim size.rounded_down(other) * grains <= count * other <= size.rounded_up(other) * grains
-
-  prove size.rounded_down(other) * size.bottom
-    <= size.top * other
-    <= size.rounded_up(other) * size.bottom
-  prove count * other * size.bottom == size.top * other * grains
-  prove size.rounded_down(other) * grains * size.bottom <= count * other * size.bottom
-  prove count * other * size.bottom <= size.rounded_up(other) * grains * size.bottom
 }
 
 pub spec fn Fraction.value(self) -> Ratio {

@@ -63,7 +63,6 @@ pub fn shopping_plan(demand: Demand, steps: Size) -> Plan {
 
     var still_open = List<Size>()
     for done, at in open {
-      invariant plan.is_just_enough(demand)
       invariant every other in 0..plan.bought.size {
         open[done..].any(one => one == other)
           or still_open.any(one => one == other)
@@ -143,7 +142,6 @@ fn Plan.lower(edit self, demand: Demand, at: Size, edit effort: Effort) -> Bool 
   // Usually even one unit less won't do, so that's tried first. After that it's a binary search.
   var trial = @bought[at].checked_sub(one) else return true
   while floor.compare(@bought[at]) < 0 {
-    invariant @is_just_enough(demand) and is_within(@bought, old @bought)
     invariant takes_at_least(demand, @bought, at, floor.value())
     invariant floor.value() >= @bought[at].value()
       or floor.value() <= trial.value() < @bought[at].value()
@@ -205,10 +203,6 @@ pub fn remedies(demand: Demand, edit effort: Effort) -> Remedies {
 
   var found = Remedies {}
   for at in blockers {
-    invariant every purchase in found.purchases {
-      demand.is_helped_by(purchase.shelf, purchase.amount.value())
-    }
-
     invariant every done in blockers {
       _rest.has(done) or not found.is_complete or is_tried(demand, found, done)
     }

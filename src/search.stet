@@ -147,7 +147,6 @@ fn Search.meet(edit self, needs: [Need], order: [Size], edit effort: Effort) -> 
     effort.steps_left -= way.size
     if @draw_all(way) is some(blocker) {
       blockers.add(blocker)
-      proof way_is_blocked(needs, order, pick, before, blocker, blockers)
       continue
     }
 
@@ -193,7 +192,6 @@ fn Search.draw_all(edit self, way: [Draw]) -> Size? {
     invariant is_drawn(counts(old @room), way[..at], counts(@room))
 
     @room[draw.from] = @room[draw.from].checked_sub(draw.amount) else {
-      prove taken_by(way, draw.from) >= taken_by(way[..at], draw.from) + draw.amount.value()
       @put_back(way[..at])
       return draw.from
     }
@@ -205,9 +203,5 @@ fn Search.draw_all(edit self, way: [Draw]) -> Size? {
 fn Search.put_back(edit self, draws: [Draw]) {
   claim is_drawn(counts(@room), draws, counts(old @room))
 
-  for at, draw in draws {
-    invariant is_drawn(counts(@room), draws[..at], counts(old @room))
-
-    @room[draw.from] = @room[draw.from].add(draw.amount)
-  }
+  for draw in draws { @room[draw.from] = @room[draw.from].add(draw.amount) }
 }

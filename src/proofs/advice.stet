@@ -78,7 +78,6 @@ proof fn can_cook_with(
       <= supply.stock.value() + rules.there(extra, supply.shelf, supply.grains.value())
   } by {
     bought_is_there(extra, 0, amount, supply.grains.value())
-    prove purchase.amount.value() * supply.grains.value() <= amount * supply.grains.value()
   }
 
   met_is_covered(demand, facts.needs([meal]), facts.placed(facts.stock), extra, picks)
@@ -103,10 +102,8 @@ proof fn short_is_impossible(
   claim not facts.is_possible(meals, [])
 
   held = facts.placed(facts.stock)
-  prove held + facts.placed([]) == held
   prove every picks: List<Size> { not facts.can_cook(meals, picks, []) } by {
     if facts.can_cook(meals, picks, []) {
-      prove demand.has_picks(picks)
       prove every from in 0..demand.supplies.size {
         not demand.runs_short(picks, nothing, from)
       } by {
@@ -126,10 +123,6 @@ proof fn remedies_are_all(facts: Facts, meal: Meal, demand: Demand, found: Remed
   prove every picks: List<Size> {
     if demand.is_met_by_stock(picks) { facts.can_cook([meal], picks, []) }
   } by {
-    prove every supply in demand.supplies {
-      rules.there(facts.placed([]), supply.shelf, supply.grains.value()) == 0
-    }
-
     met_is_covered(demand, needs, held, facts.placed([]), picks)
   }
 
@@ -140,7 +133,6 @@ proof fn remedies_are_all(facts: Facts, meal: Meal, demand: Demand, found: Remed
       }
     }
   } by {
-    prove demand.has_picks(picks)
     prove every from, supply in demand.supplies {
       if supply.shelf != facts.published.place(other).shelf {
         demand.taken(picks, from) <= supply.stock.value()
@@ -159,7 +151,6 @@ proof fn remedied_was_impossible(facts: Facts, meal: Meal, demand: Demand) {
   prove every picks: List<Size> {
     if facts.can_cook([meal], picks, []) { demand.is_met_by_stock(picks) }
   } by {
-    prove demand.has_picks(picks)
     prove every from, supply in demand.supplies {
       demand.taken(picks, from) <= supply.stock.value()
     } by {

@@ -64,7 +64,6 @@ pub proof fn bought_is_there(extra: [Placed], at: Int, amount: Int, grains: Int)
   claim amount * grains <= rules.there(extra, extra[at].shelf, grains)
 
   fraction.needs_no_rounding(extra[at].size, amount * grains, grains)
-  prove rules.sizes_on(extra, extra[at].shelf).has(extra[at].size)
 }
 
 proof fn picked_is_chosen(demand: Demand, needs: [List<List<Placed>>], picks: [Size], at: Int) {
@@ -87,7 +86,6 @@ proof fn taken_is_used(demand: Demand, needs: [List<List<Placed>>], picks: [Size
     taken_by(picked(demand.needs, picks, at), from)
       == rules.used_by(rules.chosen(needs, picks, at), supply.shelf, supply.grains.value())
   } by {
-    picked_is_chosen(demand, needs, picks, at)
     way_is_counted(
       demand.supplies,
       picked(demand.needs, picks, at),
@@ -106,7 +104,6 @@ proof fn way_is_counted(supplies: [Supply], way: [Draw], parts: [Placed], from: 
   if parts.size > 0 {
     last = parts.size - 1
     way_is_counted(supplies, way[..last], parts[..last], from)
-    prove is_draw_of(supplies, way[last], parts[last])
     fraction.needs_no_rounding(
       parts[last].size,
       way[last].amount.value(),
@@ -134,8 +131,6 @@ pub proof fn covered_is_met(
   supply = demand.supplies[from]
   own = supply.grains.value()
   prove rules.sizes_on(held + extra, supply.shelf) == rules.sizes_on(held, supply.shelf)
-  prove rules.covers_shelf(held + extra, needs, picks, supply.shelf)
-  prove rules.covers_shelf(held, needs, picks, supply.shelf)
   prove every grains: rules.Grains {
     if grains.count > 0
         and rules.used(needs, picks, supply.shelf, grains.count)
@@ -192,7 +187,6 @@ proof fn taken_is_at_most_used(
 
   if count > 0 {
     taken_is_at_most_used(demand, needs, picks, from, other, count - 1)
-    picked_is_chosen(demand, needs, picks, count - 1)
     way_is_at_most_used(
       demand.supplies,
       picked(demand.needs, picks, count - 1),

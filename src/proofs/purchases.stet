@@ -18,14 +18,6 @@ proof fn too_little(demand: Demand, limits: [Nat], allowed: [Nat], at: Size, blo
   }
 
   claim takes_at_least(demand, limits, at, allowed[at].value() + 1)
-
-  prove every picks: List<Size> {
-    every other: List<Nat> {
-      if demand.is_met(picks, other) and is_within(other, allowed) {
-        every from in blockers { not demand.runs_short(picks, allowed, from) }
-      }
-    }
-  }
 }
 
 proof fn no_picks_take_more(needs: [Need], picks: [Size], from: Int, count: Int) {

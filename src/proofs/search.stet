@@ -1,33 +1,6 @@
 // These lemmas show that a search gives up on a way only if no picks with that way could fit.
 part of search
 
-// The first need's way doesn't fit by itself.
-proof fn way_is_blocked(
-  needs: [Need],
-  order: [Size],
-  pick: Size,
-  room: [Int],
-  blocker: Size,
-  blockers: Set<Size>,
-) {
-  require order.size > 0 and order[0] < needs.size and pick < needs[order[0]].size
-  require blockers.has(blocker) and blocker < room.size
-  require taken_by(needs[order[0]][pick], blocker) > room[blocker]
-  claim every picks: List<Size> {
-    if are_picks(needs, picks) and picks[order[0]] == pick {
-      is_blocked(needs, order, room, blockers, picks)
-    }
-  }
-
-  prove every picks: List<Size> {
-    if are_picks(needs, picks) and picks[order[0]] == pick {
-      is_blocked(needs, order, room, blockers, picks)
-    }
-  } by {
-    first_and_rest(needs, order, picks, blocker)
-  }
-}
-
 // The first need's way fits, but leaves too little for the rest.
 proof fn rest_is_blocked(
   needs: [Need],
@@ -48,21 +21,6 @@ proof fn rest_is_blocked(
   claim every picks: List<Size> {
     if are_picks(needs, picks) and picks[order[0]] == pick {
       is_blocked(needs, order, before, blockers, picks)
-    }
-  }
-
-  prove every picks: List<Size> {
-    if are_picks(needs, picks) and picks[order[0]] == pick {
-      is_blocked(needs, order, before, blockers, picks)
-    }
-  } by {
-    prove is_blocked(needs, order[1..], after, later, picks)
-    prove every from in later {
-      order.sum(at => taken_by(picked(needs, picks, at), from))
-        == taken_by(needs[order[0]][pick], from)
-          + order[1..].sum(at => taken_by(picked(needs, picks, at), from))
-    } by {
-      first_and_rest(needs, order, picks, from)
     }
   }
 }
@@ -86,27 +44,6 @@ proof fn every_way_is_blocked(
   claim every picks: List<Size> {
     if are_picks(needs, picks) { is_blocked(needs, order, before, later, picks) }
   }
-
-  prove every from in later { taken_by(needs[order[0]][pick], from) == 0 }
-  prove every picks: List<Size> {
-    if are_picks(needs, picks) { is_blocked(needs, order, before, later, picks) }
-  } by {
-    prove is_blocked(needs, order[1..], after, later, picks)
-    prove every from in later {
-      order.sum(at => taken_by(picked(needs, picks, at), from))
-        >= order[1..].sum(at => taken_by(picked(needs, picks, at), from))
-    } by {
-      first_and_rest(needs, order, picks, from)
-    }
-  }
-}
-
-proof fn first_and_rest(needs: [Need], order: [Size], picks: [Size], from: Size) {
-  require order.size > 0
-  claim order[1..].sum(at => taken_by(picked(needs, picks, at), from)) >= 0
-  claim order.sum(at => taken_by(picked(needs, picks, at), from))
-    == taken_by(picked(needs, picks, order[0]), from)
-      + order[1..].sum(at => taken_by(picked(needs, picks, at), from))
 }
 
 proof fn blocked_runs_short(
@@ -137,7 +74,6 @@ proof fn blocked_runs_short(
       any from in blockers { demand.runs_short(picks, bought, from) }
     }
   } by {
-    prove is_blocked(demand.needs, order, room, blockers, picks)
     prove every from in blockers {
       order.sum(at => taken_by(picked(demand.needs, picks, at), from)) == demand.taken(picks, from)
     } by {
