@@ -289,6 +289,25 @@ test "a purchase that's sent again under its key counts once, whatever failed" {
   })
 }
 
+test "a key stands for one member's purchase, even while its repeats overlap" {
+  with_server(() => {
+    (_, ann, bo) = (editor_with_basics(), add_account("ann", "member"), add_account("bo", "member"))
+    (home, cabin) = (add_household(ann.client), add_household(ann.client, "Cabin"))
+    let_in(ann.client, home, bo.client)
+
+    // Both happen to choose the same key, and each sends the purchase twice at once.
+    members = [ann, bo].map(member => member.client.with_header("idempotency-key", "k"))
+    statuses = tasks.map_index(4, at => buy(members[at % 2], home, "6 each egg").status())
+    expect statuses == [204, 204, 204, 204]
+    expect pantry_of(ann.client, home) == "12 each egg"
+
+    // Another purchase under a used key is refused, and isn't passed off as done.
+    expect buy(members[0], home, "1 kg flour").text_at("code") == "key_reused"
+    expect buy(members[0], cabin, "6 each egg").text_at("code") == "key_reused"
+    expect pantry_of(ann.client, home) == "12 each egg" and pantry_of(ann.client, cabin) == ""
+  })
+}
+
 // Publishes pancakes, scones and lemonade, whose ids are 1 to 3, and returns the editor.
 fn editor_with_recipes() -> TestClient {
   ed = editor_with_basics()
