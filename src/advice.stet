@@ -1,4 +1,4 @@
-// The answers to a household's questions.
+// The answers to a household's questions. rules.stet defines the terms that their claims use.
 part proofs/advice
 
 import big { Nat }
@@ -146,7 +146,9 @@ pub fn best_purchase(kitchen: Kitchen, recipes: [Recipe], eating: People) -> Sug
   // Once just that is bought, each dinner that it promises can be cooked. None could before.
   claim every promised in result.new_dinners {
     result.buy is some(buy) and any recipe in recipes {
-      promised == listed(recipe) and kitchen.facts.is_new(Meal { recipe, eating }, buy)
+      promised.recipe_id == recipe.id
+        and promised.title == recipe.title
+        and kitchen.facts.is_new(Meal { recipe, eating }, buy)
     }
   }
 
@@ -186,7 +188,6 @@ pub fn best_purchase(kitchen: Kitchen, recipes: [Recipe], eating: People) -> Sug
   best = purchases.best_of(remedies)
     else return Suggestion { buy: none, new_dinners: [], undecided }
   buy = kitchen.portion_to_buy(best.purchase.shelf, best.purchase.amount)
-
   Suggestion { buy, new_dinners: best.meals.map(at => listed(recipes[at])), undecided }
 }
 

@@ -36,6 +36,9 @@ test "a shopping plan is enough even if its search is cut short" (seed: u64, ste
   after = after_shopping(world, demand, plan.bought)
   expect after.allows(plan.picks) and not after.has_needless_replacement(plan.picks)
   expect not plan.is_least or is_least(after, demand, plan.bought)
+  for at, lacking in demand.shortfall(demand.as_written()) {
+    expect small(plan.bought[at]) <= small(lacking)
+  }
 }
 
 test "once a plan is bought, asking again finds nothing to buy, however few the steps" (seed: u64) {
