@@ -56,17 +56,31 @@ These are under `/households/:id`, and are for its members:
 | `GET /best-purchase?eating=4` | `buy`, which is a portion or null, and its `new_dinners` |
 | `POST /shopping-list` | Send `{meals: [{recipe_id, eating}]}`. Returns `buy`, and `meals` with how to cook each |
 
-Choosing replacements is a knapsack problem, so each search has a limit. A recipe that reaches it is named in `undecided`. A shopping list that reaches it is still enough, but has `is_least: false`.
+Choosing replacements is a knapsack problem, so each search has a limit. A recipe that reaches it is named in `undecided`. A shopping list that reaches it is still enough, but has `is_least: false`, and other replacements might have needed less. That's usual for 30 meals whose commonest ingredients have several replacements each: in test/everyday it's nine of ten such lists, and none of those of 7 or 14 meals.
 
 ## How we know it's right
+The numbers are those of the rules in NOTES.md. src/rules.stet says what "can be cooked" means, and the main claims are in src/advice.stet.
+
 **Proved**
-- A shopping plan covers every line of every chosen meal together, with direct uses and replacements added up, however its search ends. That starts from the scaled and converted amounts. Working those out, and turning the plan into the reply, are only tested.
-- A portion changes between weight, volume and count only if its own ingredient's conversion lists both. The step that applies a conversion is exactly proportional.
+
+These go from the units, conversions, replacements, recipes and stock that were loaded, to the record that's sent back. Loading them and writing the JSON are only tested. A proof says nothing of a request that panics.
+- (1, 4) Given picks that fit, a listed dinner can be cooked from the pantry, and a shopping list's meals can all be cooked together once exactly the list is bought. Direct uses and replacements are added up, with no rounding. That a search's picks fit is checked on every call.
+- (1) The cook is told the replacement that was counted, with each amount scaled and then shown to the nearest 0.001, but never as zero.
+- (2) A recipe that can be cooked, by any choice of its replacements, is listed or is named in `undecided`, up to the recipe that `next` names.
+- (3) A portion is measured exactly, by its unit and its own ingredient's conversion. It changes kind only if that conversion lists both kinds.
+- (4) With one unit less of anything that's to be bought, the meals would run short as they're shown. If `is_least` is true, no other replacements would need less of one thing without more of another. This is proved of the amounts that are worked out. That the list has those and nothing more is only tested.
+- (5) Given picks that fit, each dinner that the best purchase promises can be cooked once it's bought. None could be before. If `undecided` is empty, no other portion of anything makes more new dinners than it lists. That it lists none twice is only tested.
+
+A search that always gave up would satisfy these, so it's the tests that show that it finds answers.
 
 **Checked on every call**
-- The replacements that are chosen for a dinner fit the stock together. The check's sums are proved.
+- The replacements that a search picks fit the stock together, with whatever is to be bought. The check's sums are proved.
+- Each thing to buy, in `g`, `ml` or `each`, measures as just the amount that was worked out.
 
 **Only tested**
-- Against a model that tries every choice of replacements: no dinner that's possible is left out, no amount on a list could be lower, and the best purchase keeps its promise and has no better rival.
-- On a running server with Postgres: the routes and roles, that households are kept apart, that purchases made at once all count, and that a repeated one counts once, even after a crash.
+- Against a model of the whole kitchen, which has its own arithmetic and tries every choice: all three answers, that older replacements are tried first, that the best purchase is the least amount, and how a tie is broken. On generated catalogs, a running server gives those same answers.
+- (4) Once a list is bought, asking again gives nothing to buy, even at the search's limit.
+- (6) The routes and roles, and that households are kept apart. An admin who has left a household is sent the same bytes whether or not its pantry has anything in it. Timing isn't compared.
+- (7) Purchases made at once all count, and a repeated one counts once, even after a crash or while its repeats overlap.
 - test/full-size runs the built program with a catalog that fills its quotas. The best purchase then takes about 10 s. With 300 everyday recipes it takes about 30 ms.
+- test/everyday buys shopping lists from such a catalog. One that reaches the limit takes about 3 s.
