@@ -64,12 +64,12 @@ The numbers are those of the rules in NOTES.md. src/rules.stet says what "can be
 **Proved**
 
 These go from the units, conversions, replacements, recipes and stock that were loaded, to the record that's sent back. Loading them and writing the JSON are only tested. A proof says nothing of a request that panics.
-- (1, 4) Given picks that fit, a listed dinner can be cooked from the pantry, and a shopping list's meals can all be cooked together once exactly the list is bought. Direct uses and replacements are added up, with no rounding. That a search's picks fit is checked on every call.
+- (1, 4) A listed dinner can be cooked from the pantry, and a shopping list's meals can all be cooked together once exactly the list is bought. Direct uses and replacements are added up, with no rounding. One step is checked on every call and not proved: that the replacements which a search picks fit the stock.
 - (1) The cook is told the replacement that was counted, with each amount scaled and then shown to the nearest 0.001, but never as zero.
 - (2) A recipe that can be cooked, by any choice of its replacements, is listed or is named in `undecided`, up to the recipe that `next` names.
 - (3) A portion is measured exactly, by its unit and its own ingredient's conversion. It changes kind only if that conversion lists both kinds.
 - (4) With one unit less of anything that's to be bought, the meals would run short as they're shown. If `is_least` is true, no other replacements would need less of one thing without more of another. This is proved of the amounts that are worked out. That the list has those and nothing more is only tested.
-- (5) Given picks that fit, each dinner that the best purchase promises can be cooked once it's bought. None could be before. If `undecided` is empty, no other portion of anything makes more new dinners than it lists. That it lists none twice is only tested.
+- (5) Each dinner that the best purchase promises can be cooked once it's bought, which rests on that same check. None could be before. If `undecided` is empty, no other portion of anything makes more new dinners than it lists. That it lists none twice is only tested.
 
 A search that always gave up would satisfy these, so it's the tests that show that it finds answers.
 
