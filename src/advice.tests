@@ -127,6 +127,23 @@ test "a replacement that's at home is used once, and the rest is bought" {
   expect to_buy(meals, "470 ml milk, 99 ml lemon") == ""
 }
 
+fn to_buy_for_repeats(times: Size, lines: Str, stock: Str) -> Text {
+  meals = List.filled(times, Meal { recipe: recipe(1, 4, lines), eating: 4 })
+  written(shopping_list(kitchen_with(stock), meals).buy)
+}
+
+test "a month of pancakes that the pantry covers needs nothing bought" {
+  // Cream frees the milk that stands in for half of the buttermilk.
+  stock = "3500 ml buttermilk, 3500 ml milk, 500 ml lemon, 1500 ml cream, 9000 ml water"
+  expect to_buy_for_repeats(28, "100 ml milk, 250 ml buttermilk", stock) == ""
+}
+
+test "a month of toast needs only the butter that nothing at home replaces" {
+  // Of the 28 meals, the oil covers four, the lard three and the margarine three.
+  stock = "140 g butter, 140 g oil, 140 g lard, 999 ml water, 140 g margarine"
+  expect to_buy_for_repeats(28, "40 g butter", stock) == "580 g butter"
+}
+
 type Food = milk | buttermilk | lemon | cream | water | flour | oats | egg
 type Spoon = g | ml | tbsp | cup | each_one
 type Few = Int where 1 <= it <= 7
