@@ -1,6 +1,7 @@
 import random
 import ./worlds {
   Use, World, crowded_world, either, random_needs, random_world, shelf_count, shelf_number, small,
+  stocked_world,
 }
 
 fn after_shopping(world: World, demand: Demand, bought: [Nat]) -> World {
@@ -49,6 +50,24 @@ test "once a plan is bought, asking again finds nothing to buy, however few the 
     again = shopping_plan(after.demand(), steps)
     expect again.bought.all(amount => amount.is_zero()) and again.is_least
   }
+}
+
+// The next two know their answers, so they hold whether or not a plan says that it's the least.
+const steps_for_a_long_list = 3_000_000
+
+test "a long list that the pantry covers with some to spare has nothing to buy" (seed: u64) {
+  plan = shopping_plan(stocked_world(seed, named: 3).demand(), steps_for_a_long_list)
+  expect plan.bought.all(amount => amount.is_zero())
+}
+
+test "a long list buys no more than was taken from a pantry that covered it" (seed: u64) {
+  var world = stocked_world(seed, named: 1)
+  taken = replace(edit world.stock[0], 0)
+  demand = world.demand()
+  plan = shopping_plan(demand, steps_for_a_long_list)
+  after = after_shopping(world, demand, plan.bought)
+  expect after.stock[0] < taken + 3 and after.stock[1..] == world.stock[1..]
+  expect after.allows(plan.picks) and not after.has_needless_replacement(plan.picks)
 }
 
 test "a hard amount gets the steps that the easy ones didn't need" {

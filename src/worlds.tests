@@ -39,6 +39,34 @@ pub fn crowded_world(seed: u64) -> World {
   World { stock: List<Size>.filled_by(6, _ => rng.below(300)), needs }
 }
 
+// Up to 60 lines that name only the first `named` shelves, and have one set of replacements for
+// each of those. Their sizes may all be alike, or all differ. It's stocked for one choice of
+// replacements, with a tenth to spare, so it's known to be possible without any search.
+pub fn stocked_world(seed: u64, named: Size) -> World {
+  var rng = random.new(seed)
+  ways = List.filled_by(named, own => {
+    [[Use { shelf: own, thirds: 3 }]] + List.filled_by(1 + rng.below(3), _ => {
+      List.filled_by(1 + rng.below(2), _ => Use {
+        shelf: 1 + rng.below(5),
+        thirds: 1 + rng.below(4),
+      })
+    })
+  })
+
+  sizes = List<Size>.filled_by(1 + rng.below(20), _ => 10 + rng.below(90))
+  needs = List.filled_by(30 + rng.below(31), at => {
+    size = sizes[rng.below(sizes.size)]
+    ways[at % named].map(way => way.map(use => Use { ..use, thirds: use.thirds * size }))
+  })
+
+  var used = List<Size>.filled(6, 0)
+  for need in needs {
+    for use in need[rng.below(need.size)] { used[use.shelf] += use.thirds }
+  }
+
+  World { stock: used.map(thirds => thirds + thirds / 10), needs }
+}
+
 pub fn shelf_at(at: Size) -> Shelf { Shelf { ingredient: named("{at}"), kind: :weight } }
 
 pub fn World.demand(self) -> Demand {
