@@ -2,7 +2,7 @@
 
 ## Open questions about the spec
 The spec is a short brief. These are the readings that the program takes.
-- **May a long shopping list be more than the least?** Rule 4 says no, and the program can't always keep that half of it. Finding the least is a knapsack problem, and a list of 30 meals whose commonest ingredients have several replacements usually reaches the search's limit. The program then answers with `is_least: false`, and doesn't refuse. That list is still enough, and has only what its meals take, cooked as it shows. Other replacements might have needed less.
+- **May a long shopping list be more than the least?** Rule 4 says no, and the program can't always keep that half of it. Finding the least is a knapsack problem, and a list of 20 or 30 meals whose commonest ingredients have several replacements often reaches the search's limit. The program then lowers it by trial and error, and answers with `is_least: false`. That list is still enough, and has only what its meals take, cooked as it shows. Where the least was known, such lists were at it or a few millilitres over, but nothing bounds the excess. The alternative is to refuse them.
 - **Can a replacement cover part of a line?** No. A recipe's line is cooked as written, or is replaced whole by one replacement. A replacement's own parts aren't replaced in turn.
 - **What is "one purchase"?** One ingredient, in whatever amount it takes. There are no prices or packet sizes. The new dinners are alternatives for tonight, so each has to be possible, but not all together.
 - **Which shopping list, if several would do?** One that buys only what the recipes themselves name, and on which no amount could be lowered. So it may buy buttermilk where a lemon would have done.

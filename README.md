@@ -56,7 +56,7 @@ These are under `/households/:id`, and are for its members:
 | `GET /best-purchase?eating=4` | `buy`, which is a portion or null, and its `new_dinners` |
 | `POST /shopping-list` | Send `{meals: [{recipe_id, eating}]}`. Returns `buy`, and `meals` with how to cook each |
 
-Choosing replacements is a knapsack problem, so each search has a limit. A recipe that reaches it is named in `undecided`. A shopping list that reaches it is still enough, but has `is_least: false`, and other replacements might have needed less. That's usual for 30 meals whose commonest ingredients have several replacements each: in test/everyday it's nine of ten such lists, and none of those of 7 or 14 meals.
+Choosing replacements is a knapsack problem, so each search has a limit. A recipe that reaches it is named in `undecided`. A shopping list that reaches it is lowered further by trial and error. It's still enough, but has `is_least: false`, and other replacements might have needed less. That's usual for 30 meals whose commonest ingredients have several replacements each: in test/everyday it's nine of ten such lists, and none of those of 7 or 14 meals.
 
 ## How we know it's right
 The numbers are those of the rules in NOTES.md. src/rules.stet says what "can be cooked" means, and the main claims are in src/advice.stet.
@@ -79,6 +79,7 @@ A search that always gave up would satisfy these, so it's the tests that show th
 
 **Only tested**
 - Against a model of the whole kitchen, which has its own arithmetic and tries every choice: all three answers, that older replacements are tried first, that the best purchase is the least amount, and how a tie is broken. On generated catalogs, a running server gives those same answers.
+- (4) A long list is empty if the pantry covers it with a tenth to spare, and asks for no more of an ingredient than was taken from such a pantry. The claims alone would let a list with `is_least: false` ignore every replacement.
 - (4) Once a list is bought, asking again gives nothing to buy, even at the search's limit.
 - (6) The routes and roles, and that households are kept apart. An admin who has left a household is sent the same bytes whether or not its pantry has anything in it. Timing isn't compared.
 - (7) Purchases made at once all count, and a repeated one counts once, even after a crash or while its repeats overlap.

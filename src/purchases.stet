@@ -4,6 +4,7 @@ part proofs/purchases
 import big { Nat }
 import ./demand { Demand, Need, has_each_shelf_once, picked, taken_by }
 import ./fraction { Fraction }
+import ./guess { Guesser }
 import ./measures { Shelf }
 import ./search { Effort }
 
@@ -83,7 +84,49 @@ pub fn shopping_plan(demand: Demand, steps: Size) -> Plan {
     open = still_open
   }
 
-  Plan { ..plan, is_least: open.is_empty() }
+  if open.is_empty() { return plan }
+  improve_by_guessing(demand, plan, open, steps / 100)
+}
+
+// The most amounts that are tried for one plan. Lowering one thing takes about a dozen.
+const tries_for_a_plan = 200
+
+// A search that ran out of steps may have left the `open` amounts far higher than they need be.
+fn improve_by_guessing(demand: Demand, take plan: Plan, open: [Size], steps: Int) -> Plan {
+  proved require plan.is_just_enough(demand)
+  claim result.is_just_enough(demand)
+  claim if result.is_least { result.bought == demand.no_purchases() }
+
+  (guesser, nothing) = (Guesser(demand), demand.no_purchases())
+  if guesser.fit(demand, nothing, steps) is some(picks) { return Plan { picks, bought: nothing } }
+
+  one = Nat.from_u64(1)
+  var best = plan, tries_left = tries_for_a_plan
+  for at in open {
+    var floor = Nat.zero(), trial = best.bought[at].checked_sub(one) else continue
+    while tries_left > 0 and floor.compare(best.bought[at]) < 0 {
+      tries_left -= 1
+      var allowed = copy best.bought
+      allowed[at] = trial
+      match guess_plan(demand, guesser, allowed, steps) {
+        some(lower) => best = lower
+        none => floor = trial.add(one)
+      }
+
+      trial = floor.add(best.bought[at]).shr(1)
+    }
+  }
+
+  Plan { ..best, is_least: false }
+}
+
+// A plan counts only if a fresh guess finds picks for just what it buys. That's the very guess that
+// `improve_by_guessing` begins with when it's asked again after shopping.
+fn guess_plan(demand: Demand, guesser: Guesser, allowed: [Nat], steps: Int) -> Plan? {
+  claim if result is some(plan) { plan.is_just_enough(demand) }
+
+  plan = plan_for(demand, try guesser.fit(demand, allowed, steps), allowed)
+  if guesser.fit(demand, plan.bought, steps) is none { none } else { plan }
 }
 
 // Searches for at most `steps`, and charges those that it took to `effort`.

@@ -45,7 +45,7 @@ test "a shopping plan is enough even if its search is cut short" (seed: u64, ste
 test "once a plan is bought, asking again finds nothing to buy, however few the steps" (seed: u64) {
   world = crowded_world(seed)
   demand = world.demand()
-  for steps in [0, 500, 1_000, 2_000, 4_000, 8_000, 16_000] {
+  for steps in [0, 500, 1_000, 2_000, 4_000, 8_000, 16_000, 64_000, 256_000] {
     after = after_shopping(world, demand, shopping_plan(demand, steps).bought)
     again = shopping_plan(after.demand(), steps)
     expect again.bought.all(amount => amount.is_zero()) and again.is_least

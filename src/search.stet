@@ -44,7 +44,7 @@ pub fn fit(demand: Demand, bought: [Nat], edit effort: Effort) -> Fit {
   outcome
 }
 
-fn is_enough(demand: Demand, picks: [Size], bought: [Nat]) -> Bool {
+pub fn is_enough(demand: Demand, picks: [Size], bought: [Nat]) -> Bool {
   require bought.size == demand.supplies.size
   claim if result { demand.is_met(picks, bought) }
 
