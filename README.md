@@ -85,3 +85,4 @@ A search that always gave up would satisfy these, so it's the tests that show th
 - (7) Purchases made at once all count, and a repeated one counts once, even after a crash or while its repeats overlap.
 - test/full-size runs the built program with a catalog that fills its quotas. The best purchase then takes about 10 s. With 300 everyday recipes it takes about 30 ms.
 - test/everyday buys shopping lists from such a catalog. One that reaches the limit takes about 3 s.
+- test/crowded has one account send 200 such lists at once. Another household's question doesn't wait for them.

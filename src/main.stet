@@ -8,6 +8,7 @@ import system
 import server/config
 import server/db { Db, Tx }
 import server/http
+import server/slots { Slots }
 import ./access { Role }
 import ./accounts
 import ./database
@@ -53,7 +54,7 @@ fn main() {
 
   // Up to four cores serve requests. They share what's created above, and the database's
   // connections. Each has its own copy of anything that's created inside this call.
-  with questions.Turns = questions.new_turns() {
+  with Slots = slots.SlotTable.new() {
     cores.each(config.core_count(port), _ => {
       with Db = opened {
         http.serve(

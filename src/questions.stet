@@ -2,11 +2,10 @@
 // of the catalog and the pantry, and lets go of the database before it works out the answer.
 import error
 import json { Json }
-import semaphore { Semaphore }
 import sql
-import tasks
 import server/db { Tx }
 import server/http
+import server/slots
 import server/verbs { Verbs }
 import ./access { Member }
 import ./advice { Menu, ShoppingList, Suggestion }
@@ -20,9 +19,12 @@ import ./recipes
 import ./replacements
 import ./units
 
+// The best purchase takes about ten seconds if the catalog fills every quota.
+const time_limit = 2m
+
 pub fn add_routes(edit router: http.Router<Text>) {
-  // The best purchase takes about ten seconds if the catalog fills every quota.
-  router.with(http.Options { cpu: 1s, time_limit: 2m }, group => {
+  // No question saves anything, so even a POST is dropped if its caller hangs up.
+  router.with(http.Options { cpu: 1s, time_limit, cancel_on_disconnect: true }, group => {
     group.read("GET /households/:household/dinners", list_dinners)
     group.read("GET /households/:household/best-purchase", suggest_purchase)
     group.write("POST /households/:household/shopping-list", make_shopping_list)
@@ -30,14 +32,11 @@ pub fn add_routes(edit router: http.Router<Text>) {
 }
 
 // A question holds the catalog in memory, and keeps a core busy. So only a few are worked on at
-// once, and other routes stay quick however many are waiting.
-pub locked port Turns = Semaphore
-pub fn new_turns() -> Semaphore { Semaphore.new(4) }
-
+// once, and other routes stay quick however many are waiting. Accounts take turns, and none gets
+// all of them.
 fn in_turn<R>(work: fn() -> R fails error.Error) -> R {
-  semaphore.with_permit(Turns, work) catch tasks.CancelReason(_) {
-    fail error.unavailable("too many questions are waiting")
-  }
+  slots.run_when_free("questions", () => 4, time_limit, max_per_tenant: 2, work)
+    else fail error.unavailable("too many questions are waiting")
 }
 
 data Facts {
