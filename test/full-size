@@ -9,7 +9,7 @@ rng = random.Random(1)
 
 
 def call(method, path, body=None, status=200, timed=True):
-    data = None if body is None else json.dumps(body).encode()
+    data = None if body is None else json.dumps(body, ensure_ascii=False).encode()
     headers = {"Authorization": f"Bearer {TOKEN}", "Content-Type": "application/json"}
     request = urllib.request.Request(os.environ["URL"] + path, data, headers, method=method)
     start = time.monotonic()
@@ -24,9 +24,14 @@ def call(method, path, body=None, status=200, timed=True):
     return json.loads(text) if text else None
 
 
+# As many bytes as a name may have, but for its start.
+def name(word, number):
+    return f"{word} {number}".ljust(80, "𠮷")
+
+
 def portion(ingredient=None):
     at = rng.randrange(INGREDIENTS) if ingredient is None else ingredient
-    return f"food {at}", rng.randint(10, 500) / 100, f"unit {rng.randrange(UNITS)}"
+    return name("food", at), rng.randint(10, 500) / 100, name("unit", rng.randrange(UNITS))
 
 
 # The catalog goes straight into the database, since 35,000 requests would take minutes.
@@ -34,17 +39,17 @@ def fill_catalog():
     kinds = ["weight", "volume", "count"]
     foods, swaps, recipes = range(INGREDIENTS), range(1, 5 * INGREDIENTS + 1), range(1, RECIPES + 1)
     tables = {
-        "unit": [(f"unit {at}", kinds[at % 3], f"{rng.uniform(20, 40):.12f}") for at in range(UNITS)],
-        "ingredient": [(f"food {at}",) for at in foods],
-        "conversion": [(f"food {at}", k, rng.randint(80, 120), f"unit {k}") for at in foods for k in range(3)],
+        "unit": [(name("unit", at), kinds[at % 3], f"{rng.uniform(20, 40):.12f}") for at in range(UNITS)],
+        "ingredient": [(name("food", at),) for at in foods],
+        "conversion": [(name("food", at), k, rng.randint(80, 120), name("unit", k)) for at in foods for k in range(3)],
         "replacement": [(id, *portion((id - 1) // 5)) for id in swaps],
         "replacement_part": [(id, k, *portion()) for id in swaps for k in range(4)],
         "recipe": [(id, f"Recipe {id}", rng.randint(1, 12), "Stir.") for id in recipes],
         "recipe_line": [(id, k, *portion()) for id in recipes for k in range(40)],
     }
     script = "".join(
-        f"copy {name} from stdin;\n" + "".join("\t".join(map(str, row)) + "\n" for row in rows) + "\\.\n"
-        for name, rows in tables.items()
+        f"copy {table} from stdin;\n" + "".join("\t".join(map(str, row)) + "\n" for row in rows) + "\\.\n"
+        for table, rows in tables.items()
     )
     command = ["psql", "-q", "-v", "ON_ERROR_STOP=1", os.environ["DATABASE_URL"]]
     subprocess.run(command, input=script + f"analyze {', '.join(tables)};\n", text=True, check=True)
@@ -58,7 +63,7 @@ def household(items):
 
 
 def item(at, amount, unit="g"):
-    return {"ingredient": f"food {at}", "amount": amount, "unit": unit}
+    return {"ingredient": name("food", at), "amount": amount, "unit": unit}
 
 
 def check_quotas():
@@ -102,7 +107,7 @@ def check_questions():
     check_shopping(tight, 4)
 
     most = "999999999999.999999999999"
-    full = household([item(at, most, f"unit {k}") for at in range(INGREDIENTS) for k in range(4)])
+    full = household([item(at, most, name("unit", k)) for at in range(INGREDIENTS) for k in range(4)])
     assert len(call("GET", f"{full}/pantry")["items"]) == 20000
     assert call("POST", f"{full}/purchases", {"items": [item(0, 1)]}, 409)["code"] == "full"
     assert len(call("GET", f"{full}/dinners?eating=1000")["dinners"]) == 100
