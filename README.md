@@ -83,6 +83,6 @@ A search that always gave up would satisfy these, so it's the tests that show th
 - (4) Once a list is bought, asking again gives nothing to buy, even at the search's limit.
 - (6) The routes and roles, and that households are kept apart. An admin who has left a household is sent the same bytes whether or not its pantry has anything in it. Timing isn't compared.
 - (7) Purchases made at once all count, and a repeated one counts once, even after a crash or while its repeats overlap.
-- test/full-size runs the built program with a catalog that fills its quotas. The best purchase then takes about 10 s. With 300 everyday recipes it takes about 30 ms.
+- test/full-size runs the built program with a catalog that fills its quotas and has the longest names. The best purchase then takes about 10 s, and a question may hold up to 512 MiB. With 300 everyday recipes it takes about 30 ms.
 - test/everyday buys shopping lists from such a catalog. One that reaches the limit takes about 3 s.
 - test/crowded has one account send 200 such lists at once. Another household's question doesn't wait for them.

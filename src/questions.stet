@@ -22,9 +22,12 @@ import ./units
 // The best purchase takes about ten seconds if the catalog fills every quota.
 const time_limit = 2m
 
+// Such a catalog doesn't fit in the usual 256 MiB if its names are as long as they may be.
+const memory = 512 << 20
+
 pub fn add_routes(edit router: http.Router<Text>) {
   // No question saves anything, so even a POST is dropped if its caller hangs up.
-  router.with(http.Options { cpu: 1s, time_limit, cancel_on_disconnect: true }, group => {
+  router.with(http.Options { cpu: 1s, time_limit, memory, cancel_on_disconnect: true }, group => {
     group.read("GET /households/:household/dinners", list_dinners)
     group.read("GET /households/:household/best-purchase", suggest_purchase)
     group.write("POST /households/:household/shopping-list", make_shopping_list)
