@@ -6,7 +6,8 @@ The spec is a short brief. These are the readings that the program takes.
 - **Can a replacement cover part of a line?** No. A recipe's line is cooked as written, or is replaced whole by one replacement. A replacement's own parts aren't replaced in turn.
 - **What is "one purchase"?** One ingredient, in whatever amount it takes. There are no prices or packet sizes. The new dinners are alternatives for tonight, so each has to be possible, but not all together.
 - **Which shopping list, if several would do?** One that buys only what the recipes themselves name, and on which no amount could be lowered. So it may buy buttermilk where a lemon would have done.
-- **Who signs people up?** An admin adds accounts and hands out their tokens.
+- **Who signs people up?** An admin adds accounts and hands out their tokens. So an admin can issue a token for any member and open their pantry, in spite of rule 6. That ends the member's own token. Nobody's role can be changed, and an account is shut out by giving it a new token.
+- **Should `T` and `t` be different units?** They're one, since names ignore case. An editor who publishes `T` as 15 ml and then `t` as 5 ml has corrected the tablespoon in every recipe and pantry, with no warning. The alternative is a separate request for a correction.
 
 ## Rules that must always hold
 1. A dinner that's listed can be cooked from what's in the pantry. An ingredient that's used twice, directly or in a replacement, is there for both uses.
@@ -18,19 +19,20 @@ The spec is a short brief. These are the readings that the program takes.
 7. A purchase that's recorded is neither lost nor counted twice.
 
 ## Other rules
-- Names of ingredients and units ignore case and outer spaces, come back in lower case, and have at most 80 characters and no slash.
+- Names of ingredients and units ignore case and outer spaces, come back in lower case with `ß` as `ss`, and have at most 80 characters and no slash.
 - An amount is a decimal above zero, with at most 12 digits on each side of the point. So a third of a cup is entered as 0.333, and running out of something is a `DELETE`.
-- A dinner's amounts are shown to the nearest 0.001, and never as zero. Whether it can be made is decided on the exact ones.
+- A dinner's amounts are shown to the nearest 0.001 of the recipe's own unit, and never as zero, so 0.0004 kg is shown as 0.001 kg. Whether it can be made is decided on the exact ones.
 - What to buy is rounded up to whole `g`, `ml` or `each`, after the meals have been added up.
 - An ingredient that's needed in two kinds which its conversion doesn't connect counts as two things: it's on a list twice, and is two purchases.
 - A line is cooked as written unless a replacement is needed, for that line or to free its stock for another. Older replacements are tried first.
 - After exactly a shopping list is bought, asking for the same meals in the same order gives an empty list, even if `is_least` was false.
 - A shopping list never has more of anything than the recipes lack as written.
 - The best purchase is the least amount that allows each of its dinners. A tie goes to the ingredient whose name sorts first, and between two kinds of one ingredient, to weight, then volume, then count.
+- A purchase that's sent again more than a day later counts again, even under the same `Idempotency-Key`.
 - Asking a question or cooking takes nothing out of the pantry. Members record what's left.
 - Units and ingredients can be corrected but not deleted. A unit keeps its kind, and `g`, `ml` and `each` can't be changed. A correction applies at once to every recipe and pantry.
 - A household has one open invitation at most. It ends when it's used or replaced, or when anyone leaves or is removed. An owner can't leave, and a household can't be deleted.
-- Someone outside a household gets 404 for it, even an admin. An admin can, however, issue a token for any account.
+- Someone outside a household gets 404 for it, even an admin.
 - Quotas, which give 409 `full`: 500 units, 5,000 ingredients, 5,000 recipes, 5 replacements for an ingredient, 20 households for an owner, 50 members, and 20,000 items in a pantry.
 - Sizes, which give 400: 1,000 people, 40 lines in a recipe, 4 parts in a replacement, 30 meals on a list, and 1,200 items in a purchase.
 - A server works on four questions at once, and on at most two for one account. The rest wait, with accounts taking turns. A question is dropped if its caller hangs up, and gets a 5xx if it isn't answered in two minutes.

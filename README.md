@@ -30,7 +30,7 @@ The admin can do all that an editor or a member can, so this needs no other acco
     api POST $home/shopping-list '{"meals": [{"recipe_id": 1, "eating": 2}, {"recipe_id": 1, "eating": 6}]}'
 
 ## Routes
-Each needs a bearer token, apart from `GET /healthz`. A *portion* is `{ingredient, amount, unit}`. An amount is sent as a number or a string, and comes back as a string. A write that's repeated with the same `Idempotency-Key` header is done once. A reply's `next` is the `after` for its next page, and `limit` is at most 100.
+Each needs a bearer token, apart from `GET /healthz`. A *portion* is `{ingredient, amount, unit}`. An amount is sent as a number or a string, and comes back as a string. A write that's repeated within a day with the same `Idempotency-Key` header is done once, except that each request for a token or an invitation gets a new one. A reply's `next` is the `after` for its next page, and `limit` is at most 100.
 
 | Who | Route | Body or result |
 |-|-|-|
@@ -84,5 +84,5 @@ A search that always gave up would satisfy these, so it's the tests that show th
 - (6) The routes and roles, and that households are kept apart. An admin who has left a household is sent the same bytes whether or not its pantry has anything in it. Timing isn't compared.
 - (7) Purchases made at once all count, and a repeated one counts once, even after a crash or while its repeats overlap.
 - test/full-size runs the built program with a catalog that fills its quotas and has the longest names. The best purchase then takes about 10 s, and a question may hold up to 512 MiB. With 300 everyday recipes it takes about 30 ms.
-- test/everyday buys shopping lists from such a catalog. One that reaches the limit takes about 3 s.
+- test/everyday buys shopping lists from such a catalog. One that reaches the limit takes 1 to 3 s.
 - test/crowded has one account send 200 such lists at once. Another household's question doesn't wait for them.
