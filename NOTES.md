@@ -1,21 +1,12 @@
 # Notes
 
-## Open questions about the spec
-The spec is a short brief. These are the readings that the program takes.
-- **May a long shopping list be more than the least?** Rule 4 says no, and the program can't always keep that half of it. Finding the least is a knapsack problem, and a list of 20 or 30 meals whose commonest ingredients have several replacements often reaches the search's limit. The program then lowers it by trial and error, and answers with `is_least: false`. That list is still enough, and has only what its meals take, cooked as it shows. Where the least was known, such lists were at it or a few millilitres over, but nothing bounds the excess. The alternative is to refuse them.
-- **Can a replacement cover part of a line?** No. A recipe's line is cooked as written, or is replaced whole by one replacement. A replacement's own parts aren't replaced in turn.
-- **What is "one purchase"?** One ingredient, in whatever amount it takes. There are no prices or packet sizes. The new dinners are alternatives for tonight, so each has to be possible, but not all together.
-- **Which shopping list, if several would do?** One that buys only what the recipes themselves name, and on which no amount could be lowered. So it may buy buttermilk where a lemon would have done.
-- **Who signs people up?** An admin adds accounts and hands out their tokens. So an admin can issue a token for any member and open their pantry, in spite of rule 6. That ends the member's own token. Nobody's role can be changed, and an account is shut out by giving it a new token.
-- **Should `T` and `t` be different units?** They're one, since names ignore case. An editor who publishes `T` as 15 ml and then `t` as 5 ml has corrected the tablespoon in every recipe and pantry, with no warning. The alternative is a separate request for a correction.
-
 ## Rules that must always hold
 1. A dinner that's listed can be cooked from what's in the pantry. An ingredient that's used twice, directly or in a replacement, is there for both uses.
 2. A dinner that can be cooked isn't silently left out, not even by rounding.
 3. Weight, volume and count convert into each other only through that ingredient's own conversion.
-4. Buying exactly the shopping list makes all the chosen meals possible together, and no amount on it is more than it has to be.
+4. Buying exactly the shopping list makes all the chosen meals possible together. The list has nothing spare as its meals are shown, and once it's bought, asking for the same meals in the same order gives an empty list. With `is_least: true`, it also has no amount that could be lowered. With `is_least: false`, other replacements might have needed less. Such a list is acceptable, and isn't refused.
 5. The suggested purchase makes possible the dinners that it promises, and no other single purchase makes more.
-6. Only a household's members see or change its pantry, and only editors change what's published.
+6. Only a household's members see or change its pantry, and only editors change what's published. An admin's own token opens no household that they aren't in. But an admin is trusted to replace a lost token, and so could sign in as a member, which ends that member's token.
 7. A purchase that's recorded is neither lost nor counted twice.
 
 ## Other rules
@@ -24,13 +15,16 @@ The spec is a short brief. These are the readings that the program takes.
 - A dinner's amounts are shown to the nearest 0.001 of the recipe's own unit, and never as zero, so 0.0004 kg is shown as 0.001 kg. Whether it can be made is decided on the exact ones.
 - What to buy is rounded up to whole `g`, `ml` or `each`, after the meals have been added up.
 - An ingredient that's needed in two kinds which its conversion doesn't connect counts as two things: it's on a list twice, and is two purchases.
+- A line is replaced whole, by one replacement, and a replacement's parts aren't replaced in turn.
 - A line is cooked as written unless a replacement is needed, for that line or to free its stock for another. Older replacements are tried first.
-- After exactly a shopping list is bought, asking for the same meals in the same order gives an empty list, even if `is_least` was false.
+- A shopping list buys only what the recipes name, so it may buy buttermilk where a lemon would have done.
 - A shopping list never has more of anything than the recipes lack as written.
+- One purchase is one ingredient, in any amount. The best purchase's new dinners are alternatives for tonight, so each has to be possible, but not all together.
 - The best purchase is the least amount that allows each of its dinners. A tie goes to the ingredient whose name sorts first, and between two kinds of one ingredient, to weight, then volume, then count.
 - A purchase that's sent again more than a day later counts again, even under the same `Idempotency-Key`.
 - Asking a question or cooking takes nothing out of the pantry. Members record what's left.
 - Units and ingredients can be corrected but not deleted. A unit keeps its kind, and `g`, `ml` and `each` can't be changed. A correction applies at once to every recipe and pantry.
+- An admin adds accounts, and roles don't change. An account is shut out by giving it a new token.
 - A household has one open invitation at most. It ends when it's used or replaced, or when anyone leaves or is removed. An owner can't leave, and a household can't be deleted.
 - Someone outside a household gets 404 for it, even an admin.
 - Quotas, which give 409 `full`: 500 units, 5,000 ingredients, 5,000 recipes, 5 replacements for an ingredient, 20 households for an owner, 50 members, and 20,000 items in a pantry.

@@ -44,6 +44,8 @@ Each needs a bearer token, apart from `GET /healthz`. A *portion* is `{ingredien
 | Any account | `GET` and `POST /households` | `{name}`. The caller becomes its owner |
 | Any account | `POST /memberships` | `{code}`, from an invitation |
 
+An admin adds accounts, and roles don't change. An admin's own token opens no household that they aren't in. But an admin is trusted to replace a lost token, and so could sign in as any member and open their pantry. Doing so ends that member's token.
+
 These are under `/households/:id`, and are for its members:
 
 | Route | Body or result |
