@@ -416,6 +416,34 @@ test "answers follow an editor's correction of a conversion" {
   })
 }
 
+fn list_for(client: TestClient, home: Str, recipe_id: Int, eating: Int) -> Reply {
+  meal = json.object().int("recipe_id", recipe_id).int("eating", eating).finish()
+  client.post("{home}/shopping-list", "\{\"meals\":[{meal}]}")
+}
+
+// Publishes oil, rice, a tablespoon of 15 ml and a dressing, whose id is 1. Returns the editor.
+fn editor_with_dressing() -> TestClient {
+  ed = add_account("ed", "editor").client
+  for name in ["oil", "rice"] { expect put_ingredient(ed, name).status() == 204 }
+  expect put_unit(ed, "T", "volume", "15") == 204
+  expect ed.post("/recipes", recipe_body("Dressing", 1, "3 T oil")).status() == 201
+  ed
+}
+
+test "publishing the teaspoon doesn't shrink the tablespoon" {
+  with_server(() => {
+    (ed, ann) = (editor_with_dressing(), add_account("ann", "member").client)
+    home = add_household(ann)
+    _ = buy(ann, home, "20 ml oil")
+
+    teaspoon = ed.put("/units/t", `{"kind":"volume","size":5}`)
+    expect portions_at(list_for(ann, home, 1, eating: 1), "buy") == "25 ml oil"
+    expect ann.get("{home}/dinners?eating=1").int_at("dinners.size") == 0
+    expect teaspoon.status() == 409 and teaspoon.text_at("code") == "other_size"
+    expect teaspoon.text_at("error").starts_with(`the unit "t" already has the size 15,`)
+  })
+}
+
 test "someone in two households is answered from the pantry that they ask about" {
   with_server(() => {
     (_, ann) = (editor_with_recipes(), add_account("ann", "member").client)
