@@ -12,7 +12,7 @@ import server/scenarios {
 import server/test_db
 import server/two_worlds
 import ./advice
-import ./measures { Portion }
+import ./measures { Portion, Unit }
 import ./model { Model, random_model, random_people }
 import ./samples { portion, portions, quantity, written }
 
@@ -70,6 +70,75 @@ test "an editor publishes a unit, and can correct its size but not its kind" {
     expect ann.get("/units").json_at("items.0")
       == `{"name":"cup","kind":"volume","size":"236.5882365"}`
     expect anonymous().get("/units").status() == 401
+  })
+}
+
+// What an editor sent for a unit, and the status that they got.
+data Sizing { size: Int, corrects: Int?, status: Int }
+
+// Few sizes are drawn, so that they often meet. A name and a size each have several spellings.
+fn send_random_size(edit rng: random.Rng, ed: TestClient, name: Str) -> Sizing {
+  size = 1 + rng.below(3)
+  corrects: Int? = if rng.below(3) == 0 { none } else { 1 + rng.below(3) }
+  endings = ["", ".0", ".000"]
+  var body = json.object().text("kind", "volume").text("size", "{size}{endings[rng.below(3)]}")
+  if corrects is some(believed) {
+    body = body.text("corrects", "{believed}{endings[rng.below(3)]}")
+  }
+
+  spelled: Text = if rng.below(2) == 0 { name.upper_ascii() } else { name }
+  Sizing { size, corrects, status: ed.put("/units/{spelled}", body.finish()).status() }
+}
+
+fn published_size(client: TestClient, name: Str) -> Int? {
+  all = json.decode<List<Unit>>(client.get("/units").json_at("items"))
+  unit = try all.first_where(one => one.name.text() == name)
+  unit.size.text().to_int() else panic("these sizes are whole")
+}
+
+// Taken one at a time in some order, the requests get these statuses and leave the size `after`.
+fn could_lead_to(before: Int?, sent: [Sizing], after: Int?) -> Bool {
+  if sent.is_empty() { return before == after }
+  for at, first in sent {
+    status = if before == first.size or before == first.corrects {
+      204
+    } else if before is none {
+      404
+    } else {
+      409
+    }
+
+    next: Int? = if status == 204 { first.size } else { before }
+    if first.status == status and could_lead_to(next, sent[..at] + sent[at + 1..], after) {
+      return true
+    }
+  }
+
+  false
+}
+
+test "a size changes only by a request that names it, even if editors write at once" (seed: u64) {
+  with_server(() => {
+    editors = ["ed", "flo", "gus"].map(name => add_account(name, "editor").client)
+    var rng = random.new(seed)
+    for name in ["t", "cup", "dash"] {
+      var before: Int? = none
+      for _ in 0..5 {
+        seeds = List.filled_by(1 + rng.below(editors.size), _ => u64(rng.below(1 << 32)))
+        sent = tasks.map_index(seeds.size, at => {
+          var own = random.new(seeds[at])
+          send_random_size(edit own, editors[at], name)
+        })
+
+        after = published_size(editors[0], name)
+        if before is not none and after != before {
+          expect sent.any(one => one.corrects == before and one.status == 204)
+        }
+
+        expect could_lead_to(before, sent, after)
+        before = after
+      }
+    }
   })
 }
 
