@@ -8,6 +8,7 @@
 5. The suggested purchase makes possible the dinners that it promises, and no other single purchase makes more.
 6. Only a household's members see or change its pantry, and only editors change what's published. An admin's own token opens no household that they aren't in. But an admin is trusted to replace a lost token, and so could sign in as a member, which ends that member's token.
 7. A purchase that's recorded is neither lost nor counted twice.
+8. A published unit's size changes only by a request that names the size it replaces, even when several editors write at once.
 
 ## Other rules
 - Names of ingredients and units ignore case and outer spaces, come back in lower case with `ß` as `ss`, and have at most 80 characters and no slash.
@@ -23,7 +24,7 @@
 - The best purchase is the least amount that allows each of its dinners. A tie goes to the ingredient whose name sorts first, and between two kinds of one ingredient, to weight, then volume, then count.
 - A purchase that's sent again more than a day later counts again, even under the same `Idempotency-Key`.
 - Asking a question or cooking takes nothing out of the pantry. Members record what's left.
-- Units and ingredients can be corrected but not deleted. A unit keeps its kind, and `g`, `ml` and `each` can't be changed. A correction applies at once to every recipe and pantry.
+- Units and ingredients can be corrected but not deleted. A unit keeps its kind, and `g`, `ml` and `each` can't be changed. Those refusals, `other_kind` and `base_unit`, come first, even if the size is the same. A correction applies at once to every recipe and pantry.
 - An admin adds accounts, and roles don't change. An account is shut out by giving it a new token.
 - A household has one open invitation at most. It ends when it's used or replaced, or when anyone leaves or is removed. An owner can't leave, and a household can't be deleted.
 - Someone outside a household gets 404 for it, even an admin.

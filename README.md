@@ -29,6 +29,13 @@ The admin can do all that an editor or a member can, so this needs no other acco
     api GET "$home/best-purchase?eating=4"    # 500 ml of buttermilk
     api POST $home/shopping-list '{"meals": [{"recipe_id": 1, "eating": 2}, {"recipe_id": 1, "eating": 6}]}'
 
+Names ignore case, so `T` and `t` are one name. Call those spoons `tbsp` and `tsp`. To change a unit's size, give the size that it has now as `corrects`:
+
+    api PUT /units/cup '{"kind": "volume", "size": 240}'                     # 409 other_size
+    api PUT /units/cup '{"kind": "volume", "size": 240, "corrects": 250}'    # 204
+
+That applies at once to every recipe and pantry. Sending the size that a unit already has changes nothing, whatever size `corrects` gives, so a correction can be repeated. `corrects` for a unit that isn't published gives 404.
+
 ## Routes
 Each needs a bearer token, apart from `GET /healthz`. A *portion* is `{ingredient, amount, unit}`. An amount is sent as a number or a string, and comes back as a string. A write that's repeated within a day with the same `Idempotency-Key` header is done once, except that each request for a token or an invitation gets a new one. A reply's `next` is the `after` for its next page, and `limit` is at most 100.
 
@@ -37,7 +44,7 @@ Each needs a bearer token, apart from `GET /healthz`. A *portion* is `{ingredien
 | Admin | `POST /accounts` | `{name, role}`, where the role is `member`, `editor` or `admin` |
 | Admin | `POST /accounts/:id/token` | Returns a new token, and ends the last |
 | Any account | `GET /units`, `/ingredients`, `/recipes`, `/recipes/:id`, `/replacements?ingredient=` | What's published |
-| Editor | `PUT /units/:name` | `{kind, size}`: a `weight` in `g`, a `volume` in `ml` or a `count` in `each` |
+| Editor | `PUT /units/:name` | `{kind, size}`: a `weight` in `g`, a `volume` in `ml` or a `count` in `each`. A correction also has `corrects` |
 | Editor | `PUT /ingredients/:name` | `{conversion}`: equal quantities of two or three kinds, or none. The first is how it's bought |
 | Editor | `POST /recipes`, `PUT` and `DELETE /recipes/:id` | `{title, serves, ingredients, method}` |
 | Editor | `POST /replacements`, `DELETE /replacements/:id` | `{replaces, parts}` |
@@ -85,6 +92,7 @@ A search that always gave up would satisfy these, so it's the tests that show th
 - (4) Once a list is bought, asking again gives nothing to buy, even at the search's limit.
 - (6) The routes and roles, and that households are kept apart. An admin who has left a household is sent the same bytes whether or not its pantry has anything in it. Timing isn't compared.
 - (7) Purchases made at once all count, and a repeated one counts once, even after a crash or while its repeats overlap.
+- (8) On drawn requests from up to three editors at once, a unit's size changes only if one of them names it, and they're answered as if they had come one at a time.
 - test/full-size runs the built program with a catalog that fills its quotas and has the longest names. The best purchase then takes about 10 s, and a question may hold up to 512 MiB. With 300 everyday recipes it takes about 30 ms.
 - test/everyday buys shopping lists from such a catalog. One that reaches the limit takes 1 to 3 s.
 - test/crowded has one account send 200 such lists at once. Another household's question doesn't wait for them.

@@ -2,6 +2,8 @@
 // Any number of copies can share the database. NOTES.md has the rules that must always hold.
 
 import cores
+import error
+import json
 import keys
 import settings
 import system
@@ -30,6 +32,16 @@ fn add_routes(edit router: http.Router<Text>) {
   pantry.add_routes(edit router)
   questions.add_routes(edit router)
   router.health("/healthz", () => true)
+}
+
+// A message that repeats what someone wrote is a sentence with values, which keeps them out of the
+// log. They're filled in in order, so one that may have braces of its own has to come last.
+fn error_reply(request: http.Request, failure: error.Error) -> http.Response {
+  (sentence, values) = failure.sentence() else return http.json_errors(request, failure)
+  var message = sentence
+  for (placeholder, value) in values { message = message.replace("\{{placeholder}}", value) }
+  body = json.object().text("error", message).text("code", failure.client_code())
+  http.json(failure.status, body.finish())
 }
 
 // HOSTS lists the names that the server answers to, and DATABASE_URL names the database.
@@ -62,7 +74,7 @@ fn main() {
           port,
           http_config,
           request => access.sign_in(request, admin_token),
-          http.json_errors,
+          error_reply,
           add_routes,
         )
       }

@@ -58,12 +58,17 @@ fn put_unit(client: TestClient, name: Str, kind: Str, size: Str) -> Int {
   client.put("/units/{name}", json.object().text("kind", kind).text("size", size).finish()).status()
 }
 
+fn correct_volume(client: TestClient, name: Str, size: Str, corrects: Str) -> Reply {
+  body = json.object().text("kind", "volume").text("size", size).text("corrects", corrects)
+  client.put("/units/{name}", body.finish())
+}
+
 test "an editor publishes a unit, and can correct its size but not its kind" {
   with_server(() => {
     (ed, ann) = (add_account("ed", "editor").client, add_account("ann", "member").client)
     expect put_unit(ann, "cup", "volume", "250") == 403
     expect put_unit(ed, "cup", "volume", "250") == 204
-    expect put_unit(ed, "Cup", "volume", "236.5882365") == 204
+    expect correct_volume(ed, "Cup", "236.5882365", corrects: "250").status() == 204
     expect put_unit(ed, "cup", "weight", "120") == 409
     expect put_unit(ed, "g", "weight", "2") == 409
     expect put_unit(ed, "pinch", "volume", "0") == 400
@@ -138,6 +143,53 @@ test "a size changes only by a request that names it, even if editors write at o
         expect could_lead_to(before, sent, after)
         before = after
       }
+    }
+  })
+}
+
+test "only a published unit can be corrected, and other refusals come before that of its size" {
+  with_server(() => {
+    ed = editor_with_basics()
+    expect correct_volume(ed, "dash", "1", corrects: "2").status() == 404
+    expect published_size(ed, "dash") is none
+    expect correct_volume(ed, "cup", "250", corrects: "0").text_at("field") == "corrects"
+    for (name, size, corrects, code) in [
+      ("ml", "2", "1", "base_unit"),
+      ("ml", "1", "3", "base_unit"),
+      ("kg", "2", "3", "other_kind"),
+      ("kg", "1000", "1000", "other_kind"),
+    ] {
+      reply = correct_volume(ed, name, size, corrects)
+      expect reply.status() == 409 and reply.text_at("code") == code
+    }
+  })
+}
+
+test "a refused size is answered with the unit's name, whatever is in it" {
+  with_server(() => {
+    name = `"cuillère" {size} \ {name}`
+    expect put_unit(admin(), name.percent_encode(), "volume", "4.50") == 204
+    expect correct_volume(admin(), name.percent_encode(), "5", corrects: "4")
+      .text_at("error")
+      .starts_with("the unit \"{name}\" already has the size 4.5,")
+  })
+}
+
+test "of two editors who publish or correct a unit at once, one is refused" {
+  with_server(() => {
+    editors = ["ed", "flo"].map(name => add_account(name, "editor").client)
+    for sizes in [[240, 250], [200, 284]] {
+      present = published_size(editors[0], "cup")
+      replies = tasks.map_index(2, at => {
+        var body = json.object().text("kind", "volume").int("size", sizes[at])
+        if present is some(size) { body = body.int("corrects", size) }
+        editors[at].put("/units/cup", body.finish())
+      })
+
+      winner = if replies[0].status() == 204 { 0 } else { 1 }
+      loser = replies[1 - winner]
+      expect replies[winner].status() == 204 and published_size(editors[0], "cup") == sizes[winner]
+      expect loser.status() == 409 and loser.text_at("code") == "other_size"
     }
   })
 }
@@ -510,6 +562,25 @@ test "publishing the teaspoon doesn't shrink the tablespoon" {
     expect ann.get("{home}/dinners?eating=1").int_at("dinners.size") == 0
     expect teaspoon.status() == 409 and teaspoon.text_at("code") == "other_size"
     expect teaspoon.text_at("error").starts_with(`the unit "t" already has the size 15,`)
+  })
+}
+
+test "a correction that names the present size applies at once, and can be repeated" {
+  with_server(() => {
+    (ed, ann) = (editor_with_dressing(), add_account("ann", "member").client)
+    home = add_household(ann)
+    _ = buy(ann, home, "20 ml oil")
+
+    expect put_unit(ed, "t", "volume", "15.0") == 204
+    mistaken = correct_volume(ed, "t", "20", corrects: "5")
+    expect mistaken.status() == 409 and mistaken.text_at("code") == "other_size"
+    expect published_size(ann, "t") == 15
+
+    for _ in 0..2 {
+      expect correct_volume(ed, "t", "20", corrects: "15.0").status() == 204
+    }
+
+    expect portions_at(list_for(ann, home, 1, eating: 1), "buy") == "40 ml oil"
   })
 }
 

@@ -33,7 +33,8 @@ data UnitList is Json { items: List<Unit> }
 
 fn list_units(_: SignedIn<Text>, edit tx: Tx) -> UnitList { UnitList { items: load(edit tx) } }
 
-data Definition is Json { kind: Kind, size: Amount }
+// `corrects` is the size that the editor believes the unit has now.
+data Definition is Json { kind: Kind, size: Amount, corrects: Amount? = none }
 
 // A size can be corrected. A kind can't, since conversions and replacements rely on it.
 fn put_unit(editor: Editor, edit tx: Tx, name: Name, new: Definition) {
@@ -42,14 +43,27 @@ fn put_unit(editor: Editor, edit tx: Tx, name: Name, new: Definition) {
   }
 
   units = access.units_for_editor(editor)
-  if tx.one<Kind>("select kind from {units} where name = {name}") is some(kind) {
-    if kind != new.kind {
-      fail error.conflict("a unit keeps its kind", code: "other_kind")
-    }
-
-    tx.must_change("update {units} set size = {new.size} where name = {name}")
-  } else {
+  unit = tx.one<Unit>("select * from {units} where name = {name}") else {
+    if new.corrects is not none { fail error.not_found("that isn't a published unit") }
     quota.check_room(tx.one<Int>("select count(*) from {units}"), quota.units)
     tx.insert(units, Unit { name, kind: new.kind, size: new.size })
+    return
   }
+
+  if unit.kind != new.kind {
+    fail error.conflict("a unit keeps its kind", code: "other_kind")
+  }
+
+  // This comes before `corrects` is looked at, so that a correction can be repeated.
+  if unit.size == new.size { return }
+
+  if new.corrects != unit.size {
+    fail error.with_sentence(
+      error.conflict(code: "other_size"),
+      `the unit "{name}" already has the size {size}, so to change it send that as "corrects"`,
+      [("size", unit.size.text()), ("name", name.text())],
+    )
+  }
+
+  tx.must_change("update {units} set size = {new.size} where name = {name}")
 }
