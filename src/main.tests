@@ -584,6 +584,35 @@ test "a correction that names the present size applies at once, and can be repea
   })
 }
 
+// `items` is JSON, so that a reply's can be sent back just as it came.
+fn record(client: TestClient, home: Str, items: Str) -> Reply {
+  client.post("{home}/purchases", "\{\"items\":{items}}")
+}
+
+test "a list or a best purchase with more than 12 digits can be recorded" {
+  with_server(() => {
+    (ed, ann) = (editor_with_dressing(), add_account("ann", "member").client)
+    feast = ed.post("/recipes", recipe_body("Feast", 1, "999999999999 g rice")).int_at("id")
+    rice = `{"ingredient":"rice","amount":"1999999999998","unit":"g"}`
+
+    home = add_household(ann)
+    expect list_for(ann, home, feast, eating: 2).json_at("buy") == "[{rice}]"
+    expect record(ann, home, "[{rice}]").status() == 204
+    expect ann.get("{home}/pantry").json_at("items") == "[{rice}]"
+    expect list_for(ann, home, feast, eating: 2).json_at("buy") == "[]"
+
+    cabin = add_household(ann, "Cabin")
+    _ = buy(ann, cabin, "1000 ml oil")
+    best = ann.get("{cabin}/best-purchase?eating=2")
+    expect best.json_at("buy") == rice
+    expect best.json_at("new_dinners") == `[{"recipe_id":2,"title":"Feast"}]`
+    expect record(ann, cabin, "[{rice}]").status() == 204
+    menu = ann.get("{cabin}/dinners?eating=2")
+    expect menu.text_at("dinners.0.title") == "Dressing"
+    expect menu.text_at("dinners.1.title") == "Feast"
+  })
+}
+
 test "someone in two households is answered from the pantry that they ask about" {
   with_server(() => {
     (_, ann) = (editor_with_recipes(), add_account("ann", "member").client)
