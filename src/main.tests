@@ -12,9 +12,12 @@ import server/scenarios {
 import server/test_db
 import server/two_worlds
 import ./advice
+import ./amount { Amount }
+import ./kitchen { People }
 import ./measures { Portion, Unit }
 import ./model { Model, random_model, random_people }
-import ./samples { portion, portions, quantity, written }
+import ./quota
+import ./samples { amount_of, portion, portions, quantity, written }
 
 with scenarios
 
@@ -537,9 +540,9 @@ test "answers follow an editor's correction of a conversion" {
   })
 }
 
-fn list_for(client: TestClient, home: Str, recipe_id: Int, eating: Int) -> Reply {
+fn list_for(client: TestClient, home: Str, recipe_id: Int, eating: Int, times: Size = 1) -> Reply {
   meal = json.object().int("recipe_id", recipe_id).int("eating", eating).finish()
-  client.post("{home}/shopping-list", "\{\"meals\":[{meal}]}")
+  client.post("{home}/shopping-list", "\{\"meals\":[{List.filled(times, meal).join(",")}]}")
 }
 
 // Publishes oil, rice, a tablespoon of 15 ml and a dressing, whose id is 1. Returns the editor.
@@ -672,6 +675,98 @@ test "the server answers from just what was published and recorded" (seed: u64) 
       expect ann.post("{home}/shopping-list", "\{\"meals\":[{chosen.join(",")}]}").body
         == json.encode(advice.shopping_list(kitchen, meals))
     }
+  })
+}
+
+const least_amount: Str = "0.000000000001"
+const most_amount: Str = "999999999999.999999999999"
+const most_people = 1_000
+
+// If one of these limits is raised, the tests below have to try the new one.
+expect People.of(most_people + 1) is none
+expect Amount.read(each("9{most_amount}", "{most_amount}9")) is none
+
+// The items are accepted, and an empty pantry that's given them holds exactly those.
+fn expect_recorded(client: TestClient, home: Str, items: Str) {
+  empty = add_household(client)
+  for path in [home, empty] { expect record(client, path, items).status() == 204 }
+  expect client.get("{empty}/pantry").json_at("items") == items
+}
+
+fn extreme_amount(edit rng: random.Rng) -> Amount {
+  amount_of([least_amount, "7", most_amount, most_amount][rng.below(4)])
+}
+
+fn extreme_model(edit rng: random.Rng) -> Model {
+  var model = random_model(edit rng)
+  for edit unit in model.units {
+    if unit.name.text() != unit.kind.base_unit { unit.size = extreme_amount(edit rng) }
+  }
+
+  for edit ingredient in model.ingredients {
+    for edit same in ingredient.conversion { same.amount = extreme_amount(edit rng) }
+  }
+
+  for edit replacement in model.replacements {
+    replacement.replaces.amount = extreme_amount(edit rng)
+    for edit part in replacement.parts { part.amount = extreme_amount(edit rng) }
+  }
+
+  for edit recipe in model.recipes {
+    for edit line in recipe.ingredients { line.amount = extreme_amount(edit rng) }
+  }
+
+  for edit held in model.stock { held.amount = extreme_amount(edit rng) }
+  model
+}
+
+test "whatever a household is told to buy can be recorded as it was given" (seed: u64) {
+  with_server(() => {
+    var rng = random.new(seed)
+    (model, ann) = (extreme_model(edit rng), add_account("ann", "member").client)
+    publish(admin(), model)
+    home = add_household(ann)
+    expect buy(ann, home, written(model.stock)).status() == 204
+    for recipe in model.recipes {
+      eating = [1, 7, most_people][rng.below(3)]
+      best = ann.get("{home}/best-purchase?eating={eating}").json_at("buy")
+      if best != "null" { expect_recorded(ann, home, "[{best}]") }
+
+      expect_recorded(ann, home, list_for(ann, home, recipe.id, eating, times: 2).json_at("buy"))
+      expect list_for(ann, home, recipe.id, eating, times: 2).json_at("buy") == "[]"
+    }
+  })
+}
+
+test "the most that a household can be told to buy can be recorded" {
+  with_server(() => {
+    // Whatever multiplies an amount is as large as it may be, and whatever divides it is as small.
+    (ed, ann) = (admin(), add_account("ann", "member").client)
+    for kind in ["weight", "volume"] {
+      expect put_unit(ed, "most-{kind}", kind, most_amount) == 204
+      expect put_unit(ed, "least-{kind}", kind, least_amount) == 204
+    }
+
+    (heavy, small) = ("{most_amount} most-weight", "{least_amount} least-volume")
+    for name in ["oats", "rice"] {
+      expect put_ingredient(ed, name, [heavy, small]).status() == 204
+    }
+
+    parts = List.filled(quota.parts_in_a_replacement, "{most_amount} most-volume oats").join(", ")
+    expect add_replacement(ed, "{least_amount} least-weight rice", parts).status() == 201
+    lines = List.filled(quota.lines_in_a_recipe, "{most_amount} most-volume rice").join(", ")
+    feast = ed.post("/recipes", recipe_body("Feast", 1, lines)).int_at("id")
+
+    (home, cabin, eating) = (add_household(ann), add_household(ann), most_people)
+    list = list_for(ann, home, feast, eating, times: quota.meals_on_a_list)
+    expect list.text_at("buy.0.amount").size == 79
+    best = ann.get("{cabin}/best-purchase?eating={eating}")
+    expect best.text_at("buy.amount").size == 174
+
+    expect_recorded(ann, home, list.json_at("buy"))
+    expect list_for(ann, home, feast, eating, times: quota.meals_on_a_list).json_at("buy") == "[]"
+    expect_recorded(ann, cabin, "[{best.json_at("buy")}]")
+    expect ann.get("{cabin}/dinners?eating={eating}").int_at("dinners.size") == 1
   })
 }
 
