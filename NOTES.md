@@ -9,10 +9,11 @@
 6. Only a household's members see or change its pantry, and only editors change what's published. An admin's own token opens no household that they aren't in. But an admin is trusted to replace a lost token, and so could sign in as a member, which ends that member's token.
 7. A purchase that's recorded is neither lost nor counted twice.
 8. A published unit's size changes only by a request that names the size it replaces, even when several editors write at once.
+9. Whatever the service says to buy can be recorded as a purchase just as it was given, if the pantry has room.
 
 ## Other rules
 - Names of ingredients and units ignore case and outer spaces, come back in lower case with `ß` as `ss`, and have at most 80 characters and no slash.
-- An amount is a decimal above zero, with at most 12 digits on each side of the point. So a third of a cup is entered as 0.333, and running out of something is a `DELETE`.
+- An amount is a decimal above zero, with at most 12 digits on each side of the point, except that a purchase's may have 174 before it. So a third of a cup is entered as 0.333, and running out of something is a `DELETE`.
 - A dinner's amounts are shown to the nearest 0.001 of the recipe's own unit, and never as zero, so 0.0004 kg is shown as 0.001 kg. Whether it can be made is decided on the exact ones.
 - What to buy is rounded up to whole `g`, `ml` or `each`, after the meals have been added up.
 - An ingredient that's needed in two kinds which its conversion doesn't connect counts as two things: it's on a list twice, and is two purchases.

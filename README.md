@@ -65,6 +65,8 @@ These are under `/households/:id`, and are for its members:
 | `GET /best-purchase?eating=4` | `buy`, which is a portion or null, and its `new_dinners` |
 | `POST /shopping-list` | Send `{meals: [{recipe_id, eating}]}`. Returns `buy`, and `meals` with how to cook each |
 
+The longest amount that a purchase takes has 174 digits before the point and 12 after it, and a longer one gives 400. That covers all that the service can say to buy: a shopping list's amounts can reach 79 digits, and the best purchase's 174. Every other request takes 12 digits on each side.
+
 Choosing replacements is a knapsack problem, so each search has a limit. A recipe that reaches it is named in `undecided`. A shopping list that reaches it is lowered further by trial and error. It's still enough, but has `is_least: false`, and other replacements might have needed less. That's usual for 30 meals whose commonest ingredients have several replacements each: in test/everyday it's nine of ten such lists, and none of those of 7 or 14 meals.
 
 ## How we know it's right
@@ -93,6 +95,7 @@ A search that always gave up would satisfy these, so it's the tests that show th
 - (6) The routes and roles, and that households are kept apart. An admin who has left a household is sent the same bytes whether or not its pantry has anything in it. Timing isn't compared.
 - (7) Purchases made at once all count, and a repeated one counts once, even after a crash or while its repeats overlap.
 - (8) On drawn requests from up to three editors at once, a unit's size changes only if one of them names it, and they're answered as if they had come one at a time.
+- (9) Lists and best purchases are recorded exactly as they came, on drawn catalogs with extreme amounts and on the worst case that the limits allow. That it's the worst is worked out by hand, in src/amount.stet.
 - test/full-size runs the built program with a catalog that fills its quotas and has the longest names. The best purchase then takes about 10 s, and a question may hold up to 512 MiB. With 300 everyday recipes it takes about 30 ms.
 - test/everyday buys shopping lists from such a catalog. One that reaches the limit takes 1 to 3 s.
 - test/crowded has one account send 200 such lists at once. Another household's question doesn't wait for them.

@@ -36,6 +36,31 @@ pub Amount is FromText {
   inline fn read_saved(text: Str) -> Amount? { parse(text) }
 }
 
+// The most digits that a purchase may have before the point, which is as many as anyone can be told
+// to buy. An amount times its unit's size is between 10^-24 and 10^24, so a conversion multiplies
+// by less than 10^48, and a portion is under 10^72 base units.
+// - A shopping list has 1,200 lines for 1,000 people, which is under 1.2 * 10^78.
+// - The best purchase may be a replacement's part. A line is under 10^96 times the portion that's
+//   replaced, so 40 lines of 4 parts for 1,000 people are under 1.6 * 10^173.
+const max_bought_digits = 174
+
+// An amount as a purchase may give it.
+pub data BoughtAmount { amount: Amount }
+
+pub BoughtAmount is Shown {
+  fn text(self) -> Text { @amount.text() }
+}
+
+pub BoughtAmount is FromText {
+  is_number = true
+  misfit = "must be a decimal above 0, with at most 174 digits before the point and 12 after it"
+
+  fn read(text: Str) -> BoughtAmount? {
+    if text.cut('.').0.size > max_bought_digits { return none }
+    BoughtAmount { amount: try parse(text) }
+  }
+}
+
 fn parse(text: Str) -> Amount? {
   (whole, after_point) = text.cut('.')
   if whole.is_empty() or after_point == "" { return none }

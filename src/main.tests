@@ -616,6 +616,48 @@ test "a list or a best purchase with more than 12 digits can be recorded" {
   })
 }
 
+// The amount is JSON, so it may be a number or a string.
+fn grams_of_rice(amount: Str) -> Text { `{"ingredient":"rice","amount":` + amount + `,"unit":"g"}` }
+
+test "a purchase takes 174 digits before the point and 12 after it, and adds them exactly" {
+  with_server(() => {
+    (_, ann) = (editor_with_dressing(), add_account("ann", "member").client)
+    (home, longest) = (add_household(ann), "{"9".repeat(174)}.999999999999")
+    for (amount, status) in [("9{longest}", 400), ("{longest}9", 400), (longest, 204)] {
+      for sent in [amount, "\"{amount}\""] {
+        expect record(ann, home, "[{grams_of_rice(sent)}]").status() == status
+      }
+    }
+
+    expect ann.get("{home}/pantry").text_at("items.0.amount") == "1{"9".repeat(174)}.999999999998"
+  })
+}
+
+test "no other request takes 13 digits" {
+  with_server(() => {
+    ed = editor_with_dressing()
+    (home, long, short) = (add_household(ed), grams_of_rice("#"), grams_of_rice("1"))
+    recipe = `{"title":"Feast","serves":1,"ingredients":[` + long + "]}"
+    for (method, path, body) in [
+      ("POST", "/recipes", recipe),
+      ("PUT", "/recipes/1", recipe),
+      ("POST", "/replacements", `{"replaces":` + long + `,"parts":[` + short + "]}"),
+      ("POST", "/replacements", `{"replaces":` + short + `,"parts":[` + long + "]}"),
+      ("PUT", "/units/vat", `{"kind":"volume","size":#}`),
+      ("PUT", "/units/t", `{"kind":"volume","size":15,"corrects":#}`),
+      (
+        "PUT",
+        "/ingredients/oil",
+        `{"conversion":[{"amount":#,"unit":"g"},{"amount":1,"unit":"t"}]}`,
+      ),
+      ("PUT", "{home}/pantry/rice", `{"amount":#,"unit":"g"}`),
+    ] {
+      reply = ed.call(method, path, body.replace("#", "1000000000000"))
+      expect reply.status() == 400 and reply.text_at("error").contains("at most 12 digits")
+    }
+  })
+}
+
 test "someone in two households is answered from the pantry that they ask about" {
   with_server(() => {
     (_, ann) = (editor_with_recipes(), add_account("ann", "member").client)

@@ -6,6 +6,7 @@ import server/db { Tx }
 import server/http
 import server/verbs { Verbs }
 import ./access { Member }
+import ./amount { BoughtAmount }
 import ./ingredients
 import ./measures { Portion, Quantity }
 import ./name { Name }
@@ -44,12 +45,17 @@ fn clear_stock(member: Member, edit tx: Tx, ingredient: Name) {
   tx.must_change("delete from {access.stock(member)} where ingredient = {ingredient}")
 }
 
-type Items = List<Portion> where it.size <= quota.items_in_a_purchase
+data Item { ingredient: Name, amount: BoughtAmount, unit: Name }
+type Items = List<Item> where it.size <= quota.items_in_a_purchase
 data Bought is Json { items: Items }
 
 fn add_purchase(member: Member, edit tx: Tx, bought: Bought) {
-  ingredients.check_published(edit tx, bought.items, at => "items[{at}]")
-  add_stock(member, edit tx, bought.items)
+  portions = bought.items.map(item => {
+    Portion { ingredient: item.ingredient, amount: item.amount.amount, unit: item.unit }
+  })
+
+  ingredients.check_published(edit tx, portions, at => "items[{at}]")
+  add_stock(member, edit tx, portions)
 }
 
 fn add_stock(member: Member, edit tx: Tx, portions: [Portion]) {
