@@ -2,14 +2,15 @@
 # Runs the built server on a catalog that fills every quota, and asks it each question.
 import json, os, random, subprocess, sys, time, urllib.error, urllib.request
 from concurrent.futures import ThreadPoolExecutor
+from urllib.parse import quote
 
 TOKEN = "the-admins-token-for-this-script"
 INGREDIENTS, RECIPES, UNITS = 5000, 5000, 497
 rng = random.Random(1)
 
 
-def call(method, path, body=None, status=200, timed=True):
-    data = None if body is None else json.dumps(body, ensure_ascii=False).encode()
+def call(method, path, body=None, status=200, timed=True, escaped=False):
+    data = None if body is None else json.dumps(body, ensure_ascii=escaped).encode()
     headers = {"Authorization": f"Bearer {TOKEN}", "Content-Type": "application/json"}
     request = urllib.request.Request(os.environ["URL"] + path, data, headers, method=method)
     start = time.monotonic()
@@ -106,11 +107,36 @@ def check_questions():
     assert call("GET", f"{tight}/dinners?eating=4&limit=1&after={promised - 1}")["dinners"][0]["recipe_id"] == promised
     check_shopping(tight, 4)
 
-    most = "999999999999.999999999999"
+    most = "9" * 174 + ".999999999999"
     full = household([item(at, most, name("unit", k)) for at in range(INGREDIENTS) for k in range(4)])
     assert len(call("GET", f"{full}/pantry")["items"]) == 20000
     assert call("POST", f"{full}/purchases", {"items": [item(0, 1)]}, 409)["code"] == "full"
     assert len(call("GET", f"{full}/dinners?eating=1000")["dinners"]) == 100
+
+
+# Each line of 30 meals is a different ingredient, in the largest amount that a line can come to.
+def check_longest_list():
+    most, least = "999999999999.999999999999", "0.000000000001"
+    units = {unit["name"]: unit for unit in call("GET", "/units", timed=False)["items"]}
+    heavy, large, small = (name("unit", at) for at in [0, 1, 4])
+    for unit, size in [(heavy, most), (large, most), (small, least)]:
+        body = {"kind": units[unit]["kind"], "size": size, "corrects": units[unit]["size"]}
+        call("PUT", f"/units/{quote(unit)}", body, 204, timed=False)
+    conversion = [{"amount": most, "unit": heavy}, {"amount": least, "unit": small}]
+    for id in range(1, 31):
+        lines = [item(40 * id + k, most, large) for k in range(40)]
+        for line in lines:
+            call("PUT", f"/ingredients/{quote(line['ingredient'])}", {"conversion": conversion}, 204, timed=False)
+        call("PUT", f"/recipes/{id}", {"title": "Feast", "serves": 1, "ingredients": lines}, 204, timed=False)
+
+    # Many JSON libraries write the names back with escapes, which take three times the bytes.
+    chosen = {"meals": [{"recipe_id": id, "eating": 1000} for id in range(1, 31)]}
+    for escaped in [False, True]:
+        home = household([])
+        buy = call("POST", f"{home}/shopping-list", chosen)["buy"]
+        assert len(buy) == 1200 and all(len(one["amount"]) == 75 for one in buy)
+        call("POST", f"{home}/purchases", {"items": buy}, 204, escaped=escaped)
+        assert sorted(call("GET", f"{home}/pantry")["items"], key=lambda one: one["ingredient"]) == buy
 
 
 def check_race():
@@ -135,6 +161,7 @@ try:
     fill_catalog()
     check_quotas()
     check_questions()
+    check_longest_list()
     check_race()
 finally:
     server.terminate()
