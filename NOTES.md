@@ -30,5 +30,5 @@
 - A household has one open invitation at most. It ends when it's used or replaced, or when anyone leaves or is removed. An owner can't leave, and a household can't be deleted.
 - Someone outside a household gets 404 for it, even an admin.
 - Quotas, which give 409 `full`: 500 units, 5,000 ingredients, 5,000 recipes, 5 replacements for an ingredient, 20 households for an owner, 50 members, and 20,000 items in a pantry.
-- Sizes, which give 400: 1,000 people, 40 lines in a recipe, 4 parts in a replacement, 30 meals on a list, and 1,200 items in a purchase.
+- Sizes, which give 400: 1,000 people, 40 lines in a recipe, 4 parts in a replacement, 30 meals on a list, and 1,200 items in a purchase. A body of over 1 MiB gives 413, except that a purchase's may have 2 MiB.
 - A server works on four questions at once, and on at most two for one account. The rest wait, with accounts taking turns. A question is dropped if its caller hangs up, and gets a 5xx if it isn't answered in two minutes.

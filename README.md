@@ -96,6 +96,6 @@ A search that always gave up would satisfy these, so it's the tests that show th
 - (7) Purchases made at once all count, and a repeated one counts once, even after a crash or while its repeats overlap.
 - (8) On drawn requests from up to three editors at once, a unit's size changes only if one of them names it, and they're answered as if they had come one at a time.
 - (9) Lists and best purchases are recorded exactly as they came, on drawn catalogs with extreme amounts and on the worst case that the limits allow. That it's the worst is worked out by hand, in src/amount.stet.
-- test/full-size runs the built program with a catalog that fills its quotas and has the longest names. The best purchase then takes about 10 s, and a question may hold up to 512 MiB. With 300 everyday recipes it takes about 30 ms.
+- test/full-size runs the built program with a catalog that fills its quotas and has the longest names. The best purchase then takes about 10 s, and a question may hold up to 512 MiB. With 300 everyday recipes it takes about 30 ms. It also fills a pantry with the longest amounts, and records a list of 1,200 items.
 - test/everyday buys shopping lists from such a catalog. One that reaches the limit takes 1 to 3 s.
 - test/crowded has one account send 200 such lists at once. Another household's question doesn't wait for them.

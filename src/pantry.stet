@@ -14,10 +14,18 @@ import ./quota
 import ./units
 
 pub fn add_routes(edit router: http.Router<Text>) {
-  router.query("GET /households/:household/pantry", show_pantry)
   router.change("PUT /households/:household/pantry/:ingredient", set_stock)
   router.change("DELETE /households/:household/pantry/:ingredient", clear_stock)
-  router.change("POST /households/:household/purchases", add_purchase)
+
+  // A full pantry of the longest amounts can take more than the usual 250 ms to show.
+  router.with(http.Options { cpu: 2s }, group => {
+    group.query("GET /households/:household/pantry", show_pantry)
+  })
+
+  // The longest shopping list has to fit, even if its sender's JSON escapes all of its names.
+  router.with(http.Options { max_body: 2 << 20 }, group => {
+    group.change("POST /households/:household/purchases", add_purchase)
+  })
 }
 
 pub fn load(member: Member, edit tx: Tx) -> List<Portion> {
