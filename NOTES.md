@@ -1,15 +1,22 @@
 # Notes
 
+## Open questions
+- If a meal used up an ingredient, `DELETE` on it gives 404, as it does for anything that isn't in the pantry. That isn't a successful clearing, so undoing the meal puts the ingredient back. Should it count as one?
+- A meal that's sent again under its `Idempotency-Key` after it was undone gets its first 201, as a purchase would, and takes nothing. Should it be told that the meal is gone?
+
 ## Rules that must always hold
 1. A dinner that's listed can be cooked from what's in the pantry. An ingredient that's used twice, directly or in a replacement, is there for both uses.
 2. A dinner that can be cooked isn't silently left out, not even by rounding.
 3. Weight, volume and count convert into each other only through that ingredient's own conversion.
 4. Buying exactly the shopping list makes all the chosen meals possible together. The list has nothing spare as its meals are shown, and once it's bought, asking for the same meals in the same order gives an empty list. With `is_least: true`, it also has no amount that could be lowered. With `is_least: false`, other replacements might have needed less. Such a list is acceptable, and isn't refused.
 5. The suggested purchase makes possible the dinners that it promises, and no other single purchase makes more.
-6. Only a household's members see or change its pantry, and only editors change what's published. An admin's own token opens no household that they aren't in. But an admin is trusted to replace a lost token, and so could sign in as a member, which ends that member's token.
+6. Only a household's members see or change its pantry and its cooked meals, and only editors change what's published. An admin's own token opens no household that they aren't in. But an admin is trusted to replace a lost token, and so could sign in as a member, which ends that member's token.
 7. A purchase that's recorded is neither lost nor counted twice.
 8. A published unit's size changes only by a request that names the size it replaces, even when several editors write at once.
-9. Whatever the service says to buy can be recorded as a purchase just as it was given, if the pantry has room.
+9. Whatever the service says to buy, or that a meal lacks, can be recorded as a purchase just as it was given, if the pantry has room.
+10. A recorded meal takes exactly what it uses, once, and a refused one takes nothing. No stock is lost, invented or used twice, even when members cook, buy, measure and undo at once.
+11. If nothing else changes, a listed dinner can be recorded as it was shown. So can all of a shopping list's meals, in any order, once exactly that list is bought.
+12. Undoing a meal straight after recording it leaves the pantry exactly as it was.
 
 ## Other rules
 - Names of ingredients and units ignore case and outer spaces, come back in lower case with `ß` as `ss`, and have at most 80 characters and no slash.
@@ -18,13 +25,17 @@
 - What to buy is rounded up to whole `g`, `ml` or `each`, after the meals have been added up.
 - An ingredient that's needed in two kinds which its conversion doesn't connect counts as two things: it's on a list twice, and is two purchases.
 - A line is replaced whole, by one replacement, and a replacement's parts aren't replaced in turn.
-- A line is cooked as written unless a replacement is needed, for that line or to free its stock for another. Older replacements are tried first.
+- In dinners and lists, a line is cooked as written unless a replacement is needed, for that line or to free its stock for another. Older replacements are tried first.
 - A shopping list buys only what the recipes name, so it may buy buttermilk where a lemon would have done.
 - A shopping list never has more of anything than the recipes lack as written.
 - One purchase is one ingredient, in any amount. The best purchase's new dinners are alternatives for tonight, so each has to be possible, but not all together.
 - The best purchase is the least amount that allows each of its dinners. A tie goes to the ingredient whose name sorts first, and between two kinds of one ingredient, to weight, then volume, then count.
-- A purchase that's sent again more than a day later counts again, even under the same `Idempotency-Key`.
-- Asking a question or cooking takes nothing out of the pantry. Members record what's left.
+- A purchase or a meal that's sent again more than a day later counts again, even under the same `Idempotency-Key`.
+- Asking a question takes nothing out of the pantry. Recording a meal does, by the catalog as it is then, and with only the replacements that the member names.
+- Stock stays in the units that it was recorded in. A meal uses up an ingredient's rows in the order that the pantry shows, passing over any that can't be converted to what's needed. An emptied row goes.
+- What's left is kept exactly, and every answer uses that. The pantry and `took` show it to the nearest 12 places, half up, and never as zero.
+- A meal's record doesn't change with the catalog, and doesn't keep a recipe or a replacement from being deleted. A household keeps 1,000 meals: recording another forgets the oldest, and puts nothing back.
+- Undoing a meal puts back what it took, in the units that it took, even if their sizes have been corrected. It leaves out any ingredient that a member has since measured or cleared. Purchases and other meals don't have that effect.
 - Units and ingredients can be corrected but not deleted. A unit keeps its kind, and `g`, `ml` and `each` can't be changed. Those refusals, `other_kind` and `base_unit`, come first, even if the size is the same. A correction applies at once to every recipe and pantry.
 - An admin adds accounts, and roles don't change. An account is shut out by giving it a new token.
 - A household has one open invitation at most. It ends when it's used or replaced, or when anyone leaves or is removed. An owner can't leave, and a household can't be deleted.
