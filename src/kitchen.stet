@@ -23,15 +23,17 @@ pub data Line is Json {
   amount: Amount,
   unit: Name,
   replaced_by: List<Portion>? = none,
+  replacement_id: Int? = none,
 }
 
 pub data Dinner is Json { recipe_id: Int, title: Text, eating: People, ingredients: List<Line> }
 
 // A replacement with its portions measured. `covers` is the size of the one that it replaces.
-data Swap { covers: Fraction, parts: List<Shelved>, as_published: List<Portion> }
+data Swap { id: Int, covers: Fraction, parts: List<Shelved>, as_published: List<Portion> }
 
 spec fn Swap.is_of(self, replacement: Replacement, published: Published) -> Bool {
-  @covers.value() == published.place(replacement.replaces).size
+  @id == replacement.id
+    and @covers.value() == published.place(replacement.replaces).size
     and way_value(@parts) == replacement.parts.map(part => published.place(part))
     and @as_published == replacement.parts
 }
@@ -80,7 +82,13 @@ pub fn Kitchen.new(
 
     replaced = measures.shelve(replacement.replaces)
     parts = shelve_all(measures, replacement.parts)
-    swap = Swap { covers: replaced.size, parts, as_published: replacement.parts }
+    swap = Swap {
+      id: replacement.id,
+      covers: replaced.size,
+      parts,
+      as_published: replacement.parts,
+    }
+
     prove swap.is_of(replacement, facts.published)
     swaps.get_or_insert(replaced.shelf, []).push(swap)
   }
@@ -187,6 +195,7 @@ fn Kitchen.line(self, written: Portion, scale: Fraction, pick: Size) -> Line {
     amount,
     unit,
     replaced_by: swap.as_published.map(part => shown(part, batches)),
+    replacement_id: swap.id,
   }
 }
 

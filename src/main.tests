@@ -482,6 +482,7 @@ test "older replacements are tried first, and the next takes over when one is wi
     for at, parts in published {
       menu = ann.get("{home}/dinners?eating=1")
       expect portions_at(menu, "dinners.0.ingredients.0.replaced_by") == parts
+      expect menu.int_at("dinners.0.ingredients.0.replacement_id") == ids[at]
       expect ed.delete("/replacements/{ids[at]}").status() == 204
     }
 
@@ -504,6 +505,7 @@ test "buying exactly the shopping list makes its meals possible together" {
     list = ask_for_list(ann, home)
     expect portions_at(list, "buy") == "375 ml buttermilk, 1 each egg, 220 g flour"
     expect portions_at(list, "meals.1.ingredients.1.replaced_by") == "47 ml milk, 3 ml lemon"
+    expect list.int_at("meals.1.ingredients.1.replacement_id") == 1
     expect buy(ann, home, portions_at(list, "buy")).status() == 204
     expect ask_for_list(ann, home).int_at("buy.size") == 0
 

@@ -92,7 +92,7 @@ fn Model.options(self, line: Portion, scale: Exact) -> List<Option> {
     batches = wanted.size.over(replaced.size)
     replaced_by = replacement.parts.map(part => shown(part, batches))
     options.push(Option {
-      told: Line { ingredient, amount, unit, replaced_by },
+      told: Line { ingredient, amount, unit, replaced_by, replacement_id: replacement.id },
       takes: replacement.parts.map(part => @weigh(part, batches)),
     })
   }

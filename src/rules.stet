@@ -141,8 +141,9 @@ pub spec fn is_headed_for(dinner: Dinner, meal: Meal) -> Bool {
 pub spec fn Facts.tells_line(self, told: Line, wanted: Wanted, pick: Size) -> Bool {
   own = Portion { ingredient: told.ingredient, amount: told.amount, unit: told.unit }
   if not shows(own, wanted.line, wanted.scale) { return false }
-  parts = told.replaced_by else return pick == 0
+  parts = told.replaced_by else return pick == 0 and told.replacement_id is none
   replacement = @replacements_for(@as_written(wanted).shelf).get(pick - 1) else return false
+  if told.replacement_id != replacement.id { return false }
   parts.size == replacement.parts.size and every at, part in replacement.parts {
     shows(parts[at], part, @batches(wanted, replacement))
   }
