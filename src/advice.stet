@@ -104,7 +104,7 @@ fn answer(
   bought: [Nat],
 ) -> (List<Dinner>, List<Portion>) {
   proved require demand.stands_for(kitchen.facts.needs(meals))
-  proved require demand.has_stock(kitchen.facts.placed(kitchen.facts.stock))
+  proved require demand.has_stock(kitchen.facts.held())
   proved require demand.is_met(picks, bought)
   claim kitchen.facts.allows(result.0, meals, result.1)
   claim if every amount in bought { amount.value() == 0 } { result.1.size == 0 }

@@ -1,6 +1,7 @@
 import random
+import ./fraction { Fraction }
 import ./kitchen { Replacement }
-import ./measures { Portion }
+import ./measures { Held, Portion }
 import ./model { Model, one_unit_less, random_model, random_people }
 import ./samples { portion, portions, usual_measures, written }
 
@@ -22,7 +23,7 @@ fn kitchen_with(stock: Str) -> Kitchen {
     parts: portions(parts),
   })
 
-  Kitchen(usual_measures(), replacements, portions(stock))
+  Kitchen(usual_measures(), replacements, portions(stock).map(one => one.exact()))
 }
 
 // Returns what's used to cook a recipe for four, or none if it can't be made.
@@ -40,6 +41,13 @@ test "a recipe is scaled to the number eating" {
   expect cook("200 g rice", "0.3 kg rice", eating: 6) == "300 g rice"
   expect cook("200 g rice", "0.3 kg rice", eating: 7) is none
   expect cook("200 g rice", "299.999999999999 g rice", eating: 6) is none
+}
+
+test "a third of a gram in stock is neither more nor less than that" {
+  third = Held { ..portion("1 g rice").exact(), amount: Fraction.of(1, 3) }
+  recipes = [recipe(1, 3, "1 g rice"), recipe(2, 3, "1.000000000001 g rice")]
+  found = menu(Kitchen(usual_measures(), [], [third]), recipes, 1, 10)
+  expect found.dinners.map(one => one.recipe_id) == [1]
 }
 
 test "an ingredient that's used directly and in a replacement is needed for both" {

@@ -9,7 +9,10 @@ const max_digits = 12
 // A scaled amount is shown to this many places.
 const shown_places = 3
 
-type Places = Int where 0 <= it <= max_digits
+// What's in a pantry, or was taken from it, is shown to this many.
+pub const stock_places = 12
+
+pub type Places = Int where 0 <= it <= max_digits
 
 // Its value is `digits` / 10^`places`, and it has no zeros at the end of its places.
 pub type Amount { digits: Nat, places: Places } where not digits.is_zero()
@@ -89,25 +92,25 @@ pub fn Amount.whole(take number: Nat) -> Amount {
   Amount { digits: number, places: 0 }
 }
 
-// It's within half a thousandth of `exact`, or is one thousandth in place of less.
-pub spec fn Amount.shows(self, exact: Ratio) -> Bool {
-  thousandths = @digits.value() * 10.power(max(3 - @places, 0))
-  excess = thousandths * exact.bottom - 1_000 * exact.top
-  @places <= 3 and -exact.bottom < 2 * excess and (2 * excess <= exact.bottom or thousandths == 1)
+// It's within half a step of `exact`, or is one step in place of less. A step is 1 in the last of
+// `most` places.
+pub spec fn Amount.shows(self, exact: Ratio, most: Places) -> Bool {
+  steps = @digits.value() * 10.power(max(most - @places, 0))
+  excess = steps * exact.bottom - 10.power(most) * exact.top
+  @places <= most and -exact.bottom < 2 * excess and (2 * excess <= exact.bottom or steps == 1)
 }
 
-// Returns the nearest amount of three places, for a cook to read. So a trace is shown as 0.001.
-pub fn Amount.nearest(exact: Fraction) -> Amount {
-  claim result.shows(exact.value())
+// Returns the nearest amount of `most` places, for a cook to read. So with three, a trace is shown
+// as 0.001.
+pub fn Amount.nearest(exact: Fraction, most: Places = shown_places) -> Amount {
+  claim result.shows(exact.value(), most)
 
-  rounded = exact.times(Fraction.of(10.pow(shown_places))).round()
-  if rounded.is_zero() {
-    return Amount { digits: Nat.from_u64(1), places: shown_places }
-  }
+  rounded = exact.times(Fraction.of(10.pow(most))).round()
+  if rounded.is_zero() { return Amount { digits: Nat.from_u64(1), places: most } }
 
-  var digits = copy rounded, places: Places = shown_places
+  var digits = copy rounded, places: Places = most
   while places > 0 {
-    invariant places <= 3 and digits.value() * 10.power(3 - places) == rounded.value()
+    invariant places <= most and digits.value() * 10.power(most - places) == rounded.value()
 
     tenth = digits.div_rem(Nat.from_u64(10)) else panic("ten isn't zero")
     if not tenth.remainder.is_zero() { break }
@@ -116,4 +119,10 @@ pub fn Amount.nearest(exact: Fraction) -> Amount {
   }
 
   Amount { digits, places }
+}
+
+// Returns the least amount that isn't below `exact`.
+pub fn Amount.at_least(exact: Fraction) -> Amount {
+  steps = Fraction.of(10.pow(max_digits))
+  Amount.nearest(Fraction(exact.times(steps).round_up(), steps.numerator), max_digits)
 }

@@ -28,3 +28,13 @@ expect Amount.nearest(Fraction.of(1, 3)).text() == "0.333"
 expect Amount.nearest(Fraction.of(2, 3)).text() == "0.667"
 expect Amount.nearest(Fraction.of(600, 4)).text() == "150"
 expect Amount.nearest(Fraction.of(1, 9_000)).text() == "0.001"
+
+fn as_stock(exact: Fraction) -> Text { Amount.nearest(exact, stock_places).text() }
+
+expect as_stock(Fraction.of(200, 3)) == "66.666666666667"
+expect as_stock(Fraction.of(25, 10_000_000_000_000)) == "0.000000000003"
+expect as_stock(Fraction.of(249, 100_000_000_000_000)) == "0.000000000002"
+expect as_stock(Fraction.of(1, 10_000_000_000_000)) == "0.000000000001"
+
+expect Amount.at_least(Fraction.of(1, 3)).text() == "0.333333333334"
+expect Amount.at_least(Fraction.of(3, 6)).text() == "0.5"

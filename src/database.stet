@@ -101,5 +101,6 @@ pub Migrations is db.Schema {
           primary key (household, ingredient, unit))
         """,
     ),
+    db.step("add_stock_less", "alter table stock add column less text"),
   ]
 }

@@ -1,9 +1,24 @@
 // Exact fractions. Scaling and converting never round, so three thirds of a cup are one cup.
 import big { Nat }
+import system
 
 // It isn't kept in lowest terms, since that costs more than the larger numbers do.
 pub type Fraction { pub readonly numerator: Nat, pub readonly denominator: Nat }
   claim @denominator.value() > 0
+
+pub Fraction is Shown {
+  fn text(self) -> Text { "{@numerator}/{@denominator}" }
+}
+
+// No request has one. It's only read from the database, which has to give back whatever was saved.
+pub Fraction is FromText {
+  fn read(text: Str) -> Fraction? {
+    (top, bottom) = text.cut('/')
+    denominator = try Nat.parse_decimal(try bottom, system.no_limit)
+    if denominator.is_zero() { return none }
+    Fraction { numerator: try Nat.parse_decimal(top, system.no_limit), denominator }
+  }
+}
 
 // A fraction's value, for claims. Its arithmetic is the schoolbook's, on numbers of any size.
 pub spec data Ratio { top: Int, bottom: Int }
@@ -14,6 +29,10 @@ pub spec fn Ratio.times(self, other: Ratio) -> Ratio {
 
 pub spec fn Ratio.over(self, other: Ratio) -> Ratio {
   Ratio { top: @top * other.bottom, bottom: @bottom * other.top }
+}
+
+pub spec fn Ratio.is_sum_of(self, a: Ratio, b: Ratio) -> Bool {
+  @top * a.bottom * b.bottom == (a.top * b.bottom + b.top * a.bottom) * @bottom
 }
 
 // It's exactly `count` grains, where `grains` of them make one.
@@ -61,6 +80,15 @@ pub fn Fraction.of(numerator: Size, denominator: Size = 1) -> Fraction {
   claim result.value() == Ratio { top: numerator, bottom: denominator }
 
   Fraction(Nat.from_u64(u64(numerator)), Nat.from_u64(u64(denominator)))
+}
+
+pub fn Fraction.minus(self, other: Fraction) -> Fraction {
+  claim @value().is_sum_of(result.value(), other.value())
+
+  common = other.common_denominator(@denominator)
+  left = @numerator_over(common).checked_sub(other.numerator_over(common))
+    else panic("no more is taken than there is")
+  Fraction(left, common)
 }
 
 pub fn Fraction.times(self, other: Fraction) -> Fraction {

@@ -19,3 +19,8 @@ test "sixths and quarters are written in twelfths" {
   expect common == nat(12)
   expect Fraction.of(3, 4).numerator_over(common) == nat(9)
 }
+
+test "a fraction of any length reads back from its text" {
+  long = Fraction(nat(7).pow(each(0, 1, 9_000)), nat(3).pow(each(0, 20_000)))
+  expect Fraction.read(long.text()) == long
+}

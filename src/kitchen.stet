@@ -4,7 +4,7 @@ import json { Json }
 import ./amount { Amount }
 import ./demand { Demand, Pantry, need_value, sizes_in, way_value }
 import ./fraction { Fraction, Ratio }
-import ./measures { Measures, Portion, Published, Shelf, Shelved }
+import ./measures { Held, Measures, Portion, Published, Shelf, Shelved }
 import ./name { Name }
 import ./rules { Facts, Wanted, all_lines, lines_of, shows, sizes_on }
 
@@ -58,15 +58,9 @@ pub type Kitchen {
     are_swaps(@swaps.get(shelf) else [], @facts.replacements_for(shelf), @facts.published)
   }
 
-  claim every shelf: Shelf {
-    sizes_in(@pantry, shelf) == sizes_on(@facts.placed(@facts.stock), shelf)
-  }
+  claim every shelf: Shelf { sizes_in(@pantry, shelf) == sizes_on(@facts.held(), shelf) }
 
-pub fn Kitchen.new(
-  take measures: Measures,
-  replacements: [Replacement],
-  stock: [Portion],
-) -> Kitchen {
+pub fn Kitchen.new(take measures: Measures, replacements: [Replacement], stock: [Held]) -> Kitchen {
   claim result.facts == Facts { published: measures.published, replacements, stock }
 
   spec facts = Facts { published: measures.published, replacements, stock }
@@ -93,12 +87,12 @@ pub fn Kitchen.new(
     swaps.get_or_insert(replaced.shelf, []).push(swap)
   }
 
-  for at, portion in stock {
+  for at, row in stock {
     invariant every shelf: Shelf {
-      sizes_in(pantry, shelf) == sizes_on(facts.placed(stock[..at]), shelf)
+      sizes_in(pantry, shelf) == sizes_on(Facts { ..facts, stock: stock[..at] }.held(), shelf)
     }
 
-    held = measures.shelve(portion)
+    held = measures.shelve_held(row)
     pantry.get_or_insert(held.shelf, []).push(held.size)
   }
 
@@ -116,7 +110,7 @@ fn Meal.scale(self) -> Fraction { Fraction.of(@eating, @recipe.serves) }
 // The needs are the meals' lines, in order.
 pub fn Kitchen.demand(self, meals: [Meal]) -> Demand {
   claim result.stands_for(@facts.needs(meals))
-  claim result.has_stock(@facts.placed(@facts.stock))
+  claim result.has_stock(@facts.held())
 
   var needs = List<List<List<Shelved>>>()
   for at, meal in meals {

@@ -2,6 +2,7 @@
 import json
 import keys { FakeKeys }
 import random
+import sql
 import tasks
 import server/access_test { Customer }
 import server/db { Schema }
@@ -811,6 +812,25 @@ test "the most that a household can be told to buy can be recorded" {
     expect list_for(ann, home, feast, eating, times: quota.meals_on_a_list).json_at("buy") == "[]"
     expect_recorded(ann, cabin, "[{best.json_at("buy")}]")
     expect ann.get("{cabin}/dinners?eating={eating}").int_at("dinners.size") == 1
+  })
+}
+
+// ## Cooked meals
+
+const old_pantry: Sql = """
+  insert into ingredient values ('rice');
+  insert into household (id, name, owner_id) values ('tenant:1', 'Old', '1');
+  insert into st_seat (tenant, who, role) values ('tenant:1', '1', 'owner');
+  insert into stock values ('tenant:1', 'rice', 'g', 33.333333333333), ('tenant:1', 'rice', 'ml', 2.50)
+  """
+
+test "a pantry that was saved before meals were recorded keeps its amounts" {
+  test_db.run(main, database.Migrations.steps[..10], inserts: [old_pantry], () => {
+    expect pantry_of(admin(), "/households/tenant:1") == "33.333333333333 g rice, 2.5 ml rice"
+
+    // That's just short of a third of 100 g, though a third would be shown the same.
+    expect admin().post("/recipes", recipe_body("Pilaf", 3, "100 g rice")).status() == 201
+    expect portions_at(list_for(admin(), "/households/tenant:1", 1, eating: 1), "buy") == "1 g rice"
   })
 }
 

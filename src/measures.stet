@@ -1,7 +1,7 @@
 // Units, and each ingredient's own conversion between weight, volume and count.
 import json { Json }
 import sql { Row }
-import ./amount { Amount }
+import ./amount { Amount, stock_places }
 import ./fraction { Fraction, Ratio }
 import ./name { Name }
 
@@ -19,6 +19,17 @@ pub data Unit is Json, Row { name: Name, kind: Kind, size: Amount }
 
 pub data Quantity is Json, Row { amount: Amount, unit: Name }
 pub data Portion is Json, Row { ingredient: Name, amount: Amount, unit: Name }
+
+// Some stock, in the unit that it was recorded in. A meal can leave a third of a gram.
+pub data Held { ingredient: Name, amount: Fraction, unit: Name }
+
+pub fn Portion.exact(self) -> Held {
+  Held { ingredient: @ingredient, amount: @amount.exact(), unit: @unit }
+}
+
+pub fn Held.shown(self) -> Portion {
+  Portion { ingredient: @ingredient, amount: Amount.nearest(@amount, stock_places), unit: @unit }
+}
 
 // A conversion lists quantities of different kinds that are the same amount of the ingredient, such
 // as 120 g and 1 cup of flour. The ingredient is bought by the first one's kind.
@@ -60,18 +71,26 @@ spec fn conversion_of(ingredients: [Ingredient], name: Name) -> List<Quantity> {
 }
 
 // The code panics on a unit that isn't published, so no claim rests on what this makes of one.
-spec fn sized(units: [Unit], amount: Amount, name: Name) -> Sized {
-  unit = unit_named(units, name) else return Sized { kind: :count, size: amount.value() }
-  Sized { kind: unit.kind, size: amount.value().times(unit.size) }
+spec fn sized(units: [Unit], amount: Ratio, name: Name) -> Sized {
+  unit = unit_named(units, name) else return Sized { kind: :count, size: amount }
+  Sized { kind: unit.kind, size: amount.times(unit.size) }
 }
 
 // Where a portion goes, and how much it is there. Only its own ingredient's conversion is read.
 pub spec fn Published.place(self, portion: Portion) -> Placed {
+  @place_amount(portion.ingredient, portion.amount.value(), portion.unit)
+}
+
+pub spec fn Published.place_held(self, held: Held) -> Placed {
+  @place_amount(held.ingredient, held.amount.value(), held.unit)
+}
+
+pub spec fn Published.place_amount(self, ingredient: Name, amount: Ratio, unit: Name) -> Placed {
   opaque
-  own = conversion_of(@ingredients, portion.ingredient)
-    .map(same => sized(@units, same.amount, same.unit))
-  found = converted(sized(@units, portion.amount, portion.unit), own)
-  Placed { shelf: Shelf { ingredient: portion.ingredient, kind: found.kind }, size: found.size }
+  own = conversion_of(@ingredients, ingredient)
+    .map(same => sized(@units, same.amount.value(), same.unit))
+  found = converted(sized(@units, amount, unit), own)
+  Placed { shelf: Shelf { ingredient, kind: found.kind }, size: found.size }
 }
 
 spec fn converted(given: Sized, conversion: [Sized]) -> Sized {
@@ -133,7 +152,7 @@ spec fn are_conversions(
 ) -> Bool {
   every name: Name {
     (by_name.get(name) else []).map(listed => listed.value())
-      == conversion_of(ingredients, name).map(same => sized(units, same.amount, same.unit))
+      == conversion_of(ingredients, name).map(same => sized(units, same.amount.value(), same.unit))
   }
 }
 
@@ -150,36 +169,46 @@ pub fn Measures.new(units: [Unit], ingredients: [Ingredient]) -> Measures {
   for at, ingredient in ingredients {
     invariant are_conversions(conversions, units, ingredients[..at])
 
-    conversion = ingredient.conversion.map(same => measure_by(sizes, same.amount, same.unit))
+    conversion =
+      ingredient.conversion.map(same => measure_by(sizes, same.amount.exact(), same.unit))
     conversions[ingredient.name] = conversion
   }
 
   Measures { units: sizes, conversions, published: proof_only(Published { units, ingredients }) }
 }
 
-fn measure_by(units: Map<Name, Measure>, amount: Amount, unit: Name) -> Measure {
+fn measure_by(units: Map<Name, Measure>, amount: Fraction, unit: Name) -> Measure {
   claim units.get(unit) is some(one)
     and result.value() == Sized { kind: one.kind, size: amount.value().times(one.size.value()) }
 
   one = units.get(unit) else panic("a foreign key keeps each unit published")
-  Measure { kind: one.kind, size: amount.exact().times(one.size) }
+  Measure { kind: one.kind, size: amount.times(one.size) }
 }
 
 pub fn Measures.shelve(self, portion: Portion) -> Shelved {
   claim result.value() == @published.place(portion)
-  claim result.shelf.ingredient == portion.ingredient
+
+  @shelve_amount(portion.ingredient, portion.amount.exact(), portion.unit)
+}
+
+pub fn Measures.shelve_held(self, held: Held) -> Shelved {
+  claim result.value() == @published.place_held(held)
+
+  @shelve_amount(held.ingredient, held.amount, held.unit)
+}
+
+fn Measures.shelve_amount(self, ingredient: Name, amount: Fraction, unit: Name) -> Shelved {
+  claim result.value() == @published.place_amount(ingredient, amount.value(), unit)
+  claim result.shelf.ingredient == ingredient
 
   // A portion changes kind only if that ingredient's own conversion has both kinds.
-  claim @units.get(portion.unit) is some(unit)
-    and (result.shelf.kind == unit.kind
-      or (@conversions.get(portion.ingredient) is some(own)
-        and own.any(listed => listed.kind == unit.kind)
+  claim @units.get(unit) is some(given)
+    and (result.shelf.kind == given.kind
+      or (@conversions.get(ingredient) is some(own)
+        and own.any(listed => listed.kind == given.kind)
         and own.any(listed => listed.kind == result.shelf.kind)))
 
-  var measure = measure_by(@units, portion.amount, portion.unit)
-  if @conversions.get(portion.ingredient) is some(own) { measure = convert(measure, own) }
-  Shelved {
-    shelf: Shelf { ingredient: portion.ingredient, kind: measure.kind },
-    size: measure.size,
-  }
+  var measure = measure_by(@units, amount, unit)
+  if @conversions.get(ingredient) is some(own) { measure = convert(measure, own) }
+  Shelved { shelf: Shelf { ingredient, kind: measure.kind }, size: measure.size }
 }

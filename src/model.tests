@@ -50,7 +50,7 @@ pub data Model {
 }
 
 pub fn Model.kitchen(self) -> Kitchen {
-  Kitchen(Measures(@units, @ingredients), @replacements, @stock)
+  Kitchen(Measures(@units, @ingredients), @replacements, @stock.map(portion => portion.exact()))
 }
 
 // `kind` is none for all that the ingredient's conversion connects, which is counted in multiples

@@ -2,13 +2,15 @@
 // was recorded in, so nothing is converted or rounded on the way in.
 import error
 import json { Json }
+import sql { Row }
 import server/db { Tx }
 import server/http
 import server/verbs { Verbs }
 import ./access { Member }
 import ./amount { BoughtAmount }
+import ./fraction { Fraction }
 import ./ingredients
-import ./measures { Portion, Quantity }
+import ./measures { Held, Portion, Quantity }
 import ./name { Name }
 import ./quota
 import ./units
@@ -28,14 +30,32 @@ pub fn add_routes(edit router: http.Router<Text>) {
   })
 }
 
-pub fn load(member: Member, edit tx: Tx) -> List<Portion> {
-  tx.all<Portion>("select * from {access.stock(member)} order by ingredient, unit")
+// A row holds its portion, less a fraction if 12 places can't say what a meal left. So a purchase
+// only ever has to add to the decimal.
+data StockRow is Row { portion: Portion, less: Fraction? }
+
+fn StockRow.exact(self) -> Held {
+  var held = @portion.exact()
+  if @less is some(less) { held.amount = held.amount.minus(less) }
+  held
+}
+
+fn StockRow.shown(self) -> Portion {
+  if @less is none { @portion } else { @exact().shown() }
+}
+
+fn in_order(edit tx: Tx, rows: sql.Writable<access.Stock>) -> List<StockRow> {
+  tx.all<StockRow>("select * from {rows} order by ingredient, unit")
+}
+
+pub fn load(member: Member, edit tx: Tx) -> List<Held> {
+  in_order(edit tx, access.stock(member)).map(row => row.exact())
 }
 
 data Contents is Json { items: List<Portion> }
 
 fn show_pantry(member: Member, edit tx: Tx) -> Contents {
-  Contents { items: load(member, edit tx) }
+  Contents { items: in_order(edit tx, access.stock(member)).map(row => row.shown()) }
 }
 
 // This is all that there is of the ingredient, whatever units it was recorded in before.

@@ -11,7 +11,7 @@ import ./access { Member }
 import ./advice { Menu, ShoppingList, Suggestion }
 import ./ingredients
 import ./kitchen { Kitchen, Meal, People, Recipe, Replacement }
-import ./measures { Ingredient, Measures, Portion, Unit }
+import ./measures { Held, Ingredient, Measures, Unit }
 import ./name { Name }
 import ./pantry
 import ./quota
@@ -47,7 +47,7 @@ data Facts {
   units: List<Unit>,
   ingredients: List<Ingredient>,
   replacements: List<Replacement>,
-  stock: List<Portion>,
+  stock: List<Held>,
 }
 
 fn Facts.kitchen(self) -> Kitchen {

@@ -2,10 +2,10 @@
 // of what was published and recorded, and none of it runs. The claims in advice.stet use these.
 import ./fraction { Ratio }
 import ./kitchen { Dinner, Line, Meal, Replacement }
-import ./measures { Placed, Portion, Published, Shelf }
+import ./measures { Held, Placed, Portion, Published, Shelf }
 
 // The replacements are in order of age.
-pub spec data Facts { published: Published, replacements: List<Replacement>, stock: List<Portion> }
+pub spec data Facts { published: Published, replacements: List<Replacement>, stock: List<Held> }
 
 // A recipe's line, and the number eating over the number that the recipe serves.
 pub spec data Wanted { line: Portion, scale: Ratio }
@@ -20,6 +20,8 @@ pub spec fn all_lines(meals: [Meal]) -> List<Wanted> { meals.flat_map(meal => li
 pub spec fn Facts.placed(self, portions: [Portion]) -> List<Placed> {
   portions.map(portion => @published.place(portion))
 }
+
+pub spec fn Facts.held(self) -> List<Placed> { @stock.map(row => @published.place_held(row)) }
 
 pub spec fn Facts.as_written(self, wanted: Wanted) -> Placed {
   @published.place(wanted.line).times(wanted.scale)
@@ -50,7 +52,7 @@ pub spec fn Facts.needs(self, meals: [Meal]) -> List<List<List<Placed>>> {
 
 // With `bought` added to the pantry, there's enough to cook all these meals by these picks.
 pub spec fn Facts.can_cook(self, meals: [Meal], picks: [Size], bought: [Portion]) -> Bool {
-  covers(@placed(@stock) + @placed(bought), @needs(meals), picks)
+  covers(@held() + @placed(bought), @needs(meals), picks)
 }
 
 pub spec fn Facts.is_possible(self, meals: [Meal], bought: [Portion]) -> Bool {
@@ -152,5 +154,5 @@ pub spec fn Facts.tells_line(self, told: Line, wanted: Wanted, pick: Size) -> Bo
 pub spec fn shows(told: Portion, published: Portion, factor: Ratio) -> Bool {
   told.ingredient == published.ingredient
     and told.unit == published.unit
-    and told.amount.shows(published.amount.value().times(factor))
+    and told.amount.shows(published.amount.value().times(factor), 3)
 }

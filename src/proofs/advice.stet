@@ -9,7 +9,7 @@ proof fn can_cook_after_buying(
   bought: [Nat],
   buy: [Portion],
 ) {
-  require demand.stands_for(facts.needs(meals)) and demand.has_stock(facts.placed(facts.stock))
+  require demand.stands_for(facts.needs(meals)) and demand.has_stock(facts.held())
   require demand.is_met(picks, bought)
   require every at, supply in demand.supplies {
     bought[at].value() == 0 or any portion in buy {
@@ -30,11 +30,11 @@ proof fn can_cook_after_buying(
     }
   }
 
-  met_is_covered(demand, facts.needs(meals), facts.placed(facts.stock), extra, picks)
+  met_is_covered(demand, facts.needs(meals), facts.held(), extra, picks)
 }
 
 proof fn helped_is_remedy(facts: Facts, meal: Meal, demand: Demand, purchase: Purchase) {
-  require demand.stands_for(facts.needs([meal])) and demand.has_stock(facts.placed(facts.stock))
+  require demand.stands_for(facts.needs([meal])) and demand.has_stock(facts.held())
   require demand.is_helped_by(purchase.shelf, purchase.amount.value()) and not demand.is_possible()
   claim is_remedy(facts, meal, purchase)
 
@@ -66,7 +66,7 @@ proof fn can_cook_with(
   portion: Portion,
   amount: Int,
 ) {
-  require demand.stands_for(facts.needs([meal])) and demand.has_stock(facts.placed(facts.stock))
+  require demand.stands_for(facts.needs([meal])) and demand.has_stock(facts.held())
   require demand.is_met_with(picks, purchase.shelf, purchase.amount.value())
   require amount >= purchase.amount.value()
     and facts.is_purchase_of(portion, purchase.shelf, amount)
@@ -80,7 +80,7 @@ proof fn can_cook_with(
     bought_is_there(extra, 0, amount, supply.grains.value())
   }
 
-  met_is_covered(demand, facts.needs([meal]), facts.placed(facts.stock), extra, picks)
+  met_is_covered(demand, facts.needs([meal]), facts.held(), extra, picks)
 }
 
 // A meal whose every choice runs short can't be cooked.
@@ -91,7 +91,7 @@ proof fn short_is_impossible(
   nothing: [Nat],
   blockers: Set<Size>,
 ) {
-  require demand.stands_for(facts.needs(meals)) and demand.has_stock(facts.placed(facts.stock))
+  require demand.stands_for(facts.needs(meals)) and demand.has_stock(facts.held())
   require every amount in nothing { amount.value() == 0 }
   require every picks: List<Size> {
     if demand.has_picks(picks) {
@@ -101,7 +101,7 @@ proof fn short_is_impossible(
 
   claim not facts.is_possible(meals, [])
 
-  held = facts.placed(facts.stock)
+  held = facts.held()
   prove every picks: List<Size> { not facts.can_cook(meals, picks, []) } by {
     if facts.can_cook(meals, picks, []) {
       prove every from in 0..demand.supplies.size {
@@ -115,11 +115,11 @@ proof fn short_is_impossible(
 
 // A meal's remedies are for just the shelves where one purchase would make it newly possible.
 proof fn remedies_are_all(facts: Facts, meal: Meal, demand: Demand, found: Remedies) {
-  require demand.stands_for(facts.needs([meal])) and demand.has_stock(facts.placed(facts.stock))
+  require demand.stands_for(facts.needs([meal])) and demand.has_stock(facts.held())
   require found.is_all_for(demand)
   claim are_all_remedies(facts, meal, found)
 
-  (needs, held) = (facts.needs([meal]), facts.placed(facts.stock))
+  (needs, held) = (facts.needs([meal]), facts.held())
   prove every picks: List<Size> {
     if demand.is_met_by_stock(picks) { facts.can_cook([meal], picks, []) }
   } by {
@@ -144,7 +144,7 @@ proof fn remedies_are_all(facts: Facts, meal: Meal, demand: Demand, found: Remed
 }
 
 proof fn remedied_was_impossible(facts: Facts, meal: Meal, demand: Demand) {
-  require demand.stands_for(facts.needs([meal])) and demand.has_stock(facts.placed(facts.stock))
+  require demand.stands_for(facts.needs([meal])) and demand.has_stock(facts.held())
   require not demand.is_possible()
   claim not facts.is_possible([meal], [])
 
@@ -154,14 +154,7 @@ proof fn remedied_was_impossible(facts: Facts, meal: Meal, demand: Demand) {
     prove every from, supply in demand.supplies {
       demand.taken(picks, from) <= supply.stock.value()
     } by {
-      covered_is_met(
-        demand,
-        facts.needs([meal]),
-        facts.placed(facts.stock),
-        facts.placed([]),
-        picks,
-        from,
-      )
+      covered_is_met(demand, facts.needs([meal]), facts.held(), facts.placed([]), picks, from)
     }
   }
 }
