@@ -109,16 +109,7 @@ fn answer(
   claim kitchen.facts.allows(result.0, meals, result.1)
   claim if every amount in bought { amount.value() == 0 } { result.1.size == 0 }
 
-  var buy = List<Portion>()
-  for at, amount in bought {
-    invariant if every done in bought[..at] { done.value() == 0 } { buy.size == 0 }
-
-    if not amount.is_zero() {
-      buy.push(kitchen.portion_to_buy(demand.supplies[at].shelf, amount))
-    }
-  }
-
-  buy.sort_by(portion => (portion.ingredient, portion.unit))
+  buy = kitchen.portions_to_buy(demand, bought)
   proof can_cook_after_buying(kitchen.facts, meals, demand, picks, bought, buy)
   (kitchen.dinners(meals, picks), buy)
 }

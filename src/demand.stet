@@ -212,7 +212,7 @@ pub spec fn Demand.is_met_apart_from(self, picks: [Size], shelf: Shelf) -> Bool 
   }
 }
 
-fn Demand.totals(self, picks: [Size]) -> List<Nat> {
+pub fn Demand.totals(self, picks: [Size]) -> List<Nat> {
   require picks.size == @needs.size
   claim result.size == @supplies.size
   claim every at, need in @needs { picks[at] < need.size }

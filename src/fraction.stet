@@ -82,6 +82,14 @@ pub fn Fraction.of(numerator: Size, denominator: Size = 1) -> Fraction {
   Fraction(Nat.from_u64(u64(numerator)), Nat.from_u64(u64(denominator)))
 }
 
+pub fn Fraction.is_zero(self) -> Bool { @numerator.is_zero() }
+
+// A fraction that's saved needs this, or its numbers would grow with every meal.
+pub fn Fraction.in_lowest_terms(self) -> Fraction {
+  common = @numerator.gcd(@denominator)
+  Fraction(divide(@numerator, common).quotient, divide(@denominator, common).quotient)
+}
+
 pub fn Fraction.minus(self, other: Fraction) -> Fraction {
   claim @value().is_sum_of(result.value(), other.value())
 

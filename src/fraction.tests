@@ -24,3 +24,6 @@ test "a fraction of any length reads back from its text" {
   long = Fraction(nat(7).pow(each(0, 1, 9_000)), nat(3).pow(each(0, 20_000)))
   expect Fraction.read(long.text()) == long
 }
+
+expect Fraction.of(12, 18).in_lowest_terms() == Fraction.of(2, 3)
+expect Fraction.of(0, 18).in_lowest_terms() == Fraction.of(0)

@@ -46,7 +46,7 @@ spec fn are_swaps(swaps: [Swap], replacements: [Replacement], published: Publish
 // A replacement is filed under its shelf, so one that's given by volume applies to a line that's
 // given by weight only if the ingredient's own conversion connects them.
 pub type Kitchen {
-  measures: Measures,
+  pub readonly measures: Measures,
   swaps: Map<Shelf, List<Swap>>,
   pantry: Pantry,
   pub readonly facts: ProofOnly<Facts>,
@@ -150,6 +150,12 @@ fn Swap.parts_for(self, size: Fraction) -> List<Shelved> {
   @parts.map(part => part.times(batches))
 }
 
+// Returns the pick that cooks a line by this replacement, or none if it can't replace that line.
+pub fn Kitchen.pick_for(self, line: Portion, replacement_id: Int) -> Size? {
+  swaps = try @swaps.get(@measures.shelve(line).shelf)
+  1 + (try swaps.find_where(swap => swap.id == replacement_id))
+}
+
 // Says what to use for each line. `picks` are for the demand of these same meals.
 pub fn Kitchen.dinners(self, meals: [Meal], picks: [Size]) -> List<Dinner> {
   claim if picks.size == all_lines(meals).size { @facts.tells(result, meals, picks) }
@@ -197,6 +203,19 @@ fn shown(portion: Portion, scale: Fraction) -> Portion {
   claim shows(result, portion, scale.value())
 
   Portion { ..portion, amount: Amount.nearest(portion.amount.exact().times(scale)) }
+}
+
+// `bought` has an amount for each of the demand's supplies.
+pub fn Kitchen.portions_to_buy(self, demand: Demand, bought: [Nat]) -> List<Portion> {
+  var buy = List<Portion>()
+  for at, amount in bought {
+    invariant if every done in bought[..at] { done.value() == 0 } { buy.size == 0 }
+
+    if not amount.is_zero() { buy.push(@portion_to_buy(demand.supplies[at].shelf, amount)) }
+  }
+
+  buy.sort_by(portion => (portion.ingredient, portion.unit))
+  buy
 }
 
 // Returns the portion that puts this many base units on a shelf.

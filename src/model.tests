@@ -8,7 +8,7 @@ import ./name { Name }
 import ./samples { amount_of, named }
 
 // In lowest terms.
-data Exact { top: Int, bottom: Int }
+pub data Exact { top: Int, bottom: Int }
 
 fn exact(top: Int, bottom: Int = 1) -> Exact {
   common = top.gcd(bottom)
@@ -25,6 +25,8 @@ fn Exact.plus(self, other: Exact) -> Exact {
     @bottom / common * other.bottom,
   )
 }
+
+fn Exact.minus(self, other: Exact) -> Exact { @plus(exact(-other.top, other.bottom)) }
 
 fn value_of(amount: Amount) -> Exact {
   text = amount.text()
@@ -181,6 +183,74 @@ pub fn one_unit_less(portion: Portion) -> List<Portion> {
   if units == 1 { [] } else { [Portion { ..portion, amount: amount_of("{units - 1}") }] }
 }
 
+// ## Cooking
+
+pub data Row { ingredient: Name, unit: Name, amount: Exact }
+
+// A pantry that meals are taken from, in the order that it's shown.
+pub data Larder { rows: List<Row> = [] }
+
+pub fn Larder.add(edit self, rows: [Row]) {
+  for row in rows {
+    match @rows.find_where(own => own.ingredient == row.ingredient and own.unit == row.unit) {
+      some(at) => @rows[at].amount = @rows[at].amount.plus(row.amount)
+      none => @rows.push(row)
+    }
+  }
+
+  @rows.retain(row => row.amount.top != 0)
+  @rows.sort_by(row => (row.ingredient, row.unit))
+}
+
+pub fn Larder.buy(edit self, portions: [Portion]) {
+  @add(portions.map(one => {
+    Row { ingredient: one.ingredient, unit: one.unit, amount: value_of(one.amount) }
+  }))
+}
+
+pub fn shown_rows(rows: [Row]) -> List<Portion> {
+  rows.map(row => {
+    (top, bottom, one) = (i128(row.amount.top), i128(row.amount.bottom), 10.pow(12))
+    steps = max(Int((2 * top * one + bottom) / (2 * bottom)), 1)
+    amount = amount_of("{steps / one}.{(steps % one).zero_pad(12)}")
+    Portion { ingredient: row.ingredient, amount, unit: row.unit }
+  })
+}
+
+fn Model.weigh_one(self, ingredient: Name, unit: Name) -> Some {
+  @weigh(Portion { ingredient, amount: amount_of("1"), unit })
+}
+
+pub type Cooked = took(List<Row>) | lacks(List<Portion>)
+
+// `ids` has each line's replacement, if it has one.
+pub fn Model.cook(self, larder: Larder, meal: Meal, ids: [Int?]) -> Cooked {
+  var owed = List<Some>(), took = List<Row>()
+  for at, options in @lines([meal]) {
+    chosen = options.first_where(one => one.told.replacement_id == ids[at])
+    owed.extend(chosen?.takes else panic("it can replace that line"))
+  }
+
+  for row in larder.rows {
+    one = @weigh_one(row.ingredient, row.unit)
+    wanted = total(owed, one.thing).over(one.size)
+    if wanted.top == 0 { continue }
+    amount = if row.amount.minus(wanted).top < 0 { row.amount } else { wanted }
+    took.push(Row { ..row, amount })
+    owed.push(Some { thing: one.thing, size: exact(-1).times(amount).times(one.size) })
+  }
+
+  lacks = @plenty_of_each().filter_map(sold => {
+    one = @weigh_one(sold.ingredient, sold.unit)
+    Exact { top, bottom } = total(owed, one.thing).over(one.size)
+    if top == 0 { return none }
+    some(Portion { ..sold, amount: amount_of("{top.ceil_div(bottom)}") })
+  })
+
+  if lacks.is_empty() { return :took(took) }
+  :lacks(lacks.sorted_by(one => (one.ingredient, one.unit)))
+}
+
 // ## Made-up catalogs
 // They have few foods and small amounts, so that lines compete and often fit exactly.
 
@@ -242,4 +312,9 @@ pub fn Model.random_meals(self, edit rng: random.Rng) -> List<Meal> {
   List.filled_by(1 + rng.below(3), _ => {
     Meal { recipe: one_of(edit rng, @recipes), eating: random_people(edit rng) }
   })
+}
+
+// Returns the id of a replacement for some of the meal's lines, whatever is in stock.
+pub fn Model.random_replacements(self, edit rng: random.Rng, meal: Meal) -> List<Int?> {
+  @lines([meal]).map(options => one_of(edit rng, options).told.replacement_id)
 }
