@@ -69,7 +69,7 @@ data Membership is Row { role: Standing }
 type Seats = tables.Seats<Membership>
 
 // A caller who belongs to the household in the path. Anyone else gets 404, even an admin.
-pub check Member { household: owned.Tenant, account_id: Text, standing: Standing }
+pub check Member { household: owned.Tenant, pub readonly account_id: Text, standing: Standing }
 
 data InHousehold { household: Text }
 
@@ -152,6 +152,15 @@ Stock is tables.OfTenant {
 }
 
 pub fn stock(member: Member) -> sql.Writable<Stock> { Stock.writable(member.household) }
+
+pub type Meals {}
+
+Meals is tables.OfTenant {
+  name = "meal"
+  tenant_column = "household"
+}
+
+pub fn meals(member: Member) -> sql.Writable<Meals> { Meals.writable(member.household) }
 
 // ### What's published
 // Anyone who's signed in may read these, and only an editor may change them.

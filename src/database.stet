@@ -102,5 +102,22 @@ pub Migrations is db.Schema {
         """,
     ),
     db.step("add_stock_less", "alter table stock add column less text"),
+    db.step(
+      "create_meal",
+      """
+        create table meal (
+          household text not null references household,
+          id uuid not null,
+          position bigint not null,
+          recipe_id bigint not null,
+          title text not null,
+          eating integer not null,
+          account_id bigint not null,
+          cooked_at timestamptz not null,
+          took text not null,
+          primary key (household, id),
+          unique (household, position))
+        """,
+    ),
   ]
 }

@@ -26,6 +26,16 @@ pub fn load(edit tx: Tx) -> List<Ingredient> {
   })
 }
 
+// Returns those of the named ingredients that have a conversion.
+pub fn load_named(edit tx: Tx, names: [Name]) -> List<Ingredient> {
+  rows = tx.all<ConversionRow>(
+    "select * from {access.conversions()} where ingredient = any({names}) order by position"
+  )
+  rows.group_by(row => row.ingredient).map((name, own) => {
+    Ingredient { name, conversion: own.map(row => row.quantity) }
+  })
+}
+
 pub fn is_published(edit tx: Tx, name: Name) -> Bool {
   tx.one<Name>("select name from {access.ingredients()} where name = {name}") is not none
 }

@@ -13,6 +13,7 @@ import server/http
 import server/slots { Slots }
 import ./access { Role }
 import ./accounts
+import ./cooked
 import ./database
 import ./households
 import ./ingredients
@@ -30,6 +31,7 @@ fn add_routes(edit router: http.Router<Text>) {
   replacements.add_routes(edit router)
   households.add_routes(edit router)
   pantry.add_routes(edit router)
+  cooked.add_routes(edit router)
   questions.add_routes(edit router)
   router.health("/healthz", () => true)
 }

@@ -834,6 +834,131 @@ test "a pantry that was saved before meals were recorded keeps its amounts" {
   })
 }
 
+const pancakes = 1
+const pilaf = 2
+const with_lemon: Str = `[{"line":1,"replacement_id":1}]`
+
+// Publishes pancakes, pilaf and a replacement for buttermilk. Returns a member and her household.
+fn cook_with(stock: Str) -> (TestClient, Text) {
+  (ed, ann) = (admin(), add_account("ann", "member").client)
+  expect put_unit(ed, "kg", "weight", "1000") == 204 and put_unit(ed, "cup", "volume", "240") == 204
+  expect put_ingredient(ed, "flour", ["120 g", "1 cup"]).status() == 204
+  for name in ["milk", "buttermilk", "lemon", "rice"] {
+    expect put_ingredient(ed, name).status() == 204
+  }
+
+  expect add_replacement(ed, "1 cup buttermilk", "225 ml milk, 15 ml lemon").int_at("id") == 1
+  lines = "2 cup flour, 2 cup buttermilk, 100 ml milk"
+  expect ed.post("/recipes", recipe_body("Pancakes", 4, lines)).int_at("id") == pancakes
+  expect ed.post("/recipes", recipe_body("Pilaf", 3, "100 g rice")).int_at("id") == pilaf
+
+  home = add_household(ann)
+  expect buy(ann, home, stock).status() == 204
+  (ann, home)
+}
+
+// `replaced` is JSON.
+fn cook(client: TestClient, home: Str, recipe_id: Int, eating: Int, replaced: Str = "") -> Reply {
+  rest: Text = if replaced == "" { "" } else { ",\"replacements\":{replaced}" }
+  client.post("{home}/cooked", "\{\"recipe_id\":{recipe_id},\"eating\":{eating}{rest}}")
+}
+
+fn lacks(reply: Reply) -> Text {
+  expect reply.status() == 409 and reply.text_at("code") == "short"
+  portions_at(reply, "lacks")
+}
+
+fn history_size(client: TestClient, home: Str) -> Int {
+  client.get("{home}/cooked").int_at("items.size")
+}
+
+const for_pancakes: Str = "100 g flour, 1 kg flour, 50 ml lemon, 300 ml milk"
+
+test "a meal takes what it uses, and one that's short takes nothing" {
+  with_server(() => {
+    (ann, home) = cook_with(for_pancakes)
+    menu = ann.get("{home}/dinners?eating=2")
+    expect menu.int_at("dinners.0.ingredients.1.replacement_id") == 1
+    expect menu.int_at("dinners.size") == 1 and menu.body.count("replacement_id") == 1
+
+    meal = cook(ann, home, pancakes, 2, with_lemon)
+    expect meal.status() == 201 and meal.text_at("title") == "Pancakes"
+    expect ["recipe_id", "eating", "account_id"].map(field => meal.int_at(field)) == [1, 2, 2]
+    expect meal.text_at("cooked_at").starts_with("2027-03-01T09:0")
+    expect meal.text_at("cooked_at").ends_with("Z")
+    expect portions_at(meal, "took") == "100 g flour, 0.02 kg flour, 15 ml lemon, 275 ml milk"
+
+    expect lacks(cook(ann, home, pancakes, 2, with_lemon)) == "250 ml milk"
+    expect lacks(cook(ann, home, pancakes, 2)) == "240 ml buttermilk, 25 ml milk"
+    expect pantry_of(ann, home) == "0.98 kg flour, 35 ml lemon, 25 ml milk"
+    expect ann.get("{home}/cooked").json_at("items") == "[{meal.body}]"
+  })
+}
+
+test "a meal that isn't in the catalog is refused, by its field" {
+  with_server(() => {
+    (ann, home) = cook_with(for_pancakes)
+    for (replaced, field) in [
+      (`[{"line":0,"replacement_id":1}]`, "[0].replacement_id"),
+      (`[{"line":1,"replacement_id":2}]`, "[0].replacement_id"),
+      (`[{"line":3,"replacement_id":1}]`, "[0].line"),
+      (`[{"line":-1,"replacement_id":1}]`, "[0].line"),
+      (`[{"line":1,"replacement_id":1},{"line":1,"replacement_id":1}]`, "[1].line"),
+    ] {
+      reply = cook(ann, home, pancakes, 2, replaced)
+      expect reply.status() == 400 and reply.text_at("field") == "replacements{field}"
+    }
+
+    // Buttermilk has no conversion, so a replacement by weight isn't one for a line in cups.
+    expect add_replacement(admin(), "9 g buttermilk", "1 ml milk").int_at("id") == 2
+    expect cook(ann, home, pancakes, 2, `[{"line":1,"replacement_id":2}]`).status() == 400
+
+    expect cook(ann, home, 9, 2).text_at("field") == "recipe_id"
+    for eating in [0, 1_001] {
+      expect cook(ann, home, pilaf, eating).text_at("field") == "eating"
+    }
+
+    expect pantry_of(ann, home) == for_pancakes and history_size(ann, home) == 0
+  })
+}
+
+test "three thirds empty a row, and the history has them newest first" {
+  with_server(() => {
+    (ann, home) = cook_with("100 g rice")
+    meals = ["66.666666666667 g rice", "33.333333333333 g rice", ""].map(left => {
+      expect ann.get("{home}/dinners?eating=1").text_at("dinners.0.title") == "Pilaf"
+      meal = cook(ann, home, pilaf, 1)
+      expect portions_at(meal, "took") == "33.333333333333 g rice" and pantry_of(ann, home) == left
+      copy meal.body
+    })
+
+    expect lacks(cook(ann, home, pilaf, 1)) == "34 g rice"
+    first = ann.get("{home}/cooked?limit=2")
+    expect first.json_at("items") == "[{meals[2]},{meals[1]}]"
+    expect ann.get("{home}/cooked?limit=2&after={first.text_at("next")}").json_at("items")
+      == "[{meals[0]}]"
+  })
+}
+
+test "meals that are recorded at once don't share stock, and a repeat takes nothing more" {
+  with_server(() => {
+    (ann, home) = cook_with("100 g rice")
+    replies = tasks.map_index(8, _ => cook(ann, home, pilaf, 1))
+    refused = replies.filter(reply => reply.status() != 201)
+    expect refused.size == 5 and refused.all(reply => lacks(reply) == "34 g rice")
+    expect pantry_of(ann, home) == ""
+
+    // A refusal doesn't use up its key.
+    retrying = ann.with_header("idempotency-key", "k")
+    expect lacks(cook(retrying, home, pilaf, 1)) == "34 g rice"
+    _ = buy(ann, home, "100 g rice")
+    (first, second) = (cook(retrying, home, pilaf, 1), cook(retrying, home, pilaf, 1))
+    expect second.status() == 201 and second.body == first.body
+    expect cook(retrying, home, pilaf, 2).text_at("code") == "key_reused"
+    expect pantry_of(ann, home) == "66.666666666667 g rice" and history_size(ann, home) == 4
+  })
+}
+
 fn with_catalog(scene: fn()) {
   with_server(() => {
     _ = editor_with_recipes()
@@ -877,6 +1002,7 @@ fn set_up_household(name: Str) -> Customer {
   _ = owner.client.get("{home}/dinners?eating=2")
   _ = owner.client.get("{home}/best-purchase?eating=2")
   _ = ask_for_list(owner.client, home)
+  _ = cook(owner.client, home, pancakes, 1, with_lemon)
   Customer {
     people: [owner.client, other.client],
     leavers: [(spare.client, owner.client.new_request("DELETE", "{home}/members/{spare.id}", ""))],

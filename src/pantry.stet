@@ -7,7 +7,7 @@ import server/db { Tx }
 import server/http
 import server/verbs { Verbs }
 import ./access { Member }
-import ./amount { BoughtAmount }
+import ./amount { Amount, BoughtAmount }
 import ./fraction { Fraction }
 import ./ingredients
 import ./measures { Held, Portion, Quantity }
@@ -34,6 +34,15 @@ pub fn add_routes(edit router: http.Router<Text>) {
 // only ever has to add to the decimal.
 data StockRow is Row { portion: Portion, less: Fraction? }
 
+fn StockRow.of(held: Held) -> StockRow {
+  amount = Amount.at_least(held.amount)
+  less = amount.exact().minus(held.amount)
+  StockRow {
+    portion: Portion { ingredient: held.ingredient, amount, unit: held.unit },
+    less: if less.is_zero() { none } else { less },
+  }
+}
+
 fn StockRow.exact(self) -> Held {
   var held = @portion.exact()
   if @less is some(less) { held.amount = held.amount.minus(less) }
@@ -50,6 +59,10 @@ fn in_order(edit tx: Tx, rows: sql.Writable<access.Stock>) -> List<StockRow> {
 
 pub fn load(member: Member, edit tx: Tx) -> List<Held> {
   in_order(edit tx, access.stock(member)).map(row => row.exact())
+}
+
+pub fn load_named(member: Member, edit tx: Tx, names: [Name]) -> List<Held> {
+  in_order(edit tx, access.stock(member).where("ingredient = any({names})")).map(row => row.exact())
 }
 
 data Contents is Json { items: List<Portion> }
@@ -99,4 +112,37 @@ fn add_stock(member: Member, edit tx: Tx, portions: [Portion]) {
   }
 
   quota.check_total(tx.one<Int>("select count(*) from {stock}"), quota.items_in_a_pantry)
+}
+
+// Takes an amount from each of these rows, which were loaded in the same transaction. Returns what
+// it took from those that it drew on.
+pub fn take_out(member: Member, edit tx: Tx, rows: [Held], amounts: [Fraction]) -> List<Held> {
+  var took = List<Held>(), left = List<Held>()
+  for at, row in rows {
+    if amounts[at].is_zero() { continue }
+    took.push(Held { ..row, amount: amounts[at] })
+    left.push(Held { ..row, amount: row.amount.minus(amounts[at]) })
+  }
+
+  save_rows(member, edit tx, left)
+  took
+}
+
+// An empty row goes. They're changed in the same order as a purchase's.
+fn save_rows(member: Member, edit tx: Tx, rows: [Held]) {
+  stock = access.stock(member)
+  for row in rows.sorted_by(one => (one.ingredient, one.unit)) {
+    if row.amount.is_zero() {
+      tx.execute("delete from {stock} where ingredient = {row.ingredient} and unit = {row.unit}")
+      continue
+    }
+
+    StockRow { portion, less } = StockRow.of(row)
+    tx.execute("""
+      insert into {stock} (ingredient, unit, amount, less)
+      values ({portion.ingredient}, {portion.unit}, {portion.amount}, {less})
+      on conflict (household, ingredient, unit)
+      do update set amount = excluded.amount, less = excluded.less
+      """)
+  }
 }

@@ -12,6 +12,7 @@ pub const households_of_an_owner = 20
 pub const members_of_a_household = 50
 pub const items_in_a_pantry = 20_000
 pub const meals_on_a_list = 30
+pub const meals_in_a_history = 1_000
 
 // The longest shopping list can be recorded as one purchase.
 pub const items_in_a_purchase = meals_on_a_list * lines_in_a_recipe
