@@ -162,6 +162,17 @@ Meals is tables.OfTenant {
 
 pub fn meals(member: Member) -> sql.Writable<Meals> { Meals.writable(member.household) }
 
+// What undoing each meal would put back: exactly what it took, apart from what's been measured
+// since.
+pub type PutBacks {}
+
+PutBacks is tables.OfTenant {
+  name = "put_back"
+  tenant_column = "household"
+}
+
+pub fn put_backs(member: Member) -> sql.Writable<PutBacks> { PutBacks.writable(member.household) }
+
 // ### What's published
 // Anyone who's signed in may read these, and only an editor may change them.
 

@@ -23,6 +23,7 @@ import ./units
 pub fn add_routes(edit router: http.Router<Text>) {
   router.change("POST /households/:household/cooked", record_meal)
   router.query("GET /households/:household/cooked", list_meals)
+  router.change("DELETE /households/:household/cooked/:meal_id", undo_meal)
 }
 
 // It's saved just as it's shown, so that no change to the catalog alters it.
@@ -123,6 +124,8 @@ fn picks_for(kitchen: Kitchen, recipe: Recipe, replaced: [Replaced]) -> List<Siz
   picks
 }
 
+data PutBackRow is Row { meal_id: Uuid, took: Held }
+
 fn add_to_history(member: Member, edit tx: Tx, meal: Meal, took: [Held]) -> Record {
   meals = access.meals(member)
   newest = tx.one<Int>("select position from {meals} order by position desc limit 1") else 0
@@ -139,8 +142,19 @@ fn add_to_history(member: Member, edit tx: Tx, meal: Meal, took: [Held]) -> Reco
     returning *
     """))
 
+  _ = tx.insert_all(
+    access.put_backs(member),
+    took.map(one => PutBackRow { meal_id: added.id, took: one }),
+  )
+
   forgotten =
     tx.all<Uuid>("select id from {meals} order by position desc offset {quota.meals_in_a_history}")
   for id in forgotten { tx.execute("delete from {meals} where id = {id}") }
   added.record()
+}
+
+fn undo_meal(member: Member, edit tx: Tx, meal_id: Uuid) {
+  took = tx.all<Held>("select * from {access.put_backs(member)} where meal_id = {meal_id}")
+  pantry.put_back(member, edit tx, took)
+  tx.must_change("delete from {access.meals(member)} where id = {meal_id}")
 }

@@ -119,5 +119,19 @@ pub Migrations is db.Schema {
           unique (household, position))
         """,
     ),
+    db.step(
+      "create_put_back",
+      """
+        create table put_back (
+          household text not null,
+          meal_id uuid not null,
+          ingredient text not null references ingredient,
+          unit text not null references unit,
+          amount text not null,
+          primary key (household, meal_id, ingredient, unit),
+          foreign key (household, meal_id) references meal on delete cascade);
+        create index put_back_by_ingredient on put_back (household, ingredient)
+        """,
+    ),
   ]
 }

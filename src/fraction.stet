@@ -90,6 +90,13 @@ pub fn Fraction.in_lowest_terms(self) -> Fraction {
   Fraction(divide(@numerator, common).quotient, divide(@denominator, common).quotient)
 }
 
+pub fn Fraction.plus(self, other: Fraction) -> Fraction {
+  claim result.value().is_sum_of(@value(), other.value())
+
+  common = other.common_denominator(@denominator)
+  Fraction(@numerator_over(common).add(other.numerator_over(common)), common)
+}
+
 pub fn Fraction.minus(self, other: Fraction) -> Fraction {
   claim @value().is_sum_of(result.value(), other.value())
 

@@ -959,6 +959,92 @@ test "meals that are recorded at once don't share stock, and a repeat takes noth
   })
 }
 
+fn undo(client: TestClient, home: Str, meal: Reply) -> Int {
+  client.delete("{home}/cooked/{meal.text_at("id")}").status()
+}
+
+test "undoing a meal puts back what it took, apart from what's been measured since" {
+  with_server(() => {
+    ((ann, home), bo) = (cook_with(for_pancakes), add_account("bo", "member").client)
+    let_in(ann, home, bo)
+    meal = cook(ann, home, pancakes, 2, with_lemon)
+    _ = buy(ann, home, "1000 ml milk")
+    expect ann.put("{home}/pantry/lemon", `{"amount":20,"unit":"ml"}`).status() == 204
+
+    expect undo(bo, home, meal) == 204
+    expect history_size(ann, home) == 0 and undo(bo, home, meal) == 404
+    expect bo.delete("{home}/cooked/1").status() == 404
+    expect pantry_of(ann, home) == "100 g flour, 1 kg flour, 20 ml lemon, 1300 ml milk"
+  })
+}
+
+test "only a later, successful measurement in that household keeps a meal from being put back" {
+  with_server(() => {
+    (ann, home) = cook_with("200 g rice")
+    earlier = cook(ann, home, pilaf, 3)
+    expect ann.delete("{home}/pantry/rice").status() == 204
+    _ = buy(ann, home, "0.1 kg rice")
+    later = cook(ann, home, pilaf, 3)
+
+    expect ann.delete("{home}/pantry/rice").status() == 404
+    expect ann.put("{home}/pantry/rice", `{"amount":1,"unit":"sack"}`).status() == 400
+    expect ann.put("{add_household(ann)}/pantry/rice", `{"amount":1,"unit":"g"}`).status() == 204
+    expect undo(ann, home, earlier) == 204 and pantry_of(ann, home) == ""
+    expect undo(ann, home, later) == 204 and pantry_of(ann, home) == "0.1 kg rice"
+  })
+}
+
+test "a meal is only its household's, and outlasts its recipe" {
+  with_server(() => {
+    (ann, home) = cook_with("1 cup rice, 10 g rice")
+    refused = cook(ann, home, pilaf, 1)
+    expect lacks(refused) == "24 g rice"
+    expect record(ann, home, refused.json_at("lacks")).status() == 204
+    meal = cook(ann, home, pilaf, 1)
+
+    bo = add_account("bo", "member").client
+    expect cook(admin(), home, pilaf, 1).status() == 404 and undo(admin(), home, meal) == 404
+    expect admin().get("{home}/cooked").status() == 404
+    expect undo(bo, add_household(bo), meal) == 404
+    expect pantry_of(ann, home) == "1 cup rice, 0.666666666667 g rice"
+
+    expect admin().delete("/recipes/{pilaf}").status() == 204
+    expect ann.get("{home}/cooked").json_at("items") == "[{meal.body}]"
+    expect undo(ann, home, meal) == 204 and pantry_of(ann, home) == "1 cup rice, 34 g rice"
+  })
+}
+
+test "a meal is put back in the units that it took, whatever has happened to the catalog" {
+  with_server(() => {
+    (ann, home) = cook_with(for_pancakes)
+    meal = cook(ann, home, pancakes, 2, with_lemon)
+    expect admin().delete("/replacements/1").status() == 204
+    expect put_ingredient(admin(), "flour").status() == 204
+    expect admin().put("/units/kg", `{"kind":"weight","size":7,"corrects":1000}`).status() == 204
+    expect admin().put("/recipes/1", recipe_body("Crepes", 1, "1 g rice")).status() == 204
+
+    expect ann.get("{home}/cooked").json_at("items") == "[{meal.body}]"
+    expect undo(ann, home, meal) == 204 and pantry_of(ann, home) == for_pancakes
+  })
+}
+
+test "a meal that's sent again under its key is taken once and put back once, whatever failed" {
+  with_server(() => {
+    (ann, home) = cook_with("100 g rice")
+    retrying = ann.with_header("idempotency-key", "k")
+    _ = simulate(() => cook(retrying, home, pilaf, 1))
+    meal = cook(retrying, home, pilaf, 1)
+    expect pantry_of(ann, home) == "66.666666666667 g rice" and history_size(ann, home) == 1
+
+    path = "{home}/cooked/{meal.text_at("id")}"
+    undoing = ann.with_header("idempotency-key", "u")
+    _ = simulate(() => undoing.delete(path))
+    expect undoing.delete(path).status() == 204
+    expect cook(retrying, home, pilaf, 1).body == meal.body
+    expect pantry_of(ann, home) == "100 g rice" and history_size(ann, home) == 0
+  })
+}
+
 fn with_catalog(scene: fn()) {
   with_server(() => {
     _ = editor_with_recipes()

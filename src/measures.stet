@@ -21,7 +21,7 @@ pub data Quantity is Json, Row { amount: Amount, unit: Name }
 pub data Portion is Json, Row { ingredient: Name, amount: Amount, unit: Name }
 
 // Some stock, in the unit that it was recorded in. A meal can leave a third of a gram.
-pub data Held { ingredient: Name, amount: Fraction, unit: Name }
+pub data Held is Row { ingredient: Name, amount: Fraction, unit: Name }
 
 pub fn Portion.exact(self) -> Held {
   Held { ingredient: @ingredient, amount: @amount.exact(), unit: @unit }

@@ -80,10 +80,17 @@ fn set_stock(member: Member, edit tx: Tx, ingredient: Name, measured: Quantity) 
   _ = units.kinds_of(edit tx, [measured.unit], _ => "unit")
   tx.execute("delete from {access.stock(member)} where ingredient = {ingredient}")
   add_stock(member, edit tx, [Portion { ingredient, amount: measured.amount, unit: measured.unit }])
+  cancel_put_backs(member, edit tx, ingredient)
 }
 
 fn clear_stock(member: Member, edit tx: Tx, ingredient: Name) {
   tx.must_change("delete from {access.stock(member)} where ingredient = {ingredient}")
+  cancel_put_backs(member, edit tx, ingredient)
+}
+
+// A measurement is the truth, so undoing an earlier meal mustn't add to it.
+fn cancel_put_backs(member: Member, edit tx: Tx, ingredient: Name) {
+  tx.execute("delete from {access.put_backs(member)} where ingredient = {ingredient}")
 }
 
 data Item { ingredient: Name, amount: BoughtAmount, unit: Name }
@@ -111,7 +118,12 @@ fn add_stock(member: Member, edit tx: Tx, portions: [Portion]) {
       """)
   }
 
-  quota.check_total(tx.one<Int>("select count(*) from {stock}"), quota.items_in_a_pantry)
+  check_size(member, edit tx)
+}
+
+fn check_size(member: Member, edit tx: Tx) {
+  rows = tx.one<Int>("select count(*) from {access.stock(member)}")
+  quota.check_total(rows, quota.items_in_a_pantry)
 }
 
 // Takes an amount from each of these rows, which were loaded in the same transaction. Returns what
@@ -126,6 +138,18 @@ pub fn take_out(member: Member, edit tx: Tx, rows: [Held], amounts: [Fraction]) 
 
   save_rows(member, edit tx, left)
   took
+}
+
+// `took` is from one call of `take_out`, so it has no row twice.
+pub fn put_back(member: Member, edit tx: Tx, took: [Held]) {
+  rows = load_named(member, edit tx, Set.of(took.map(one => one.ingredient)).keys())
+  there = Map.of(rows, row => ((row.ingredient, row.unit), row.amount))
+  save_rows(member, edit tx, took.map(one => {
+    amount = there.get((one.ingredient, one.unit)) else return one
+    Held { ..one, amount: amount.plus(one.amount) }
+  }))
+
+  check_size(member, edit tx)
 }
 
 // An empty row goes. They're changed in the same order as a purchase's.
