@@ -1,5 +1,5 @@
 // These tests run the real server beside an empty database, on a simulated network and clock.
-import json
+import json { Json }
 import keys { FakeKeys }
 import random
 import sql
@@ -14,9 +14,11 @@ import server/test_db
 import server/two_worlds
 import ./advice
 import ./amount { Amount }
-import ./kitchen { People }
+import ./fraction { Fraction }
+import ./kitchen { Meal, People }
 import ./measures { Portion, Unit }
-import ./model { Model, random_model, random_people }
+import ./model { Larder, Model, Row, random_model, random_people, shown_rows }
+import ./name { Name }
 import ./quota
 import ./samples { amount_of, portion, portions, quantity, written }
 
@@ -812,6 +814,17 @@ test "the most that a household can be told to buy can be recorded" {
     expect list_for(ann, home, feast, eating, times: quota.meals_on_a_list).json_at("buy") == "[]"
     expect_recorded(ann, cabin, "[{best.json_at("buy")}]")
     expect ann.get("{cabin}/dinners?eating={eating}").int_at("dinners.size") == 1
+
+    // That dinner lacks as much in an empty pantry, and its record can be read back.
+    dinner = dinners_at(ann.get("{cabin}/dinners?eating={eating}"), "dinners")[0]
+    tent = add_household(ann)
+    refused = cook_as_shown(ann, tent, dinner)
+    expect refused.json_at("lacks") == "[{best.json_at("buy")}]"
+    expect_recorded(ann, tent, refused.json_at("lacks"))
+    meal = cook_as_shown(ann, tent, dinner)
+    expect ann.get("{tent}/cooked").json_at("items") == "[{meal.body}]"
+    expect undo(ann, tent, meal) == 204
+    expect ann.get("{tent}/pantry").json_at("items") == refused.json_at("lacks")
   })
 }
 
@@ -1042,6 +1055,188 @@ test "a meal that's sent again under its key is taken once and put back once, wh
     expect undoing.delete(path).status() == 204
     expect cook(retrying, home, pilaf, 1).body == meal.body
     expect pantry_of(ann, home) == "100 g rice" and history_size(ann, home) == 0
+  })
+}
+
+// `ids` has each line's replacement, if it has one.
+fn replaced_lines(ids: [Int?]) -> Text {
+  var all = List<Text>()
+  for line, id in ids {
+    all.push(json.object().int("line", line).int("replacement_id", id else continue).finish())
+  }
+
+  "[{all.join(",")}]"
+}
+
+// What a client has to read of a dinner to record it.
+data OfferedLine { replacement_id: Int? }
+data Offered is Json { recipe_id: Int, eating: Int, ingredients: List<OfferedLine> }
+
+fn dinners_at(reply: Reply, path: Str) -> List<Offered> {
+  json.decode<List<Offered>>(reply.json_at(path))
+}
+
+fn cook_as_shown(client: TestClient, home: Str, dinner: Offered) -> Reply {
+  ids = dinner.ingredients.map(line => line.replacement_id)
+  cook(client, home, dinner.recipe_id, dinner.eating, replaced_lines(ids))
+}
+
+test "a list's meals can be recorded last first, and then nothing is left" {
+  with_server(() => {
+    (ann, home) = cook_with("240 ml buttermilk, 15 ml lemon, 325 ml milk")
+    list = list_for(ann, home, pancakes, eating: 2, times: 2)
+    expect portions_at(list, "buy") == "240 g flour" and list.body.count("replacement_id") == 1
+    expect list.int_at("meals.1.ingredients.1.replacement_id") == 1
+    expect record(ann, home, list.json_at("buy")).status() == 204
+    for dinner in reverse dinners_at(list, "meals") {
+      expect cook_as_shown(ann, home, dinner).status() == 201
+    }
+
+    expect pantry_of(ann, home) == ""
+  })
+}
+
+// The pantry's rows as they're saved, with nothing rounded.
+fn exact_stock() -> List<(List<Text?>, Fraction?)> {
+  test_db.rows("select ingredient, unit, trim_scale(amount), less from stock order by 1, 2").map(
+    row => (copy row[..3], Fraction.read(row[3] else "0/1").map(less => less.in_lowest_terms()))
+  )
+}
+
+test "whatever is offered can be recorded as it was shown, and undone exactly" (seed: u64) {
+  with_server(() => {
+    var rng = random.new(seed)
+    (model, ann) = (random_model(edit rng), add_account("ann", "member").client)
+    publish(admin(), model)
+    home = add_household(ann)
+
+    // The second round begins with the fractions that the first one left.
+    for _ in 0..2 {
+      expect buy(ann, home, written(model.random_stock(edit rng))).status() == 204
+      before = exact_stock()
+      for dinner in dinners_at(
+        ann.get("{home}/dinners?eating={random_people(edit rng)}"),
+        "dinners",
+      ) {
+        meal = cook_as_shown(ann, home, dinner)
+        expect exact_stock() != before
+        expect undo(ann, home, meal) == 204 and exact_stock() == before
+      }
+
+      chosen = model.random_meals(edit rng)
+        .map(meal => "\{\"recipe_id\":{meal.recipe.id},\"eating\":{meal.eating}}")
+      list = ann.post("{home}/shopping-list", "\{\"meals\":[{chosen.join(",")}]}")
+      expect record(ann, home, list.json_at("buy")).status() == 204
+      var dinners = dinners_at(list, "meals")
+      rng.shuffle(edit dinners)
+      for dinner in dinners { expect cook_as_shown(ann, home, dinner).status() == 201 }
+    }
+  })
+}
+
+type Act = cook(Meal, List<Int?>) | buy(List<Portion>) | measure(Portion) | clear(Name) | undo(Text)
+
+fn random_act(edit rng: random.Rng, model: Model, meal_ids: [Text]) -> Act {
+  (stock, kind) = (model.random_stock(edit rng), rng.below(10))
+  if kind == 0 and not stock.is_empty() { return :measure(stock[0]) }
+  if kind == 1 and not stock.is_empty() { return :clear(stock[0].ingredient) }
+  if kind <= 3 { return :buy(stock) }
+  if kind <= 5 and not meal_ids.is_empty() { return :undo(meal_ids[rng.below(meal_ids.size)]) }
+  meal = model.random_meals(edit rng)[0]
+  :cook(meal, model.random_replacements(edit rng, meal))
+}
+
+fn Act.send(self, client: TestClient, home: Str) -> Reply {
+  match self {
+    :cook(meal, ids) => cook(client, home, meal.recipe.id, meal.eating, replaced_lines(ids))
+    :buy(items) => buy(client, home, written(items))
+    :measure(all) => {
+      body = json.object().put("amount", all.amount).put("unit", all.unit).finish()
+      client.put("{home}/pantry/{all.ingredient}", body)
+    }
+    :clear(ingredient) => client.delete("{home}/pantry/{ingredient}")
+    :undo(id) => client.delete("{home}/cooked/{id}")
+  }
+}
+
+// The model of a household. `meals` has what undoing each would put back.
+data House { larder: Larder = Larder {}, meals: Map<Text, List<Row>> = Map() }
+
+fn House.clear(edit self, ingredient: Name) {
+  @larder.rows.retain(row => row.ingredient != ingredient)
+  for _, edit took in @meals { took.retain(row => row.ingredient != ingredient) }
+}
+
+// Returns whether that's the right reply to the act.
+fn House.apply(edit self, model: Model, act: Act, reply: Reply) -> Bool {
+  match act {
+    :cook(meal, ids) => match model.cook(@larder, meal, ids) {
+      :lacks(items) => return reply.status() == 409 and lacks(reply) == written(items)
+      :took(rows) => {
+        if reply.status() != 201 { return false }
+        @larder.take_out(rows)
+        @meals[reply.text_at("id")] = rows
+        return portions_at(reply, "took") == written(shown_rows(rows))
+      }
+    }
+    :buy(items) => @larder.buy(items)
+    :measure(all) => {
+      @clear(all.ingredient)
+      @larder.buy([all])
+    }
+    :clear(ingredient) => {
+      if not @larder.rows.any(row => row.ingredient == ingredient) { return reply.status() == 404 }
+      @clear(ingredient)
+    }
+    :undo(id) => @larder.add(@meals.swap_remove(id) else return reply.status() == 404)
+  }
+
+  reply.status() == 204
+}
+
+// Returns what each order of the acts leaves, if it gives these replies.
+fn House.after_any_order(self, model: Model, sent: [(Act, Reply)]) -> List<House> {
+  if sent.is_empty() { return [self] }
+  var found = List<House>()
+  for at, (act, reply) in sent {
+    var next = copy self
+    if next.apply(model, act, reply) {
+      found.append(next.after_any_order(model, sent[..at] + sent[at + 1..]))
+    }
+  }
+
+  found
+}
+
+test "members who cook, buy, measure and undo at once are answered as if in turn" (seed: u64) {
+  with_server(() => {
+    var rng = random.new(seed)
+    model = random_model(edit rng)
+    publish(admin(), model)
+    members = ["ann", "bo", "cy"].map(name => add_account(name, "member").client)
+    home = add_household(members[0])
+    for guest in members[1..] { let_in(members[0], home, guest) }
+
+    var possible: List<House> = [House {}], meal_ids = List<Text>()
+    var acts: List<Act> = List.filled_by(3, _ => Act.buy(model.random_stock(edit rng)))
+    for _ in 0..20 {
+      sent = tasks.map_index(acts.size, at => (copy acts[at], acts[at].send(members[at], home)))
+      shown = pantry_of(members[0], home)
+      var next = List<House>()
+      for house in possible.flat_map(before => before.after_any_order(model, sent)) {
+        if written(shown_rows(house.larder.rows)) == shown { next.push_unique(house) }
+      }
+
+      possible = next
+      expect not possible.is_empty()
+      for (_, reply) in sent {
+        if reply.status() == 201 { meal_ids.push(reply.text_at("id")) }
+      }
+
+      acts = List.filled_by(1 + rng.below(3), _ => random_act(edit rng, model, meal_ids))
+    }
+
+    expect history_size(members[0], home) == possible[0].meals.size
   })
 }
 

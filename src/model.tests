@@ -202,6 +202,10 @@ pub fn Larder.add(edit self, rows: [Row]) {
   @rows.sort_by(row => (row.ingredient, row.unit))
 }
 
+pub fn Larder.take_out(edit self, rows: [Row]) {
+  @add(rows.map(row => Row { ..row, amount: exact(0).minus(row.amount) }))
+}
+
 pub fn Larder.buy(edit self, portions: [Portion]) {
   @add(portions.map(one => {
     Row { ingredient: one.ingredient, unit: one.unit, amount: value_of(one.amount) }
