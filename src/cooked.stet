@@ -21,9 +21,12 @@ import ./replacements
 import ./units
 
 pub fn add_routes(edit router: http.Router<Text>) {
-  router.change("POST /households/:household/cooked", record_meal)
-  router.query("GET /households/:household/cooked", list_meals)
-  router.change("DELETE /households/:household/cooked/:meal_id", undo_meal)
+  // A meal can draw on every row of a full pantry, which takes more than the usual 250 ms.
+  router.with(http.Options { cpu: 2s }, group => {
+    group.change("POST /households/:household/cooked", record_meal)
+    group.query("GET /households/:household/cooked", list_meals)
+    group.change("DELETE /households/:household/cooked/:meal_id", undo_meal)
+  })
 }
 
 // It's saved just as it's shown, so that no change to the catalog alters it.
@@ -57,8 +60,25 @@ fn MealRow.record(self) -> Record {
   Record { id, recipe_id, title, eating, account_id, cooked_at, took: took.value }
 }
 
+// A page ends early once it has this many bytes, since 100 of the largest meals wouldn't fit in
+// memory.
+const full_page = 16 << 20
+
+data MealSize is Row { position: Int, bytes: Int }
+
 fn list_meals(member: Member, edit tx: Tx, paging: owned.Wanted<100>) -> Page<Record> {
-  page = tx.page<MealRow>(access.meals(member), "position desc", paging.page())
+  (meals, wanted) = (access.meals(member), paging.page())
+  sizes: sql.Rows<MealSize> = "select position, octet_length(took) as bytes from {meals}"
+  var limit = wanted.limit, bytes = 0
+  for at, meal in tx.page<MealSize>(sizes, "position desc", wanted).items {
+    bytes += meal.bytes
+    if bytes >= full_page {
+      limit = at + 1
+      break
+    }
+  }
+
+  page = tx.page<MealRow>(meals, "position desc", db.PageRequest { ..wanted, limit })
   Page { items: page.items.map(meal => meal.record()), next: page.next }
 }
 
