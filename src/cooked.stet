@@ -95,8 +95,8 @@ fn record_meal(member: Member, edit tx: Tx, report: Report) -> http.Response {
       body = json.object().text("error", "there isn't enough for that").text("code", "short")
       http.json(409, body.put("lacks", lacks).finish())
     }
-    :cooked(amounts) => {
-      took = pantry.take_out(member, edit tx, stock, amounts)
+    :cooked(parts) => {
+      took = pantry.take_out(member, edit tx, stock, parts)
 
       // As with a purchase, a repeat gets the first reply, whatever has happened since.
       http.json(201, json.encode(add_to_history(member, edit tx, meal, took))).any_repeat()

@@ -3,11 +3,8 @@ import ./kitchen { People, Recipe }
 import ./model { Larder, random_model, random_people, shown_rows }
 import ./samples { portions, usual_measures, written }
 
-fn drawn_on(stock: [Held], took: [Fraction]) -> List<Portion> {
-  List
-    .filled_by(stock.size, at => Held { ..stock[at], amount: took[at] })
-    .filter(row => not row.amount.is_zero())
-    .map(row => row.shown())
+fn drawn_on(took: [Held]) -> List<Portion> {
+  took.filter(row => not row.amount.is_zero()).map(row => row.shown())
 }
 
 fn cook_for_one(serves: People, lines: Str, stock: Str) -> Text {
@@ -15,7 +12,7 @@ fn cook_for_one(serves: People, lines: Str, stock: Str) -> Text {
   recipe = Recipe { id: 1, title: "Dinner", serves, ingredients: portions(lines) }
   picks = List<Size>.filled(recipe.ingredients.size, 0)
   match cook(Kitchen(usual_measures(), [], rows), rows, Meal { recipe, eating: 1 }, picks) {
-    :cooked(took) => "took {written(drawn_on(rows, took))}"
+    :cooked(took) => "took {written(drawn_on(took))}"
     :short(lacks) => "lacks {written(lacks)}"
   }
 }
@@ -50,7 +47,7 @@ test "a meal takes or lacks just what the model's does" (seed: u64) {
       })
 
       match (cook(kitchen, stock, meal, picks), model.cook(larder, meal, ids)) {
-        (:cooked(took), :took(rows)) => expect drawn_on(stock, took) == shown_rows(rows)
+        (:cooked(took), :took(rows)) => expect drawn_on(took) == shown_rows(rows)
         (:short(lacks), :lacks(expected)) => expect lacks == expected
         else => panic("only one of them could cook it")
       }

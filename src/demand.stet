@@ -60,6 +60,17 @@ pub spec fn Demand.has_stock(self, held: [Placed]) -> Bool {
   every supply in @supplies { supply.holds(rules.sizes_on(held, supply.shelf)) }
 }
 
+// How many of this supply's grains there are in those that are on its shelf.
+pub spec fn Supply.counted(self, all: [Placed]) -> Int { rules.there(all, @shelf, @grains.value()) }
+
+// It's a whole number of its supply's grains, or is nothing if it has no supply.
+pub spec fn is_drawn_from(one: Placed, supplies: [Supply]) -> Bool {
+  (one.size.is_exactly(0, 1) or any supply in supplies { supply.shelf == one.shelf })
+    and every supply in supplies {
+      supply.shelf != one.shelf or one.size.is_whole_in(supply.grains.value())
+    }
+}
+
 pub spec fn sizes_in(pantry: Pantry, shelf: Shelf) -> List<Ratio> {
   (pantry.get(shelf) else []).map(size => size.value())
 }

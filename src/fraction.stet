@@ -31,6 +31,8 @@ pub spec fn Ratio.over(self, other: Ratio) -> Ratio {
   Ratio { top: @top * other.bottom, bottom: @bottom * other.top }
 }
 
+pub spec fn Ratio.equals(self, other: Ratio) -> Bool { @top * other.bottom == other.top * @bottom }
+
 pub spec fn Ratio.is_sum_of(self, a: Ratio, b: Ratio) -> Bool {
   @top * a.bottom * b.bottom == (a.top * b.bottom + b.top * a.bottom) * @bottom
 }
@@ -38,6 +40,10 @@ pub spec fn Ratio.is_sum_of(self, a: Ratio, b: Ratio) -> Bool {
 // It's exactly `count` grains, where `grains` of them make one.
 pub spec fn Ratio.is_exactly(self, count: Int, grains: Int) -> Bool {
   @top >= 0 and @bottom > 0 and count * @bottom == @top * grains
+}
+
+pub spec fn Ratio.is_whole_in(self, grains: Int) -> Bool {
+  @is_exactly(@rounded_down(grains), grains)
 }
 
 // How many whole grains it has, and how many it takes to cover it.
@@ -86,8 +92,12 @@ pub fn Fraction.is_zero(self) -> Bool { @numerator.is_zero() }
 
 // A fraction that's saved needs this, or its numbers would grow with every meal.
 pub fn Fraction.in_lowest_terms(self) -> Fraction {
+  claim result.value().equals(@value())
+
   common = @numerator.gcd(@denominator)
-  Fraction(divide(@numerator, common).quotient, divide(@denominator, common).quotient)
+  (top, bottom) = (divide(@numerator, common), divide(@denominator, common))
+  if not (top.remainder.is_zero() and bottom.remainder.is_zero()) { panic("a gcd divides both") }
+  Fraction(top.quotient, bottom.quotient)
 }
 
 pub fn Fraction.plus(self, other: Fraction) -> Fraction {

@@ -152,6 +152,12 @@ fn Swap.parts_for(self, size: Fraction) -> List<Shelved> {
 
 // Returns the pick that cooks a line by this replacement, or none if it can't replace that line.
 pub fn Kitchen.pick_for(self, line: Portion, replacement_id: Int) -> Size? {
+  spec own = @facts.replacements_for(@facts.published.place(line).shelf)
+  claim match result {
+    some(pick) => own.get(pick - 1) is some(one) and one.id == replacement_id
+    none => every one in own { one.id != replacement_id }
+  }
+
   swaps = try @swaps.get(@measures.shelve(line).shelf)
   1 + (try swaps.find_where(swap => swap.id == replacement_id))
 }
@@ -207,6 +213,13 @@ fn shown(portion: Portion, scale: Fraction) -> Portion {
 
 // `bought` has an amount for each of the demand's supplies.
 pub fn Kitchen.portions_to_buy(self, demand: Demand, bought: [Nat]) -> List<Portion> {
+  claim if every amount in bought { amount.value() == 0 } { result.size == 0 }
+  claim every at, amount in bought {
+    amount.value() == 0
+      or (demand.supplies.get(at) is some(supply)
+        and any portion in result { @facts.is_purchase_of(portion, supply.shelf, amount.value()) })
+  }
+
   var buy = List<Portion>()
   for at, amount in bought {
     invariant if every done in bought[..at] { done.value() == 0 } { buy.size == 0 }

@@ -28,6 +28,8 @@ pub fn Portion.exact(self) -> Held {
 }
 
 pub fn Held.shown(self) -> Portion {
+  claim result.amount.shows(@amount.value(), 12)
+
   Portion { ingredient: @ingredient, amount: Amount.nearest(@amount, stock_places), unit: @unit }
 }
 
@@ -78,11 +80,16 @@ spec fn sized(units: [Unit], amount: Ratio, name: Name) -> Sized {
 
 // Where a portion goes, and how much it is there. Only its own ingredient's conversion is read.
 pub spec fn Published.place(self, portion: Portion) -> Placed {
+  opaque
   @place_amount(portion.ingredient, portion.amount.value(), portion.unit)
 }
 
 pub spec fn Published.place_held(self, held: Held) -> Placed {
   @place_amount(held.ingredient, held.amount.value(), held.unit)
+}
+
+pub spec fn Published.place_all(self, rows: [Held]) -> List<Placed> {
+  rows.map(row => @place_held(row))
 }
 
 pub spec fn Published.place_amount(self, ingredient: Name, amount: Ratio, unit: Name) -> Placed {
@@ -91,6 +98,11 @@ pub spec fn Published.place_amount(self, ingredient: Name, amount: Ratio, unit: 
     .map(same => sized(@units, same.amount.value(), same.unit))
   found = converted(sized(@units, amount, unit), own)
   Placed { shelf: Shelf { ingredient, kind: found.kind }, size: found.size }
+}
+
+pub proof fn scales_with_amount(published: Published, ingredient: Name, amount: Ratio, unit: Name) {
+  claim published.place_amount(ingredient, amount, unit)
+    == published.place_amount(ingredient, Ratio { top: 1, bottom: 1 }, unit).times(amount)
 }
 
 spec fn converted(given: Sized, conversion: [Sized]) -> Sized {

@@ -8,7 +8,7 @@ import server/http
 import server/verbs { Verbs }
 import ./access { Member }
 import ./amount { Amount, BoughtAmount }
-import ./fraction { Fraction }
+import ./fraction { Fraction, Ratio }
 import ./ingredients
 import ./measures { Held, Portion, Quantity }
 import ./name { Name }
@@ -34,7 +34,14 @@ pub fn add_routes(edit router: http.Router<Text>) {
 // only ever has to add to the decimal.
 data StockRow is Row { portion: Portion, less: Fraction? }
 
+spec fn StockRow.holds(self, amount: Ratio) -> Bool {
+  less = @less else return @portion.amount.value().equals(amount)
+  @portion.amount.value().is_sum_of(amount, less.value())
+}
+
 fn StockRow.of(held: Held) -> StockRow {
+  claim result.holds(held.amount.value())
+
   amount = Amount.at_least(held.amount)
   less = amount.exact().minus(held.amount)
   StockRow {
@@ -44,6 +51,8 @@ fn StockRow.of(held: Held) -> StockRow {
 }
 
 fn StockRow.exact(self) -> Held {
+  claim @holds(result.amount.value())
+
   var held = @portion.exact()
   if @less is some(less) { held.amount = held.amount.minus(less) }
   held
@@ -126,14 +135,14 @@ fn check_size(member: Member, edit tx: Tx) {
   quota.check_total(rows, quota.items_in_a_pantry)
 }
 
-// Takes an amount from each of these rows, which were loaded in the same transaction. Returns what
-// it took from those that it drew on.
-pub fn take_out(member: Member, edit tx: Tx, rows: [Held], amounts: [Fraction]) -> List<Held> {
+// Takes a part of each of these rows, which were loaded in the same transaction. Returns the parts
+// that aren't zero.
+pub fn take_out(member: Member, edit tx: Tx, rows: [Held], parts: [Held]) -> List<Held> {
   var took = List<Held>(), left = List<Held>()
-  for at, row in rows {
-    if amounts[at].is_zero() { continue }
-    took.push(Held { ..row, amount: amounts[at] })
-    left.push(Held { ..row, amount: row.amount.minus(amounts[at]) })
+  for at, part in parts {
+    if part.amount.is_zero() { continue }
+    took.push(part)
+    left.push(Held { ..part, amount: rows[at].amount.minus(part.amount) })
   }
 
   save_rows(member, edit tx, left)

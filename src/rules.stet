@@ -1,5 +1,6 @@
 // What the brief means by meals that can be cooked, and by a reply that says how. It's all in terms
-// of what was published and recorded, and none of it runs. The claims in advice.stet use these.
+// of what was published and recorded, and none of it runs. The claims in advice.stet and
+// cooking.stet use these.
 import ./fraction { Ratio }
 import ./kitchen { Dinner, Line, Meal, Replacement }
 import ./measures { Held, Placed, Portion, Published, Shelf }
@@ -21,7 +22,7 @@ pub spec fn Facts.placed(self, portions: [Portion]) -> List<Placed> {
   portions.map(portion => @published.place(portion))
 }
 
-pub spec fn Facts.held(self) -> List<Placed> { @stock.map(row => @published.place_held(row)) }
+pub spec fn Facts.held(self) -> List<Placed> { @published.place_all(@stock) }
 
 pub spec fn Facts.as_written(self, wanted: Wanted) -> Placed {
   @published.place(wanted.line).times(wanted.scale)
@@ -112,6 +113,49 @@ pub spec fn there(held: [Placed], shelf: Shelf, grains: Int) -> Int {
 
 pub spec fn sizes_on(held: [Placed], shelf: Shelf) -> List<Ratio> {
   held.filter(one => one.shelf == shelf).map(one => one.size)
+}
+
+// ## What a meal takes
+
+// On every shelf, these rows add up to just what the meals use by these picks.
+pub spec fn Facts.uses_exactly(self, meals: [Meal], picks: [Size], took: [Held]) -> Bool {
+  every shelf: Shelf {
+    balances(@published.place_all(took), @needs(meals), picks, shelf)
+  }
+}
+
+// They're counted in grains that are small enough for nothing to be rounded.
+pub spec fn balances(
+  took: [Placed],
+  needs: [List<List<Placed>>],
+  picks: [Size],
+  shelf: Shelf,
+) -> Bool {
+  any grains: Grains { balances_in(took, needs, picks, shelf, grains) }
+}
+
+pub spec fn balances_in(
+  took: [Placed],
+  needs: [List<List<Placed>>],
+  picks: [Size],
+  shelf: Shelf,
+  grains: Grains,
+) -> Bool {
+  grains.count > 0
+    and used(needs, picks, shelf, grains.count) == there(took, shelf, grains.count)
+    and are_whole_in(took, shelf, grains.count)
+    and every at in 0..needs.size { are_whole_in(chosen(needs, picks, at), shelf, grains.count) }
+}
+
+pub spec fn are_whole_in(all: [Placed], shelf: Shelf, grains: Int) -> Bool {
+  every one in all { one.shelf != shelf or one.size.is_whole_in(grains) }
+}
+
+pub spec fn is_part_of(part: Held, row: Held) -> Bool {
+  (less, all) = (part.amount.value(), row.amount.value())
+  part.ingredient == row.ingredient
+    and part.unit == row.unit
+    and less.top * all.bottom <= all.top * less.bottom
 }
 
 // ## What the cook is told

@@ -1,7 +1,7 @@
 // These lemmas carry what's proved of a demand over to the meals that it stands for.
 part of advice
 
-proof fn can_cook_after_buying(
+pub proof fn can_cook_after_buying(
   facts: Facts,
   meals: [Meal],
   demand: Demand,

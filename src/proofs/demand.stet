@@ -221,3 +221,97 @@ proof fn way_is_at_most_used(
     )
   }
 }
+
+// Taking just each supply's total takes just what the picked ways use.
+pub proof fn taken_is_all_used(
+  demand: Demand,
+  needs: [List<List<Placed>>],
+  took: [Placed],
+  picks: [Size],
+) {
+  require demand.stands_for(needs) and every one in took { is_drawn_from(one, demand.supplies) }
+  require every from, supply in demand.supplies {
+    supply.counted(took) == demand.taken(picks, from)
+  }
+
+  claim every shelf: Shelf { rules.balances(took, needs, picks, shelf) } by {
+    if demand.supplies.find_where(supply => supply.shelf == shelf) is some(from) {
+      supply_balances(demand, needs, took, picks, from)
+    } else {
+      unused_shelf_balances(demand, needs, took, picks, shelf)
+    }
+  }
+}
+
+proof fn supply_balances(
+  demand: Demand,
+  needs: [List<List<Placed>>],
+  took: [Placed],
+  picks: [Size],
+  from: Int,
+) {
+  require demand.stands_for(needs) and every one in took { is_drawn_from(one, demand.supplies) }
+  require 0 <= from < demand.supplies.size
+
+  spec supply = demand.supplies[from]
+
+  require supply.counted(took) == demand.taken(picks, from)
+
+  claim rules.balances_in(took, needs, picks, supply.shelf, rules.Grains {
+    count: supply.grains.value(),
+  })
+
+  taken_is_used(demand, needs, picks, from)
+  prove every at in 0..needs.size {
+    rules.are_whole_in(rules.chosen(needs, picks, at), supply.shelf, supply.grains.value())
+  } by {
+    picked_is_chosen(demand, needs, picks, at)
+    way_is_whole(
+      demand.supplies,
+      picked(demand.needs, picks, at),
+      rules.chosen(needs, picks, at),
+      from,
+    )
+  }
+}
+
+proof fn way_is_whole(supplies: [Supply], way: [Draw], parts: [Placed], from: Int) {
+  require is_way_of(supplies, way, parts) and has_each_shelf_once(supplies)
+  require 0 <= from < supplies.size
+  claim rules.are_whole_in(parts, supplies[from].shelf, supplies[from].grains.value())
+
+  prove every at, part in parts {
+    part.shelf != supplies[from].shelf or part.size.is_whole_in(supplies[from].grains.value())
+  } by {
+    prove is_draw_of(supplies, way[at], part)
+    fraction.needs_no_rounding(
+      part.size,
+      way[at].amount.value(),
+      supplies[way[at].from].grains.value(),
+    )
+  }
+}
+
+proof fn unused_shelf_balances(
+  demand: Demand,
+  needs: [List<List<Placed>>],
+  took: [Placed],
+  picks: [Size],
+  shelf: Shelf,
+) {
+  require demand.stands_for(needs) and every one in took { is_drawn_from(one, demand.supplies) }
+  require every supply in demand.supplies { supply.shelf != shelf }
+  claim rules.balances_in(took, needs, picks, shelf, rules.Grains { count: 1 })
+
+  prove every at in 0..needs.size {
+    every part in rules.chosen(needs, picks, at) { part.shelf != shelf }
+  } by {
+    picked_is_chosen(demand, needs, picks, at)
+  }
+
+  prove every at in range_list(0, needs.size) {
+    rules.used_by(rules.chosen(needs, picks, at), shelf, 1) == 0
+  }
+
+  prove every size in rules.sizes_on(took, shelf) { size.rounded_down(1) == 0 }
+}
