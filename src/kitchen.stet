@@ -222,8 +222,6 @@ pub fn Kitchen.portions_to_buy(self, demand: Demand, bought: [Nat]) -> List<Port
 
   var buy = List<Portion>()
   for at, amount in bought {
-    invariant if every done in bought[..at] { done.value() == 0 } { buy.size == 0 }
-
     if not amount.is_zero() { buy.push(@portion_to_buy(demand.supplies[at].shelf, amount)) }
   }
 

@@ -21,8 +21,6 @@ proof fn missing_is_short(
 proof fn counts_one_more(published: Published, supply: Supply, rows: [Held], row: Held) {
   claim supply.counted(published.place_all(rows + [row]))
     == supply.counted(published.place_all(rows)) + grains_in(published.place_held(row), supply)
-
-  prove published.place_all(rows + [row]) == published.place_all(rows) + [published.place_held(row)]
 }
 
 proof fn none_is_nothing(published: Published, row: Held, zero: Ratio) {
@@ -32,7 +30,6 @@ proof fn none_is_nothing(published: Published, row: Held, zero: Ratio) {
   claim placed.shelf == published.place_held(row).shelf and placed.size.is_exactly(0, 1)
 
   scales_with_amount(published, row.ingredient, row.amount.value(), row.unit)
-  scales_with_amount(published, row.ingredient, zero, row.unit)
 }
 
 // If a row is `whole` grains, then `used` / `whole` of it is `used` grains.
@@ -58,8 +55,6 @@ proof fn share_is_exact(
   scales_with_amount(published, row.ingredient, row.amount.value(), row.unit)
   scales_with_amount(published, row.ingredient, part.amount.value(), row.unit)
   share_scales(one, row.amount.value(), part.amount.value(), used, whole, grains)
-  fraction.needs_no_rounding(share.size, used, grains)
-  fraction.needs_no_rounding(all.size, whole, grains)
 }
 
 proof fn share_scales(one: Ratio, all: Ratio, part: Ratio, used: Int, whole: Int, grains: Int) {
@@ -71,6 +66,4 @@ proof fn share_scales(one: Ratio, all: Ratio, part: Ratio, used: Int, whole: Int
 
   prove one.bottom > 0
   prove one.top > 0
-  prove (used * one.bottom * part.bottom) * (whole * all.bottom)
-    == (one.top * part.top * grains) * (whole * all.bottom)
 }

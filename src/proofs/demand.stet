@@ -266,29 +266,6 @@ proof fn supply_balances(
     rules.are_whole_in(rules.chosen(needs, picks, at), supply.shelf, supply.grains.value())
   } by {
     picked_is_chosen(demand, needs, picks, at)
-    way_is_whole(
-      demand.supplies,
-      picked(demand.needs, picks, at),
-      rules.chosen(needs, picks, at),
-      from,
-    )
-  }
-}
-
-proof fn way_is_whole(supplies: [Supply], way: [Draw], parts: [Placed], from: Int) {
-  require is_way_of(supplies, way, parts) and has_each_shelf_once(supplies)
-  require 0 <= from < supplies.size
-  claim rules.are_whole_in(parts, supplies[from].shelf, supplies[from].grains.value())
-
-  prove every at, part in parts {
-    part.shelf != supplies[from].shelf or part.size.is_whole_in(supplies[from].grains.value())
-  } by {
-    prove is_draw_of(supplies, way[at], part)
-    fraction.needs_no_rounding(
-      part.size,
-      way[at].amount.value(),
-      supplies[way[at].from].grains.value(),
-    )
   }
 }
 
@@ -305,13 +282,9 @@ proof fn unused_shelf_balances(
 
   prove every at in 0..needs.size {
     every part in rules.chosen(needs, picks, at) { part.shelf != shelf }
-  } by {
-    picked_is_chosen(demand, needs, picks, at)
   }
 
   prove every at in range_list(0, needs.size) {
     rules.used_by(rules.chosen(needs, picks, at), shelf, 1) == 0
   }
-
-  prove every size in rules.sizes_on(took, shelf) { size.rounded_down(1) == 0 }
 }
