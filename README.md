@@ -1,6 +1,6 @@
 # Dinner From the Pantry
 
-An HTTP service on Postgres. Editors publish recipes, conversions and replacements, and households record their pantries. The service lists the dinners that a household can cook tonight, finds the one purchase that would make the most new ones possible, and writes a combined shopping list for several meals.
+An HTTP service on Postgres. Editors publish recipes, conversions and replacements, and households record their pantries. The service lists the dinners that a household can cook tonight, finds the one purchase that would make the most new ones possible, and writes a combined shopping list for several meals. Members say what they've cooked, and the pantry follows.
 
 ## Running it
 Build it with `stet build`, which writes tmp/main. It needs Postgres 14 or later, and creates its own tables. `HOST` and `PORT` default to 127.0.0.1 and 8080, and `HOSTS` lists the names that it answers to.
@@ -28,6 +28,15 @@ The admin can do all that an editor or a member can, so this needs no other acco
     api GET "$home/dinners?eating=2"          # pancakes, with milk and lemon juice
     api GET "$home/best-purchase?eating=4"    # 500 ml of buttermilk
     api POST $home/shopping-list '{"meals": [{"recipe_id": 1, "eating": 2}, {"recipe_id": 1, "eating": 6}]}'
+
+To record a dinner, name the replacements that you used, with lines counted from 0. A mistake can be undone:
+
+    meal=$(api POST $home/cooked '{"recipe_id": 1, "eating": 2,
+      "replacements": [{"line": 1, "replacement_id": 1}]}' | cut -d '"' -f 4)
+    api GET $home/cooked          # it took 120 g of flour, 15 ml of lemon juice and 235 ml of milk
+    api GET $home/pantry          # 380 g, 35 ml and 65 ml are left
+    api DELETE $home/cooked/$meal
+    api GET $home/pantry          # 500 g, 50 ml and 300 ml again
 
 Names ignore case, so `T` and `t` are one name. Call those spoons `tbsp` and `tsp`. To change a unit's size, give the size that it has now as `corrects`:
 
@@ -61,32 +70,39 @@ These are under `/households/:id`, and are for its members:
 | `GET /members`, `DELETE /members/:account_id` | The owner removes others, and others remove themselves |
 | `GET /pantry`, `PUT` and `DELETE /pantry/:ingredient` | `{amount, unit}` is all that there is of it |
 | `POST /purchases` | `{items}` are portions to add, such as a shopping list's `buy` |
-| `GET /dinners?eating=4` | `dinners`, scaled, with `replaced_by` on each replaced line |
+| `GET /dinners?eating=4` | `dinners`, scaled, with `replaced_by` and `replacement_id` on each replaced line |
 | `GET /best-purchase?eating=4` | `buy`, which is a portion or null, and its `new_dinners` |
 | `POST /shopping-list` | Send `{meals: [{recipe_id, eating}]}`. Returns `buy`, and `meals` with how to cook each |
+| `POST /cooked` | Send `{recipe_id, eating}`, and any `replacements: [{line, replacement_id}]`. Returns `{id, recipe_id, title, eating, account_id, cooked_at, took}`, or 409 `short` with `lacks`, which can be recorded as a purchase |
+| `GET /cooked` | The last 1,000 of those records, newest first |
+| `DELETE /cooked/:meal_id` | Puts back what the meal took, apart from ingredients that have since been measured or cleared. 409 `full` if there's no room |
+
+A meal uses up an ingredient's rows in the pantry's order. What's left is kept exactly, and the pantry and `took` show it to the nearest 12 places, but never as zero. A meal's `id` is a random string. Two things only affect meals that draw on hundreds or thousands of rows: a page of the history ends early once it has 16 MiB, and a repeat of a meal whose record is over 1 MiB gets 409 `already_done` in place of that record.
 
 The longest amount that a purchase takes has 174 digits before the point and 12 after it, and a longer one gives 400. That covers all that the service can say to buy: a shopping list's amounts can reach 79 digits, and the best purchase's 174. Every other request takes 12 digits on each side.
 
 Choosing replacements is a knapsack problem, so each search has a limit. A recipe that reaches it is named in `undecided`. A shopping list that reaches it is lowered further by trial and error. It's still enough, but has `is_least: false`, and other replacements might have needed less. That's usual for 30 meals whose commonest ingredients have several replacements each: in test/everyday it's nine of ten such lists, and none of those of 7 or 14 meals.
 
 ## How we know it's right
-The numbers are those of the rules in NOTES.md. src/rules.stet says what "can be cooked" means, and the main claims are in src/advice.stet.
+The numbers are those of the rules in NOTES.md. src/rules.stet says what "can be cooked" means, and the main claims are in src/advice.stet and src/cooking.stet.
 
 **Proved**
 
 These go from the units, conversions, replacements, recipes and stock that were loaded, to the record that's sent back. Loading them and writing the JSON are only tested. A proof says nothing of a request that panics.
 - (1, 4) A listed dinner can be cooked from the pantry, and a shopping list's meals can all be cooked together once exactly the list is bought. Direct uses and replacements are added up, with no rounding. One step is checked on every call and not proved: that the replacements which a search picks fit the stock.
-- (1) The cook is told the replacement that was counted, with each amount scaled and then shown to the nearest 0.001, but never as zero.
+- (1) The cook is told the replacement that was counted, and its id, with each amount scaled and then shown to the nearest 0.001, but never as zero.
 - (2) A recipe that can be cooked, by any choice of its replacements, is listed or is named in `undecided`, up to the recipe that `next` names.
 - (3) A portion is measured exactly, by its unit and its own ingredient's conversion. It changes kind only if that conversion lists both kinds.
 - (4) With one unit less of anything that's to be bought, the meals would run short as they're shown. If `is_least` is true, no other replacements would need less of one thing without more of another. This is proved of the amounts that are worked out. That the list has those and nothing more is only tested.
 - (5) Each dinner that the best purchase promises can be cooked once it's bought, which rests on that same check. None could be before. If `undecided` is empty, no other portion of anything makes more new dinners than it lists. That it lists none twice is only tested.
+- (10) What's worked out for a meal to take adds up to exactly what it uses, and no row gives more than it has. A meal is found short only if it can't be cooked that way, and buying what it lacks is then enough. A row's decimal and fraction together hold its exact amount. Reading the request's replacements, updating the rows and undoing are only tested.
 
 A search that always gave up would satisfy these, so it's the tests that show that it finds answers.
 
 **Checked on every call**
 - The replacements that a search picks fit the stock together, with whatever is to be bought. The check's sums are proved.
 - Each thing to buy, in `g`, `ml` or `each`, measures as just the amount that was worked out.
+- A row that a meal may draw on is counted with no rounding, and reducing a fraction doesn't change it.
 
 **Only tested**
 - Against a model of the whole kitchen, which has its own arithmetic and tries every choice: all three answers, that older replacements are tried first, that the best purchase is the least amount, and how a tie is broken. On generated catalogs, a running server gives those same answers.
@@ -96,6 +112,10 @@ A search that always gave up would satisfy these, so it's the tests that show th
 - (7) Purchases made at once all count, and a repeated one counts once, even after a crash or while its repeats overlap.
 - (8) On drawn requests from up to three editors at once, a unit's size changes only if one of them names it, and they're answered as if they had come one at a time.
 - (9) Lists and best purchases are recorded exactly as they came, on drawn catalogs with extreme amounts and on the worst case that the limits allow. That it's the worst is worked out by hand, in src/amount.stet.
+- (9, 10) Against the model: the order in which rows are used up, and that `lacks` has nothing spare. The largest `lacks` can be recorded.
+- (10) Three members who cook, buy, measure and undo at once get the model's answers for some order of their requests. A repeated meal is taken once, even after a crash.
+- (11, 12) On drawn catalogs, each listed dinner is recorded as it was shown, and undoing it restores the exact amounts. A bought list's meals are recorded in a drawn order.
+- test/cooked fills a history, races 50 requests, and keeps fractions of over 5,000 digits. It also cooks a meal that draws on all 20,000 rows of a pantry, which takes about 5 s, and 8 s to undo.
 - test/full-size runs the built program with a catalog that fills its quotas and has the longest names. The best purchase then takes about 10 s, and a question may hold up to 512 MiB. With 300 everyday recipes it takes about 30 ms. It also fills a pantry with the longest amounts, and records a list of 1,200 items.
 - test/everyday buys shopping lists from such a catalog. One that reaches the limit takes 1 to 3 s.
 - test/crowded has one account send 200 such lists at once. Another household's question doesn't wait for them.
