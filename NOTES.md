@@ -1,8 +1,7 @@
 # Notes
 
 ## Open questions
-- If a meal used up an ingredient, `DELETE` on it gives 404, as it does for anything that isn't in the pantry. That isn't a successful clearing, so undoing the meal puts the ingredient back. Should it count as one?
-- A meal that's sent again under its `Idempotency-Key` after it was undone gets its first 201, as a purchase would, and takes nothing. Should it be told that the meal is gone?
+- `took` gives each row in the unit that it was recorded in, so five whole eggs from a row of `1 dozen` are 0.416666666667 dozen. That's read as a record of stock, and not as a count that the cook is told. Should it be shown as 5 `each`?
 
 ## Rules that must always hold
 1. A dinner that's listed can be cooked from what's in the pantry. An ingredient that's used twice, directly or in a replacement, is there for both uses.
@@ -17,11 +16,16 @@
 10. A recorded meal takes exactly what it uses, once, and a refused one takes nothing. No stock is lost, invented or used twice, even when members cook, buy, measure and undo at once.
 11. If nothing else changes, a listed dinner can be recorded as it was shown. So can all of a shopping list's meals, in any order, once exactly that list is bought.
 12. Undoing a meal straight after recording it leaves the pantry exactly as it was.
+13. In a dinner or a shopping list's meal, the cook is never told a fractional count of a whole ingredient, and is told the least whole number that covers the scaled amount.
+14. While no ingredient is marked whole, no line or part is rounded up, in any dinner, best purchase, shopping list or recorded meal.
 
 ## Other rules
 - Names of ingredients and units ignore case and outer spaces, come back in lower case with `ß` as `ss`, and have at most 80 characters and no slash.
 - An amount is a decimal above zero, with at most 12 digits on each side of the point, except that a purchase's may have 174 before it. So a third of a cup is entered as 0.333, and running out of something is a `DELETE`.
-- A dinner's amounts are shown to the nearest 0.001 of the recipe's own unit, and never as zero, so 0.0004 kg is shown as 0.001 kg. Whether it can be made is decided on the exact ones.
+- An ingredient isn't `whole` until an editor says so. A field that's left out of its `PUT` stays as it was, `"conversion": []` removes a conversion, and a null gives 400.
+- A line or a part that gives a whole ingredient in a unit of count is rounded up to whole `each`, and shown in `each`, even for the number that the recipe serves. That's what has to be in stock, and what a meal takes. Each is rounded by itself, so two lines of half an egg take two eggs.
+- A replacement stands in for its line's rounded amount. Nothing else is rounded, or grows to match: not other lines and parts, a weight or a volume, a replacement's `replaces`, what's published, or stock.
+- A dinner's other amounts are shown to the nearest 0.001 of the recipe's own unit, and never as zero, so 0.0004 kg is shown as 0.001 kg. Whether it can be made is decided on the exact ones.
 - What to buy is rounded up to whole `g`, `ml` or `each`, after the meals have been added up.
 - An ingredient that's needed in two kinds which its conversion doesn't connect counts as two things: it's on a list twice, and is two purchases.
 - A line is replaced whole, by one replacement, and a replacement's parts aren't replaced in turn.
@@ -31,11 +35,12 @@
 - One purchase is one ingredient, in any amount. The best purchase's new dinners are alternatives for tonight, so each has to be possible, but not all together.
 - The best purchase is the least amount that allows each of its dinners. A tie goes to the ingredient whose name sorts first, and between two kinds of one ingredient, to weight, then volume, then count.
 - A purchase or a meal that's sent again more than a day later counts again, even under the same `Idempotency-Key`.
+- A meal that's repeated under its key after an undo gets its first 201, and takes nothing.
 - Asking a question takes nothing out of the pantry. Recording a meal does, by the catalog as it is then, and with only the replacements that the member names.
 - Stock stays in the units that it was recorded in. A meal uses up an ingredient's rows in the order that the pantry shows, passing over any that can't be converted to what's needed. An emptied row goes.
 - What's left is kept exactly, and every answer uses that. The pantry and `took` show it to the nearest 12 places, half up, and never as zero.
 - A meal's record doesn't change with the catalog, and doesn't keep a recipe or a replacement from being deleted. A household keeps 1,000 meals: recording another forgets the oldest, and puts nothing back.
-- Undoing a meal puts back what it took, in the units that it took, even if their sizes have been corrected. It leaves out any ingredient that a member has since measured or cleared. Purchases and other meals don't have that effect.
+- Undoing a meal puts back what it took, in the units that it took, even if their sizes have been corrected. It leaves out any ingredient that a member has since measured or cleared. Purchases and other meals don't have that effect. Nor does a `DELETE` that gives 404, as it does for an ingredient that a meal used up.
 - Units and ingredients can be corrected but not deleted. A unit keeps its kind, and `g`, `ml` and `each` can't be changed. Those refusals, `other_kind` and `base_unit`, come first, even if the size is the same. A correction applies at once to every recipe and pantry.
 - An admin adds accounts, and roles don't change. An account is shut out by giving it a new token.
 - A household has one open invitation at most. It ends when it's used or replaced, or when anyone leaves or is removed. An owner can't leave, and a household can't be deleted.
