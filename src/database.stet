@@ -133,5 +133,9 @@ pub Migrations is db.Schema {
         create index put_back_by_ingredient on put_back (household, ingredient)
         """,
     ),
+    db.step(
+      "add_ingredient_whole",
+      "alter table ingredient add column whole boolean not null default false",
+    ),
   ]
 }

@@ -16,24 +16,30 @@ pub fn add_routes(edit router: http.Router<Text>) {
   router.change("PUT /ingredients/:name", put_ingredient)
 }
 
+data IngredientRow is Row { name: Name, whole: Bool }
 data ConversionRow is Row { ingredient: Name, position: Int, quantity: Quantity }
 
-pub fn load(edit tx: Tx) -> List<Ingredient> {
-  rows = tx.all<ConversionRow>("select * from {access.conversions()} order by ingredient, position")
-  conversions = rows.group_by(row => row.ingredient)
-  tx.all<Name>("select name from {access.ingredients()} order by name").map(name => {
-    Ingredient { name, conversion: (conversions.get(name) else []).map(row => row.quantity) }
+fn with_conversions(rows: [IngredientRow], quantities: [ConversionRow]) -> List<Ingredient> {
+  conversions = quantities.group_by(one => one.ingredient)
+  rows.map(row => {
+    conversion = (conversions.get(row.name) else []).map(one => one.quantity)
+    Ingredient { name: row.name, conversion, whole: row.whole }
   })
 }
 
-// Returns those of the named ingredients that have a conversion.
+pub fn load(edit tx: Tx) -> List<Ingredient> {
+  quantities =
+    tx.all<ConversionRow>("select * from {access.conversions()} order by ingredient, position")
+  rows = tx.all<IngredientRow>("select * from {access.ingredients()} order by name")
+  with_conversions(rows, quantities)
+}
+
 pub fn load_named(edit tx: Tx, names: [Name]) -> List<Ingredient> {
-  rows = tx.all<ConversionRow>(
+  quantities = tx.all<ConversionRow>(
     "select * from {access.conversions()} where ingredient = any({names}) order by position"
   )
-  rows.group_by(row => row.ingredient).map((name, own) => {
-    Ingredient { name, conversion: own.map(row => row.quantity) }
-  })
+  rows = tx.all<IngredientRow>("select * from {access.ingredients()} where name = any({names})")
+  with_conversions(rows, quantities)
 }
 
 pub fn is_published(edit tx: Tx, name: Name) -> Bool {
@@ -64,24 +70,34 @@ fn list_ingredients(_: SignedIn<Text>, edit tx: Tx) -> IngredientList {
 type Conversion = List<Quantity>
   where it.size != 1 and it.size <= 3, "must have two or three quantities, or none"
 
-data Definition is Json { conversion: Conversion = [] }
+// A field that's left out stays as it was.
+data Definition { conversion: Conversion? = none, whole: Bool? = none }
+Definition is Json { null_is_none = false }
 
 fn put_ingredient(editor: Editor, edit tx: Tx, name: Name, new: Definition) {
-  // Two quantities of one kind could contradict their units' sizes.
-  kinds =
-    units.kinds_of(edit tx, new.conversion.map(same => same.unit), at => "conversion[{at}].unit")
-  if Set.of(kinds).size < kinds.size {
-    fail error.with_field(error.bad_request("can't have two quantities of one kind"), "conversion")
-  }
+  if new.conversion is some(conversion) { check_conversion(edit tx, conversion) }
 
   ingredients = access.ingredients_for_editor(editor)
   others = tx.one<Int>("select count(*) from {ingredients} where name <> {name}")
   quota.check_room(others, quota.ingredients)
   tx.execute("insert into {ingredients} (name) values ({name}) on conflict (name) do nothing")
+  if new.whole is some(whole) {
+    tx.must_change("update {ingredients} set whole = {whole} where name = {name}")
+  }
 
-  conversions = access.conversions_for_editor(editor)
-  tx.execute("delete from {conversions} where ingredient = {name}")
-  _ = tx.insert_all(conversions, List.filled_by(new.conversion.size, position => {
-    ConversionRow { ingredient: name, position, quantity: new.conversion[position] }
-  }))
+  if new.conversion is some(conversion) {
+    conversions = access.conversions_for_editor(editor)
+    tx.execute("delete from {conversions} where ingredient = {name}")
+    _ = tx.insert_all(conversions, List.filled_by(conversion.size, position => {
+      ConversionRow { ingredient: name, position, quantity: conversion[position] }
+    }))
+  }
+}
+
+// Two quantities of one kind could contradict their units' sizes.
+fn check_conversion(edit tx: Tx, conversion: [Quantity]) {
+  kinds = units.kinds_of(edit tx, conversion.map(same => same.unit), at => "conversion[{at}].unit")
+  if Set.of(kinds).size < kinds.size {
+    fail error.with_field(error.bad_request("can't have two quantities of one kind"), "conversion")
+  }
 }

@@ -34,8 +34,9 @@ pub fn Held.shown(self) -> Portion {
 }
 
 // A conversion lists quantities of different kinds that are the same amount of the ingredient, such
-// as 120 g and 1 cup of flour. The ingredient is bought by the first one's kind.
-pub data Ingredient is Json { name: Name, conversion: List<Quantity> }
+// as 120 g and 1 cup of flour. The ingredient is bought by the first one's kind. One that's
+// `whole`, such as an egg, is never called for in a fractional count.
+pub data Ingredient is Json { name: Name, conversion: List<Quantity>, whole: Bool = false }
 
 // A quantity in its kind's base unit.
 pub data Measure { kind: Kind, size: Fraction }

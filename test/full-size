@@ -41,7 +41,7 @@ def fill_catalog():
     foods, swaps, recipes = range(INGREDIENTS), range(1, 5 * INGREDIENTS + 1), range(1, RECIPES + 1)
     tables = {
         "unit": [(name("unit", at), kinds[at % 3], f"{rng.uniform(20, 40):.12f}") for at in range(UNITS)],
-        "ingredient": [(name("food", at),) for at in foods],
+        "ingredient": [(name("food", at), False) for at in foods],
         "conversion": [(name("food", at), k, rng.randint(80, 120), name("unit", k)) for at in foods for k in range(3)],
         "replacement": [(id, *portion((id - 1) // 5)) for id in swaps],
         "replacement_part": [(id, k, *portion()) for id in swaps for k in range(4)],
