@@ -28,7 +28,11 @@ fn kitchen_with(stock: Str) -> Kitchen {
 
 // Returns what's used to cook a recipe for four, or none if it can't be made.
 fn cook(lines: Str, stock: Str, eating: People = 4) -> Text? {
-  found = menu(kitchen_with(stock), [recipe(1, 4, lines)], eating, 10)
+  cook_in(kitchen_with(stock), lines, eating)
+}
+
+fn cook_in(kitchen: Kitchen, lines: Str, eating: People = 4) -> Text? {
+  found = menu(kitchen, [recipe(1, 4, lines)], eating, 10)
   expect found.undecided.is_empty()
   dinner = try found.dinners.first()
   written(dinner.ingredients.flat_map(line => {
@@ -214,6 +218,63 @@ test "a search that's cut short is reported by the list and by the suggestion" {
 
   // The cream covers 19 lines, and the other 21 take 42 ml.
   expect not list.is_least and written(list.buy) == "1 ml milk"
+}
+
+// ## Whole ingredients
+
+fn with_whole_eggs(stock: Str) -> Kitchen {
+  replacements = [
+    Replacement { id: 1, replaces: portion("0.5 each egg"), parts: portions("3.5 g flax") },
+    Replacement {
+      id: 2,
+      replaces: portion("200 g aioli"),
+      parts: portions("1 each egg, 160 ml oil"),
+    },
+  ]
+
+  Kitchen(
+    usual_measures(has_whole_eggs: true),
+    replacements,
+    portions(stock).map(one => one.exact()),
+  )
+}
+
+test "a count of a whole ingredient is rounded up from its exact amount, and nothing else is" {
+  kitchen = with_whole_eggs("12 each egg, 1 each onion")
+  expect cook_in(kitchen, "6 each egg", eating: 3) == "5 each egg"
+  expect cook_in(kitchen, "4 each egg", eating: 3) == "3 each egg"
+  expect cook_in(kitchen, "0.5 dozen egg") == "6 each egg"
+  expect cook_in(kitchen, "2.000000000001 each egg") == "3 each egg"
+  expect cook_in(kitchen, "0.000000000001 dozen egg", eating: 1) == "1 each egg"
+  expect cook_in(kitchen, "30 g egg, 0.5 each onion") == "30 g egg, 0.5 each onion"
+}
+
+test "the rounded count has to be in stock, for each line by itself" {
+  expect cook_in(with_whole_eggs("4.999 each egg"), "6 each egg", eating: 3) is none
+  expect cook_in(with_whole_eggs("4.5 each egg, 25 g egg"), "6 each egg", eating: 3) == "5 each egg"
+
+  halves = "0.5 each egg, 0.5 each egg"
+  expect cook_in(with_whole_eggs("1 each egg"), halves) is none
+  expect cook_in(with_whole_eggs("2 each egg"), halves) == "1 each egg, 1 each egg"
+}
+
+test "a replacement covers the rounded count, in the proportions that it was written with" {
+  expect cook_in(with_whole_eggs("35 g flax"), "6 each egg", eating: 3) == "35 g flax"
+  expect cook_in(with_whole_eggs("34.999 g flax"), "6 each egg", eating: 3) is none
+}
+
+test "a part is rounded apart from the line that shares its stock, and other parts don't grow" {
+  lines = "0.5 each egg, 50 g aioli"
+  expect cook_in(with_whole_eggs("2 each egg, 40 ml oil"), lines)
+    == "1 each egg, 1 each egg, 40 ml oil"
+  expect cook_in(with_whole_eggs("1.999 each egg, 40 ml oil"), lines) is none
+}
+
+test "a list and the best purchase buy enough for the rounded counts" {
+  (kitchen, omelette) = (with_whole_eggs("4.5 each egg"), recipe(1, 4, "6 each egg"))
+  meals = List.filled(2, Meal { recipe: omelette, eating: 3 })
+  expect written(shopping_list(kitchen, meals).buy) == "6 each egg"
+  expect best_purchase(kitchen, [omelette], 3).buy == portion("1 each egg")
 }
 
 // ## Against a model of the whole kitchen

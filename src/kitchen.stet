@@ -5,8 +5,8 @@ import ./amount { Amount }
 import ./demand { Demand, Pantry, need_value, sizes_in, way_value }
 import ./fraction { Fraction, Ratio }
 import ./measures { Held, Measures, Portion, Published, Shelf, Shelved }
-import ./name { Name }
-import ./rules { Facts, Wanted, all_lines, lines_of, shows, sizes_on }
+import ./name { Name, each_unit }
+import ./rules { Facts, Wanted, all_lines, lines_of, sizes_on }
 
 pub type People = Int where 1 <= it <= 1_000
 
@@ -132,9 +132,9 @@ fn Kitchen.needs_of(self, meal: Meal) -> List<List<List<Shelved>>> {
 fn Kitchen.ways(self, line: Portion, scale: Fraction) -> List<List<Shelved>> {
   claim need_value(result) == @facts.ways(Wanted { line, scale: scale.value() })
 
-  wanted = @measures.shelve(line).times(scale)
+  wanted = @measures.scale(line, @measures.shelve(line), scale)
   var ways: List<List<Shelved>> = [[wanted]]
-  replaced = (@swaps.get(wanted.shelf) else []).map(swap => swap.parts_for(wanted.size))
+  replaced = (@swaps.get(wanted.shelf) else []).map(swap => swap.parts_for(wanted.size, @measures))
   prove need_value(replaced) == @facts.replacements_for(wanted.shelf)
     .map(one => @facts.replaced(Wanted { line, scale: scale.value() }, one))
 
@@ -142,12 +142,14 @@ fn Kitchen.ways(self, line: Portion, scale: Fraction) -> List<List<Shelved>> {
   ways
 }
 
-fn Swap.parts_for(self, size: Fraction) -> List<Shelved> {
+fn Swap.parts_for(self, size: Fraction, measures: Measures) -> List<Shelved> {
+  spec published = measures.published
+  proved require way_value(@parts) == @as_published.map(part => published.place(part))
   claim way_value(result)
-    == way_value(@parts).map(part => part.times(size.value().over(@covers.value())))
+    == @as_published.map(part => published.place_scaled(part, size.value().over(@covers.value())))
 
   batches = size.over(@covers)
-  @parts.map(part => part.times(batches))
+  List.filled_by(@parts.size, at => measures.scale(@as_published[at], @parts[at], batches))
 }
 
 // Returns the pick that cooks a line by this replacement, or none if it can't replace that line.
@@ -189,10 +191,10 @@ pub fn Kitchen.dinners(self, meals: [Meal], picks: [Size]) -> List<Dinner> {
 fn Kitchen.line(self, written: Portion, scale: Fraction, pick: Size) -> Line {
   claim @facts.tells_line(result, Wanted { line: written, scale: scale.value() }, pick)
 
-  Portion { ingredient, amount, unit } = shown(written, scale)
+  Portion { ingredient, amount, unit } = @shown(written, scale)
   if pick == 0 { return Line { ingredient, amount, unit } }
 
-  wanted = @measures.shelve(written).times(scale)
+  wanted = @measures.scale(written, @measures.shelve(written), scale)
   swaps = @swaps.get(wanted.shelf) else panic("a replacement was picked, so there is one")
   swap = swaps[pick - 1]
   batches = wanted.size.over(swap.covers)
@@ -200,13 +202,17 @@ fn Kitchen.line(self, written: Portion, scale: Fraction, pick: Size) -> Line {
     ingredient,
     amount,
     unit,
-    replaced_by: swap.as_published.map(part => shown(part, batches)),
+    replaced_by: swap.as_published.map(part => @shown(part, batches)),
     replacement_id: swap.id,
   }
 }
 
-fn shown(portion: Portion, scale: Fraction) -> Portion {
-  claim shows(result, portion, scale.value())
+fn Kitchen.shown(self, portion: Portion, scale: Fraction) -> Portion {
+  claim @facts.shows(result, portion, scale.value())
+
+  if @measures.whole_count(portion, scale) is some(count) {
+    return Portion { ..portion, amount: Amount.whole(count), unit: each_unit }
+  }
 
   Portion { ..portion, amount: Amount.nearest(portion.amount.exact().times(scale)) }
 }

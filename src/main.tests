@@ -686,8 +686,8 @@ fn publish(ed: TestClient, model: Model) {
 
   for ingredient in model.ingredients {
     expect put_ingredient(ed, ingredient.name.text(), ["7 ml", "5 each", "3 g"]).status() == 204
-    body = json.object().put("conversion", ingredient.conversion).finish()
-    expect ed.put("/ingredients/{ingredient.name}", body).status() == 204
+    body = json.object().put("conversion", ingredient.conversion).put("whole", ingredient.whole)
+    expect ed.put("/ingredients/{ingredient.name}", body.finish()).status() == 204
   }
 
   for one in model.replacements {

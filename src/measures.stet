@@ -1,9 +1,10 @@
 // Units, and each ingredient's own conversion between weight, volume and count.
+import big { Nat }
 import json { Json }
 import sql { Row }
 import ./amount { Amount, stock_places }
 import ./fraction { Fraction, Ratio }
-import ./name { Name }
+import ./name { Name, each_unit }
 
 pub table Kind | base_unit: Str {
   weight       | "g"
@@ -73,6 +74,10 @@ spec fn conversion_of(ingredients: [Ingredient], name: Name) -> List<Quantity> {
   conversion_of(ingredients[..ingredients.size - 1], name)
 }
 
+pub spec fn is_whole(ingredients: [Ingredient], name: Name) -> Bool {
+  any ingredient in ingredients { ingredient.name == name and ingredient.whole }
+}
+
 // The code panics on a unit that isn't published, so no claim rests on what this makes of one.
 spec fn sized(units: [Unit], amount: Ratio, name: Name) -> Sized {
   unit = unit_named(units, name) else return Sized { kind: :count, size: amount }
@@ -101,6 +106,22 @@ pub spec fn Published.place_amount(self, ingredient: Name, amount: Ratio, unit: 
   Placed { shelf: Shelf { ingredient, kind: found.kind }, size: found.size }
 }
 
+// How many `each` a portion is, if it gives a whole ingredient in a unit of count.
+pub spec fn Published.count_to_round(self, portion: Portion) -> Ratio? {
+  opaque
+  given = sized(@units, portion.amount.value(), portion.unit)
+  if given.kind != :count or not is_whole(@ingredients, portion.ingredient) { return none }
+  given.size
+}
+
+// What a recipe's line or a replacement's part calls for at this scale.
+pub spec fn Published.place_scaled(self, portion: Portion, scale: Ratio) -> Placed {
+  opaque
+  count = @count_to_round(portion) else return @place(portion).times(scale)
+  rounded = Ratio { top: count.times(scale).rounded_up(1), bottom: 1 }
+  @place_amount(portion.ingredient, rounded, each_unit)
+}
+
 pub proof fn scales_with_amount(published: Published, ingredient: Name, amount: Ratio, unit: Name) {
   claim published.place_amount(ingredient, amount, unit)
     == published.place_amount(ingredient, Ratio { top: 1, bottom: 1 }, unit).times(amount)
@@ -113,7 +134,7 @@ spec fn converted(given: Sized, conversion: [Sized]) -> Sized {
   Sized { kind: to.kind, size: given.size.times(to.size).over(from.size) }
 }
 
-pub fn Shelved.times(self, factor: Fraction) -> Shelved {
+fn Shelved.times(self, factor: Fraction) -> Shelved {
   claim result.value() == @value().times(factor.value())
 
   Shelved { shelf: @shelf, size: @size.times(factor) }
@@ -144,10 +165,12 @@ spec fn are_in_proportion(a: Fraction, b: Fraction, c: Fraction, d: Fraction) ->
 pub type Measures {
   units: Map<Name, Measure>,
   conversions: Map<Name, List<Measure>>,
+  whole: Set<Name>,
   pub readonly published: ProofOnly<Published>,
 }
   claim are_units(@units, @published.units)
   claim are_conversions(@conversions, @published.units, @published.ingredients)
+  claim every name: Name { @whole.has(name) == is_whole(@published.ingredients, name) }
 
 spec fn are_units(by_name: Map<Name, Measure>, units: [Unit]) -> Bool {
   every name: Name {
@@ -179,15 +202,23 @@ pub fn Measures.new(units: [Unit], ingredients: [Ingredient]) -> Measures {
     sizes[unit.name] = Measure { kind: unit.kind, size: unit.size.exact() }
   }
 
+  var whole = Set<Name>()
   for at, ingredient in ingredients {
     invariant are_conversions(conversions, units, ingredients[..at])
+    invariant every name: Name { whole.has(name) == is_whole(ingredients[..at], name) }
 
     conversion =
       ingredient.conversion.map(same => measure_by(sizes, same.amount.exact(), same.unit))
     conversions[ingredient.name] = conversion
+    if ingredient.whole { whole.add(ingredient.name) }
   }
 
-  Measures { units: sizes, conversions, published: proof_only(Published { units, ingredients }) }
+  Measures {
+    units: sizes,
+    conversions,
+    whole,
+    published: proof_only(Published { units, ingredients }),
+  }
 }
 
 fn measure_by(units: Map<Name, Measure>, amount: Fraction, unit: Name) -> Measure {
@@ -202,6 +233,30 @@ pub fn Measures.shelve(self, portion: Portion) -> Shelved {
   claim result.value() == @published.place(portion)
 
   @shelve_amount(portion.ingredient, portion.amount.exact(), portion.unit)
+}
+
+// Returns how many `each` a line or a part calls for at this scale, if it's one that's rounded.
+pub fn Measures.whole_count(self, portion: Portion, scale: Fraction) -> Nat? {
+  claim match @published.count_to_round(portion) {
+    some(count) =>
+      result is some(rounded) and rounded.value() == count.times(scale.value()).rounded_up(1)
+    none => result is none
+  }
+
+  if not @whole.has(portion.ingredient) { return none }
+  given = measure_by(@units, portion.amount.exact(), portion.unit)
+  if given.kind != :count { return none }
+  given.size.times(scale).round_up()
+}
+
+// `shelved` is the portion as it's written. A replacement's parts are shelved once, and scaled
+// often.
+pub fn Measures.scale(self, portion: Portion, shelved: Shelved, scale: Fraction) -> Shelved {
+  proved require shelved.value() == @published.place(portion)
+  claim result.value() == @published.place_scaled(portion, scale.value())
+
+  count = @whole_count(portion, scale) else return shelved.times(scale)
+  @shelve_amount(portion.ingredient, Fraction(count, Nat.from_u64(1)), each_unit)
 }
 
 pub fn Measures.shelve_held(self, held: Held) -> Shelved {

@@ -80,22 +80,33 @@ fn Model.weigh(self, portion: Portion, factor: Exact = exact(1)) -> Some {
   Some { thing: Thing { ingredient, kind: @unit(unit).kind }, size }
 }
 
+// Returns a portion, and how many of it a line or a part calls for.
+fn Model.called_for(self, portion: Portion, factor: Exact) -> (Portion, Exact) {
+  unit = @unit(portion.unit)
+  is_whole = @ingredients.any(one => one.name == portion.ingredient and one.whole)
+  if not is_whole or unit.kind != :count { return (portion, factor) }
+  Exact { top, bottom } = value_of(portion.amount).times(value_of(unit.size)).times(factor)
+  (Portion { ..portion, amount: amount_of("1"), unit: named("each") }, exact(top.ceil_div(bottom)))
+}
+
 // One way to cook a line: what the cook is told, and what that takes.
 data Option { told: Line, takes: List<Some> }
 
 // The line as it's written comes first, and then its replacements from the oldest.
 fn Model.options(self, line: Portion, scale: Exact) -> List<Option> {
-  Portion { ingredient, amount, unit } = shown(line, scale)
-  wanted = @weigh(line, scale)
+  (own, times) = @called_for(line, scale)
+  Portion { ingredient, amount, unit } = shown(own, times)
+  wanted = @weigh(own, times)
   var options: List<Option> = [Option { told: Line { ingredient, amount, unit }, takes: [wanted] }]
   for replacement in @replacements {
     replaced = @weigh(replacement.replaces)
     if replaced.thing != wanted.thing { continue }
     batches = wanted.size.over(replaced.size)
-    replaced_by = replacement.parts.map(part => shown(part, batches))
+    parts = replacement.parts.map(part => @called_for(part, batches))
+    replaced_by = parts.map(((part, factor)) => shown(part, factor))
     options.push(Option {
       told: Line { ingredient, amount, unit, replaced_by, replacement_id: replacement.id },
-      takes: replacement.parts.map(part => @weigh(part, batches)),
+      takes: parts.map(((part, factor)) => @weigh(part, factor)),
     })
   }
 
@@ -287,7 +298,7 @@ pub fn random_model(edit rng: random.Rng) -> Model {
       unit: one_of(edit rng, units.filter(unit => unit.kind == kind)).name,
     })
 
-    Ingredient { name: named(food), conversion }
+    Ingredient { name: named(food), conversion, whole: rng.below(3) == 0 }
   })
 
   replacements = List.filled_by(rng.below(6), at => Replacement {

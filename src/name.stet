@@ -6,6 +6,9 @@ const max_chars = 80
 pub type Name { key: Text }
 pub Name is Ordered
 
+// The base unit of count.
+pub const each_unit = Name { key: "each" }
+
 pub Name is Shown {
   fn text(self) -> Text { @key }
 }

@@ -4,6 +4,7 @@
 import ./fraction { Ratio }
 import ./kitchen { Dinner, Line, Meal, Replacement }
 import ./measures { Held, Placed, Portion, Published, Shelf }
+import ./name { each_unit }
 
 // The replacements are in order of age.
 pub spec data Facts { published: Published, replacements: List<Replacement>, stock: List<Held> }
@@ -25,7 +26,7 @@ pub spec fn Facts.placed(self, portions: [Portion]) -> List<Placed> {
 pub spec fn Facts.held(self) -> List<Placed> { @published.place_all(@stock) }
 
 pub spec fn Facts.as_written(self, wanted: Wanted) -> Placed {
-  @published.place(wanted.line).times(wanted.scale)
+  @published.place_scaled(wanted.line, wanted.scale)
 }
 
 pub spec fn Facts.replacements_for(self, shelf: Shelf) -> List<Replacement> {
@@ -38,7 +39,7 @@ pub spec fn Facts.batches(self, wanted: Wanted, replacement: Replacement) -> Rat
 }
 
 pub spec fn Facts.replaced(self, wanted: Wanted, replacement: Replacement) -> List<Placed> {
-  @placed(replacement.parts).map(part => part.times(@batches(wanted, replacement)))
+  replacement.parts.map(part => @published.place_scaled(part, @batches(wanted, replacement)))
 }
 
 // A line is cooked as it's written, which is pick 0, or by one of its replacements.
@@ -186,17 +187,19 @@ pub spec fn is_headed_for(dinner: Dinner, meal: Meal) -> Bool {
 
 pub spec fn Facts.tells_line(self, told: Line, wanted: Wanted, pick: Size) -> Bool {
   own = Portion { ingredient: told.ingredient, amount: told.amount, unit: told.unit }
-  if not shows(own, wanted.line, wanted.scale) { return false }
+  if not @shows(own, wanted.line, wanted.scale) { return false }
   parts = told.replaced_by else return pick == 0 and told.replacement_id is none
   replacement = @replacements_for(@as_written(wanted).shelf).get(pick - 1) else return false
   if told.replacement_id != replacement.id { return false }
   parts.size == replacement.parts.size and every at, part in replacement.parts {
-    shows(parts[at], part, @batches(wanted, replacement))
+    @shows(parts[at], part, @batches(wanted, replacement))
   }
 }
 
-pub spec fn shows(told: Portion, published: Portion, factor: Ratio) -> Bool {
-  told.ingredient == published.ingredient
-    and told.unit == published.unit
-    and told.amount.shows(published.amount.value().times(factor), 3)
+pub spec fn Facts.shows(self, told: Portion, written: Portion, factor: Ratio) -> Bool {
+  told.ingredient == written.ingredient and match @published.count_to_round(written) {
+    some(count) => told.unit == each_unit
+      and told.amount.value() == Ratio { top: count.times(factor).rounded_up(1), bottom: 1 }
+    none => told.unit == written.unit and told.amount.shows(written.amount.value().times(factor), 3)
+  }
 }

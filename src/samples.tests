@@ -29,7 +29,7 @@ pub fn written(list: [Portion]) -> Text {
 }
 
 // Flour and eggs have conversions, and nothing else does.
-pub fn usual_measures() -> Measures {
+pub fn usual_measures(has_whole_eggs: Bool = false) -> Measures {
   units = [
     Unit { name: named("g"), kind: :weight, size: amount_of("1") },
     Unit { name: named("kg"), kind: :weight, size: amount_of("1000") },
@@ -37,10 +37,15 @@ pub fn usual_measures() -> Measures {
     Unit { name: named("tbsp"), kind: :volume, size: amount_of("14.78676478125") },
     Unit { name: named("cup"), kind: :volume, size: amount_of("236.5882365") },
     Unit { name: named("each"), kind: :count, size: amount_of("1") },
+    Unit { name: named("dozen"), kind: :count, size: amount_of("12") },
   ]
 
   Measures(units, [
     Ingredient { name: named("flour"), conversion: [quantity("120 g"), quantity("1 cup")] },
-    Ingredient { name: named("egg"), conversion: [quantity("1 each"), quantity("50 g")] },
+    Ingredient {
+      name: named("egg"),
+      conversion: [quantity("1 each"), quantity("50 g")],
+      whole: has_whole_eggs,
+    },
   ])
 }
