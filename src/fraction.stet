@@ -132,6 +132,7 @@ pub fn Fraction.over(self, other: Fraction) -> Fraction {
 pub fn Fraction.round_up(self) -> Nat {
   claim result.value() * @denominator.value() >= @numerator.value()
   claim (result.value() - 1) * @denominator.value() < @numerator.value()
+  claim result.value() == @value().rounded_up(1)
 
   division = divide(@numerator, @denominator)
   if division.remainder.is_zero() { return division.quotient }

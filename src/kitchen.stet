@@ -135,6 +135,10 @@ fn Kitchen.ways(self, line: Portion, scale: Fraction) -> List<List<Shelved>> {
   wanted = @measures.scale(line, @measures.shelve(line), scale)
   var ways: List<List<Shelved>> = [[wanted]]
   replaced = (@swaps.get(wanted.shelf) else []).map(swap => swap.parts_for(wanted.size, @measures))
+  prove every at, one in @facts.replacements_for(wanted.shelf) {
+    way_value(replaced[at]) == @facts.replaced(Wanted { line, scale: scale.value() }, one)
+  }
+
   prove need_value(replaced) == @facts.replacements_for(wanted.shelf)
     .map(one => @facts.replaced(Wanted { line, scale: scale.value() }, one))
 
@@ -208,7 +212,20 @@ fn Kitchen.line(self, written: Portion, scale: Fraction, pick: Size) -> Line {
 }
 
 fn Kitchen.shown(self, portion: Portion, scale: Fraction) -> Portion {
+  spec published = @facts.published
   claim @facts.shows(result, portion, scale.value())
+
+  // However it was written, the cook isn't told to use part of an egg.
+  claim if published.count_to_round(result) is not none {
+    result.unit == each_unit and result.amount.value().bottom == 1
+  }
+
+  // The cook isn't left short or told to waste one, and the pantry is charged just what's told.
+  claim if published.count_to_round(portion) is some(count) {
+    (told, exact) = (result.amount.value().top, count.times(scale.value()))
+    (told - 1) * exact.bottom < exact.top <= told * exact.bottom
+      and published.place(result) == published.place_scaled(portion, scale.value())
+  }
 
   if @measures.whole_count(portion, scale) is some(count) {
     return Portion { ..portion, amount: Amount.whole(count), unit: each_unit }

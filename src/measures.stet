@@ -74,7 +74,7 @@ spec fn conversion_of(ingredients: [Ingredient], name: Name) -> List<Quantity> {
   conversion_of(ingredients[..ingredients.size - 1], name)
 }
 
-pub spec fn is_whole(ingredients: [Ingredient], name: Name) -> Bool {
+spec fn is_whole(ingredients: [Ingredient], name: Name) -> Bool {
   any ingredient in ingredients { ingredient.name == name and ingredient.whole }
 }
 
@@ -254,6 +254,10 @@ pub fn Measures.whole_count(self, portion: Portion, scale: Fraction) -> Nat? {
 pub fn Measures.scale(self, portion: Portion, shelved: Shelved, scale: Fraction) -> Shelved {
   proved require shelved.value() == @published.place(portion)
   claim result.value() == @published.place_scaled(portion, scale.value())
+
+  // Marking one ingredient whole never changes how another is scaled.
+  claim is_whole(@published.ingredients, portion.ingredient)
+    or result.value() == shelved.value().times(scale.value())
 
   count = @whole_count(portion, scale) else return shelved.times(scale)
   @shelve_amount(portion.ingredient, Fraction(count, Nat.from_u64(1)), each_unit)
