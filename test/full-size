@@ -30,6 +30,10 @@ def name(word, number):
     return f"{word} {number}".ljust(80, "𠮷")
 
 
+def is_whole(ingredient):
+    return ingredient % 2 == 0
+
+
 def portion(ingredient=None):
     at = rng.randrange(INGREDIENTS) if ingredient is None else ingredient
     return name("food", at), rng.randint(10, 500) / 100, name("unit", rng.randrange(UNITS))
@@ -41,7 +45,7 @@ def fill_catalog():
     foods, swaps, recipes = range(INGREDIENTS), range(1, 5 * INGREDIENTS + 1), range(1, RECIPES + 1)
     tables = {
         "unit": [(name("unit", at), kinds[at % 3], f"{rng.uniform(20, 40):.12f}") for at in range(UNITS)],
-        "ingredient": [(name("food", at), False) for at in foods],
+        "ingredient": [(name("food", at), is_whole(at)) for at in foods],
         "conversion": [(name("food", at), k, rng.randint(80, 120), name("unit", k)) for at in foods for k in range(3)],
         "replacement": [(id, *portion((id - 1) // 5)) for id in swaps],
         "replacement_part": [(id, k, *portion()) for id in swaps for k in range(4)],
@@ -80,11 +84,23 @@ def check_quotas():
     assert len(call("GET", "/ingredients")["items"]) == INGREDIENTS
 
 
+# Every third unit is a count, and no recipe or replacement is written in `each`.
+def check_counts(dinners):
+    lines = [line for dinner in dinners for line in dinner["ingredients"]]
+    told = lines + [part for line in lines for part in line.get("replaced_by", [])]
+    counts = {name("unit", at) for at in range(2, UNITS, 3)}
+    whole = {name("food", at) for at in range(INGREDIENTS) if is_whole(at)}
+    assert not any(one["ingredient"] in whole and one["unit"] in counts for one in told)
+    rounded = [one for one in told if one["unit"] == "each"]
+    assert rounded and all(one["ingredient"] in whole and one["amount"].isdigit() for one in rounded)
+
+
 def check_shopping(home, eating):
     chosen = {"meals": [{"recipe_id": id, "eating": eating} for id in range(2, 32)]}
     first = call("POST", f"{home}/shopping-list", chosen)
     print(f"          {len(first['buy'])} to buy, is_least: {first['is_least']}")
     assert first["buy"] and len(first["meals"]) == 30
+    check_counts(first["meals"])
     call("POST", f"{home}/purchases", {"items": first["buy"]}, 204)
     second = call("POST", f"{home}/shopping-list", chosen)
     print(f"          {len(second['buy'])} to buy, is_least: {second['is_least']}")
@@ -102,6 +118,7 @@ def check_questions():
     best = call("GET", f"{tight}/best-purchase?eating=4")
     print(f"          {len(menu['dinners'])} dinners, {len(best['new_dinners'])} new, {len(best['undecided'])} undecided")
     assert menu["dinners"] and best["new_dinners"]
+    check_counts(menu["dinners"])
     call("POST", f"{tight}/purchases", {"items": [best["buy"]]}, 204)
     promised = best["new_dinners"][0]["recipe_id"]
     assert call("GET", f"{tight}/dinners?eating=4&limit=1&after={promised - 1}")["dinners"][0]["recipe_id"] == promised
