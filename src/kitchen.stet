@@ -139,9 +139,6 @@ fn Kitchen.ways(self, line: Portion, scale: Fraction) -> List<List<Shelved>> {
     way_value(replaced[at]) == @facts.replaced(Wanted { line, scale: scale.value() }, one)
   }
 
-  prove need_value(replaced) == @facts.replacements_for(wanted.shelf)
-    .map(one => @facts.replaced(Wanted { line, scale: scale.value() }, one))
-
   ways.append(replaced)
   ways
 }

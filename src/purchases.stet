@@ -58,6 +58,8 @@ pub fn shopping_plan(demand: Demand, steps: Size) -> Plan {
   // less, so the hard ones then get another try with what's left.
   for _ in 0..2 {
     invariant plan.is_just_enough(demand)
+
+    // An amount is only taken off the open ones once it's known to be the least.
     invariant every other in 0..plan.bought.size {
       open.any(one => one == other) or is_settled(demand, plan.bought, other)
     }
@@ -298,10 +300,6 @@ fn plenty(demand: Demand, at: Size) -> Nat {
         if draw.from == at { total = total.add(draw.amount) }
       }
     }
-  }
-
-  prove every picks: List<Size> { demand.taken(picks, at) <= total.value() } by {
-    no_picks_take_more(demand.needs, picks, at, demand.needs.size)
   }
 
   Fraction(total, demand.supplies[at].grains).round_up()

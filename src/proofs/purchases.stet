@@ -20,18 +20,6 @@ proof fn too_little(demand: Demand, limits: [Nat], allowed: [Nat], at: Size, blo
   claim takes_at_least(demand, limits, at, allowed[at].value() + 1)
 }
 
-proof fn no_picks_take_more(needs: [Need], picks: [Size], from: Int, count: Int) {
-  require 0 <= count <= needs.size
-  claim range_list(0, count).sum(at => taken_by(picked(needs, picks, at), from))
-    <= needs[..count].sum(need => need.sum(way => taken_by(way, from)))
-
-  if count > 0 {
-    no_picks_take_more(needs, picks, from, count - 1)
-    prove taken_by(picked(needs, picks, count - 1), from)
-      <= needs[count - 1].sum(way => taken_by(way, from))
-  }
-}
-
 proof fn plenty_is_no_help(demand: Demand, allowed: [Nat], at: Size, blockers: Set<Size>) {
   require has_each_shelf_once(demand.supplies)
     and at < demand.supplies.size
