@@ -38,6 +38,13 @@ To record a dinner, name the replacements that you used, with lines counted from
     api DELETE $home/cooked/$meal
     api GET $home/pantry          # 500 g, 50 ml and 300 ml again
 
+Half an onion is fine, but an editor can say that eggs are whole. A line or a replacement's part that counts them is then rounded up to whole `each`. One that gives a weight or a volume isn't:
+
+    api PUT /ingredients/egg '{"whole": true}'
+    api POST /recipes '{"title": "Omelette", "serves": 4, "ingredients": [{"ingredient": "egg", "amount": 6, "unit": "each"}]}'
+    api PUT $home/pantry/egg '{"amount": 6, "unit": "each"}'
+    api GET "$home/dinners?eating=3"    # an omelette of 5 eggs, and not 4.5
+
 Names ignore case, so `T` and `t` are one name. Call those spoons `tbsp` and `tsp`. To change a unit's size, give the size that it has now as `corrects`:
 
     api PUT /units/cup '{"kind": "volume", "size": 240}'                     # 409 other_size
@@ -54,7 +61,7 @@ Each needs a bearer token, apart from `GET /healthz`. A *portion* is `{ingredien
 | Admin | `POST /accounts/:id/token` | Returns a new token, and ends the last |
 | Any account | `GET /units`, `/ingredients`, `/recipes`, `/recipes/:id`, `/replacements?ingredient=` | What's published |
 | Editor | `PUT /units/:name` | `{kind, size}`: a `weight` in `g`, a `volume` in `ml` or a `count` in `each`. A correction also has `corrects` |
-| Editor | `PUT /ingredients/:name` | `{conversion}`: equal quantities of two or three kinds, or none. The first is how it's bought |
+| Editor | `PUT /ingredients/:name` | `{conversion, whole}`. A conversion is equal quantities of two or three kinds, or `[]` for none, and the first is how it's bought. `whole` is true or false. A field that's left out stays as it was |
 | Editor | `POST /recipes`, `PUT` and `DELETE /recipes/:id` | `{title, serves, ingredients, method}` |
 | Editor | `POST /replacements`, `DELETE /replacements/:id` | `{replaces, parts}` |
 | Any account | `GET` and `POST /households` | `{name}`. The caller becomes its owner |
@@ -89,8 +96,10 @@ The numbers are those of the rules in NOTES.md. src/rules.stet says what "can be
 **Proved**
 
 These go from the units, conversions, replacements, recipes and stock that were loaded, to the record that's sent back. Loading them and writing the JSON are only tested. A proof says nothing of a request that panics.
-- (1, 4) A listed dinner can be cooked from the pantry, and a shopping list's meals can all be cooked together once exactly the list is bought. Direct uses and replacements are added up, with no rounding. One step is checked on every call and not proved: that the replacements which a search picks fit the stock.
-- (1) The cook is told the replacement that was counted, and its id, with each amount scaled and then shown to the nearest 0.001, but never as zero.
+- (1, 4) A listed dinner can be cooked from the pantry, and a shopping list's meals can all be cooked together once exactly the list is bought. Direct uses and replacements are added up, with no rounding but that of whole ingredients. One step is checked on every call and not proved: that the replacements which a search picks fit the stock.
+- (1) The cook is told the replacement that was counted, and its id, with each amount scaled. Apart from a count of a whole ingredient, it's then shown to the nearest 0.001, but never as zero.
+- (13) A line or a part that counts a whole ingredient is shown as the least whole number of `each` that covers its scaled amount. That same number is what has to be in stock and what a meal takes, and for a line, what a replacement stands in for.
+- (14) A line or a part of an ingredient that isn't whole is scaled exactly, and so is any weight or volume. That the answers are otherwise as they were before ingredients could be whole is only tested.
 - (2) A recipe that can be cooked, by any choice of its replacements, is listed or is named in `undecided`, up to the recipe that `next` names.
 - (3) A portion is measured exactly, by its unit and its own ingredient's conversion. It changes kind only if that conversion lists both kinds.
 - (4) With one unit less of anything that's to be bought, the meals would run short as they're shown. If `is_least` is true, no other replacements would need less of one thing without more of another. This is proved of the amounts that are worked out. That the list has those and nothing more is only tested.
@@ -105,7 +114,7 @@ A search that always gave up would satisfy these, so it's the tests that show th
 - A row that a meal may draw on is counted with no rounding, and reducing a fraction doesn't change it.
 
 **Only tested**
-- Against a model of the whole kitchen, which has its own arithmetic and tries every choice: all three answers, that older replacements are tried first, that the best purchase is the least amount, and how a tie is broken. On generated catalogs, a running server gives those same answers.
+- Against a model of the whole kitchen, which has its own arithmetic and tries every choice: all three answers, that older replacements are tried first, that the best purchase is the least amount, and how a tie is broken. On generated catalogs, where a third of the ingredients are whole, a running server gives those same answers.
 - (4) A long list is empty if the pantry covers it with a tenth to spare, and asks for no more of an ingredient than was taken from such a pantry. The claims alone would let a list with `is_least: false` ignore every replacement.
 - (4) Once a list is bought, asking again gives nothing to buy, even at the search's limit.
 - (6) The routes and roles, and that households are kept apart. An admin who has left a household is sent the same bytes whether or not its pantry has anything in it. Timing isn't compared.
@@ -115,7 +124,8 @@ A search that always gave up would satisfy these, so it's the tests that show th
 - (9, 10) Against the model: the order in which rows are used up, and that `lacks` has nothing spare. The largest `lacks` can be recorded.
 - (10) Three members who cook, buy, measure and undo at once get the model's answers for some order of their requests. A repeated meal is taken once, even after a crash.
 - (11, 12) On drawn catalogs, each listed dinner is recorded as it was shown, and undoing it restores the exact amounts. A bought list's meals are recorded in a drawn order.
+- (13, 14) Marking an ingredient whole: a field that's left out stays, even when two editors write at once, and one that was saved earlier isn't whole. Published recipes and recorded meals don't change with the mark.
 - test/cooked fills a history, races 50 requests, and keeps fractions of over 5,000 digits. It also cooks a meal that draws on all 20,000 rows of a pantry, which takes about 5 s, and 8 s to undo.
-- test/full-size runs the built program with a catalog that fills its quotas and has the longest names. The best purchase then takes about 10 s, and a question may hold up to 512 MiB. With 300 everyday recipes it takes about 30 ms. It also fills a pantry with the longest amounts, and records a list of 1,200 items.
+- test/full-size runs the built program with a catalog that fills its quotas and has the longest names, and half of whose ingredients are whole. The best purchase then takes about 10 s, and a question may hold up to 512 MiB. With 300 everyday recipes it takes about 30 ms. It also fills a pantry with the longest amounts, and records a list of 1,200 items.
 - test/everyday buys shopping lists from such a catalog. One that reaches the limit takes 1 to 3 s.
 - test/crowded has one account send 200 such lists at once. Another household's question doesn't wait for them.

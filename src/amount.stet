@@ -45,6 +45,7 @@ pub Amount is FromText {
 // - A shopping list has 1,200 lines for 1,000 people, which is under 1.2 * 10^78.
 // - The best purchase may be a replacement's part. A line is under 10^96 times the portion that's
 //   replaced, so 40 lines of 4 parts for 1,000 people are under 1.6 * 10^173.
+// Rounding up a whole ingredient adds less than one `each`, which changes neither bound.
 const max_bought_digits = 174
 
 // An amount as a purchase may give it.
