@@ -95,16 +95,16 @@ The numbers are those of the rules in NOTES.md. src/rules.stet says what "can be
 
 **Proved**
 
-These go from the units, conversions, replacements, recipes and stock that were loaded, to the record that's sent back. Loading them and writing the JSON are only tested. A proof says nothing of a request that panics.
-- (1, 4) A listed dinner can be cooked from the pantry, and a shopping list's meals can all be cooked together once exactly the list is bought. Direct uses and replacements are added up, with no rounding but that of whole ingredients. One step is checked on every call and not proved: that the replacements which a search picks fit the stock.
-- (1) The cook is told the replacement that was counted, and its id, with each amount scaled. Apart from a count of a whole ingredient, it's then shown to the nearest 0.001, but never as zero.
-- (13) A line or a part that counts a whole ingredient is shown as the least whole number of `each` that covers its scaled amount. That same number is what has to be in stock and what a meal takes, and for a line, what a replacement stands in for.
-- (14) A line or a part of an ingredient that isn't whole is scaled exactly, and so is any weight or volume. That the answers are otherwise as they were before ingredients could be whole is only tested.
-- (2) A recipe that can be cooked, by any choice of its replacements, is listed or is named in `undecided`, up to the recipe that `next` names.
+The proofs cover working out an answer from the catalog and the pantry. Reading the request, loading from the database, saving to it and writing the JSON are only tested. They don't promise that there is an answer: a request gets a 500 if it runs out of memory, or fails one of the checks under "Checked on every call", which they rely on.
+- (1, 4) Each listed dinner can be cooked from the pantry by itself. A shopping list's meals can all be cooked together once exactly the list is bought. Direct uses and replacements are added up, and only whole ingredients are rounded.
+- (1) The cook is told the replacement that was counted, and its id. Each amount is scaled, and shown to the nearest 0.001 but never as zero, unless it counts a whole ingredient. It's the exact amount that's known to be in stock, and the one that's shown may be more.
+- (13) A line or a part that counts a whole ingredient is shown as the least whole number of `each` that covers its scaled amount. That many have to be in stock, and a meal takes that many. If the line is replaced, the replacement stands in for that many.
+- (14) A line or a part of an ingredient that isn't whole is scaled exactly, and so is any weight or volume. It's only tested that marking nothing whole leaves every answer as it used to be.
+- (2) A recipe that can be cooked, by any choice of its replacements, is listed or is named in `undecided`. If the reply has a `next`, that holds for the recipes up to that one.
 - (3) A portion is measured exactly, by its unit and its own ingredient's conversion. It changes kind only if that conversion lists both kinds.
-- (4) With one unit less of anything that's to be bought, the meals would run short as they're shown. If `is_least` is true, no other replacements would need less of one thing without more of another. This is proved of the amounts that are worked out. That the list has those and nothing more is only tested.
-- (5) Each dinner that the best purchase promises can be cooked once it's bought, which rests on that same check. None could be before. If `undecided` is empty, no other portion of anything makes more new dinners than it lists. That it lists none twice is only tested.
-- (10) What's worked out for a meal to take adds up to exactly what it uses, and no row gives more than it has. A meal is found short only if it can't be cooked that way, and buying what it lacks is then enough. A row's decimal and fraction together hold its exact amount. Reading the request's replacements, updating the rows and undoing are only tested.
+- (4) The plan behind a shopping list has nothing spare: with 1 `g`, `ml` or `each` less of anything, the meals would run short by the replacements that it chose. If it's marked as the least, no other replacements would need less of one thing without more of another. It's only tested that the reply gives just that plan's amounts, replacements and `is_least`.
+- (5) Each dinner that the best purchase promises can be cooked once it's bought, and none could be before. If `undecided` is empty, no other portion of anything makes more new dinners than it lists. That it lists none twice is only tested.
+- (10) The amounts to take for a meal add up to exactly what it uses, and none is more than its pantry row has. A meal is `short` only if it can't be cooked with the replacements that were named, and buying what it lacks is then enough. Taking those amounts out of the pantry, and undoing that, are only tested.
 
 A search that always gave up would satisfy these, so it's the tests that show that it finds answers.
 
