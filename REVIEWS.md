@@ -27,5 +27,5 @@ README.md or NOTES.md allows each of these, but they could hurt a user.
 - 400 random catalogs against a model of my own in exact fractions, with whole ingredients that were marked and unmarked along the way. It checked dinners, best purchases, lists, about 3,000 meals and 900 undos, with purchases and measurements between them.
 - Odd names, amounts, titles, fields and cursors. An outsider's request, and a key that's repeated, reused, or sent again after a 409 `short`.
 - 50 callers at once, in one household and in 50. A `kill -9` during 600 meals that were retried under their keys: each was taken once.
-- Twelve everyday lists of 21 or 30 meals, eight of them with `is_least: false`. Once bought, each stayed empty with its meals reversed, and after the first was cooked.
+- Twelve everyday lists of 21 or 30 meals, seven of them with `is_least: false`. Once bought, each stayed empty with its meals reversed, and after the first was cooked.
 - 4,600 recipes that each reach the search's limit: the dinners took 19 s, and the best purchase 21 s.
