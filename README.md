@@ -95,7 +95,7 @@ The numbers are those of the rules in NOTES.md. src/rules.stet says what "can be
 
 **Proved**
 
-The proofs cover working out an answer from the catalog and the pantry. Reading the request, loading from the database, saving to it and writing the JSON are only tested. They don't promise that there is an answer: a request gets a 500 if it runs out of memory, or fails one of the checks under "Checked on every call", which they rely on.
+The proofs cover working out an answer from the catalog and the pantry. Reading the request, loading from the database, saving to it and writing the JSON are only tested. The proofs rely on the checks under "Checked on every call". A request that fails one of those, or runs out of memory, gets a 500 and no answer.
 - (1, 4) Each listed dinner can be cooked from the pantry by itself. A shopping list's meals can all be cooked together once exactly the list is bought. Direct uses and replacements are added up, and only whole ingredients are rounded.
 - (1) The cook is told the replacement that was counted, and its id. Each amount is scaled, and shown to the nearest 0.001 but never as zero, unless it counts a whole ingredient. It's the exact amount that's known to be in stock, and the one that's shown may be more.
 - (13) A line or a part that counts a whole ingredient is shown as the least whole number of `each` that covers its scaled amount. That many have to be in stock, and a meal takes that many. If the line is replaced, the replacement stands in for that many.
