@@ -29,3 +29,30 @@ README.md or NOTES.md allows each of these, but they could hurt a user.
 - 50 callers at once, in one household and in 50. A `kill -9` during 600 meals that were retried under their keys: each was taken once.
 - Twelve everyday lists of 21 or 30 meals, seven of them with `is_least: false`. Once bought, each stayed empty with its meals reversed, and after the first was cooked.
 - 4,600 recipes that each reach the search's limit: the dinners took 19 s, and the best purchase 21 s.
+
+## 2027-01-07, a second review, at 7f0d55b
+I ran the built server on Postgres, looked where the review above didn't, and found one more bug. The code hasn't changed since that review, and I didn't try its two bugs again.
+
+### Bugs
+**1. A very long shopping list asks for much that the pantry already covers.** It takes about 600 lines whose ingredients have replacements, so few households would meet it.
+- Input: publish `f0` to `f599`, and water, oil, salt, sugar and saffron, with no conversions. Give each `f` five replacements for 100 g of it, whose parts are 25, 26, 27, 28 or 29 g of each of water, oil, salt and sugar. Publish 30 recipes that serve 4, each with 100 g of 20 of the `f`s, using each once. The first also has 1 g of saffron. Stock 60,000 g of each of the four staples, which is over twice what any choice uses. Ask for the list for all 30, for 4 people.
+- Right answer: 1 g of saffron. Once only that is bought, the service itself gives an empty list. README.md says that a long list is empty if the pantry covers it with a tenth to spare, and "asks for no more of an ingredient than was taken from such a pantry".
+- What it did: in 0.6 s, it asked for the saffron and 100 g each of 108 `f`s, with `is_least: false`. The first 28 meals get the right answer. With 40 lines in each recipe, and the stock doubled, the list has 1,000 items.
+- The first half of that sentence fails too. I drew six catalogs of 1,000 foods, each food with one to three replacements of one or two parts, and stocked a pantry for one choice of them, with a tenth to spare. For 30 meals of 25 lines, five of the six lists had 7 to 23 items. With 40 lines, all six had 78 to 128. Up to 15 lines a meal, every such list was right.
+- Rule 4 accepts a list with `is_least: false`, and these are flagged. So the owner may prefer to have README.md's sentence say how long a list it holds for.
+
+### For the owner to decide
+README.md or NOTES.md allows each of these, but they could hurt a user.
+- **An everyday list may have an item that one replacement would remove.** Of 150 lists of 14 to 30 meals from test/everyday's catalog, 49 had `is_least: false`. In 21 of those, cooking just one line another way lowers an amount and raises none. In nine, an item of up to 254 g isn't needed at all.
+- **A third that's entered as 0.333 can cost a whole egg.** If one egg replaces 0.333 cup of mayonnaise, a recipe with 1 cup calls for four eggs, and isn't listed for a household that has three. A line of 0.167 dozen is three eggs.
+- **Measuring an ingredient in one kind wipes its stock in another.** With no conversion, lemons by count and by volume are "two things" on a list. But a `PUT` of 3 each of lemon, and then one of 50 ml, leaves only the 50 ml.
+- **A recipe that's edited during dinner changes what the meal takes.** A member is shown 100 g of rice, and an editor then makes it 300 g of rice and 50 g of butter. Recording the meal gives 201 and takes those, and only `took` shows it.
+
+### Tried, with nothing wrong
+- Two servers on one database, with 24 callers who cooked, undid, bought up to 1,200 items and edited ingredients at once. Every pantry added up, and no request was refused. A key that was sent to both servers counted once.
+- Cutting the database's connections 12 times during 3,000 purchases that were retried under their keys: each counted once.
+- A member who's removed while their question waits gets 404. One whose token is replaced was still answered 7 s later, but not a minute later. Keys that were repeated under a new token, or after leaving the household.
+- One account with 18 households can't crowd out another's questions, and a question that's running is dropped when its caller hangs up.
+- 5,000 recipes in cups, spoons, ounces and pounds, with five pantries. Paging through the dinners repeated none, and none was `undecided`. The best purchase added just the dinners that it promised, and each list's meals could be recorded in a shuffled order.
+- The full-size catalog with six best purchases at once, which took up to 34 s and 1.9 GB. Paging through all 5,000 of its dinners takes 80 s, at 1.6 s a page.
+- Names such as `null`, `{a,b}`, `a%2Fb` and `a\b`, through a list, a purchase and a meal. Amounts with a million digits, NUL in text, the quotas on members and households, a history of 1,030 meals recorded ten at a time, and the README's examples.
