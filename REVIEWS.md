@@ -38,7 +38,7 @@ I ran the built server on Postgres, looked where the review above didn't, and fo
 - Input: publish `f0` to `f599`, and water, oil, salt, sugar and saffron, with no conversions. Give each `f` five replacements for 100 g of it, whose parts are 25, 26, 27, 28 or 29 g of each of water, oil, salt and sugar. Publish 30 recipes that serve 4, each with 100 g of 20 of the `f`s, using each once. The first also has 1 g of saffron. Stock 60,000 g of each of the four staples, which is over twice what any choice uses. Ask for the list for all 30, for 4 people.
 - Right answer: 1 g of saffron. Once only that is bought, the service itself gives an empty list. README.md says that a long list is empty if the pantry covers it with a tenth to spare, and "asks for no more of an ingredient than was taken from such a pantry".
 - What it did: in 0.6 s, it asked for the saffron and 100 g each of 108 `f`s, with `is_least: false`. The first 28 meals get the right answer. With 40 lines in each recipe, and the stock doubled, the list has 1,000 items.
-- The first half of that sentence fails too. I drew six catalogs of 1,000 foods, each food with one to three replacements of one or two parts, and stocked a pantry for one choice of them, with a tenth to spare. For 30 meals of 25 lines, five of the six lists had 7 to 23 items. With 40 lines, all six had 78 to 128. Up to 15 lines a meal, every such list was right.
+- The first half of that sentence fails too. I drew six catalogs of 1,000 foods, each food with one to three replacements of one or two parts, and stocked a pantry for one choice of them, with a tenth to spare. For 30 meals of 25 lines, five of the six lists had 7 to 23 items. With 40 lines, all six had 78 to 128. With 150 or 300 foods and up to 15 lines a meal, every such list was right.
 - Rule 4 accepts a list with `is_least: false`, and these are flagged. So the owner may prefer to have README.md's sentence say how long a list it holds for.
 
 ### For the owner to decide
