@@ -60,6 +60,50 @@ test "only an admin hands out tokens, and a new token ends the last one" {
   })
 }
 
+test "no admin gets a token for the first admin's account" {
+  with_server(() => {
+    expect put_ingredient(admin(), "oil").status() == 204
+    home = add_household(admin())
+    expect buy(admin(), home, "5 g oil").status() == 204
+    second = add_account("bo", "admin").client
+    for client in [admin(), second] {
+      reply = client.post("/accounts/1/token", "")
+      expect reply.status() == 409 and reply.text_at("code") == "first_admin"
+    }
+
+    (ed, ann) = (add_account("ed", "editor"), add_account("ann", "member"))
+    for other in [ed, ann] {
+      expect other.client.post("/accounts/1/token", "").status() == 403
+    }
+
+    expect pantry_of(admin(), home) == "5 g oil" and second.get("{home}/pantry").status() == 404
+
+    expect second.post("/accounts/{ann.id}/token", "").status() == 201
+    expect ann.client.get("/households").status() == 401
+  })
+}
+
+const old_tokens: Sql = """
+  update account set token_hash = sha256('the-token-for-account-1') where id = 1;
+  insert into account (name, role, token_hash) values ('ann', 'member', sha256('the-token-for-ann'));
+  insert into household (id, name, owner_id) values ('tenant:1', 'Old', '1');
+  insert into st_seat (tenant, who, role) values ('tenant:1', '1', 'owner')
+  """
+
+test "only the present ADMIN_TOKEN opens the first admin's account, whatever was issued before" {
+  test_db.run(main, database.Migrations.steps[..14], inserts: [old_tokens], () => {
+    pantry = "/households/tenant:1/pantry"
+    expect with_token("ann", "the-token-for-ann").get("/households").status() == 200
+    expect with_token("bo", "the-token-for-account-1").get(pantry).status() == 401
+    expect admin().get(pantry).status() == 200
+
+    Keys.put("ADMIN_TOKEN", "another token for the admin")
+    start([])
+    expect with_token("admin", "another token for the admin").get(pantry).status() == 200
+    expect admin().get(pantry).status() == 401
+  })
+}
+
 fn put_unit(client: TestClient, name: Str, kind: Str, size: Str) -> Int {
   client.put("/units/{name}", json.object().text("kind", kind).text("size", size).finish()).status()
 }
