@@ -104,6 +104,33 @@ test "only the present ADMIN_TOKEN opens the first admin's account, whatever was
   })
 }
 
+test "one token opens each account, whichever tokens admins ask for at once" (seed: u64) {
+  with_server(() => {
+    others = Role.all.map(role => add_account(role.name, role.name))
+    accounts: List<Account> = [Account { id: 1, client: admin() }] + others
+    admins = [admin(), add_account("bo", "admin").client]
+
+    // Each account has a household, which shows whose a token is.
+    homes = accounts.map(account => add_household(account.client))
+    var holders = accounts.map(account => List.filled(1, account.client)), rng = random.new(seed)
+    for _ in 0..4 {
+      asked = admins.map(_ => rng.below(accounts.size))
+      replies = tasks.map_index(admins.size, at => {
+        admins[at].post("/accounts/{accounts[asked[at]].id}/token", "")
+      })
+
+      for at, reply in replies {
+        if reply.status() != 201 { continue }
+        holders[asked[at]].push(with_token("holder", reply.text_at("token")))
+      }
+
+      for at, home in homes {
+        expect holders[at].count(client => client.get("{home}/pantry").status() == 200) == 1
+      }
+    }
+  })
+}
+
 fn put_unit(client: TestClient, name: Str, kind: Str, size: Str) -> Int {
   client.put("/units/{name}", json.object().text("kind", kind).text("size", size).finish()).status()
 }
