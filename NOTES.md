@@ -9,7 +9,7 @@
 3. Weight, volume and count convert into each other only through that ingredient's own conversion.
 4. Buying exactly the shopping list makes all the chosen meals possible together. The list has nothing spare as its meals are shown, and once it's bought, asking for the same meals in the same order gives an empty list. With `is_least: true`, it also has no amount that could be lowered. With `is_least: false`, other replacements might have needed less. Such a list is acceptable, and isn't refused.
 5. The suggested purchase makes possible the dinners that it promises, and no other single purchase makes more.
-6. Only a household's members see or change its pantry and its cooked meals, and only editors change what's published. An admin's own token opens no household that they aren't in. But an admin is trusted to replace a lost token, and so could sign in as a member, which ends that member's token.
+6. Only a household's members see or change its pantry and its cooked meals, and only editors change what's published. An admin's own token opens no household that they aren't in. But an admin is trusted to replace a lost token, and so could sign in as anyone but the first admin, which ends that account's token.
 7. A purchase that's recorded is neither lost nor counted twice.
 8. A published unit's size changes only by a request that names the size it replaces, even when several editors write at once.
 9. Whatever the service says to buy, or that a meal lacks, can be recorded as a purchase just as it was given, if the pantry has room.
@@ -18,6 +18,7 @@
 12. Undoing a meal straight after recording it leaves the pantry exactly as it was.
 13. In a dinner or a shopping list's meal, the cook is never told a fractional count of a whole ingredient, and is told the least whole number that covers the scaled amount.
 14. While no ingredient is marked whole, no line or part is rounded up, in any dinner, best purchase, shopping list or recorded meal.
+15. At most one token opens an account at a time.
 
 ## Other rules
 - Names of ingredients and units ignore case and outer spaces, come back in lower case with `ß` as `ss`, and have at most 80 characters and no slash.
@@ -42,7 +43,7 @@
 - A meal's record doesn't change with the catalog, and doesn't keep a recipe or a replacement from being deleted. A household keeps 1,000 meals: recording another forgets the oldest, and puts nothing back.
 - Undoing a meal puts back what it took, in the units that it took, even if their sizes have been corrected. It leaves out any ingredient that a member has since measured or cleared. Purchases and other meals don't have that effect. Nor does a `DELETE` that gives 404, as it does for an ingredient that a meal used up.
 - Units and ingredients can be corrected but not deleted. A unit keeps its kind, and `g`, `ml` and `each` can't be changed. Those refusals, `other_kind` and `base_unit`, come first, even if the size is the same. A correction applies at once to every recipe and pantry.
-- An admin adds accounts, and roles don't change. An account is shut out by giving it a new token.
+- An admin adds accounts, and roles don't change. An account is shut out by giving it a new token, apart from the first admin's, which only `ADMIN_TOKEN` opens.
 - A household has one open invitation at most. It ends when it's used or replaced, or when anyone leaves or is removed. An owner can't leave, and a household can't be deleted.
 - Someone outside a household gets 404 for it, even an admin.
 - Quotas, which give 409 `full`: 500 units, 5,000 ingredients, 5,000 recipes, 5 replacements for an ingredient, 20 households for an owner, 50 members, and 20,000 items in a pantry.

@@ -58,7 +58,7 @@ Each needs a bearer token, apart from `GET /healthz`. A *portion* is `{ingredien
 | Who | Route | Body or result |
 |-|-|-|
 | Admin | `POST /accounts` | `{name, role}`, where the role is `member`, `editor` or `admin` |
-| Admin | `POST /accounts/:id/token` | Returns a new token, and ends the last |
+| Admin | `POST /accounts/:id/token` | Returns a new token, and ends the last. 409 `first_admin` for account 1 |
 | Any account | `GET /units`, `/ingredients`, `/recipes`, `/recipes/:id`, `/replacements?ingredient=` | What's published |
 | Editor | `PUT /units/:name` | `{kind, size}`: a `weight` in `g`, a `volume` in `ml` or a `count` in `each`. A correction also has `corrects` |
 | Editor | `PUT /ingredients/:name` | `{conversion, whole}`. A conversion is equal quantities of two or three kinds, or `[]` for none, and the first is how it's bought. `whole` is true or false. A field that's left out stays as it was |
@@ -67,7 +67,7 @@ Each needs a bearer token, apart from `GET /healthz`. A *portion* is `{ingredien
 | Any account | `GET` and `POST /households` | `{name}`. The caller becomes its owner |
 | Any account | `POST /memberships` | `{code}`, from an invitation |
 
-An admin adds accounts, and roles don't change. An admin's own token opens no household that they aren't in. But an admin is trusted to replace a lost token, and so could sign in as any member and open their pantry. Doing so ends that member's token.
+An admin adds accounts, and roles don't change. An admin's own token opens no household that they aren't in. But an admin is trusted to replace a lost token, and so could sign in as any member and open their pantry. Doing so ends that member's token. The exception is account 1, the first admin's. Only `ADMIN_TOKEN` opens it, and that's changed by restarting every copy of the server with another.
 
 These are under `/households/:id`, and are for its members:
 
@@ -125,6 +125,7 @@ A search that always gave up would satisfy these, so it's the tests that show th
 - (10) Three members who cook, buy, measure and undo at once get the model's answers for some order of their requests. A repeated meal is taken once, even after a crash.
 - (11, 12) On drawn catalogs, each listed dinner is recorded as it was shown, and undoing it restores the exact amounts. A bought list's meals are recorded in a drawn order.
 - (13, 14) Marking an ingredient whole: a field that's left out stays, even when two editors write at once, and one that was saved earlier isn't whole. Published recipes and recorded meals don't change with the mark.
+- (15) When two admins ask at once for drawn accounts' tokens, just one token opens each account. The database refuses to store one for the first admin, and one that was stored earlier gets 401.
 - test/cooked fills a history, races 50 requests, and keeps fractions of over 5,000 digits. It also cooks a meal that draws on all 20,000 rows of a pantry, which takes about 5 s, and 8 s to undo.
 - test/full-size runs the built program with a catalog that fills its quotas and has the longest names, and half of whose ingredients are whole. The best purchase then takes about 10 s, and a question may hold up to 512 MiB. With 300 everyday recipes it takes about 30 ms. It also fills a pantry with the longest amounts, and records a list of 1,200 items.
 - test/everyday buys shopping lists from such a catalog. One that reaches the limit takes 1 to 3 s.

@@ -24,19 +24,19 @@ pub type Admin = Staff<Text>
 pub type Editor = verbs.HasRole<Text, 1>  // An admin is an editor too.
 expect Int(Role.editor) == 1
 
-// The first migration adds this account, which is an admin.
-const admin_id: Str = "1"
+// The first migration adds this account, and a constraint keeps it from having a stored token.
+pub const first_admin_id = 1
 
 data TokenOwner is Row { id: Int, role: Role }
 
-// The admin's token is a setting. Every other is stored, as its hash.
+// The first admin's token is a setting. Every other is stored, as its hash.
 pub fn sign_in(request: http.SignInRequest, admin_token: keys.Key) -> auth.SignIn<Text> {
   proof = auth.verify_key("ADMIN_TOKEN", request.bearer(), admin_token) catch e {
     return auth.key_unavailable(e)
   }
 
   if proof is not none {
-    return auth.by_proof_lookup(proof, _ => :found(copy admin_id, Int(Role.admin)))
+    return auth.by_proof_lookup(proof, _ => :found("{first_admin_id}", Int(Role.admin)))
   }
 
   auth.by_hash(request.bearer(), hash => {

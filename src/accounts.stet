@@ -1,4 +1,5 @@
 // An admin adds accounts, and hands out their tokens.
+import error
 import json { Json }
 import sql { Row }
 import server/auth
@@ -29,6 +30,13 @@ fn add_account(admin: Admin, edit tx: Tx, new: NewAccount) -> Created<Added> {
 
 // The account's last token stops working. `must_change` fails with 404 if no row matches.
 fn replace_token(admin: Admin, edit tx: Tx, id: Int) -> http.Response {
+  if id == access.first_admin_id {
+    fail error.conflict(
+      "that account's token is changed by restarting with another ADMIN_TOKEN",
+      code: "first_admin",
+    )
+  }
+
   token = auth.new_token()
   tx.must_change(
     "update {access.accounts_for_admin(admin)} set token_hash = {token.hash} where id = {id}"

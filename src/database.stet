@@ -137,5 +137,12 @@ pub Migrations is db.Schema {
       "add_ingredient_whole",
       "alter table ingredient add column whole boolean not null default false",
     ),
+    db.step(
+      "forbid_first_admin_token",
+      """
+        update account set token_hash = null where id = 1;
+        alter table account add constraint first_admin_has_no_token check (id <> 1 or token_hash is null)
+        """,
+    ),
   ]
 }
