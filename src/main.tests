@@ -1509,6 +1509,51 @@ test "a list buys whole eggs, and shows them in its meal" {
   })
 }
 
+// ## Small amounts
+
+fn publish_kg_and(names: [Str]) {
+  expect put_unit(admin(), "kg", "weight", "1000") == 204
+  for name in names { expect put_ingredient(admin(), name).status() == 204 }
+}
+
+test "a risotto for one isn't shown with ten times its saffron" {
+  with_server(() => {
+    publish_kg_and(["saffron", "rice"])
+    risotto = recipe_body("Risotto", 4, "0.0004 kg saffron, 0.35 kg rice")
+    (id, home) = (admin().post("/recipes", risotto).int_at("id"), add_household(admin()))
+    _ = buy(admin(), home, "0.4 g saffron, 1 kg rice")
+    for (eating, lines) in [
+      (1, "0.0001 kg saffron, 0.0875 kg rice"),
+      (3, "0.0003 kg saffron, 0.263 kg rice"),
+      (4, "0.0004 kg saffron, 0.35 kg rice"),
+    ] {
+      expect dinner_lines(admin(), home, eating) == [lines]
+      expect portions_at(list_for(admin(), home, id, eating), "meals.0.ingredients") == lines
+    }
+  })
+}
+
+test "a small line or part is shown to three digits, half up, and never as zero" {
+  with_server(() => {
+    publish_kg_and(["butter", "oil", "salt"])
+    expect add_replacement(admin(), "1 kg butter", "0.8 kg oil").status() == 201
+    brine = "0.09996 kg salt, 0.01245 kg salt, 0.000000000001 kg salt"
+    for body in [recipe_body("Sauce", 3, "0.1 kg butter"), recipe_body("Brine", 4, brine)] {
+      expect admin().post("/recipes", body).status() == 201
+    }
+
+    home = add_household(admin())
+    _ = buy(admin(), home, "1 kg oil, 1 kg salt")
+    expect dinner_lines(admin(), home, 2)[0] == "0.0667 kg butter"
+    menu = admin().get("{home}/dinners?eating=2")
+    expect portions_at(menu, "dinners.0.ingredients.0.replaced_by") == "0.0533 kg oil"
+    expect dinner_lines(admin(), home, 4)[1]
+      == "0.1 kg salt, 0.0125 kg salt, 0.000000000001 kg salt"
+    expect dinner_lines(admin(), home, 1)[1]
+      == "0.025 kg salt, 0.00311 kg salt, 0.000000000001 kg salt"
+  })
+}
+
 fn with_catalog(scene: fn()) {
   with_server(() => {
     _ = editor_with_recipes()
