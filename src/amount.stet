@@ -101,6 +101,12 @@ pub spec fn Amount.shows(self, exact: Ratio, most: Places) -> Bool {
   @places <= most and -exact.bottom < 2 * excess and (2 * excess <= exact.bottom or steps == 1)
 }
 
+// It's within half a percent of `exact`, if that's at least 0.0000000001.
+pub spec fn Amount.is_close_to(self, exact: Ratio) -> Bool {
+  (told, wanted) = (@value().top * exact.bottom, exact.top * @value().bottom)
+  10_000_000_000 * exact.top < exact.bottom or 199 * wanted <= 200 * told <= 201 * wanted
+}
+
 // Returns the nearest amount of `most` places, for a cook to read. So with three, a trace is shown
 // as 0.001.
 pub fn Amount.nearest(exact: Fraction, most: Places = shown_places) -> Amount {

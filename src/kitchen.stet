@@ -212,6 +212,11 @@ fn Kitchen.shown(self, portion: Portion, scale: Fraction) -> Portion {
   spec published = @facts.published
   claim @facts.shows(result, portion, scale.value())
 
+  // However small an amount is in its unit, the cook is told very nearly that much.
+  claim if published.count_to_round(portion) is none {
+    result.amount.is_close_to(portion.amount.value().times(scale.value()))
+  }
+
   // However it was written, the cook isn't told to use part of an egg.
   claim if published.count_to_round(result) is not none {
     result.unit == each_unit and result.amount.value().bottom == 1
