@@ -19,6 +19,7 @@
 13. In a dinner or a shopping list's meal, the cook is never told a fractional count of a whole ingredient, and is told the least whole number that covers the scaled amount.
 14. While no ingredient is marked whole, no line or part is rounded up, in any dinner, best purchase, shopping list or recorded meal.
 15. At most one token opens an account at a time.
+16. An amount that the cook is shown is within half a percent of the exact one, if that's at least 0.0000000001 of its unit. For a count that rule 13 rounds up, the exact amount is the whole number.
 
 ## Other rules
 - Names of ingredients and units ignore case and outer spaces, come back in lower case with `ß` as `ss`, and have at most 80 characters and no slash.
@@ -26,7 +27,7 @@
 - An ingredient isn't `whole` until an editor says so. A field that's left out of its `PUT` stays as it was, `"conversion": []` removes a conversion, and a null gives 400.
 - A line or a part that gives a whole ingredient in a unit of count is rounded up to whole `each`, and shown in `each`, even for the number that the recipe serves. That's what has to be in stock, and what a meal takes. Each is rounded by itself, so two lines of half an egg take two eggs.
 - A replacement stands in for its line's rounded amount. Nothing else is rounded, or grows to match: not other lines and parts, a weight or a volume, a replacement's `replaces`, what's published, or stock.
-- A dinner's other amounts are shown to the nearest 0.001 of the recipe's own unit, and never as zero, so 0.0004 kg is shown as 0.001 kg. Whether it can be made is decided on the exact ones.
+- The other lines and parts of a dinner or a list's meal are shown in the unit that they were written in, to the nearest 0.001, or to three significant digits if they're under 0.1. A half goes up. They have at most 12 places, and are never zero. Whether a dinner can be made is decided on the exact amounts.
 - What to buy is rounded up to whole `g`, `ml` or `each`, after the meals have been added up.
 - An ingredient that's needed in two kinds which its conversion doesn't connect counts as two things: it's on a list twice, and is two purchases.
 - A line is replaced whole, by one replacement, and a replacement's parts aren't replaced in turn.

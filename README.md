@@ -97,7 +97,7 @@ The numbers are those of the rules in NOTES.md. src/rules.stet says what "can be
 
 The proofs cover working out an answer from the catalog and the pantry. Reading the request, loading from the database, saving to it and writing the JSON are only tested. The proofs rely on the checks under "Checked on every call". A request that fails one of those, or runs out of memory, gets a 500 and no answer.
 - (1, 4) Each listed dinner can be cooked from the pantry by itself. A shopping list's meals can all be cooked together once exactly the list is bought. Direct uses and replacements are added up, and only whole ingredients are rounded.
-- (1) The cook is told the replacement that was counted, and its id. Each amount is scaled, and shown to the nearest 0.001 but never as zero, unless it counts a whole ingredient. It's the exact amount that's known to be in stock, and the one that's shown may be more.
+- (1, 16) The cook is told the replacement that was counted, and its id. Unless it counts a whole ingredient, each amount is scaled, and shown to the nearest 0.001, or under 0.1 to three significant digits, with at most 12 places and never as zero. That's within half a percent of any amount from 0.0000000001 up. It's the exact amount that's known to be in stock, and the one that's shown may be more.
 - (13) A line or a part that counts a whole ingredient is shown as the least whole number of `each` that covers its scaled amount. That many have to be in stock, and a meal takes that many. If the line is replaced, the replacement stands in for that many.
 - (14) A line or a part of an ingredient that isn't whole is scaled exactly, and so is any weight or volume. It's only tested that marking nothing whole leaves every answer as it used to be.
 - (2) A recipe that can be cooked, by any choice of its replacements, is listed or is named in `undecided`. If the reply has a `next`, that holds for the recipes up to that one.

@@ -6,9 +6,6 @@ import ./fraction { Fraction, Ratio }
 // The most digits that are read on each side of the point.
 const max_digits = 12
 
-// A scaled amount is shown to this many places.
-const shown_places = 3
-
 // What's in a pantry, or was taken from it, is shown to this many.
 pub const stock_places = 12
 
@@ -107,9 +104,8 @@ pub spec fn Amount.is_close_to(self, exact: Ratio) -> Bool {
   10_000_000_000 * exact.top < exact.bottom or 199 * wanted <= 200 * told <= 201 * wanted
 }
 
-// Returns the nearest amount of `most` places, for a cook to read. So with three, a trace is shown
-// as 0.001.
-pub fn Amount.nearest(exact: Fraction, most: Places = shown_places) -> Amount {
+// Returns the nearest amount of `most` places. So with three, a trace is shown as 0.001.
+pub fn Amount.nearest(exact: Fraction, most: Places) -> Amount {
   claim result.shows(exact.value(), most)
 
   rounded = exact.times(Fraction.of(10.pow(most))).round()
@@ -126,6 +122,50 @@ pub fn Amount.nearest(exact: Fraction, most: Places = shown_places) -> Amount {
   }
 
   Amount { digits, places }
+}
+
+spec fn has_three_digits(exact: Ratio, places: Places) -> Bool {
+  10.power(places) * exact.top >= 100 * exact.bottom
+}
+
+// It's `exact` to three places, or to the fewest more that give three significant digits, up to 12.
+pub spec fn Amount.shows_to_cook(self, exact: Ratio) -> Bool {
+  any most: Places {
+    @shows(exact, most)
+      and most >= 3
+      and (most == 3 or not has_three_digits(exact, most - 1))
+      and (most == 12 or has_three_digits(exact, most))
+  }
+}
+
+pub fn Amount.for_cook(exact: Fraction) -> Amount {
+  claim result.shows_to_cook(exact.value()) and result.is_close_to(exact.value())
+
+  hundred = exact.denominator.mul(Nat.from_u64(100))
+  var places: Places = 3
+  while places < max_digits {
+    invariant places == 3 or (places > 3 and not has_three_digits(exact.value(), places - 1))
+
+    if exact.numerator.mul(Nat.from_u64(u64(10.pow(places)))).compare(hundred) >= 0 { break }
+    places += 1
+  }
+
+  shown = Amount.nearest(exact, places)
+  proof three_digits_are_close(shown, exact.value(), places)
+  shown
+}
+
+proof fn three_digits_are_close(shown: Amount, exact: Ratio, most: Places) {
+  require exact.bottom > 0 and shown.shows(exact, most)
+  require most == 12 or has_three_digits(exact, most)
+  claim shown.is_close_to(exact)
+
+  if has_three_digits(exact, most) {
+    (told, wanted) = (shown.value().top * exact.bottom, exact.top * shown.value().bottom)
+    zeros = 10.power(most - shown.places)
+    prove 10.power(most) == zeros * shown.value().bottom
+    prove 199 * wanted * zeros <= 200 * told * zeros <= 201 * wanted * zeros
+  }
 }
 
 // Returns the least amount that isn't below `exact`.

@@ -24,10 +24,13 @@ test "JSON sends a number or a string, and gets a string" {
   expect json.encode(amounts) == `["4.92892159375","0.1"]`
 }
 
-expect Amount.nearest(Fraction.of(1, 3)).text() == "0.333"
-expect Amount.nearest(Fraction.of(2, 3)).text() == "0.667"
-expect Amount.nearest(Fraction.of(600, 4)).text() == "150"
-expect Amount.nearest(Fraction.of(1, 9_000)).text() == "0.001"
+expect Amount.for_cook(Fraction.of(1, 3)).text() == "0.333"
+expect Amount.for_cook(Fraction.of(2, 3)).text() == "0.667"
+expect Amount.for_cook(Fraction.of(600, 4)).text() == "150"
+expect Amount.for_cook(Fraction.of(1_004, 10_000)).text() == "0.1"
+expect Amount.for_cook(Fraction.of(9_994, 100_000)).text() == "0.0999"
+expect Amount.for_cook(Fraction.of(1, 9_000)).text() == "0.000111"
+expect Amount.for_cook(Fraction.of(1, 90_000_000_000)).text() == "0.000000000011"
 
 fn as_stock(exact: Fraction) -> Text { Amount.nearest(exact, stock_places).text() }
 

@@ -233,7 +233,7 @@ fn Kitchen.shown(self, portion: Portion, scale: Fraction) -> Portion {
     return Portion { ..portion, amount: Amount.whole(count), unit: each_unit }
   }
 
-  Portion { ..portion, amount: Amount.nearest(portion.amount.exact().times(scale)) }
+  Portion { ..portion, amount: Amount.for_cook(portion.amount.exact().times(scale)) }
 }
 
 // `bought` has an amount for each of the demand's supplies.

@@ -2,7 +2,7 @@ import ./samples { portion, usual_measures }
 
 fn shelved(text: Str) -> Text {
   found = usual_measures().shelve(portion(text))
-  "{Amount.nearest(found.size)} {found.shelf.kind.base_unit} {found.shelf.ingredient}"
+  "{Amount.nearest(found.size, 3)} {found.shelf.kind.base_unit} {found.shelf.ingredient}"
 }
 
 test "units of one kind convert for any ingredient" {

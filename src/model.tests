@@ -36,11 +36,13 @@ fn value_of(amount: Amount) -> Exact {
 
 fn shown(portion: Portion, factor: Exact) -> Portion {
   Exact { top, bottom } = value_of(portion.amount).times(factor)
-  thousandths = max((2_000 * top + bottom) / (2 * bottom), 1)
-  Portion {
-    ..portion,
-    amount: amount_of("{thousandths / 1_000}.{(thousandths % 1_000).zero_pad(3)}"),
-  }
+
+  // Each zero that an amount under 0.1 has after its point earns it another place.
+  zeros = if top < bottom { "{(bottom - 1) / top}".size - 1 } else { 0 }
+  places = min(3 + zeros, 12)
+  one = 10.pow(places)
+  steps = max((2 * one * top + bottom) / (2 * bottom), 1)
+  Portion { ..portion, amount: amount_of("{steps / one}.{(steps % one).zero_pad(places)}") }
 }
 
 pub data Model {

@@ -200,6 +200,7 @@ pub spec fn Facts.shows(self, told: Portion, written: Portion, factor: Ratio) ->
   told.ingredient == written.ingredient and match @published.count_to_round(written) {
     some(count) => told.unit == each_unit
       and told.amount.value() == Ratio { top: count.times(factor).rounded_up(1), bottom: 1 }
-    none => told.unit == written.unit and told.amount.shows(written.amount.value().times(factor), 3)
+    none =>
+      told.unit == written.unit and told.amount.shows_to_cook(written.amount.value().times(factor))
   }
 }
