@@ -156,6 +156,31 @@ test "a month of toast needs only the butter that nothing at home replaces" {
   expect to_buy_for_repeats(28, "40 g butter", stock) == "580 g butter"
 }
 
+fn staples(grams: Int) -> Text {
+  ["water", "oil", "salt", "sugar"].map(name => "{grams} g {name}").join(", ")
+}
+
+test "thirty meals that lack only saffron need only saffron" {
+  (lines, first_lines, grams) = each((20, 20, 60_000), (40, 39, 120_000))
+  replacements = List.filled_by(30 * lines * 5, k => Replacement {
+    id: k + 1,
+    replaces: portion("100 g f{k / 5}"),
+    parts: portions(staples(25 + k % 5)),
+  })
+
+  meals = List.filled_by(30, at => {
+    var own = List.filled_by(lines, k => "100 g f{at * lines + k}")
+    if at == 0 { own = own[..first_lines] + ["1 g saffron"] }
+    Meal { recipe: recipe(at + 1, 4, own.join(", ")), eating: 4 }
+  })
+
+  for (bought, lacking) in [("", "1 g saffron"), ("1 g saffron", "")] {
+    stock = portions("{staples(grams)}, {bought}").map(one => one.exact())
+    list = shopping_list(Kitchen(usual_measures(), replacements, stock), meals)
+    expect list.buy.size <= 1 and written(list.buy) == lacking
+  }
+}
+
 type Food = milk | buttermilk | lemon | cream | water | flour | oats | egg
 type Spoon = g | ml | tbsp | cup | each_one
 type Few = Int where 1 <= it <= 7
