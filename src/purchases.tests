@@ -52,6 +52,50 @@ test "once a plan is bought, asking again finds nothing to buy, however few the 
   }
 }
 
+// With the sure needs met by their sure ways, the plan would still need all that it buys.
+fn expect_nothing_for_sure_needs(world: World, sure: Map<Size, Size>, steps: Size) {
+  demand = world.demand()
+  plan = shopping_plan(demand, steps)
+  after = after_shopping(world, demand, plan.bought)
+  expect after.allows(plan.picks) and not after.has_needless_replacement(plan.picks)
+
+  picks = List<Size>.filled_by(plan.picks.size, at => sure.get(at) else plan.picks[at])
+  for at, supply in demand.supplies {
+    if plan.bought[at].is_zero() { continue }
+    expect not after.after_buying(shelf_number(supply.shelf), -1).allows(picks)
+  }
+
+  expect shopping_plan(after.demand(), steps).bought.all(amount => amount.is_zero())
+}
+
+test "nothing is bought for a need that's sure to be covered, however few the steps" (seed: u64) {
+  var world = random_world(seed)
+  world.stock[Int(seed % shelf_count)] += 12  // Few needs would be sure without this.
+  sure = world.sure_ways()
+  for steps in [0, 20, 50, 100, 200, 400, 800, 8_000] {
+    expect_nothing_for_sure_needs(world, sure, steps)
+  }
+}
+
+test "nor is it among needs that are too hard to settle, with no stock to spare" (seed: u64) {
+  var world = crowded_world(seed), sure = Map<Size, Size>(), rng = random.new(seed)
+  world.stock.push(0)
+  for edit need in world.needs {
+    if rng.below(3) > 0 { continue }
+    thirds: Size = 1 + rng.below(9)
+    need.push([Use { shelf: 6, thirds }])
+    world.stock[6] += thirds
+  }
+
+  for at, need in world.needs {
+    if need.size == 4 { sure[at] = 3 }
+  }
+
+  for steps in [0, 500, 2_000, 8_000, 32_000, 128_000] {
+    expect_nothing_for_sure_needs(world, sure, steps)
+  }
+}
+
 // The next two know their answers, so they hold whether or not a plan says that it's the least.
 const steps_for_a_long_list = 3_000_000
 

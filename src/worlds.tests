@@ -89,22 +89,41 @@ pub fn World.after_buying(self, shelf: Size, units: Int) -> World {
   world
 }
 
-pub fn World.allows(self, picks: [Size]) -> Bool {
+fn World.left_by(self, picks: [Size]) -> List<Int> {
   var left = @stock.map(thirds => Int(thirds))
   for at, need in @needs {
     for use in need[picks[at]] { left[use.shelf] -= use.thirds }
   }
 
-  left.all(thirds => thirds >= 0)
+  left
 }
 
-pub fn World.is_possible(self) -> Bool {
+pub fn World.allows(self, picks: [Size]) -> Bool { @left_by(picks).all(thirds => thirds >= 0) }
+
+fn World.choices(self) -> List<List<Size>> {
   var choices: List<List<Size>> = [[]]
   for need in @needs {
     choices = choices.flat_map(picks => List.filled_by(need.size, pick => picks + [pick]))
   }
 
-  choices.any(picks => @allows(picks))
+  choices
+}
+
+pub fn World.is_possible(self) -> Bool { @choices().any(picks => @allows(picks)) }
+
+// For each need that has one, the first way whose parts are in stock however the others are met.
+pub fn World.sure_ways(self) -> Map<Size, Size> {
+  var sure = Map<Size, Size>()
+  outcomes = @choices().map(picks => (picks, @left_by(picks)))
+  for at, need in @needs {
+    for pick, way in reverse need {
+      if outcomes.all(((picks, left)) => picks[at] != pick or way.all(use => left[use.shelf] >= 0)) {
+        sure[at] = pick
+      }
+    }
+  }
+
+  sure
 }
 
 pub fn World.has_needless_replacement(self, picks: [Size]) -> Bool {
