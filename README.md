@@ -88,7 +88,7 @@ A meal uses up an ingredient's rows in the pantry's order. What's left is kept e
 
 The longest amount that a purchase takes has 174 digits before the point and 12 after it, and a longer one gives 400. That covers all that the service can say to buy: a shopping list's amounts can reach 79 digits, and the best purchase's 174. Every other request takes 12 digits on each side.
 
-Choosing replacements is a knapsack problem, so each search has a limit. A recipe that reaches it is named in `undecided`. A shopping list that reaches it is lowered further by trial and error. It's still enough, but has `is_least: false`, and other replacements might have needed less. That's usual for 30 meals whose commonest ingredients have several replacements each: in test/everyday it's nine of ten such lists, and none of those of 7 or 14 meals.
+Choosing replacements is a knapsack problem, so each search has a limit. A recipe that reaches it is named in `undecided`. A shopping list that reaches it is lowered further by trial and error. It's still enough, and buys nothing for a line that has a replacement whose parts are in stock whichever way the other lines are cooked. But it has `is_least: false`, and other replacements might have needed less. That's usual for 30 meals whose commonest ingredients have several replacements each: in test/everyday it's nine of ten such lists, and none of those of 7 or 14 meals.
 
 ## How we know it's right
 The numbers are those of the rules in NOTES.md. src/rules.stet says what "can be cooked" means, and the main claims are in src/advice.stet and src/cooking.stet.
@@ -115,7 +115,8 @@ A search that always gave up would satisfy these, so it's the tests that show th
 
 **Only tested**
 - Against a model of the whole kitchen, which has its own arithmetic and tries every choice: all three answers, that older replacements are tried first, that the best purchase is the least amount, and how a tie is broken. On generated catalogs, where a third of the ingredients are whole, a running server gives those same answers.
-- (4) A long list is empty if the pantry covers it with a tenth to spare, and asks for no more of an ingredient than was taken from such a pantry. The claims alone would let a list with `is_least: false` ignore every replacement.
+- (17) Nothing is bought for a line that the pantry is sure to cover. That's tried on drawn lists whose search is cut short at any point from its first step, and on lists of 600 and 1,200 lines. The claims alone would let a list with `is_least: false` ignore every replacement.
+- (4) A list is empty if the pantry covers it with a tenth to spare, and asks for no more of an ingredient than was taken from such a pantry. That's tested on lists of 30 to 60 lines, which name up to three ingredients with up to three replacements each. It's no promise for other lists, and one of hundreds of lines may ask for more.
 - (4) Once a list is bought, asking again gives nothing to buy, even at the search's limit.
 - (6) The routes and roles, and that households are kept apart. An admin who has left a household is sent the same bytes whether or not its pantry has anything in it. Timing isn't compared.
 - (7) Purchases made at once all count, and a repeated one counts once, even after a crash or while its repeats overlap.

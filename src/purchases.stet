@@ -7,6 +7,7 @@ import ./fraction { Fraction }
 import ./guess { Guesser }
 import ./measures { Shelf }
 import ./search { Effort }
+import ./sure { SureWays, sure_ways }
 
 // `bought` has an amount for each supply, in whole base units. `is_least` is false if a search ran
 // out of steps, and then less might have done.
@@ -34,7 +35,8 @@ spec fn is_settled(demand: Demand, bought: [Nat], at: Int) -> Bool {
 // Starts from what the recipes lack as they're written, and lowers each amount in turn as far as
 // replacements allow. No amount ever goes up, so none that's been lowered can go lower later.
 //
-// Once the plan is bought, asking again finds nothing to buy, even if steps ran out.
+// Even if steps run out, nothing is bought for a need that has a sure way. And once the plan is
+// bought, asking again finds nothing to buy.
 pub fn shopping_plan(demand: Demand, steps: Size) -> Plan {
   claim result.is_just_enough(demand)
 
@@ -49,52 +51,108 @@ pub fn shopping_plan(demand: Demand, steps: Size) -> Plan {
     return Plan { picks, bought: nothing }
   }
 
-  picks = demand.as_written()
-  var plan = Plan { picks, bought: demand.shortfall(picks) }
-  var open =
-    List<Size>.filled_by(plan.bought.size, at => at).filter(at => not plan.bought[at].is_zero())
+  // This plan takes no search. Once it's bought, it's the one that asking again finds.
+  (picks, sure) = (demand.as_written(), sure_ways(demand))
+  written = Plan { picks, bought: demand.shortfall(picks) }
+  unsearched = written.relying_on(demand, sure)
+  if unsearched.bought == nothing { return unsearched }
+
+  // The recipes as written leave the search more to choose from, since what a sure need lacks may
+  // be bought for another's replacement. But it may run out of steps before it gets to that need.
+  var plan = written
+  var open = plan.lower_all(demand, Map(), steps_for_a_look, total)
+  if not open.is_empty() and plan.relying_on(demand, sure).bought != plan.bought {
+    plan = unsearched
+    open = plan.lower_all(demand, sure, steps_for_a_look, total)
+  }
+
+  if open.is_empty() { return plan }
+  improve_by_guessing(demand, sure, plan, open, steps / 100)
+}
+
+// Returns the plan with nothing bought for the needs that have a sure way. One of those still goes
+// back to an earlier way if that fits, which may leave more to spare.
+fn Plan.relying_on(self, demand: Demand, sure: SureWays) -> Plan {
+  proved require @is_just_enough(demand)
+  claim result.is_just_enough(demand) and is_within(result.bought, @bought)
+
+  var plan = copy self
+  while not sure.is_empty() {
+    invariant plan.is_just_enough(demand) and is_within(plan.bought, @bought)
+
+    picks = List<Size>.filled_by(plan.picks.size, at => sure.get(at) else plan.picks[at])
+    if not search.is_enough(demand, picks, plan.bought) { panic("a sure way is in stock") }
+    lower = plan_for(demand, picks, plan.bought)
+    if lower.bought == plan.bought { break }
+    plan = plan_for(demand, search.earliest(demand, lower.picks, lower.bought), lower.bought)
+  }
+
+  plan
+}
+
+// Returns the supplies whose amounts aren't known to be the least.
+fn Plan.lower_all(
+  edit self,
+  demand: Demand,
+  sure: SureWays,
+  steps_for_a_look: Int,
+  effort_for_all: Effort,
+) -> List<Size> {
+  proved require @is_just_enough(demand)
+  claim @is_just_enough(demand)
+  claim every at in 0..@bought.size {
+    result.any(one => one == at) or is_settled(demand, @bought, at)
+  }
+
+  var total = effort_for_all
+  var open = List<Size>.filled_by(@bought.size, at => at).filter(at => not @bought[at].is_zero())
 
   // Each gets its share of the steps, so that a hard one doesn't starve the rest. Most need far
   // less, so the hard ones then get another try with what's left.
   for _ in 0..2 {
-    invariant plan.is_just_enough(demand)
+    invariant @is_just_enough(demand)
 
     // An amount is only taken off the open ones once it's known to be the least.
-    invariant every other in 0..plan.bought.size {
-      open.any(one => one == other) or is_settled(demand, plan.bought, other)
+    invariant every other in 0..@bought.size {
+      open.any(one => one == other) or is_settled(demand, @bought, other)
     }
 
     var still_open = List<Size>()
     for done, at in open {
-      invariant every other in 0..plan.bought.size {
+      invariant every other in 0..@bought.size {
         open[done..].any(one => one == other)
           or still_open.any(one => one == other)
-          or is_settled(demand, plan.bought, other)
+          or is_settled(demand, @bought, other)
       }
 
-      spec before = plan.bought
+      spec before = @bought
       share = total.steps_left / (open.size - done)
       var effort = Effort { steps_left: share }
-      if not plan.lower_for_good(demand, at, min(share, steps_for_a_look), edit effort) {
+      if not @lower_for_good(demand, sure, at, min(share, steps_for_a_look), edit effort) {
         still_open.push(at)
       }
 
-      proof stays_settled(demand, before, plan.bought)
+      proof stays_settled(demand, before, @bought)
       total.steps_left -= share - effort.steps_left
     }
 
     open = still_open
   }
 
-  if open.is_empty() { return plan }
-  improve_by_guessing(demand, plan, open, steps / 100)
+  open
 }
 
 // The most amounts that are tried for one plan. Lowering one thing takes about a dozen.
 const tries_for_a_plan = 200
 
 // A search that ran out of steps may have left the `open` amounts far higher than they need be.
-fn improve_by_guessing(demand: Demand, take plan: Plan, open: [Size], steps: Int) -> Plan {
+fn improve_by_guessing(
+  demand: Demand,
+  sure: SureWays,
+  take plan: Plan,
+  open: [Size],
+  steps: Int,
+) -> Plan {
   proved require plan.is_just_enough(demand)
   claim result.is_just_enough(demand)
   claim if result.is_least { result.bought == demand.no_purchases() }
@@ -110,7 +168,7 @@ fn improve_by_guessing(demand: Demand, take plan: Plan, open: [Size], steps: Int
       tries_left -= 1
       var allowed = copy best.bought
       allowed[at] = trial
-      match guess_plan(demand, guesser, allowed, steps) {
+      match guess_plan(demand, sure, guesser, allowed, steps) {
         some(lower) => best = lower
         none => floor = trial.add(one)
       }
@@ -124,10 +182,16 @@ fn improve_by_guessing(demand: Demand, take plan: Plan, open: [Size], steps: Int
 
 // A plan counts only if a fresh guess finds picks for just what it buys. That's the very guess that
 // `improve_by_guessing` begins with when it's asked again after shopping.
-fn guess_plan(demand: Demand, guesser: Guesser, allowed: [Nat], steps: Int) -> Plan? {
+fn guess_plan(
+  demand: Demand,
+  sure: SureWays,
+  guesser: Guesser,
+  allowed: [Nat],
+  steps: Int,
+) -> Plan? {
   claim if result is some(plan) { plan.is_just_enough(demand) }
 
-  plan = plan_for(demand, try guesser.fit(demand, allowed, steps), allowed)
+  plan = plan_for(demand, try guesser.fit(demand, allowed, steps), allowed).relying_on(demand, sure)
   if guesser.fit(demand, plan.bought, steps) is none { none } else { plan }
 }
 
@@ -146,6 +210,7 @@ fn look_for_picks(demand: Demand, bought: [Nat], steps: Int, edit effort: Effort
 fn Plan.lower_for_good(
   edit self,
   demand: Demand,
+  sure: SureWays,
   at: Size,
   steps_for_a_look: Int,
   edit effort: Effort,
@@ -157,8 +222,10 @@ fn Plan.lower_for_good(
   var lowered = copy self
   is_least = lowered.lower(demand, at, edit effort)
   if lowered.bought == @bought { return is_least }
-  if look_for_picks(demand, lowered.bought, steps_for_a_look, edit effort) is none { return false }
-  self = lowered
+  next = lowered.relying_on(demand, sure)
+  proof stays_settled(demand, lowered.bought, next.bought)
+  if look_for_picks(demand, next.bought, steps_for_a_look, edit effort) is none { return false }
+  self = next
   is_least
 }
 

@@ -52,6 +52,30 @@ pub fn is_enough(demand: Demand, picks: [Size], bought: [Nat]) -> Bool {
   every at in 0..missing.size { missing[at].compare(bought[at]) <= 0 }
 }
 
+// Moves each need to its earliest way that fits beside the others, until none can move.
+pub fn earliest(demand: Demand, picks: [Size], bought: [Nat]) -> List<Size> {
+  proved require demand.is_met(picks, bought)
+  claim demand.is_met(result, bought)
+
+  room = List.filled_by(bought.size, at => demand.supplies[at].after_buying(bought[at]))
+  var search = Search { room, picks: copy picks }
+  for at, need in demand.needs { _ = search.draw_all(need[picks[at]]) }
+  loop {
+    before = copy search.picks
+    for at, need in demand.needs {
+      if search.picks[at] == 0 { continue }
+      search.put_back(need[search.picks[at]])
+      search.picks[at] = 0
+      while search.draw_all(need[search.picks[at]]) is not none { search.picks[at] += 1 }
+    }
+
+    if search.picks == before { break }
+  }
+
+  if not is_enough(demand, search.picks, bought) { panic("the earlier ways don't fit") }
+  search.picks
+}
+
 // Needs with no choice come first, so that a dead end is met early. Then come the ingredients with
 // the most needs, each with its largest first. The needs of one ingredient are kept together, so
 // that backing up among them has little else to redo.

@@ -117,7 +117,9 @@ pub fn World.sure_ways(self) -> Map<Size, Size> {
   outcomes = @choices().map(picks => (picks, @left_by(picks)))
   for at, need in @needs {
     for pick, way in reverse need {
-      if outcomes.all(((picks, left)) => picks[at] != pick or way.all(use => left[use.shelf] >= 0)) {
+      if outcomes.all(
+        ((picks, left)) => picks[at] != pick or way.all(use => left[use.shelf] >= 0)
+      ) {
         sure[at] = pick
       }
     }
