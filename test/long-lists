@@ -1,0 +1,82 @@
+#!/usr/bin/env python3
+# Runs the built server on lists of 1,200 lines whose 6,000 replacements all divide by different
+# numbers. Exact amounts of what those have in common then run to many thousands of digits.
+import json, os, subprocess, sys, time, urllib.error, urllib.request
+
+TOKEN = "the-admins-token-for-this-script"
+FOODS, STAPLES = [f"f{at}" for at in range(1200)], ["water", "oil", "salt", "sugar"]
+
+
+def send(method, path, body=None):
+    data = None if body is None else json.dumps(body).encode()
+    headers = {"Authorization": f"Bearer {TOKEN}", "Content-Type": "application/json"}
+    request = urllib.request.Request(os.environ["URL"] + path, data, headers, method=method)
+    try:
+        reply = urllib.request.urlopen(request, timeout=150)
+    except urllib.error.HTTPError as refusal:
+        reply = refusal
+    return reply.status, json.loads(reply.read() or "null")
+
+
+def call(method, path, body=None):
+    status, reply = send(method, path, body)
+    assert status < 300, (method, path, status, reply)
+    return reply
+
+
+# Replaces the rows of these tables, since so many requests would take minutes.
+def fill(**tables):
+    script = "".join(f"delete from {table};\n" for table in reversed(tables)) + "".join(
+        f"copy {table} from stdin;\n" + "".join("\t".join(map(str, row)) + "\n" for row in rows) + "\\.\n"
+        for table, rows in tables.items()
+    )
+    command = ["psql", "-q", "-v", "ON_ERROR_STOP=1", os.environ["DATABASE_URL"]]
+    subprocess.run(command, input=script + f"analyze {', '.join(tables)};\n", text=True, check=True)
+
+
+def grams(food, amount):
+    return {"ingredient": food, "amount": str(amount), "unit": "g"}
+
+
+def household(items):
+    home = "/households/" + call("POST", "/households", {"name": "Home"})["id"]
+    call("POST", f"{home}/purchases", {"items": items})
+    return home
+
+
+# Returns what to buy, having checked that once it's bought there's nothing more.
+def shop(home, meals):
+    chosen = {"meals": [{"recipe_id": id, "eating": 4} for id in range(1, meals + 1)]}
+    buy = call("POST", f"{home}/shopping-list", chosen)["buy"]
+    call("POST", f"{home}/purchases", {"items": buy})
+    assert call("POST", f"{home}/shopping-list", chosen)["buy"] == []
+    return buy
+
+
+def check_empty_pantry():
+    fill(
+        ingredient=[(name, False) for name in FOODS + STAPLES],
+        recipe=[(id, f"Recipe {id}", 4, "Stir.") for id in range(1, 31)],
+        recipe_line=[(1 + at // 40, at % 40, food, 100, "g") for at, food in enumerate(FOODS)],
+        replacement=[(k + 1, FOODS[k // 5], f"100.{2 * k + 1:012}", "g") for k in range(6000)],
+        replacement_part=[(k + 1, at, staple, 25, "g") for k in range(6000) for at, staple in enumerate(STAPLES)],
+    )
+    assert shop(household([]), 30) == [grams(food, 100) for food in sorted(FOODS)]
+
+
+def wait_for_server():
+    for _ in range(300):
+        try:
+            return urllib.request.urlopen(os.environ["URL"] + "/healthz", timeout=5)
+        except OSError:
+            time.sleep(0.2)
+    sys.exit("the server didn't start")
+
+
+server = subprocess.Popen([os.environ["PROGRAM"]], env={**os.environ, "ADMIN_TOKEN": TOKEN})
+try:
+    wait_for_server()
+    check_empty_pantry()
+finally:
+    server.terminate()
+    server.wait()
