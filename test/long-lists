@@ -1,10 +1,11 @@
 #!/usr/bin/env python3
 # Runs the built server on lists of 1,200 lines whose 6,000 replacements all divide by different
 # numbers. Exact amounts of what those have in common then run to many thousands of digits.
-import json, os, subprocess, sys, time, urllib.error, urllib.request
+import json, os, random, subprocess, sys, time, urllib.error, urllib.request
 
 TOKEN = "the-admins-token-for-this-script"
 FOODS, STAPLES = [f"f{at}" for at in range(1200)], ["water", "oil", "salt", "sugar"]
+rng = random.Random(1)
 
 
 def send(method, path, body=None):
@@ -44,13 +45,19 @@ def household(items):
     return home
 
 
-# Returns what to buy, having checked that once it's bought there's nothing more.
+# Returns what to buy, having checked that once it's bought there's nothing more. Returns None if
+# the list is refused as too large.
 def shop(home, meals):
     chosen = {"meals": [{"recipe_id": id, "eating": 4} for id in range(1, meals + 1)]}
-    buy = call("POST", f"{home}/shopping-list", chosen)["buy"]
-    call("POST", f"{home}/purchases", {"items": buy})
+    start = time.monotonic()
+    status, reply = send("POST", f"{home}/shopping-list", chosen)
+    print(f"{time.monotonic() - start:6.2f} s  {status} for {meals} meals", flush=True)
+    if status == 409 and reply["code"] == "too_large" and "fewer meals" in reply["error"]:
+        return None
+    assert status == 200, (status, reply)
+    call("POST", f"{home}/purchases", {"items": reply["buy"]})
     assert call("POST", f"{home}/shopping-list", chosen)["buy"] == []
-    return buy
+    return reply["buy"]
 
 
 def check_empty_pantry():
@@ -62,6 +69,34 @@ def check_empty_pantry():
         replacement_part=[(k + 1, at, staple, 25, "g") for k in range(6000) for at, staple in enumerate(STAPLES)],
     )
     assert shop(household([]), 30) == [grams(food, 100) for food in sorted(FOODS)]
+
+
+def longest():
+    return f"{rng.randrange(5 * 10**11, 10**12)}.{rng.randrange(10**12):012}"
+
+
+# Whatever a replacement is divided by has all 24 digits: its amount, its unit's size and both sides
+# of its ingredient's conversion. Each makes about as much as a line needs.
+def draw_catalog(heavy, large, parts):
+    fill(
+        conversion=[(food, at, longest(), rng.choice(kind)) for food in FOODS for at, kind in enumerate([heavy, large])],
+        recipe_line=[(1 + at // 40, at % 40, food, longest(), rng.choice(large)) for at, food in enumerate(FOODS)],
+        replacement=[(k + 1, FOODS[k // 5], longest(), rng.choice(large)) for k in range(6000)],
+        replacement_part=[(k + 1, at, part, 25, "g") for k in range(6000) for at, part in enumerate(parts)],
+    )
+
+
+# A household that's refused asks for fewer meals, and a week's are always answered.
+def check_drawn_catalogs():
+    heavy, large = ([f"{kind}-{at}" for at in range(248)] for kind in ["weight", "volume"])
+    for unit in heavy + large:
+        call("PUT", f"/units/{unit}", {"kind": unit.split("-")[0], "size": longest()})
+    for parts, meals in [(STAPLES, 16), (STAPLES[:1], 30)]:
+        draw_catalog(heavy, large, parts)
+
+        # That's enough for some of the lines, so the search takes all of its steps.
+        home = household([grams(part, rng.randint(2000, 4000)) for part in parts])
+        assert shop(home, meals) or shop(home, 7)
 
 
 def wait_for_server():
@@ -77,6 +112,7 @@ server = subprocess.Popen([os.environ["PROGRAM"]], env={**os.environ, "ADMIN_TOK
 try:
     wait_for_server()
     check_empty_pantry()
+    check_drawn_catalogs()
 finally:
     server.terminate()
     server.wait()
