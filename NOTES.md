@@ -7,7 +7,7 @@
 1. A dinner that's listed can be cooked from what's in the pantry. An ingredient that's used twice, directly or in a replacement, is there for both uses.
 2. A dinner that can be cooked isn't silently left out, not even by rounding.
 3. Weight, volume and count convert into each other only through that ingredient's own conversion.
-4. Buying exactly the shopping list makes all the chosen meals possible together. The list has nothing spare as its meals are shown, and once it's bought, asking for the same meals in the same order gives an empty list. With `is_least: true`, it also has no amount that could be lowered. With `is_least: false`, other replacements might have needed less, apart from those of rule 17. Such a list is acceptable, and isn't refused.
+4. Buying exactly the shopping list makes all the chosen meals possible together. The list has nothing spare as its meals are shown, and once it's bought, asking for the same meals in the same order gives an empty list. With `is_least: true`, it also has no amount that could be lowered. With `is_least: false`, other replacements might have needed less, apart from those of rule 17. Such a list is acceptable, and isn't refused for that.
 5. The suggested purchase makes possible the dinners that it promises, and no other single purchase makes more.
 6. Only a household's members see or change its pantry and its cooked meals, and only editors change what's published. An admin's own token opens no household that they aren't in. But an admin is trusted to replace a lost token, and so could sign in as anyone but the first admin, which ends that account's token.
 7. A purchase that's recorded is neither lost nor counted twice.
@@ -21,6 +21,7 @@
 15. At most one token opens an account at a time.
 16. An amount that the cook is shown is within half a percent of the exact one, if that's at least 0.0000000001 of its unit. For a count that rule 13 rounds up, the exact amount is the whole number.
 17. However long it is, a list buys nothing for a line that the pantry is sure to cover. That's a line with a replacement whose parts are in stock whichever way the other lines are cooked.
+18. A list that's within the limits is answered, or else gets 409 `too_large`, which says to ask for fewer meals. An everyday list is never refused, and nor is one that was answered and then bought.
 
 ## Other rules
 - Names of ingredients and units ignore case and outer spaces, come back in lower case with `ß` as `ss`, and have at most 80 characters and no slash.

@@ -79,7 +79,7 @@ These are under `/households/:id`, and are for its members:
 | `POST /purchases` | `{items}` are portions to add, such as a shopping list's `buy` |
 | `GET /dinners?eating=4` | `dinners`, scaled, with `replaced_by` and `replacement_id` on each replaced line |
 | `GET /best-purchase?eating=4` | `buy`, which is a portion or null, and its `new_dinners` |
-| `POST /shopping-list` | Send `{meals: [{recipe_id, eating}]}`. Returns `buy`, and `meals` with how to cook each |
+| `POST /shopping-list` | Send `{meals: [{recipe_id, eating}]}`. Returns `buy`, and `meals` with how to cook each, or 409 `too_large` |
 | `POST /cooked` | Send `{recipe_id, eating}`, and any `replacements: [{line, replacement_id}]`. Returns `{id, recipe_id, title, eating, account_id, cooked_at, took}`, or 409 `short` with `lacks`, which can be recorded as a purchase |
 | `GET /cooked` | The last 1,000 of those records, newest first |
 | `DELETE /cooked/:meal_id` | Puts back what the meal took, apart from ingredients that have since been measured or cleared. 409 `full` if there's no room |
@@ -89,6 +89,8 @@ A meal uses up an ingredient's rows in the pantry's order. What's left is kept e
 The longest amount that a purchase takes has 174 digits before the point and 12 after it, and a longer one gives 400. That covers all that the service can say to buy: a shopping list's amounts can reach 79 digits, and the best purchase's 174. Every other request takes 12 digits on each side.
 
 Choosing replacements is a knapsack problem, so each search has a limit. A recipe that reaches it is named in `undecided`. A shopping list that reaches it is lowered further by trial and error. It's still enough, and buys nothing for a line that has a replacement whose parts are in stock whichever way the other lines are cooked. But it has `is_least: false`, and other replacements might have needed less. That's usual for 30 meals whose commonest ingredients have several replacements each: in test/everyday it's nine of ten such lists, and none of those of 7 or 14 meals.
+
+A list is worked out in exact fractions, with one denominator for each ingredient. The limit is 512 MiB for those numbers, which is the length of that denominator for every line and replacement's part, added up. A list that's over it is tried without the replacements that need something which is neither in the pantry nor in its recipes. If it's still over, it gets 409 `too_large`, so ask for fewer meals. That takes thousands of replacements that share a part, and whose amounts have many digits and all differ: with 15 digits and four shared parts, 26 meals of 40 lines fit. An everyday list takes under 1 MiB. Seven meals fit with any catalog, unless cooking has left a fraction of over 100,000 digits in the pantry. The search's limit is lower once a denominator has about 5,000 digits.
 
 ## How we know it's right
 The numbers are those of the rules in NOTES.md. src/rules.stet says what "can be cooked" means, and the main claims are in src/advice.stet and src/cooking.stet.
@@ -106,7 +108,7 @@ The proofs cover working out an answer from the catalog and the pantry. Reading 
 - (5) Each dinner that the best purchase promises can be cooked once it's bought, and none could be before. If `undecided` is empty, no other portion of anything makes more new dinners than it lists. That it lists none twice is only tested.
 - (10) The amounts to take for a meal add up to exactly what it uses, and none is more than its pantry row has. A meal is `short` only if it can't be cooked with the replacements that were named, and buying what it lacks is then enough. Taking those amounts out of the pantry, and undoing that, are only tested.
 
-A search that always gave up would satisfy these, so it's the tests that show that it finds answers.
+A search that always gave up would satisfy these, and so would refusing every list as too large. So it's the tests that show that the service finds answers.
 
 **Checked on every call**
 - The replacements that a search picks fit the stock together, with whatever is to be bought. The check's sums are proved.
@@ -129,5 +131,6 @@ A search that always gave up would satisfy these, so it's the tests that show th
 - (15) When two admins ask at once for drawn accounts' tokens, just one token opens each account. The database refuses to store one for the first admin, and one that was stored earlier gets 401.
 - test/cooked fills a history, races 50 requests, and keeps fractions of over 5,000 digits. It also cooks a meal that draws on all 20,000 rows of a pantry, which takes about 5 s, and 8 s to undo.
 - test/full-size runs the built program with a catalog that fills its quotas and has the longest names, and half of whose ingredients are whole. The best purchase then takes about 10 s, and a question may hold up to 512 MiB. With 300 everyday recipes it takes about 30 ms. It also fills a pantry with the longest amounts, and records a list of 1,200 items.
+- (18) test/long-lists asks for lists on each side of the limit, and from drawn catalogs with the longest amounts. One takes up to about 8 s, and may hold 768 MiB. Leaving out the replacements that a list can't use is only tested, and that seven meals always fit is worked out by hand, in src/advice.stet.
 - test/everyday buys shopping lists from such a catalog. One that reaches the limit takes 1 to 3 s.
 - test/crowded has one account send 200 such lists at once. Another household's question doesn't wait for them.

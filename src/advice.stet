@@ -14,6 +14,15 @@ import ./search { Effort }
 const steps_for_a_recipe = 200_000
 const steps_for_a_list = 30_000_000
 
+// A step on longer numbers than this counts as several, since it takes that much longer.
+const bytes_in_a_step = 2_048
+
+// The most that a list's exact amounts may take. An everyday list's take under 1 MiB. An amount
+// times its unit's size has at most 160 bits, so a replacement adds at most that to its shelf's
+// grains, and a line about twice that. Seven meals then have 5,880 draws of under 40 KB, which
+// leaves 50 KB a draw for the pantry's own fractions.
+pub const bytes_for_a_list = 512 << 20
+
 pub data Listed is Json { recipe_id: Int, title: Text }
 
 fn listed(recipe: Recipe) -> Listed { Listed { recipe_id: recipe.id, title: recipe.title } }
@@ -118,12 +127,17 @@ fn answer(
 // ran out of steps. The list is then still enough, but less might have done.
 pub data ShoppingList is Json { buy: List<Portion>, meals: List<Dinner>, is_least: Bool }
 
+pub data TooLarge {}
+
+// Buying the list changes no supply's grains. So asking again isn't refused, and gets as many
+// steps.
 pub fn shopping_list(kitchen: Kitchen, meals: [Meal]) -> ShoppingList {
   // Buying exactly the list makes all of its meals possible together, cooked as it shows them.
-  claim kitchen.facts.allows(result.meals, meals, result.buy)
+  claim if succeeds { kitchen.facts.allows(result.meals, meals, result.buy) }
 
-  demand = kitchen.demand(meals)
-  plan = purchases.shopping_plan(demand, steps_for_a_list)
+  demand = kitchen.demand_within(meals, bytes_for_a_list) else fail TooLarge {}
+  longest = demand.supplies.map(supply => supply.bytes_in_a_draw()).max() else 0
+  plan = purchases.shopping_plan(demand, steps_for_a_list / (1 + longest / bytes_in_a_step))
   (dinners, buy) = answer(kitchen, meals, demand, plan.picks, plan.bought)
   ShoppingList { buy, meals: dinners, is_least: plan.is_least }
 }

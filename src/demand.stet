@@ -85,6 +85,17 @@ pub fn Demand.new(needs: [List<List<Shelved>>], pantry: Pantry) -> Demand {
   claim result.stands_for(needs.map(need => need_value(need)))
   claim every supply in result.supplies { supply.holds(sizes_in(pantry, supply.shelf)) }
 
+  Demand.within(needs, pantry, Int.max_value()) else panic("no memory is that large")
+}
+
+// Returns none if the draws would take more than `most_bytes`. Each is about as long as its
+// supply's grains, which grow with every new denominator on that shelf.
+pub fn Demand.within(needs: [List<List<Shelved>>], pantry: Pantry, most_bytes: Int) -> Demand? {
+  claim if result is some(demand) {
+    demand.stands_for(needs.map(need => need_value(need)))
+      and every supply in demand.supplies { supply.holds(sizes_in(pantry, supply.shelf)) }
+  }
+
   var index = Index {}
   for need in needs {
     for way in need {
@@ -96,6 +107,10 @@ pub fn Demand.new(needs: [List<List<Shelved>>], pantry: Pantry) -> Demand {
     supply_of(index.shelves[at], index.grains[at], pantry.get(index.shelves[at]) else [])
   })
 
+  var bytes = 0
+  for at, supply in supplies { bytes += index.draws[at] * supply.bytes_in_a_draw() }
+  if bytes > most_bytes { return none }
+
   draws = needs.map(need => need.map(way => way.map(part => {
     from = index.positions.get(part.shelf) else panic("every shelf was given a position")
     Draw { from, amount: part.size.numerator_over(supplies[from].grains) }
@@ -104,11 +119,15 @@ pub fn Demand.new(needs: [List<List<Shelved>>], pantry: Pantry) -> Demand {
   Demand { supplies, needs: draws }
 }
 
-// The shelves that are needed, each with the grains that its needs can be counted in.
+pub fn Supply.bytes_in_a_draw(self) -> Int { @grains.bit_length().ceil_div(8) }
+
+// The shelves that are needed, each with the grains that its needs can be counted in, and how many
+// draws there are on it.
 type Index {
   positions: Map<Shelf, Size> = Map(),
   shelves: List<Shelf> = [],
   grains: List<Nat> = [],
+  draws: List<Size> = [],
 }
   claim every at, shelf in @shelves { @positions.get(shelf) == at }
   claim every shelf, at in @positions { @shelves.get(at) == shelf }
@@ -116,12 +135,14 @@ type Index {
 fn Index.add(edit self, part: Shelved) {
   if @positions.get(part.shelf) is some(at) {
     @grains[at] = part.size.common_denominator(@grains[at])
+    @draws[at] += 1
     return
   }
 
   @positions[part.shelf] = @shelves.size
   @shelves.push(part.shelf)
   @grains.push(part.size.denominator)
+  @draws.push(1)
 }
 
 fn supply_of(shelf: Shelf, take needed_grains: Nat, held: [Fraction]) -> Supply {

@@ -112,6 +112,20 @@ pub fn Kitchen.demand(self, meals: [Meal]) -> Demand {
   claim result.stands_for(@facts.needs(meals))
   claim result.has_stock(@facts.held())
 
+  Demand(@needs(meals), @pantry)
+}
+
+pub fn Kitchen.demand_within(self, meals: [Meal], most_bytes: Int) -> Demand? {
+  claim if result is some(demand) {
+    demand.stands_for(@facts.needs(meals)) and demand.has_stock(@facts.held())
+  }
+
+  Demand.within(@needs(meals), @pantry, most_bytes)
+}
+
+fn Kitchen.needs(self, meals: [Meal]) -> List<List<List<Shelved>>> {
+  claim result.map(need => need_value(need)) == @facts.needs(meals)
+
   var needs = List<List<List<Shelved>>>()
   for at, meal in meals {
     invariant needs.map(need => need_value(need)) == @facts.needs(meals[..at])
@@ -119,7 +133,7 @@ pub fn Kitchen.demand(self, meals: [Meal]) -> Demand {
     needs.append(@needs_of(meal))
   }
 
-  Demand(needs, @pantry)
+  needs
 }
 
 fn Kitchen.needs_of(self, meal: Meal) -> List<List<List<Shelved>>> {

@@ -8,7 +8,7 @@ import server/http
 import server/slots
 import server/verbs { Verbs }
 import ./access { Member }
-import ./advice { Menu, ShoppingList, Suggestion }
+import ./advice { Menu, ShoppingList, Suggestion, TooLarge }
 import ./ingredients
 import ./kitchen { Kitchen, Meal, People, Recipe, Replacement }
 import ./measures { Held, Ingredient, Measures, Unit }
@@ -25,11 +25,18 @@ const time_limit = 2m
 // Such a catalog doesn't fit in the usual 256 MiB if its names are as long as they may be.
 const memory = 512 << 20
 
+// A list reads at most a quarter of the catalog, but its exact amounts can be very long.
+const memory_for_a_list = advice.bytes_for_a_list + (256 << 20)
+
 pub fn add_routes(edit router: http.Router<Text>) {
   // No question saves anything, so even a POST is dropped if its caller hangs up.
-  router.with(http.Options { cpu: 1s, time_limit, memory, cancel_on_disconnect: true }, group => {
+  options = http.Options { cpu: 1s, time_limit, memory, cancel_on_disconnect: true }
+  router.with(options, group => {
     group.read("GET /households/:household/dinners", list_dinners)
     group.read("GET /households/:household/best-purchase", suggest_purchase)
+  })
+
+  router.with(http.Options { ..options, memory: memory_for_a_list }, group => {
     group.write("POST /households/:household/shopping-list", make_shopping_list)
   })
 }
@@ -54,14 +61,19 @@ fn Facts.kitchen(self) -> Kitchen {
   Kitchen(Measures(@units, @ingredients), @replacements, @stock)
 }
 
+fn named_in(all: [Recipe]) -> Set<Name> {
+  var named = Set<Name>()
+  for recipe in all {
+    for line in recipe.ingredients { named.add(line.ingredient) }
+  }
+
+  named
+}
+
 fn read_facts(member: Member, rows: sql.Rows<access.Recipes>) -> Facts {
   db.snapshot(tx => {
     found = recipes.load(edit tx, rows)
-    var named = Set<Name>()
-    for recipe in found {
-      for line in recipe.ingredients { named.add(line.ingredient) }
-    }
-
+    named = named_in(found)
     Facts {
       recipes: found,
       units: units.load(edit tx),
@@ -107,6 +119,28 @@ fn make_shopping_list(member: Member, request: http.Request, chosen: Chosen) -> 
       Meal { recipe: facts.recipes[position], eating: chosen.meals[at].eating }
     })
 
-    request.compute(() => advice.shopping_list(facts.kitchen(), meals))
+    request.compute(() => facts.shopping_list(meals))
   })
+}
+
+// A list that's too large may fit without the replacements that it could never use. Others keep
+// them, since they have a say in which of several least lists is found.
+fn Facts.shopping_list(self, meals: [Meal]) -> ShoppingList {
+  advice.shopping_list(@kitchen(), meals) catch TooLarge(_) {
+    advice.shopping_list(@without_unusable_replacements().kitchen(), meals) catch TooLarge(_) {
+      fail error.conflict(
+        "that list is too large to work out, so ask for fewer meals",
+        code: "too_large",
+      )
+    }
+  }
+}
+
+// A list buys only what its recipes name, so it has no use for a part that's neither named nor in
+// stock. Buying the list doesn't change which those are.
+fn Facts.without_unusable_replacements(self) -> Facts {
+  var at_hand = named_in(@recipes)
+  for row in @stock { at_hand.add(row.ingredient) }
+  usable = @replacements.filter(one => one.parts.all(part => at_hand.has(part.ingredient)))
+  Facts { ..self, replacements: usable }
 }

@@ -71,6 +71,18 @@ def check_empty_pantry():
     assert shop(household([]), 30) == [grams(food, 100) for food in sorted(FOODS)]
 
 
+# With every replacement in use, 26 of those meals are the most that fit.
+def check_limit():
+    home = household([grams(staple, 10**6) for staple in STAPLES])
+    assert shop(home, 27) is None and shop(home, 26) == []
+
+    # Without sugar only one of them can be made, and a list that's too large still uses that one.
+    call("DELETE", "/replacements/1")  # The next that's published gets this id.
+    call("POST", "/replacements", {"replaces": grams("f0", 100), "parts": [grams("oil", 25)]})
+    call("DELETE", f"{home}/pantry/sugar")
+    assert shop(home, 30) == [grams(food, 100) for food in sorted(FOODS[1:])]
+
+
 def longest():
     return f"{rng.randrange(5 * 10**11, 10**12)}.{rng.randrange(10**12):012}"
 
@@ -112,6 +124,7 @@ server = subprocess.Popen([os.environ["PROGRAM"]], env={**os.environ, "ADMIN_TOK
 try:
     wait_for_server()
     check_empty_pantry()
+    check_limit()
     check_drawn_catalogs()
 finally:
     server.terminate()
