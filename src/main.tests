@@ -1509,6 +1509,32 @@ test "a list buys whole eggs, and shows them in its meal" {
   })
 }
 
+test "whole eggs are bought by the egg, even if their conversion starts with their weight" {
+  with_server(() => {
+    (ed, ann) = (admin(), add_account("ann", "member").client)
+    expect put_ingredient(ed, "egg", ["50 g", "1 each"]).status() == 204
+    expect set_whole(ed, "egg", true) == 204
+    expect ed.post("/recipes", recipe_body("Omelette", 4, "6 each egg")).int_at("id") == omelette
+    glaze = ed.post("/recipes", recipe_body("Glaze", 4, "30 g egg")).int_at("id")
+
+    home = add_household(ann)
+    _ = buy(ann, home, "0.5 each egg")
+    expect portions_at(list_for(ann, home, omelette, eating: 3), "buy") == "5 each egg"
+    expect lacks(cook(ann, home, omelette, 3)) == "5 each egg"
+    best = ann.get("{home}/best-purchase?eating=3")
+    expect best.json_at("buy") == json.encode(portion("5 each egg"))
+    expect best.json_at("new_dinners") == `[{"recipe_id":1,"title":"Omelette"}]`
+
+    list = list_for(ann, add_household(ann, "Cabin"), glaze, eating: 4)
+    expect portions_at(list, "buy") == "1 each egg"
+    expect portions_at(list, "meals.0.ingredients") == "30 g egg"
+    expect definition_of("egg") == ("50 g = 1 each", true)
+
+    expect set_whole(ed, "egg", false) == 204
+    expect portions_at(list_for(ann, home, omelette, eating: 3), "buy") == "200 g egg"
+  })
+}
+
 // ## Small amounts
 
 fn publish_kg_and(names: [Str]) {
