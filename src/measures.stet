@@ -114,6 +114,15 @@ pub spec fn Published.count_to_round(self, portion: Portion) -> Ratio? {
   given.size
 }
 
+// The ingredient is whole, and its conversion turns this kind into a count.
+spec fn Published.counts_whole(self, shelf: Shelf) -> Bool {
+  own = conversion_of(@ingredients, shelf.ingredient)
+    .map(same => sized(@units, same.amount.value(), same.unit))
+  is_whole(@ingredients, shelf.ingredient)
+    and own.any(listed => listed.kind == shelf.kind)
+    and own.any(listed => listed.kind == :count)
+}
+
 // What a recipe's line or a replacement's part calls for at this scale.
 pub spec fn Published.place_scaled(self, portion: Portion, scale: Ratio) -> Placed {
   opaque
@@ -279,6 +288,9 @@ fn Measures.shelve_amount(self, ingredient: Name, amount: Fraction, unit: Name) 
       or (@conversions.get(ingredient) is some(own)
         and own.any(listed => listed.kind == given.kind)
         and own.any(listed => listed.kind == result.shelf.kind)))
+
+  // Things are bought by their shelf's kind, so nobody is told to buy part of an egg by its weight.
+  claim result.shelf.kind == :count or not @published.counts_whole(result.shelf)
 
   var measure = measure_by(@units, amount, unit)
   if @conversions.get(ingredient) is some(own) { measure = convert(measure, own) }

@@ -180,7 +180,13 @@ pub fn Model.after_buying(self, portions: [Portion]) -> Model {
 pub fn Model.plenty_of_each(self) -> List<Portion> {
   @ingredients.sorted_by(one => one.name).flat_map(ingredient => {
     kinds = ingredient.conversion.map(same => @unit(same.unit).kind)
-    Kind.all.filter(kind => (kinds.find(kind) else 0) == 0).map(kind => {
+    bought_by: Kind? = if ingredient.whole and kinds.has(:count) {
+      Kind.count
+    } else {
+      kinds.first()
+    }
+
+    Kind.all.filter(kind => kind == bought_by or not kinds.has(kind)).map(kind => {
       Portion {
         ingredient: ingredient.name,
         amount: amount_of("99999"),
