@@ -22,6 +22,7 @@
 16. An amount that the cook is shown is within half a percent of the exact one, if that's at least 0.0000000001 of its unit. For a count that rule 13 rounds up, the exact amount is the whole number.
 17. However long it is, a list buys nothing for a line that the pantry is sure to cover. That's a line with a replacement whose parts are in stock whichever way the other lines are cooked.
 18. A list that's within the limits is answered, or else gets 409 `too_large`, which says to ask for fewer meals. An everyday list is never refused, and nor is one that was answered and then bought.
+19. A whole ingredient whose conversion includes a count is bought in whole `each`, whichever quantity comes first. That goes for lists, the best purchase and `lacks`, and for any need that its conversion turns into a count.
 
 ## Other rules
 - Names of ingredients and units ignore case and outer spaces, come back in lower case with `ß` as `ss`, and have at most 80 characters and no slash.

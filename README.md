@@ -61,7 +61,7 @@ Each needs a bearer token, apart from `GET /healthz`. A *portion* is `{ingredien
 | Admin | `POST /accounts/:id/token` | Returns a new token, and ends the last. 409 `first_admin` for account 1 |
 | Any account | `GET /units`, `/ingredients`, `/recipes`, `/recipes/:id`, `/replacements?ingredient=` | What's published |
 | Editor | `PUT /units/:name` | `{kind, size}`: a `weight` in `g`, a `volume` in `ml` or a `count` in `each`. A correction also has `corrects` |
-| Editor | `PUT /ingredients/:name` | `{conversion, whole}`. A conversion is equal quantities of two or three kinds, or `[]` for none, and the first is how it's bought. `whole` is true or false. A field that's left out stays as it was |
+| Editor | `PUT /ingredients/:name` | `{conversion, whole}`. A conversion is equal quantities of two or three kinds, or `[]` for none, and the first is how it's bought, except that a whole ingredient is bought in `each` if one of them is a count. `whole` is true or false. A field that's left out stays as it was |
 | Editor | `POST /recipes`, `PUT` and `DELETE /recipes/:id` | `{title, serves, ingredients, method}` |
 | Editor | `POST /replacements`, `DELETE /replacements/:id` | `{replaces, parts}` |
 | Any account | `GET` and `POST /households` | `{name}`. The caller becomes its owner |
@@ -104,6 +104,7 @@ The proofs cover working out an answer from the catalog and the pantry. Reading 
 - (14) A line or a part of an ingredient that isn't whole is scaled exactly, and so is any weight or volume. It's only tested that marking nothing whole leaves every answer as it used to be.
 - (2) A recipe that can be cooked, by any choice of its replacements, is listed or is named in `undecided`. If the reply has a `next`, that holds for the recipes up to that one.
 - (3) A portion is measured exactly, by its unit and its own ingredient's conversion. It changes kind only if that conversion lists both kinds.
+- (19) A whole ingredient is measured as a count whenever its conversion allows that. It's only tested that lists, best purchases and `lacks` then give it in `each`.
 - (4) The plan behind a shopping list has nothing spare: with 1 `g`, `ml` or `each` less of anything, the meals would run short by the replacements that it chose. If it's marked as the least, no other replacements would need less of one thing without more of another. It's only tested that the reply gives just that plan's amounts, replacements and `is_least`.
 - (5) Each dinner that the best purchase promises can be cooked once it's bought, and none could be before. If `undecided` is empty, no other portion of anything makes more new dinners than it lists. That it lists none twice is only tested.
 - (10) The amounts to take for a meal add up to exactly what it uses, and none is more than its pantry row has. A meal is `short` only if it can't be cooked with the replacements that were named, and buying what it lacks is then enough. Taking those amounts out of the pantry, and undoing that, are only tested.

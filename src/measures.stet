@@ -36,7 +36,8 @@ pub fn Held.shown(self) -> Portion {
 
 // A conversion lists quantities of different kinds that are the same amount of the ingredient, such
 // as 120 g and 1 cup of flour. The ingredient is bought by the first one's kind. One that's
-// `whole`, such as an egg, is never called for in a fractional count.
+// `whole`, such as an egg, is never called for in a fractional count, and is bought by count if its
+// conversion has one.
 pub data Ingredient is Json { name: Name, conversion: List<Quantity>, whole: Bool = false }
 
 // A quantity in its kind's base unit.
@@ -102,7 +103,7 @@ pub spec fn Published.place_amount(self, ingredient: Name, amount: Ratio, unit: 
   opaque
   own = conversion_of(@ingredients, ingredient)
     .map(same => sized(@units, same.amount.value(), same.unit))
-  found = converted(sized(@units, amount, unit), own)
+  found = converted(sized(@units, amount, unit), own, is_whole(@ingredients, ingredient))
   Placed { shelf: Shelf { ingredient, kind: found.kind }, size: found.size }
 }
 
@@ -136,10 +137,19 @@ pub proof fn scales_with_amount(published: Published, ingredient: Name, amount: 
     == published.place_amount(ingredient, Ratio { top: 1, bottom: 1 }, unit).times(amount)
 }
 
-spec fn converted(given: Sized, conversion: [Sized]) -> Sized {
+// The position of the quantity whose kind an ingredient is bought by.
+spec fn bought_by(conversion: [Sized], whole: Bool) -> Int {
+  if whole {
+    conversion.find_where(listed => listed.kind == :count) else 0
+  } else {
+    0
+  }
+}
+
+spec fn converted(given: Sized, conversion: [Sized], whole: Bool) -> Sized {
   at = conversion.find_where(listed => listed.kind == given.kind) else return given
-  if at == 0 { return given }
-  (from, to) = (conversion[at], conversion[0])
+  if at == bought_by(conversion, whole) { return given }
+  (from, to) = (conversion[at], conversion[bought_by(conversion, whole)])
   Sized { kind: to.kind, size: given.size.times(to.size).over(from.size) }
 }
 
@@ -149,18 +159,20 @@ fn Shelved.times(self, factor: Fraction) -> Shelved {
   Shelved { shelf: @shelf, size: @size.times(factor) }
 }
 
-// Returns the measure in the conversion's first kind, or as it is if its own kind isn't listed.
-fn convert(take measure: Measure, conversion: [Measure]) -> Measure {
+// Returns the measure in the kind that's bought, or as it is if its own kind isn't listed.
+fn convert(take measure: Measure, conversion: [Measure], whole: Bool) -> Measure {
+  spec values = conversion.map(listed => listed.value())
   claim match conversion.first_where(listed => listed.kind == measure.kind) {
-    some(from) => result.kind == conversion[0].kind
-      and are_in_proportion(result.size, measure.size, conversion[0].size, from.size)
+    some(from) => conversion.get(bought_by(values, whole)) is some(to)
+      and result.kind == to.kind
+      and are_in_proportion(result.size, measure.size, to.size, from.size)
     none => result == measure
   }
 
-  claim result.value() == converted(measure.value(), conversion.map(listed => listed.value()))
+  claim result.value() == converted(measure.value(), values, whole)
 
   from = conversion.first_where(listed => listed.kind == measure.kind) else return measure
-  to = conversion[0]
+  to = conversion[conversion.find_where(listed => whole and listed.kind == :count) else 0]
   if from == to { return measure }
   Measure { kind: to.kind, size: measure.size.times(to.size).over(from.size) }
 }
@@ -293,6 +305,9 @@ fn Measures.shelve_amount(self, ingredient: Name, amount: Fraction, unit: Name) 
   claim result.shelf.kind == :count or not @published.counts_whole(result.shelf)
 
   var measure = measure_by(@units, amount, unit)
-  if @conversions.get(ingredient) is some(own) { measure = convert(measure, own) }
+  if @conversions.get(ingredient) is some(own) {
+    measure = convert(measure, own, @whole.has(ingredient))
+  }
+
   Shelved { shelf: Shelf { ingredient, kind: measure.kind }, size: measure.size }
 }
