@@ -1,7 +1,7 @@
 # Notes
 
 ## Open questions
-- `took` gives each row in the unit that it was recorded in, so five whole eggs from a row of `1 dozen` are 0.416666666667 dozen. That's read as a record of stock, and not as a count that the cook is told. Should it be shown as 5 `each`?
+None.
 
 ## Rules that must always hold
 1. A dinner that's listed can be cooked from what's in the pantry. An ingredient that's used twice, directly or in a replacement, is there for both uses.
@@ -42,8 +42,10 @@
 - The best purchase is the least amount that allows each of its dinners. A tie goes to the ingredient whose name sorts first, and between two kinds of one ingredient, to weight, then volume, then count.
 - A purchase or a meal that's sent again more than a day later counts again, even under the same `Idempotency-Key`.
 - A meal that's repeated under its key after an undo gets its first 201, and takes nothing.
+- A removed member who repeats a meal under its key gets 409 `already_done`, with nothing shown or taken.
 - Asking a question takes nothing out of the pantry. Recording a meal does, by the catalog as it is then, and with only the replacements that the member names.
 - Stock stays in the units that it was recorded in. A meal uses up an ingredient's rows in the order that the pantry shows, passing over any that can't be converted to what's needed. An emptied row goes.
+- `took` gives each row in the unit that it was recorded in, even if that's a fraction of a dozen eggs.
 - What's left is kept exactly, and every answer uses that. The pantry and `took` show it to the nearest 12 places, half up, and never as zero.
 - A meal's record doesn't change with the catalog, and doesn't keep a recipe or a replacement from being deleted. A household keeps 1,000 meals: recording another forgets the oldest, and puts nothing back.
 - Undoing a meal puts back what it took, in the units that it took, even if their sizes have been corrected. It leaves out any ingredient that a member has since measured or cleared. Purchases and other meals don't have that effect. Nor does a `DELETE` that gives 404, as it does for an ingredient that a meal used up.

@@ -126,7 +126,7 @@ A search that always gave up would satisfy these, and so would refusing every li
 - (8) On drawn requests from up to three editors at once, a unit's size changes only if one of them names it, and they're answered as if they had come one at a time.
 - (9) Lists and best purchases are recorded exactly as they came, on drawn catalogs with extreme amounts and on the worst case that the limits allow. That it's the worst is worked out by hand, in src/amount.stet.
 - (9, 10) Against the model: the order in which rows are used up, and that `lacks` has nothing spare. The largest `lacks` can be recorded.
-- (10) Three members who cook, buy, measure and undo at once get the model's answers for some order of their requests. A repeated meal is taken once, even after a crash.
+- (10) Three members who cook, buy, measure and undo at once get the model's answers for some order of their requests. A repeated meal is taken once, even after a crash, and a member who has been removed isn't shown it again.
 - (11, 12) On drawn catalogs, each listed dinner is recorded as it was shown, and undoing it restores the exact amounts. A bought list's meals are recorded in a drawn order.
 - (13, 14) Marking an ingredient whole: a field that's left out stays, even when two editors write at once, and one that was saved earlier isn't whole. Published recipes and recorded meals don't change with the mark.
 - (15) When two admins ask at once for drawn accounts' tokens, just one token opens each account. The database refuses to store one for the first admin, and one that was stored earlier gets 401.

@@ -1479,6 +1479,24 @@ test "a pantry may hold half an egg, and gives five whole ones in its own units"
   })
 }
 
+test "a removed member who repeats a meal is shown nothing, and takes nothing" {
+  with_server(() => {
+    (ann, home) = cook_eggs_with("1 dozen egg, 500 ml milk")
+    bo = add_account("bo", "member")
+    let_in(ann, home, bo.client)
+    retrying = bo.client.with_header("idempotency-key", "k")
+    expect portions_at(cook(retrying, home, omelette, 3), "took")
+      == "0.416666666667 dozen egg, 45 ml milk"
+
+    expect ann.delete("{home}/members/{bo.id}").status() == 204
+    again = cook(retrying, home, omelette, 3)
+    expect again.status() == 409 and again.text_at("code") == "already_done"
+    expect not again.contains("egg") and not again.contains("Omelette")
+    expect pantry_of(ann, home) == "0.583333333333 dozen egg, 455 ml milk"
+    expect bo.client.get("{home}/pantry").status() == 404
+  })
+}
+
 test "a replacement stands in for whole eggs, or calls for them, and is recorded that way" {
   (stock, eating, lines, parts, took) = each(
     ("100 g flax, 500 ml milk", 3, "5 each egg, 45 ml milk", "35 g flax", "35 g flax, 45 ml milk"),
