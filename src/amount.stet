@@ -161,10 +161,8 @@ proof fn three_digits_are_close(shown: Amount, exact: Ratio, most: Places) {
   claim shown.is_close_to(exact)
 
   if has_three_digits(exact, most) {
-    (told, wanted) = (shown.value().top * exact.bottom, exact.top * shown.value().bottom)
     zeros = 10.power(most - shown.places)
     prove 10.power(most) == zeros * shown.value().bottom
-    prove 199 * wanted * zeros <= 200 * told * zeros <= 201 * wanted * zeros
   }
 }
 

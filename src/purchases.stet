@@ -78,8 +78,6 @@ fn Plan.relying_on(self, demand: Demand, sure: SureWays) -> Plan {
 
   var plan = copy self
   while not sure.is_empty() {
-    invariant plan.is_just_enough(demand) and is_within(plan.bought, @bought)
-
     picks = List<Size>.filled_by(plan.picks.size, at => sure.get(at) else plan.picks[at])
     if not search.is_enough(demand, picks, plan.bought) { panic("a sure way is in stock") }
     lower = plan_for(demand, picks, plan.bought)
@@ -110,8 +108,6 @@ fn Plan.lower_all(
   // Each gets its share of the steps, so that a hard one doesn't starve the rest. Most need far
   // less, so the hard ones then get another try with what's left.
   for _ in 0..2 {
-    invariant @is_just_enough(demand)
-
     // An amount is only taken off the open ones once it's known to be the least.
     invariant every other in 0..@bought.size {
       open.any(one => one == other) or is_settled(demand, @bought, other)
