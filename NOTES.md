@@ -7,50 +7,39 @@ None.
 1. A dinner that's listed can be cooked from what's in the pantry. An ingredient that's used twice, directly or in a replacement, is there for both uses.
 2. A dinner that can be cooked isn't silently left out, not even by rounding.
 3. Weight, volume and count convert into each other only through that ingredient's own conversion.
-4. Buying exactly the shopping list makes all the chosen meals possible together. The list has nothing spare as its meals are shown, and once it's bought, asking for the same meals in the same order gives an empty list. With `is_least: true`, it also has no amount that could be lowered. With `is_least: false`, other replacements might have needed less, apart from those of rule 17. Such a list is acceptable, and isn't refused for that.
+4. Buying exactly the shopping list makes all the chosen meals possible together, and asking again for the same meals in the same order then gives an empty list. The list has nothing spare as its meals are shown. However long it is, it buys nothing for a line that the pantry is sure to cover, which is one with a replacement whose parts are in stock whichever way the other lines are cooked. With `is_least: true`, it also has no amount that could be lowered. A list with `is_least: false` is acceptable, and isn't refused for that.
 5. The suggested purchase makes possible the dinners that it promises, and no other single purchase makes more.
-6. Only a household's members see or change its pantry and its cooked meals, and only editors change what's published. An admin's own token opens no household that they aren't in. But an admin is trusted to replace a lost token, and so could sign in as anyone but the first admin, which ends that account's token.
+6. Only a household's members see or change its pantry and its cooked meals, and only editors change what's published. At most one token opens an account at a time, and an admin's own token opens no household that they aren't in. But an admin is trusted to replace a lost token, and so could sign in as anyone but the first admin.
 7. A purchase that's recorded is neither lost nor counted twice.
 8. A published unit's size changes only by a request that names the size it replaces, even when several editors write at once.
 9. Whatever the service says to buy, or that a meal lacks, can be recorded as a purchase just as it was given, if the pantry has room.
-10. A recorded meal takes exactly what it uses, once, and a refused one takes nothing. No stock is lost, invented or used twice, even when members cook, buy, measure and undo at once.
+10. A recorded meal takes exactly what it uses, once, and a refused one takes nothing. Undoing a meal straight away leaves the pantry exactly as it was. No stock is lost, invented or used twice, even when members cook, buy, measure and undo at once.
 11. If nothing else changes, a listed dinner can be recorded as it was shown. So can all of a shopping list's meals, in any order, once exactly that list is bought.
-12. Undoing a meal straight after recording it leaves the pantry exactly as it was.
-13. In a dinner or a shopping list's meal, the cook is never told a fractional count of a whole ingredient, and is told the least whole number that covers the scaled amount.
-14. While no ingredient is marked whole, no line or part is rounded up, in any dinner, best purchase, shopping list or recorded meal.
-15. At most one token opens an account at a time.
-16. An amount that the cook is shown is within half a percent of the exact one, if that's at least 0.0000000001 of its unit. For a count that rule 13 rounds up, the exact amount is the whole number.
-17. However long it is, a list buys nothing for a line that the pantry is sure to cover. That's a line with a replacement whose parts are in stock whichever way the other lines are cooked.
-18. A list that's within the limits is answered, or else gets 409 `too_large`, which says to ask for fewer meals. An everyday list is never refused, and nor is one that was answered and then bought.
-19. A whole ingredient whose conversion includes a count is bought in whole `each`, whichever quantity comes first. That goes for lists, the best purchase and `lacks`, and for any need that its conversion turns into a count.
+12. Nobody is told to use or to buy a fractional count of a whole ingredient.
+    - A line or a part that gives one in a unit of count is rounded up to the least whole number of `each` that covers its scaled amount, even for the number that the recipe serves. That's what the cook is told, what has to be in stock, what a meal takes and what a replacement stands in for. Each is rounded by itself, so two lines of half an egg take two eggs.
+    - Nothing else is rounded up, or grows to match: not other lines and parts, a weight or a volume, a replacement's `replaces`, what's published, or stock.
+    - If its conversion includes a count, it's bought in whole `each`, whichever quantity comes first. That goes for lists, the best purchase and `lacks`, and for any need that its conversion turns into a count.
+13. An amount that the cook is shown is within half a percent of the exact one, if that's at least 0.0000000001 of its unit. For a count that rule 12 rounds up, the exact amount is the whole number.
+14. A list that's within the limits is answered, or else gets 409 `too_large`, which says to ask for fewer meals. An everyday list is never refused, and nor is one that was answered and then bought.
 
 ## Other rules
-- Names of ingredients and units ignore case and outer spaces, come back in lower case with `ß` as `ss`, and have at most 80 characters and no slash.
-- An amount is a decimal above zero, with at most 12 digits on each side of the point, except that a purchase's may have 174 before it. So a third of a cup is entered as 0.333, and running out of something is a `DELETE`.
-- An ingredient isn't `whole` until an editor says so. A field that's left out of its `PUT` stays as it was, `"conversion": []` removes a conversion, and a null gives 400.
-- A line or a part that gives a whole ingredient in a unit of count is rounded up to whole `each`, and shown in `each`, even for the number that the recipe serves. That's what has to be in stock, and what a meal takes. Each is rounded by itself, so two lines of half an egg take two eggs.
-- A replacement stands in for its line's rounded amount. Nothing else is rounded, or grows to match: not other lines and parts, a weight or a volume, a replacement's `replaces`, what's published, or stock.
-- The other lines and parts of a dinner or a list's meal are shown in the unit that they were written in, to the nearest 0.001, or to three significant digits if they're under 0.1. A half goes up. They have at most 12 places, and are never zero. Whether a dinner can be made is decided on the exact amounts.
+- Names of ingredients and units ignore outer spaces, come back in lower case with `ß` as `ss`, and have at most 80 characters and no slash.
+- An amount is a decimal above zero. So a third of a cup is entered as 0.333, and running out of something is a `DELETE`.
+- An ingredient isn't `whole` until an editor says so. A null for either field of its `PUT` gives 400.
+- Units and ingredients can be corrected but not deleted. A unit keeps its kind, and `g`, `ml` and `each` can't be changed. Those refusals, `other_kind` and `base_unit`, come first, even if the size is the same.
+- A line or a part that rule 12 doesn't round up is shown in the unit that it was written in. Wherever an amount is shown to the nearest place, a half goes up.
 - What to buy is rounded up to whole `g`, `ml` or `each`, after the meals have been added up.
 - An ingredient that's needed in two kinds which its conversion doesn't connect counts as two things: it's on a list twice, and is two purchases.
 - A line is replaced whole, by one replacement, and a replacement's parts aren't replaced in turn.
-- In dinners and lists, a line is cooked as written unless a replacement is needed, for that line or to free its stock for another. Older replacements are tried first.
-- A line that the pantry is sure to cover is still shown as written if there's enough left for that, as when what's bought for other lines is rounded up.
-- A shopping list buys only what the recipes name, so it may buy buttermilk where a lemon would have done.
-- A shopping list never has more of anything than the recipes lack as written.
+- In dinners and lists, a line is cooked as written unless a replacement is needed, for that line or to free its stock for another. That goes even for a line that the pantry is sure to cover, as when what's bought for other lines is rounded up. Older replacements are tried first.
+- A shopping list buys only what the recipes name, and never more of it than they lack as written. So it may buy buttermilk where a lemon would have done.
 - One purchase is one ingredient, in any amount. The best purchase's new dinners are alternatives for tonight, so each has to be possible, but not all together.
 - The best purchase is the least amount that allows each of its dinners. A tie goes to the ingredient whose name sorts first, and between two kinds of one ingredient, to weight, then volume, then count.
-- A purchase or a meal that's sent again more than a day later counts again, even under the same `Idempotency-Key`.
-- A meal that's repeated under its key after an undo gets its first 201, and takes nothing.
-- A removed member who repeats a meal under its key gets 409 `already_done`, with nothing shown or taken.
 - Asking a question takes nothing out of the pantry. Recording a meal does, by the catalog as it is then, and with only the replacements that the member names.
-- Stock stays in the units that it was recorded in. A meal uses up an ingredient's rows in the order that the pantry shows, passing over any that can't be converted to what's needed. An emptied row goes.
-- `took` gives each row in the unit that it was recorded in, even if that's a fraction of a dozen eggs.
-- What's left is kept exactly, and every answer uses that. The pantry and `took` show it to the nearest 12 places, half up, and never as zero.
-- A meal's record doesn't change with the catalog, and doesn't keep a recipe or a replacement from being deleted. A household keeps 1,000 meals: recording another forgets the oldest, and puts nothing back.
-- Undoing a meal puts back what it took, in the units that it took, even if their sizes have been corrected. It leaves out any ingredient that a member has since measured or cleared. Purchases and other meals don't have that effect. Nor does a `DELETE` that gives 404, as it does for an ingredient that a meal used up.
-- Units and ingredients can be corrected but not deleted. A unit keeps its kind, and `g`, `ml` and `each` can't be changed. Those refusals, `other_kind` and `base_unit`, come first, even if the size is the same. A correction applies at once to every recipe and pantry.
-- An admin adds accounts, and roles don't change. An account is shut out by giving it a new token, apart from the first admin's, which only `ADMIN_TOKEN` opens.
+- Stock stays in the units that it was recorded in, and `took` gives it in those, even if that's a fraction of a dozen eggs. A meal passes over any row that can't be converted to what's needed, and an emptied row goes.
+- A meal's record doesn't change with the catalog, and doesn't keep a recipe or a replacement from being deleted. Recording a household's 1,001st meal forgets the oldest, and puts nothing back.
+- An undo puts back the units that the meal took, even if their sizes have been corrected. Only measuring or clearing an ingredient keeps it from being put back. Purchases and other meals don't, and nor does a `DELETE` that gives 404, as it does for an ingredient that a meal used up.
+- A purchase or a meal that's sent again more than a day later counts again, even under the same `Idempotency-Key`. A meal that's repeated within the day takes nothing: it gets its first 201 even after an undo, but a member who has been removed gets 409 `already_done`, with nothing shown.
 - A household has one open invitation at most. It ends when it's used or replaced, or when anyone leaves or is removed. An owner can't leave, and a household can't be deleted.
 - Someone outside a household gets 404 for it, even an admin.
 - Quotas, which give 409 `full`: 500 units, 5,000 ingredients, 5,000 recipes, 5 replacements for an ingredient, 20 households for an owner, 50 members, and 20,000 items in a pantry.

@@ -67,7 +67,7 @@ Each needs a bearer token, apart from `GET /healthz`. A *portion* is `{ingredien
 | Any account | `GET` and `POST /households` | `{name}`. The caller becomes its owner |
 | Any account | `POST /memberships` | `{code}`, from an invitation |
 
-An admin adds accounts, and roles don't change. An admin's own token opens no household that they aren't in. But an admin is trusted to replace a lost token, and so could sign in as any member and open their pantry. Doing so ends that member's token. The exception is account 1, the first admin's. Only `ADMIN_TOKEN` opens it, and that's changed by restarting every copy of the server with another.
+An admin adds accounts, and roles don't change. An account is shut out by giving it a new token. An admin's own token opens no household that they aren't in. But an admin is trusted to replace a lost token, and so could sign in as any member and open their pantry. Doing so ends that member's token. The exception is account 1, the first admin's. Only `ADMIN_TOKEN` opens it, and that's changed by restarting every copy of the server with another.
 
 These are under `/households/:id`, and are for its members:
 
@@ -84,7 +84,7 @@ These are under `/households/:id`, and are for its members:
 | `GET /cooked` | The last 1,000 of those records, newest first |
 | `DELETE /cooked/:meal_id` | Puts back what the meal took, apart from ingredients that have since been measured or cleared. 409 `full` if there's no room |
 
-A meal uses up an ingredient's rows in the pantry's order. What's left is kept exactly, and the pantry and `took` show it to the nearest 12 places, but never as zero. A meal's `id` is a random string. Two things only affect meals that draw on hundreds or thousands of rows: a page of the history ends early once it has 16 MiB, and a repeat of a meal whose record is over 1 MiB gets 409 `already_done` in place of that record.
+A meal uses up an ingredient's rows in the pantry's order. What's left is kept exactly, and every answer uses that. The pantry and `took` show it to the nearest 12 places, but never as zero. A meal's `id` is a random string. Two things only affect meals that draw on hundreds or thousands of rows: a page of the history ends early once it has 16 MiB, and a repeat of a meal whose record is over 1 MiB gets 409 `already_done` in place of that record.
 
 The longest amount that a purchase takes has 174 digits before the point and 12 after it, and a longer one gives 400. That covers all that the service can say to buy: a shopping list's amounts can reach 79 digits, and the best purchase's 174. Every other request takes 12 digits on each side.
 
@@ -99,12 +99,12 @@ The numbers are those of the rules in NOTES.md. src/rules.stet says what "can be
 
 The proofs cover working out an answer from the catalog and the pantry. Reading the request, loading from the database, saving to it and writing the JSON are only tested. The proofs rely on the checks under "Checked on every call". A request that fails one of those, or runs out of memory, gets a 500 and no answer.
 - (1, 4) Each listed dinner can be cooked from the pantry by itself. A shopping list's meals can all be cooked together once exactly the list is bought. Direct uses and replacements are added up, and only whole ingredients are rounded.
-- (1, 16) The cook is told the replacement that was counted, and its id. Unless it counts a whole ingredient, each amount is scaled, and shown to the nearest 0.001, or under 0.1 to three significant digits, with at most 12 places and never as zero. That's within half a percent of any amount from 0.0000000001 up. It's the exact amount that's known to be in stock, and the one that's shown may be more.
-- (13) A line or a part that counts a whole ingredient is shown as the least whole number of `each` that covers its scaled amount. That many have to be in stock, and a meal takes that many. If the line is replaced, the replacement stands in for that many.
-- (14) A line or a part of an ingredient that isn't whole is scaled exactly, and so is any weight or volume. It's only tested that marking nothing whole leaves every answer as it used to be.
+- (1, 13) The cook is told the replacement that was counted, and its id. Unless it counts a whole ingredient, each amount is scaled, and shown to the nearest 0.001, or under 0.1 to three significant digits, with at most 12 places and never as zero. That's within half a percent of any amount from 0.0000000001 up. It's the exact amount that's known to be in stock, and the one that's shown may be more.
+- (12) A line or a part that counts a whole ingredient is shown as the least whole number of `each` that covers its scaled amount. That many have to be in stock, and a meal takes that many. If the line is replaced, the replacement stands in for that many.
+- (12) A line or a part of an ingredient that isn't whole is scaled exactly, and so is any weight or volume. It's only tested that marking nothing whole leaves every answer as it used to be.
 - (2) A recipe that can be cooked, by any choice of its replacements, is listed or is named in `undecided`. If the reply has a `next`, that holds for the recipes up to that one.
 - (3) A portion is measured exactly, by its unit and its own ingredient's conversion. It changes kind only if that conversion lists both kinds.
-- (19) A whole ingredient is measured as a count whenever its conversion allows that. It's only tested that lists, best purchases and `lacks` then give it in `each`.
+- (12) A whole ingredient is measured as a count whenever its conversion allows that. It's only tested that lists, best purchases and `lacks` then give it in `each`.
 - (4) The plan behind a shopping list has nothing spare: with 1 `g`, `ml` or `each` less of anything, the meals would run short by the replacements that it chose. If it's marked as the least, no other replacements would need less of one thing without more of another. It's only tested that the reply gives just that plan's amounts, replacements and `is_least`.
 - (5) Each dinner that the best purchase promises can be cooked once it's bought, and none could be before. If `undecided` is empty, no other portion of anything makes more new dinners than it lists. That it lists none twice is only tested.
 - (10) The amounts to take for a meal add up to exactly what it uses, and none is more than its pantry row has. A meal is `short` only if it can't be cooked with the replacements that were named, and buying what it lacks is then enough. Taking those amounts out of the pantry, and undoing that, are only tested.
@@ -118,7 +118,7 @@ A search that always gave up would satisfy these, and so would refusing every li
 
 **Only tested**
 - Against a model of the whole kitchen, which has its own arithmetic and tries every choice: all three answers, that older replacements are tried first, that the best purchase is the least amount, and how a tie is broken. On generated catalogs, where a third of the ingredients are whole, a running server gives those same answers.
-- (17) Nothing is bought for a line that the pantry is sure to cover. That's tried on drawn lists whose search is cut short at any point from its first step, and on lists of 600 and 1,200 lines. The claims alone would let a list with `is_least: false` ignore every replacement.
+- (4) Nothing is bought for a line that the pantry is sure to cover. That's tried on drawn lists whose search is cut short at any point from its first step, and on lists of 600 and 1,200 lines. The claims alone would let a list with `is_least: false` ignore every replacement.
 - (4) A list is empty if the pantry covers it with a tenth to spare, and asks for no more of an ingredient than was taken from such a pantry. That's tested on lists of 30 to 60 lines, which name up to three ingredients with up to three replacements each. It's no promise for other lists, and one of hundreds of lines may ask for more.
 - (4) Once a list is bought, asking again gives nothing to buy, even at the search's limit.
 - (6) The routes and roles, and that households are kept apart. An admin who has left a household is sent the same bytes whether or not its pantry has anything in it. Timing isn't compared.
@@ -127,11 +127,11 @@ A search that always gave up would satisfy these, and so would refusing every li
 - (9) Lists and best purchases are recorded exactly as they came, on drawn catalogs with extreme amounts and on the worst case that the limits allow. That it's the worst is worked out by hand, in src/amount.stet.
 - (9, 10) Against the model: the order in which rows are used up, and that `lacks` has nothing spare. The largest `lacks` can be recorded.
 - (10) Three members who cook, buy, measure and undo at once get the model's answers for some order of their requests. A repeated meal is taken once, even after a crash, and a member who has been removed isn't shown it again.
-- (11, 12) On drawn catalogs, each listed dinner is recorded as it was shown, and undoing it restores the exact amounts. A bought list's meals are recorded in a drawn order.
-- (13, 14) Marking an ingredient whole: a field that's left out stays, even when two editors write at once, and one that was saved earlier isn't whole. Published recipes and recorded meals don't change with the mark.
-- (15) When two admins ask at once for drawn accounts' tokens, just one token opens each account. The database refuses to store one for the first admin, and one that was stored earlier gets 401.
+- (10, 11) On drawn catalogs, each listed dinner is recorded as it was shown, and undoing it restores the exact amounts. A bought list's meals are recorded in a drawn order.
+- (12) Marking an ingredient whole: a field that's left out stays, even when two editors write at once, and one that was saved earlier isn't whole. Published recipes and recorded meals don't change with the mark.
+- (6) When two admins ask at once for drawn accounts' tokens, just one token opens each account. The database refuses to store one for the first admin, and one that was stored earlier gets 401.
 - test/cooked fills a history, races 50 requests, and keeps fractions of over 5,000 digits. It also cooks a meal that draws on all 20,000 rows of a pantry, which takes about 5 s, and 8 s to undo.
 - test/full-size runs the built program with a catalog that fills its quotas and has the longest names, and half of whose ingredients are whole. The best purchase then takes about 10 s, and a question may hold up to 512 MiB. With 300 everyday recipes it takes about 30 ms. It also fills a pantry with the longest amounts, and records a list of 1,200 items.
-- (18) test/long-lists asks for lists on each side of the limit, and from drawn catalogs with the longest amounts. One takes up to about 8 s, and may hold 768 MiB. Leaving out the replacements that a list can't use is only tested, and that seven meals always fit is worked out by hand, in src/advice.stet.
+- (14) test/long-lists asks for lists on each side of the limit, and from drawn catalogs with the longest amounts. One takes up to about 8 s, and may hold 768 MiB. Leaving out the replacements that a list can't use is only tested, and that seven meals always fit is worked out by hand, in src/advice.stet.
 - test/everyday buys shopping lists from such a catalog. One that reaches the limit takes 1 to 3 s.
 - test/crowded has one account send 200 such lists at once. Another household's question doesn't wait for them.
