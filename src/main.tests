@@ -7,9 +7,7 @@ import tasks
 import server/access_test { Customer }
 import server/db { Schema }
 import server/request_search
-import server/scenarios {
-  Reply, TestClient, anonymous, as_user, becomes_true, day, kill, start, wait,
-}
+import server/scenarios { Reply, TestClient, anonymous, start }
 import server/test_db
 import server/two_worlds
 import ./advice
@@ -20,34 +18,31 @@ import ./measures { Ingredient, Portion, Unit }
 import ./model { Larder, Model, Row, random_model, random_people, shown_rows }
 import ./name { Name }
 import ./quota
-import ./samples { amount_of, portion, portions, quantity, written }
+import ./samples { amount_of, portion, portions, written }
+import ./scenes/requests {
+  Account, add_account, add_household, add_replacement, admin, admin_token, buy, cook,
+  cook_as_shown, dinner_lines, dinners_at, history_size, invitation, lacks, let_in, list_for,
+  measure, pantry_of, portions_at, put_ingredient, put_unit, recipe_body, replaced_lines, set_whole,
+  undo, with_token,
+}
 
 with scenarios
-
-const admin_token: Str = "the admin's token for tests"
 
 // The test database accepts any client, so its password is empty.
 with Keys, KeyChecks =
   FakeKeys.with_keys([("DATABASE_URL", "".bytes), ("ADMIN_TOKEN", admin_token.bytes)])
 
+// How many migrations the database had run before the one that each of these is named for.
+const before_add_stock_less = 10
+const before_add_ingredient_whole = 13
+const before_forbid_first_admin_token = 14
+
+// Starts the server on what an earlier version of it saved.
+fn with_old_data(migrations: Size, rows: Sql, scene: fn()) {
+  test_db.run(main, database.Migrations.steps[..migrations], inserts: [rows], scene)
+}
+
 fn with_server(scene: fn()) { test_db.run(main, database.Migrations.steps, scene) }
-
-fn with_token(name: Str, token: Str) -> TestClient {
-  as_user(name).with_header("authorization", "Bearer {token}")
-}
-
-fn admin() -> TestClient { with_token("admin", admin_token) }
-
-data Account { id: Int, client: TestClient }
-
-fn add_account(name: Str, role: Str) -> Account {
-  body = json.object().text("name", name).text("role", role).finish()
-  id = admin().post("/accounts", body).int_at("id")
-  Account {
-    id,
-    client: with_token(name, admin().post("/accounts/{id}/token", "").text_at("token")),
-  }
-}
 
 test "only an admin hands out tokens, and a new token ends the last one" {
   with_server(() => {
@@ -91,7 +86,7 @@ const old_tokens: Sql = """
   """
 
 test "only the present ADMIN_TOKEN opens the first admin's account, whatever was issued before" {
-  test_db.run(main, database.Migrations.steps[..14], inserts: [old_tokens], () => {
+  with_old_data(before_forbid_first_admin_token, old_tokens, () => {
     pantry = "/households/tenant:1/pantry"
     expect with_token("ann", "the-token-for-ann").get("/households").status() == 200
     expect with_token("bo", "the-token-for-account-1").get(pantry).status() == 401
@@ -131,24 +126,15 @@ test "one token opens each account, whichever tokens admins ask for at once" (se
   })
 }
 
-fn put_unit(client: TestClient, name: Str, kind: Str, size: Str) -> Int {
-  client.put("/units/{name}", json.object().text("kind", kind).text("size", size).finish()).status()
-}
-
-fn correct_volume(client: TestClient, name: Str, size: Str, corrects: Str) -> Reply {
-  body = json.object().text("kind", "volume").text("size", size).text("corrects", corrects)
-  client.put("/units/{name}", body.finish())
-}
-
 test "an editor publishes a unit, and can correct its size but not its kind" {
   with_server(() => {
     (ed, ann) = (add_account("ed", "editor").client, add_account("ann", "member").client)
-    expect put_unit(ann, "cup", "volume", "250") == 403
-    expect put_unit(ed, "cup", "volume", "250") == 204
-    expect correct_volume(ed, "Cup", "236.5882365", corrects: "250").status() == 204
-    expect put_unit(ed, "cup", "weight", "120") == 409
-    expect put_unit(ed, "g", "weight", "2") == 409
-    expect put_unit(ed, "pinch", "volume", "0") == 400
+    expect put_unit(ann, "cup", "volume", "250").status() == 403
+    expect put_unit(ed, "cup", "volume", "250").status() == 204
+    expect put_unit(ed, "Cup", "volume", "236.5882365", corrects: "250").status() == 204
+    expect put_unit(ed, "cup", "weight", "120").status() == 409
+    expect put_unit(ed, "g", "weight", "2").status() == 409
+    expect put_unit(ed, "pinch", "volume", "0").status() == 400
     expect ann.get("/units").json_at("items.0")
       == `{"name":"cup","kind":"volume","size":"236.5882365"}`
     expect anonymous().get("/units").status() == 401
@@ -163,13 +149,10 @@ fn send_random_size(edit rng: random.Rng, ed: TestClient, name: Str) -> Sizing {
   size = 1 + rng.below(3)
   corrects: Int? = if rng.below(3) == 0 { none } else { 1 + rng.below(3) }
   endings = ["", ".0", ".000"]
-  var body = json.object().text("kind", "volume").text("size", "{size}{endings[rng.below(3)]}")
-  if corrects is some(believed) {
-    body = body.text("corrects", "{believed}{endings[rng.below(3)]}")
-  }
-
+  given = "{size}{endings[rng.below(3)]}"
+  believed = corrects.map(number => "{number}{endings[rng.below(3)]}")
   spelled: Text = if rng.below(2) == 0 { name.upper_ascii() } else { name }
-  Sizing { size, corrects, status: ed.put("/units/{spelled}", body.finish()).status() }
+  Sizing { size, corrects, status: put_unit(ed, spelled, "volume", given, believed).status() }
 }
 
 fn published_size(client: TestClient, name: Str) -> Int? {
@@ -227,16 +210,16 @@ test "a size changes only by a request that names it, even if editors write at o
 test "only a published unit can be corrected, and other refusals come before that of its size" {
   with_server(() => {
     ed = editor_with_basics()
-    expect correct_volume(ed, "dash", "1", corrects: "2").status() == 404
+    expect put_unit(ed, "dash", "volume", "1", corrects: "2").status() == 404
     expect published_size(ed, "dash") is none
-    expect correct_volume(ed, "cup", "250", corrects: "0").text_at("field") == "corrects"
+    expect put_unit(ed, "cup", "volume", "250", corrects: "0").text_at("field") == "corrects"
     for (name, size, corrects, code) in [
       ("ml", "2", "1", "base_unit"),
       ("ml", "1", "3", "base_unit"),
       ("kg", "2", "3", "other_kind"),
       ("kg", "1000", "1000", "other_kind"),
     ] {
-      reply = correct_volume(ed, name, size, corrects)
+      reply = put_unit(ed, name, "volume", size, corrects)
       expect reply.status() == 409 and reply.text_at("code") == code
     }
   })
@@ -245,8 +228,8 @@ test "only a published unit can be corrected, and other refusals come before tha
 test "a refused size is answered with the unit's name, whatever is in it" {
   with_server(() => {
     name = `"cuillère" {size} \ {name}`
-    expect put_unit(admin(), name.percent_encode(), "volume", "4.50") == 204
-    expect correct_volume(admin(), name.percent_encode(), "5", corrects: "4")
+    expect put_unit(admin(), name, "volume", "4.50").status() == 204
+    expect put_unit(admin(), name, "volume", "5", corrects: "4")
       .text_at("error")
       .starts_with("the unit \"{name}\" already has the size 4.5,")
   })
@@ -271,11 +254,6 @@ test "of two editors who publish or correct a unit at once, one is refused" {
   })
 }
 
-fn put_ingredient(client: TestClient, name: Str, conversion: [Str] = []) -> Reply {
-  body = json.object().put("conversion", conversion.map(text => quantity(text))).finish()
-  client.put("/ingredients/{name.percent_encode()}", body)
-}
-
 test "an editor publishes an ingredient with a conversion that can't contradict itself" {
   with_server(() => {
     (ed, ann) = (add_account("ed", "editor").client, add_account("ann", "member").client)
@@ -293,21 +271,14 @@ test "an editor publishes an ingredient with a conversion that can't contradict 
 // Returns an editor, who has published a few units and ingredients.
 fn editor_with_basics() -> TestClient {
   ed = add_account("ed", "editor").client
-  expect put_unit(ed, "kg", "weight", "1000") == 204 and put_unit(ed, "cup", "volume", "250") == 204
+  expect put_unit(ed, "kg", "weight", "1000").status() == 204
+    and put_unit(ed, "cup", "volume", "250").status() == 204
   expect put_ingredient(ed, "flour", ["120 g", "1 cup"]).status() == 204
   for name in ["milk", "buttermilk", "lemon", "sugar", "egg"] {
     expect put_ingredient(ed, name).status() == 204
   }
 
   ed
-}
-
-fn recipe_body(title: Str, serves: Int, lines: Str) -> Text {
-  json.object()
-    .text("title", title)
-    .int("serves", serves)
-    .put("ingredients", portions(lines))
-    .finish()
 }
 
 test "an editor publishes, corrects and withdraws a recipe" {
@@ -346,11 +317,6 @@ test "a recipe that can't be measured is refused, and leaves the last one as it 
   })
 }
 
-fn add_replacement(client: TestClient, replaces: Str, parts: Str) -> Reply {
-  body = json.object().put("replaces", portion(replaces)).put("parts", portions(parts)).finish()
-  client.post("/replacements", body)
-}
-
 test "an editor publishes and withdraws a replacement" {
   with_server(() => {
     (ed, ann) = (editor_with_basics(), add_account("ann", "member").client)
@@ -377,19 +343,6 @@ test "editors who publish at once can't pass a quota together" {
       tasks.map_index(7, _ => add_replacement(ed, "1 cup milk", "1 cup buttermilk").status())
     expect statuses.sorted() == [201, 201, 201, 201, 201, 409, 409]
   })
-}
-
-// Returns the household's path.
-fn add_household(owner: TestClient, name: Str = "Home") -> Text {
-  "/households/{owner.post("/households", json.object().text("name", name).finish()).text_at("id")}"
-}
-
-fn invitation(owner: TestClient, home: Str) -> Text {
-  json.object().text("code", owner.post("{home}/invitation", "").text_at("code")).finish()
-}
-
-fn let_in(owner: TestClient, home: Str, guest: TestClient) {
-  expect guest.post("/memberships", invitation(owner, home)).status() == 201
 }
 
 test "only the owner's latest invitation lets someone in, and only once" {
@@ -431,18 +384,6 @@ test "an owner removes members, and the others may only leave" {
   })
 }
 
-fn buy(client: TestClient, home: Str, items: Str) -> Reply {
-  client.post("{home}/purchases", json.object().put("items", portions(items)).finish())
-}
-
-fn portions_at(reply: Reply, path: Str) -> Text {
-  written(json.decode<List<Portion>>(reply.json_at(path)))
-}
-
-fn pantry_of(client: TestClient, home: Str) -> Text {
-  portions_at(client.get("{home}/pantry"), "items")
-}
-
 test "a purchase adds to the pantry, and a new measurement replaces what was there" {
   with_server(() => {
     (_, ann) = (editor_with_basics(), add_account("ann", "member").client)
@@ -451,9 +392,9 @@ test "a purchase adds to the pantry, and a new measurement replaces what was the
     expect buy(ann, home, "1 each egg, 1 g saffron").text_at("field") == "items[1].ingredient"
     expect pantry_of(ann, home) == "2 each egg, 1 cup flour, 0.3 kg flour"
 
-    expect ann.put("{home}/pantry/Flour", `{"amount":250,"unit":"g"}`).status() == 204
-    expect ann.put("{home}/pantry/flour", `{"amount":1,"unit":"sack"}`).status() == 400
-    expect ann.put("{home}/pantry/saffron", `{"amount":1,"unit":"g"}`).status() == 404
+    expect measure(ann, home, "250 g Flour").status() == 204
+    expect measure(ann, home, "1 sack flour").status() == 400
+    expect measure(ann, home, "1 g saffron").status() == 404
     expect ann.delete("{home}/pantry/egg").status() == 204
     expect pantry_of(ann, home) == "250 g flour"
   })
@@ -564,10 +505,7 @@ test "older replacements are tried first, and the next takes over when one is wi
   })
 }
 
-fn ask_for_list(client: TestClient, home: Str) -> Reply {
-  meals = `[{"recipe_id":1,"eating":3},{"recipe_id":2,"eating":2},{"recipe_id":1,"eating":1}]`
-  client.post("{home}/shopping-list", "\{\"meals\":{meals}}")
-}
+const three_meals: List<(Int, Int)> = [(1, 3), (2, 2), (1, 1)]
 
 test "buying exactly the shopping list makes its meals possible together" {
   with_server(() => {
@@ -576,14 +514,14 @@ test "buying exactly the shopping list makes its meals possible together" {
     _ = buy(ann, home, "1 cup flour, 300 ml milk, 20 ml lemon")
 
     // The spare 200 ml of milk stands in for the buttermilk of the two smaller meals.
-    list = ask_for_list(ann, home)
+    list = list_for(ann, home, three_meals)
     expect portions_at(list, "buy") == "375 ml buttermilk, 1 each egg, 220 g flour"
     expect portions_at(list, "meals.1.ingredients.1.replaced_by") == "47 ml milk, 3 ml lemon"
     expect list.int_at("meals.1.ingredients.1.replacement_id") == 1
     expect buy(ann, home, portions_at(list, "buy")).status() == 204
-    expect ask_for_list(ann, home).int_at("buy.size") == 0
+    expect list_for(ann, home, three_meals).int_at("buy.size") == 0
 
-    unknown = ann.post("{home}/shopping-list", `{"meals":[{"recipe_id":9,"eating":1}]}`)
+    unknown = list_for(ann, home, [(9, 1)])
     expect unknown.status() == 400 and unknown.text_at("field") == "meals[0].recipe_id"
   })
 }
@@ -616,16 +554,11 @@ test "answers follow an editor's correction of a conversion" {
   })
 }
 
-fn list_for(client: TestClient, home: Str, recipe_id: Int, eating: Int, times: Size = 1) -> Reply {
-  meal = json.object().int("recipe_id", recipe_id).int("eating", eating).finish()
-  client.post("{home}/shopping-list", "\{\"meals\":[{List.filled(times, meal).join(",")}]}")
-}
-
 // Publishes oil, rice, a tablespoon of 15 ml and a dressing, whose id is 1. Returns the editor.
 fn editor_with_dressing() -> TestClient {
   ed = add_account("ed", "editor").client
   for name in ["oil", "rice"] { expect put_ingredient(ed, name).status() == 204 }
-  expect put_unit(ed, "T", "volume", "15") == 204
+  expect put_unit(ed, "T", "volume", "15").status() == 204
   expect ed.post("/recipes", recipe_body("Dressing", 1, "3 T oil")).status() == 201
   ed
 }
@@ -637,7 +570,7 @@ test "publishing the teaspoon doesn't shrink the tablespoon" {
     _ = buy(ann, home, "20 ml oil")
 
     teaspoon = ed.put("/units/t", `{"kind":"volume","size":5}`)
-    expect portions_at(list_for(ann, home, 1, eating: 1), "buy") == "25 ml oil"
+    expect portions_at(list_for(ann, home, [(1, 1)]), "buy") == "25 ml oil"
     expect ann.get("{home}/dinners?eating=1").int_at("dinners.size") == 0
     expect teaspoon.status() == 409 and teaspoon.text_at("code") == "other_size"
     expect teaspoon.text_at("error").starts_with(`the unit "t" already has the size 15,`)
@@ -650,22 +583,17 @@ test "a correction that names the present size applies at once, and can be repea
     home = add_household(ann)
     _ = buy(ann, home, "20 ml oil")
 
-    expect put_unit(ed, "t", "volume", "15.0") == 204
-    mistaken = correct_volume(ed, "t", "20", corrects: "5")
+    expect put_unit(ed, "t", "volume", "15.0").status() == 204
+    mistaken = put_unit(ed, "t", "volume", "20", corrects: "5")
     expect mistaken.status() == 409 and mistaken.text_at("code") == "other_size"
     expect published_size(ann, "t") == 15
 
     for _ in 0..2 {
-      expect correct_volume(ed, "t", "20", corrects: "15.0").status() == 204
+      expect put_unit(ed, "t", "volume", "20", corrects: "15.0").status() == 204
     }
 
-    expect portions_at(list_for(ann, home, 1, eating: 1), "buy") == "40 ml oil"
+    expect portions_at(list_for(ann, home, [(1, 1)]), "buy") == "40 ml oil"
   })
-}
-
-// `items` is JSON, so that a reply's can be sent back just as it came.
-fn record(client: TestClient, home: Str, items: Str) -> Reply {
-  client.post("{home}/purchases", "\{\"items\":{items}}")
 }
 
 test "a list or a best purchase with more than 12 digits can be recorded" {
@@ -675,17 +603,17 @@ test "a list or a best purchase with more than 12 digits can be recorded" {
     rice = `{"ingredient":"rice","amount":"1999999999998","unit":"g"}`
 
     home = add_household(ann)
-    expect list_for(ann, home, feast, eating: 2).json_at("buy") == "[{rice}]"
-    expect record(ann, home, "[{rice}]").status() == 204
+    expect list_for(ann, home, [(feast, 2)]).json_at("buy") == "[{rice}]"
+    expect buy(ann, home, "[{rice}]").status() == 204
     expect ann.get("{home}/pantry").json_at("items") == "[{rice}]"
-    expect list_for(ann, home, feast, eating: 2).json_at("buy") == "[]"
+    expect list_for(ann, home, [(feast, 2)]).json_at("buy") == "[]"
 
     cabin = add_household(ann, "Cabin")
     _ = buy(ann, cabin, "1000 ml oil")
     best = ann.get("{cabin}/best-purchase?eating=2")
     expect best.json_at("buy") == rice
     expect best.json_at("new_dinners") == `[{"recipe_id":2,"title":"Feast"}]`
-    expect record(ann, cabin, "[{rice}]").status() == 204
+    expect buy(ann, cabin, "[{rice}]").status() == 204
     menu = ann.get("{cabin}/dinners?eating=2")
     expect menu.text_at("dinners.0.title") == "Dressing"
     expect menu.text_at("dinners.1.title") == "Feast"
@@ -701,7 +629,7 @@ test "a purchase takes 174 digits before the point and 12 after it, and adds the
     (home, longest) = (add_household(ann), "{"9".repeat(174)}.999999999999")
     for (amount, status) in [("9{longest}", 400), ("{longest}9", 400), (longest, 204)] {
       for sent in [amount, "\"{amount}\""] {
-        expect record(ann, home, "[{grams_of_rice(sent)}]").status() == status
+        expect buy(ann, home, "[{grams_of_rice(sent)}]").status() == status
       }
     }
 
@@ -752,7 +680,7 @@ test "someone in two households is answered from the pantry that they ask about"
 fn publish(ed: TestClient, model: Model) {
   for unit in model.units {
     if unit.name.text() == unit.kind.base_unit { continue }
-    expect put_unit(ed, unit.name.text(), unit.kind.name, unit.size.text()) == 204
+    expect put_unit(ed, unit.name.text(), unit.kind.name, unit.size.text()).status() == 204
   }
 
   for ingredient in model.ingredients {
@@ -789,8 +717,7 @@ test "the server answers from just what was published and recorded" (seed: u64) 
         == json.encode(advice.best_purchase(kitchen, model.recipes, eating))
 
       meals = model.random_meals(edit rng)
-      chosen = meals.map(meal => "\{\"recipe_id\":{meal.recipe.id},\"eating\":{meal.eating}}")
-      expect ann.post("{home}/shopping-list", "\{\"meals\":[{chosen.join(",")}]}").body
+      expect list_for(ann, home, meals.map(meal => (meal.recipe.id, Int(meal.eating)))).body
         == json.encode(advice.shopping_list(kitchen, meals))
     }
   })
@@ -807,7 +734,7 @@ expect Amount.read(each("9{most_amount}", "{most_amount}9")) is none
 // The items are accepted, and an empty pantry that's given them holds exactly those.
 fn expect_recorded(client: TestClient, home: Str, items: Str) {
   empty = add_household(client)
-  for path in [home, empty] { expect record(client, path, items).status() == 204 }
+  for path in [home, empty] { expect buy(client, path, items).status() == 204 }
   expect client.get("{empty}/pantry").json_at("items") == items
 }
 
@@ -850,8 +777,12 @@ test "whatever a household is told to buy can be recorded as it was given" (seed
       best = ann.get("{home}/best-purchase?eating={eating}").json_at("buy")
       if best != "null" { expect_recorded(ann, home, "[{best}]") }
 
-      expect_recorded(ann, home, list_for(ann, home, recipe.id, eating, times: 2).json_at("buy"))
-      expect list_for(ann, home, recipe.id, eating, times: 2).json_at("buy") == "[]"
+      expect_recorded(
+        ann,
+        home,
+        list_for(ann, home, List.filled(2, (recipe.id, eating))).json_at("buy"),
+      )
+      expect list_for(ann, home, List.filled(2, (recipe.id, eating))).json_at("buy") == "[]"
     }
   })
 }
@@ -861,8 +792,8 @@ test "the most that a household can be told to buy can be recorded" {
     // Whatever multiplies an amount is as large as it may be, and whatever divides it is as small.
     (ed, ann) = (admin(), add_account("ann", "member").client)
     for kind in ["weight", "volume"] {
-      expect put_unit(ed, "most-{kind}", kind, most_amount) == 204
-      expect put_unit(ed, "least-{kind}", kind, least_amount) == 204
+      expect put_unit(ed, "most-{kind}", kind, most_amount).status() == 204
+      expect put_unit(ed, "least-{kind}", kind, least_amount).status() == 204
     }
 
     (heavy, small) = ("{most_amount} most-weight", "{least_amount} least-volume")
@@ -876,13 +807,14 @@ test "the most that a household can be told to buy can be recorded" {
     feast = ed.post("/recipes", recipe_body("Feast", 1, lines)).int_at("id")
 
     (home, cabin, eating) = (add_household(ann), add_household(ann), most_people)
-    list = list_for(ann, home, feast, eating, times: quota.meals_on_a_list)
+    list = list_for(ann, home, List.filled(quota.meals_on_a_list, (feast, eating)))
     expect list.text_at("buy.0.amount").size == 79
     best = ann.get("{cabin}/best-purchase?eating={eating}")
     expect best.text_at("buy.amount").size == 174
 
     expect_recorded(ann, home, list.json_at("buy"))
-    expect list_for(ann, home, feast, eating, times: quota.meals_on_a_list).json_at("buy") == "[]"
+    expect list_for(ann, home, List.filled(quota.meals_on_a_list, (feast, eating))).json_at("buy")
+      == "[]"
     expect_recorded(ann, cabin, "[{best.json_at("buy")}]")
     expect ann.get("{cabin}/dinners?eating={eating}").int_at("dinners.size") == 1
 
@@ -909,12 +841,12 @@ const old_pantry: Sql = """
   """
 
 test "a pantry that was saved before meals were recorded keeps its amounts" {
-  test_db.run(main, database.Migrations.steps[..10], inserts: [old_pantry], () => {
+  with_old_data(before_add_stock_less, old_pantry, () => {
     expect pantry_of(admin(), "/households/tenant:1") == "33.333333333333 g rice, 2.5 ml rice"
 
     // That's just short of a third of 100 g, though a third would be shown the same.
     expect admin().post("/recipes", recipe_body("Pilaf", 3, "100 g rice")).status() == 201
-    expect portions_at(list_for(admin(), "/households/tenant:1", 1, eating: 1), "buy") == "1 g rice"
+    expect portions_at(list_for(admin(), "/households/tenant:1", [(1, 1)]), "buy") == "1 g rice"
   })
 }
 
@@ -925,7 +857,8 @@ const with_lemon: Str = `[{"line":1,"replacement_id":1}]`
 // Publishes pancakes, pilaf and a replacement for buttermilk. Returns a member and her household.
 fn cook_with(stock: Str) -> (TestClient, Text) {
   (ed, ann) = (admin(), add_account("ann", "member").client)
-  expect put_unit(ed, "kg", "weight", "1000") == 204 and put_unit(ed, "cup", "volume", "240") == 204
+  expect put_unit(ed, "kg", "weight", "1000").status() == 204
+    and put_unit(ed, "cup", "volume", "240").status() == 204
   expect put_ingredient(ed, "flour", ["120 g", "1 cup"]).status() == 204
   for name in ["milk", "buttermilk", "lemon", "rice"] {
     expect put_ingredient(ed, name).status() == 204
@@ -939,21 +872,6 @@ fn cook_with(stock: Str) -> (TestClient, Text) {
   home = add_household(ann)
   expect buy(ann, home, stock).status() == 204
   (ann, home)
-}
-
-// `replaced` is JSON.
-fn cook(client: TestClient, home: Str, recipe_id: Int, eating: Int, replaced: Str = "") -> Reply {
-  rest: Text = if replaced == "" { "" } else { ",\"replacements\":{replaced}" }
-  client.post("{home}/cooked", "\{\"recipe_id\":{recipe_id},\"eating\":{eating}{rest}}")
-}
-
-fn lacks(reply: Reply) -> Text {
-  expect reply.status() == 409 and reply.text_at("code") == "short"
-  portions_at(reply, "lacks")
-}
-
-fn history_size(client: TestClient, home: Str) -> Int {
-  client.get("{home}/cooked").int_at("items.size")
 }
 
 const for_pancakes: Str = "100 g flour, 1 kg flour, 50 ml lemon, 300 ml milk"
@@ -1043,17 +961,13 @@ test "meals that are recorded at once don't share stock, and a repeat takes noth
   })
 }
 
-fn undo(client: TestClient, home: Str, meal: Reply) -> Int {
-  client.delete("{home}/cooked/{meal.text_at("id")}").status()
-}
-
 test "undoing a meal puts back what it took, apart from what's been measured since" {
   with_server(() => {
     ((ann, home), bo) = (cook_with(for_pancakes), add_account("bo", "member").client)
     let_in(ann, home, bo)
     meal = cook(ann, home, pancakes, 2, with_lemon)
     _ = buy(ann, home, "1000 ml milk")
-    expect ann.put("{home}/pantry/lemon", `{"amount":20,"unit":"ml"}`).status() == 204
+    expect measure(ann, home, "20 ml lemon").status() == 204
 
     expect undo(bo, home, meal) == 204
     expect history_size(ann, home) == 0 and undo(bo, home, meal) == 404
@@ -1071,8 +985,8 @@ test "only a later, successful measurement in that household keeps a meal from b
     later = cook(ann, home, pilaf, 3)
 
     expect ann.delete("{home}/pantry/rice").status() == 404
-    expect ann.put("{home}/pantry/rice", `{"amount":1,"unit":"sack"}`).status() == 400
-    expect ann.put("{add_household(ann)}/pantry/rice", `{"amount":1,"unit":"g"}`).status() == 204
+    expect measure(ann, home, "1 sack rice").status() == 400
+    expect measure(ann, add_household(ann), "1 g rice").status() == 204
     expect undo(ann, home, earlier) == 204 and pantry_of(ann, home) == ""
     expect undo(ann, home, later) == 204 and pantry_of(ann, home) == "0.1 kg rice"
   })
@@ -1083,7 +997,7 @@ test "a meal is only its household's, and outlasts its recipe" {
     (ann, home) = cook_with("1 cup rice, 10 g rice")
     refused = cook(ann, home, pilaf, 1)
     expect lacks(refused) == "24 g rice"
-    expect record(ann, home, refused.json_at("lacks")).status() == 204
+    expect buy(ann, home, refused.json_at("lacks")).status() == 204
     meal = cook(ann, home, pilaf, 1)
 
     bo = add_account("bo", "member").client
@@ -1104,7 +1018,7 @@ test "a meal is put back in the units that it took, whatever has happened to the
     meal = cook(ann, home, pancakes, 2, with_lemon)
     expect admin().delete("/replacements/1").status() == 204
     expect put_ingredient(admin(), "flour").status() == 204
-    expect admin().put("/units/kg", `{"kind":"weight","size":7,"corrects":1000}`).status() == 204
+    expect put_unit(admin(), "kg", "weight", "7", corrects: "1000").status() == 204
     expect admin().put("/recipes/1", recipe_body("Crepes", 1, "1 g rice")).status() == 204
 
     expect ann.get("{home}/cooked").json_at("items") == "[{meal.body}]"
@@ -1129,36 +1043,13 @@ test "a meal that's sent again under its key is taken once and put back once, wh
   })
 }
 
-// `ids` has each line's replacement, if it has one.
-fn replaced_lines(ids: [Int?]) -> Text {
-  var all = List<Text>()
-  for line, id in ids {
-    all.push(json.object().int("line", line).int("replacement_id", id else continue).finish())
-  }
-
-  "[{all.join(",")}]"
-}
-
-// What a client has to read of a dinner to record it.
-data OfferedLine { replacement_id: Int? }
-data Offered is Json { recipe_id: Int, eating: Int, ingredients: List<OfferedLine> }
-
-fn dinners_at(reply: Reply, path: Str) -> List<Offered> {
-  json.decode<List<Offered>>(reply.json_at(path))
-}
-
-fn cook_as_shown(client: TestClient, home: Str, dinner: Offered) -> Reply {
-  ids = dinner.ingredients.map(line => line.replacement_id)
-  cook(client, home, dinner.recipe_id, dinner.eating, replaced_lines(ids))
-}
-
 test "a list's meals can be recorded last first, and then nothing is left" {
   with_server(() => {
     (ann, home) = cook_with("240 ml buttermilk, 15 ml lemon, 325 ml milk")
-    list = list_for(ann, home, pancakes, eating: 2, times: 2)
+    list = list_for(ann, home, List.filled(2, (pancakes, 2)))
     expect portions_at(list, "buy") == "240 g flour" and list.body.count("replacement_id") == 1
     expect list.int_at("meals.1.ingredients.1.replacement_id") == 1
-    expect record(ann, home, list.json_at("buy")).status() == 204
+    expect buy(ann, home, list.json_at("buy")).status() == 204
     for dinner in reverse dinners_at(list, "meals") {
       expect cook_as_shown(ann, home, dinner).status() == 201
     }
@@ -1194,10 +1085,9 @@ test "whatever is offered can be recorded as it was shown, and undone exactly" (
         expect undo(ann, home, meal) == 204 and exact_stock() == before
       }
 
-      chosen = model.random_meals(edit rng)
-        .map(meal => "\{\"recipe_id\":{meal.recipe.id},\"eating\":{meal.eating}}")
-      list = ann.post("{home}/shopping-list", "\{\"meals\":[{chosen.join(",")}]}")
-      expect record(ann, home, list.json_at("buy")).status() == 204
+      chosen = model.random_meals(edit rng).map(meal => (meal.recipe.id, Int(meal.eating)))
+      list = list_for(ann, home, chosen)
+      expect buy(ann, home, list.json_at("buy")).status() == 204
       var dinners = dinners_at(list, "meals")
       rng.shuffle(edit dinners)
       for dinner in dinners { expect cook_as_shown(ann, home, dinner).status() == 201 }
@@ -1221,10 +1111,7 @@ fn Act.send(self, client: TestClient, home: Str) -> Reply {
   match self {
     :cook(meal, ids) => cook(client, home, meal.recipe.id, meal.eating, replaced_lines(ids))
     :buy(items) => buy(client, home, written(items))
-    :measure(all) => {
-      body = json.object().put("amount", all.amount).put("unit", all.unit).finish()
-      client.put("{home}/pantry/{all.ingredient}", body)
-    }
+    :measure(all) => measure(client, home, written([all]))
     :clear(ingredient) => client.delete("{home}/pantry/{ingredient}")
     :undo(id) => client.delete("{home}/cooked/{id}")
   }
@@ -1313,10 +1200,6 @@ test "members who cook, buy, measure and undo at once are answered as if in turn
 
 // ## Whole ingredients
 
-fn set_whole(client: TestClient, name: Str, whole: Bool) -> Int {
-  client.put("/ingredients/{name}", json.object().put("whole", whole).finish()).status()
-}
-
 // Returns an ingredient's conversion, and whether it's whole.
 fn definition_of(name: Str) -> (Text, Bool) {
   all = json.decode<List<Ingredient>>(admin().get("/ingredients").json_at("items"))
@@ -1384,7 +1267,7 @@ const old_egg: Sql = """
   """
 
 test "an ingredient that was saved before any could be whole isn't, until it's marked" {
-  test_db.run(main, database.Migrations.steps[..13], inserts: [old_egg], () => {
+  with_old_data(before_add_ingredient_whole, old_egg, () => {
     expect definition_of("egg") == ("1 each = 50 g", false)
     expect set_whole(admin(), "egg", true) == 204
     expect definition_of("egg") == ("1 each = 50 g", true)
@@ -1397,7 +1280,7 @@ const omelette = 1
 // household.
 fn cook_eggs_with(stock: Str) -> (TestClient, Text) {
   (ed, ann) = (admin(), add_account("ann", "member").client)
-  expect put_unit(ed, "dozen", "count", "12") == 204
+  expect put_unit(ed, "dozen", "count", "12").status() == 204
   expect put_ingredient(ed, "egg", ["1 each", "50 g"]).status() == 204
   for name in ["milk", "onion", "mayonnaise", "flax", "oil"] {
     expect put_ingredient(ed, name).status() == 204
@@ -1419,12 +1302,6 @@ fn cook_eggs_with(stock: Str) -> (TestClient, Text) {
   home = add_household(ann)
   expect buy(ann, home, stock).status() == 204
   (ann, home)
-}
-
-// Returns the lines of each dinner that's listed.
-fn dinner_lines(client: TestClient, home: Str, eating: Int) -> List<Text> {
-  menu = client.get("{home}/dinners?eating={eating}")
-  List.filled_by(menu.int_at("dinners.size"), at => portions_at(menu, "dinners.{at}.ingredients"))
 }
 
 const for_omelettes: Str = "12 each egg, 500 ml milk, 2 each onion"
@@ -1521,7 +1398,7 @@ test "a replacement stands in for whole eggs, or calls for them, and is recorded
 test "a list buys whole eggs, and shows them in its meal" {
   with_server(() => {
     (ann, home) = cook_eggs_with("")
-    list = list_for(ann, home, omelette, eating: 3)
+    list = list_for(ann, home, [(omelette, 3)])
     expect portions_at(list, "buy") == "5 each egg, 45 ml milk"
     expect portions_at(list, "meals.0.ingredients") == "5 each egg, 45 ml milk"
   })
@@ -1537,26 +1414,26 @@ test "whole eggs are bought by the egg, even if their conversion starts with the
 
     home = add_household(ann)
     _ = buy(ann, home, "0.5 each egg")
-    expect portions_at(list_for(ann, home, omelette, eating: 3), "buy") == "5 each egg"
+    expect portions_at(list_for(ann, home, [(omelette, 3)]), "buy") == "5 each egg"
     expect lacks(cook(ann, home, omelette, 3)) == "5 each egg"
     best = ann.get("{home}/best-purchase?eating=3")
     expect best.json_at("buy") == json.encode(portion("5 each egg"))
     expect best.json_at("new_dinners") == `[{"recipe_id":1,"title":"Omelette"}]`
 
-    list = list_for(ann, add_household(ann, "Cabin"), glaze, eating: 4)
+    list = list_for(ann, add_household(ann, "Cabin"), [(glaze, 4)])
     expect portions_at(list, "buy") == "1 each egg"
     expect portions_at(list, "meals.0.ingredients") == "30 g egg"
     expect definition_of("egg") == ("50 g = 1 each", true)
 
     expect set_whole(ed, "egg", false) == 204
-    expect portions_at(list_for(ann, home, omelette, eating: 3), "buy") == "200 g egg"
+    expect portions_at(list_for(ann, home, [(omelette, 3)]), "buy") == "200 g egg"
   })
 }
 
 // ## Small amounts
 
 fn publish_kg_and(names: [Str]) {
-  expect put_unit(admin(), "kg", "weight", "1000") == 204
+  expect put_unit(admin(), "kg", "weight", "1000").status() == 204
   for name in names { expect put_ingredient(admin(), name).status() == 204 }
 }
 
@@ -1572,7 +1449,7 @@ test "a risotto for one isn't shown with ten times its saffron" {
       (4, "0.0004 kg saffron, 0.35 kg rice"),
     ] {
       expect dinner_lines(admin(), home, eating) == [lines]
-      expect portions_at(list_for(admin(), home, id, eating), "meals.0.ingredients") == lines
+      expect portions_at(list_for(admin(), home, [(id, eating)]), "meals.0.ingredients") == lines
     }
   })
 }
@@ -1625,7 +1502,7 @@ test "nothing that an outsider is sent depends on a household's pantry" {
       for path in [home, next_door] {
         _ = client.get("{path}/dinners?eating=2")
         _ = client.get("{path}/best-purchase?eating=2")
-        _ = ask_for_list(client, path)
+        _ = list_for(client, path, three_meals)
       }
     }
   })
@@ -1637,10 +1514,10 @@ fn set_up_household(name: Str) -> Customer {
   home = add_household(owner.client, name)
   for guest in [other, spare] { let_in(owner.client, home, guest.client) }
   _ = buy(owner.client, home, "1 kg flour, 1000 ml milk, 100 ml lemon")
-  _ = owner.client.put("{home}/pantry/sugar", `{"amount":1,"unit":"kg"}`)
+  _ = measure(owner.client, home, "1 kg sugar")
   _ = owner.client.get("{home}/dinners?eating=2")
   _ = owner.client.get("{home}/best-purchase?eating=2")
-  _ = ask_for_list(owner.client, home)
+  _ = list_for(owner.client, home, three_meals)
   _ = cook(owner.client, home, pancakes, 1, with_lemon)
   Customer {
     people: [owner.client, other.client],
