@@ -19,6 +19,7 @@ import ./model { Larder, Model, Row, random_model, random_people, shown_rows }
 import ./name { Name }
 import ./quota
 import ./samples { amount_of, portion, portions, written }
+import ./scenes/catalog { Dish, brunch, member_with, publish_catalog, with_lemon }
 import ./scenes/requests {
   Account, add_account, add_household, add_replacement, admin, admin_token, buy, cook,
   cook_as_shown, dinner_lines, dinners_at, history_size, invitation, lacks, let_in, list_for,
@@ -43,6 +44,13 @@ fn with_old_data(migrations: Size, rows: Sql, scene: fn()) {
 }
 
 fn with_server(scene: fn()) { test_db.run(main, database.Migrations.steps, scene) }
+
+fn with_catalog(dishes: [Dish], scene: fn()) {
+  with_server(() => {
+    publish_catalog(dishes)
+    scene()
+  })
+}
 
 test "only an admin hands out tokens, and a new token ends the last one" {
   with_server(() => {
@@ -208,8 +216,8 @@ test "a size changes only by a request that names it, even if editors write at o
 }
 
 test "only a published unit can be corrected, and other refusals come before that of its size" {
-  with_server(() => {
-    ed = editor_with_basics()
+  with_catalog([], () => {
+    ed = add_account("ed", "editor").client
     expect put_unit(ed, "dash", "volume", "1", corrects: "2").status() == 404
     expect published_size(ed, "dash") is none
     expect put_unit(ed, "cup", "volume", "250", corrects: "0").text_at("field") == "corrects"
@@ -268,22 +276,9 @@ test "an editor publishes an ingredient with a conversion that can't contradict 
   })
 }
 
-// Returns an editor, who has published a few units and ingredients.
-fn editor_with_basics() -> TestClient {
-  ed = add_account("ed", "editor").client
-  expect put_unit(ed, "kg", "weight", "1000").status() == 204
-    and put_unit(ed, "cup", "volume", "250").status() == 204
-  expect put_ingredient(ed, "flour", ["120 g", "1 cup"]).status() == 204
-  for name in ["milk", "buttermilk", "lemon", "sugar", "egg"] {
-    expect put_ingredient(ed, name).status() == 204
-  }
-
-  ed
-}
-
 test "an editor publishes, corrects and withdraws a recipe" {
-  with_server(() => {
-    (ed, ann) = (editor_with_basics(), add_account("ann", "member").client)
+  with_catalog([], () => {
+    (ed, ann) = (add_account("ed", "editor").client, add_account("ann", "member").client)
     draft = recipe_body("Pancakes", 4, "1 cup flour, 2 each egg")
     path = "/recipes/{ed.post("/recipes", draft).int_at("id")}"
     expect ann.post("/recipes", draft).status() == 403
@@ -299,8 +294,8 @@ test "an editor publishes, corrects and withdraws a recipe" {
 }
 
 test "a recipe that can't be measured is refused, and leaves the last one as it was" {
-  with_server(() => {
-    ed = editor_with_basics()
+  with_catalog([], () => {
+    ed = add_account("ed", "editor").client
     path = "/recipes/{ed.post("/recipes", recipe_body("Tea", 1, "1 cup milk")).int_at("id")}"
     before = ed.get(path).body
     for (draft, field) in [
@@ -318,27 +313,28 @@ test "a recipe that can't be measured is refused, and leaves the last one as it 
 }
 
 test "an editor publishes and withdraws a replacement" {
-  with_server(() => {
-    (ed, ann) = (editor_with_basics(), add_account("ann", "member").client)
-    parts = "235 ml milk, 15 ml lemon"
+  with_catalog([], () => {
+    (ed, ann) = (add_account("ed", "editor").client, add_account("ann", "member").client)
+    parts = "240 ml milk, 10 ml lemon"
     expect add_replacement(ann, "1 cup buttermilk", parts).status() == 403
     expect add_replacement(ed, "1 cup kefir", parts).text_at("field") == "replaces.ingredient"
     expect add_replacement(ed, "1 cup buttermilk", "").status() == 400
     expect add_replacement(ed, "1 cup milk", "1 cup buttermilk").status() == 201
     id = add_replacement(ed, "1 cup buttermilk", parts).int_at("id")
 
+    // The catalog already had one for buttermilk.
     found = ann.get("/replacements?ingredient=Buttermilk")
-    expect found.int_at("items.size") == 1
-    expect found.json_at("items.0.parts") == json.encode(portions(parts))
+    expect found.int_at("items.size") == 2
+    expect found.json_at("items.1.parts") == json.encode(portions(parts))
     expect ann.delete("/replacements/{id}").status() == 403
     expect ed.delete("/replacements/{id}").status() == 204
-    expect ann.get("/replacements").int_at("items.size") == 1
+    expect ann.get("/replacements").int_at("items.size") == 2
   })
 }
 
 test "editors who publish at once can't pass a quota together" {
-  with_server(() => {
-    ed = editor_with_basics()
+  with_catalog([], () => {
+    ed = add_account("ed", "editor").client
     statuses =
       tasks.map_index(7, _ => add_replacement(ed, "1 cup milk", "1 cup buttermilk").status())
     expect statuses.sorted() == [201, 201, 201, 201, 201, 409, 409]
@@ -385,8 +381,8 @@ test "an owner removes members, and the others may only leave" {
 }
 
 test "a purchase adds to the pantry, and a new measurement replaces what was there" {
-  with_server(() => {
-    (_, ann) = (editor_with_basics(), add_account("ann", "member").client)
+  with_catalog([], () => {
+    ann = add_account("ann", "member").client
     home = add_household(ann)
     expect buy(ann, home, "0.1 kg flour, 1 cup flour, 0.2 kg flour, 2 each egg").status() == 204
     expect buy(ann, home, "1 each egg, 1 g saffron").text_at("field") == "items[1].ingredient"
@@ -401,8 +397,8 @@ test "a purchase adds to the pantry, and a new measurement replaces what was the
 }
 
 test "purchases that members record at once all count" {
-  with_server(() => {
-    (_, ann, bo) = (editor_with_basics(), add_account("ann", "member"), add_account("bo", "member"))
+  with_catalog([], () => {
+    (ann, bo) = (add_account("ann", "member"), add_account("bo", "member"))
     home = add_household(ann.client)
     let_in(ann.client, home, bo.client)
     statuses = tasks.map_index(6, at => {
@@ -419,8 +415,8 @@ test "purchases that members record at once all count" {
 }
 
 test "a purchase that's sent again under its key counts once, whatever failed" {
-  with_server(() => {
-    (_, ann) = (editor_with_basics(), add_account("ann", "member").client)
+  with_catalog([], () => {
+    ann = add_account("ann", "member").client
     (home, retrying) = (add_household(ann), ann.with_header("idempotency-key", "k"))
     _ = simulate(() => buy(retrying, home, "6 each egg, 1 kg flour"))
     expect buy(retrying, home, "6 each egg, 1 kg flour").status() == 204
@@ -429,8 +425,8 @@ test "a purchase that's sent again under its key counts once, whatever failed" {
 }
 
 test "a key stands for one member's purchase, even while its repeats overlap" {
-  with_server(() => {
-    (_, ann, bo) = (editor_with_basics(), add_account("ann", "member"), add_account("bo", "member"))
+  with_catalog([], () => {
+    (ann, bo) = (add_account("ann", "member"), add_account("bo", "member"))
     (home, cabin) = (add_household(ann.client), add_household(ann.client, "Cabin"))
     let_in(ann.client, home, bo.client)
 
@@ -447,26 +443,9 @@ test "a key stands for one member's purchase, even while its repeats overlap" {
   })
 }
 
-// Publishes pancakes, scones and lemonade, whose ids are 1 to 3, and returns the editor.
-fn editor_with_recipes() -> TestClient {
-  ed = editor_with_basics()
-  expect add_replacement(ed, "1 cup buttermilk", "235 ml milk, 15 ml lemon").status() == 201
-  for body in [
-    recipe_body("Pancakes", 4, "2 cup flour, 2 cup buttermilk, 100 ml milk"),
-    recipe_body("Scones", 6, "300 g flour, 150 ml buttermilk, 1 each egg"),
-    recipe_body("Lemonade", 2, "50 ml lemon, 40 g sugar"),
-  ] {
-    expect ed.post("/recipes", body).status() == 201
-  }
-
-  ed
-}
-
 test "a household is told what it can cook, a page at a time" {
-  with_server(() => {
-    (_, ann) = (editor_with_recipes(), add_account("ann", "member").client)
-    home = add_household(ann)
-    _ = buy(ann, home, "120 g flour, 284 ml milk, 50 ml lemon, 1 kg sugar")
+  with_catalog(brunch, () => {
+    (ann, home) = member_with("120 g flour, 284 ml milk, 50 ml lemon, 1 kg sugar")
     expect ann.get("{home}/dinners?eating=2").int_at("dinners.size") == 1
 
     // The pancakes take 50 ml of milk directly, and 235 ml in place of buttermilk.
@@ -485,8 +464,8 @@ test "a household is told what it can cook, a page at a time" {
 }
 
 test "older replacements are tried first, and the next takes over when one is withdrawn" {
-  with_server(() => {
-    (ed, ann) = (editor_with_basics(), add_account("ann", "member").client)
+  with_catalog([], () => {
+    (ed, ann) = (add_account("ed", "editor").client, add_account("ann", "member").client)
     expect ed.post("/recipes", recipe_body("Lassi", 1, "1 cup buttermilk")).status() == 201
 
     // Neither the names nor the amounts are in the order of age.
@@ -508,10 +487,8 @@ test "older replacements are tried first, and the next takes over when one is wi
 const three_meals: List<(Int, Int)> = [(1, 3), (2, 2), (1, 1)]
 
 test "buying exactly the shopping list makes its meals possible together" {
-  with_server(() => {
-    (_, ann) = (editor_with_recipes(), add_account("ann", "member").client)
-    home = add_household(ann)
-    _ = buy(ann, home, "1 cup flour, 300 ml milk, 20 ml lemon")
+  with_catalog(brunch, () => {
+    (ann, home) = member_with("1 cup flour, 300 ml milk, 20 ml lemon")
 
     // The spare 200 ml of milk stands in for the buttermilk of the two smaller meals.
     list = list_for(ann, home, three_meals)
@@ -527,8 +504,8 @@ test "buying exactly the shopping list makes its meals possible together" {
 }
 
 test "the suggested purchase makes its dinners possible" {
-  with_server(() => {
-    (_, ann) = (editor_with_recipes(), add_account("ann", "member").client)
+  with_catalog(brunch, () => {
+    ann = add_account("ann", "member").client
     home = add_household(ann)
     expect ann.get("{home}/best-purchase?eating=4").json_at("buy") == "null"
 
@@ -542,10 +519,9 @@ test "the suggested purchase makes its dinners possible" {
 }
 
 test "answers follow an editor's correction of a conversion" {
-  with_server(() => {
-    (ed, ann) = (editor_with_recipes(), add_account("ann", "member").client)
-    home = add_household(ann)
-    _ = buy(ann, home, "1 kg flour, 1000 ml milk, 1000 ml buttermilk")
+  with_catalog(brunch, () => {
+    ed = add_account("ed", "editor").client
+    (ann, home) = member_with("1 kg flour, 1000 ml milk, 1000 ml buttermilk")
     expect ann.get("{home}/dinners?eating=4").int_at("dinners.size") == 1
     expect put_ingredient(ed, "flour").status() == 204
     expect ann.get("{home}/dinners?eating=4").int_at("dinners.size") == 0
@@ -554,20 +530,10 @@ test "answers follow an editor's correction of a conversion" {
   })
 }
 
-// Publishes oil, rice, a tablespoon of 15 ml and a dressing, whose id is 1. Returns the editor.
-fn editor_with_dressing() -> TestClient {
-  ed = add_account("ed", "editor").client
-  for name in ["oil", "rice"] { expect put_ingredient(ed, name).status() == 204 }
-  expect put_unit(ed, "T", "volume", "15").status() == 204
-  expect ed.post("/recipes", recipe_body("Dressing", 1, "3 T oil")).status() == 201
-  ed
-}
-
 test "publishing the teaspoon doesn't shrink the tablespoon" {
-  with_server(() => {
-    (ed, ann) = (editor_with_dressing(), add_account("ann", "member").client)
-    home = add_household(ann)
-    _ = buy(ann, home, "20 ml oil")
+  with_catalog([:dressing], () => {
+    ed = add_account("ed", "editor").client
+    (ann, home) = member_with("20 ml oil")
 
     teaspoon = ed.put("/units/t", `{"kind":"volume","size":5}`)
     expect portions_at(list_for(ann, home, [(1, 1)]), "buy") == "25 ml oil"
@@ -578,10 +544,9 @@ test "publishing the teaspoon doesn't shrink the tablespoon" {
 }
 
 test "a correction that names the present size applies at once, and can be repeated" {
-  with_server(() => {
-    (ed, ann) = (editor_with_dressing(), add_account("ann", "member").client)
-    home = add_household(ann)
-    _ = buy(ann, home, "20 ml oil")
+  with_catalog([:dressing], () => {
+    ed = add_account("ed", "editor").client
+    (ann, home) = member_with("20 ml oil")
 
     expect put_unit(ed, "t", "volume", "15.0").status() == 204
     mistaken = put_unit(ed, "t", "volume", "20", corrects: "5")
@@ -597,8 +562,8 @@ test "a correction that names the present size applies at once, and can be repea
 }
 
 test "a list or a best purchase with more than 12 digits can be recorded" {
-  with_server(() => {
-    (ed, ann) = (editor_with_dressing(), add_account("ann", "member").client)
+  with_catalog([:dressing], () => {
+    (ed, ann) = (add_account("ed", "editor").client, add_account("ann", "member").client)
     feast = ed.post("/recipes", recipe_body("Feast", 1, "999999999999 g rice")).int_at("id")
     rice = `{"ingredient":"rice","amount":"1999999999998","unit":"g"}`
 
@@ -624,8 +589,8 @@ test "a list or a best purchase with more than 12 digits can be recorded" {
 fn grams_of_rice(amount: Str) -> Text { `{"ingredient":"rice","amount":` + amount + `,"unit":"g"}` }
 
 test "a purchase takes 174 digits before the point and 12 after it, and adds them exactly" {
-  with_server(() => {
-    (_, ann) = (editor_with_dressing(), add_account("ann", "member").client)
+  with_catalog([:dressing], () => {
+    ann = add_account("ann", "member").client
     (home, longest) = (add_household(ann), "{"9".repeat(174)}.999999999999")
     for (amount, status) in [("9{longest}", 400), ("{longest}9", 400), (longest, 204)] {
       for sent in [amount, "\"{amount}\""] {
@@ -638,8 +603,8 @@ test "a purchase takes 174 digits before the point and 12 after it, and adds the
 }
 
 test "no other request takes 13 digits" {
-  with_server(() => {
-    ed = editor_with_dressing()
+  with_catalog([:dressing], () => {
+    ed = add_account("ed", "editor").client
     (home, long, short) = (add_household(ed), grams_of_rice("#"), grams_of_rice("1"))
     recipe = `{"title":"Feast","serves":1,"ingredients":[` + long + "]}"
     for (method, path, body) in [
@@ -663,8 +628,8 @@ test "no other request takes 13 digits" {
 }
 
 test "someone in two households is answered from the pantry that they ask about" {
-  with_server(() => {
-    (_, ann) = (editor_with_recipes(), add_account("ann", "member").client)
+  with_catalog(brunch, () => {
+    ann = add_account("ann", "member").client
     (home, cabin) = (add_household(ann), add_household(ann, "Cabin"))
     _ = buy(ann, home, "50 ml lemon")
     _ = buy(ann, cabin, "40 g sugar")
@@ -850,35 +815,15 @@ test "a pantry that was saved before meals were recorded keeps its amounts" {
   })
 }
 
+const suppers: List<Dish> = [:pancakes, :pilaf]
 const pancakes = 1
 const pilaf = 2
-const with_lemon: Str = `[{"line":1,"replacement_id":1}]`
-
-// Publishes pancakes, pilaf and a replacement for buttermilk. Returns a member and her household.
-fn cook_with(stock: Str) -> (TestClient, Text) {
-  (ed, ann) = (admin(), add_account("ann", "member").client)
-  expect put_unit(ed, "kg", "weight", "1000").status() == 204
-    and put_unit(ed, "cup", "volume", "240").status() == 204
-  expect put_ingredient(ed, "flour", ["120 g", "1 cup"]).status() == 204
-  for name in ["milk", "buttermilk", "lemon", "rice"] {
-    expect put_ingredient(ed, name).status() == 204
-  }
-
-  expect add_replacement(ed, "1 cup buttermilk", "225 ml milk, 15 ml lemon").int_at("id") == 1
-  lines = "2 cup flour, 2 cup buttermilk, 100 ml milk"
-  expect ed.post("/recipes", recipe_body("Pancakes", 4, lines)).int_at("id") == pancakes
-  expect ed.post("/recipes", recipe_body("Pilaf", 3, "100 g rice")).int_at("id") == pilaf
-
-  home = add_household(ann)
-  expect buy(ann, home, stock).status() == 204
-  (ann, home)
-}
 
 const for_pancakes: Str = "100 g flour, 1 kg flour, 50 ml lemon, 300 ml milk"
 
 test "a meal takes what it uses, and one that's short takes nothing" {
-  with_server(() => {
-    (ann, home) = cook_with(for_pancakes)
+  with_catalog(suppers, () => {
+    (ann, home) = member_with(for_pancakes)
     menu = ann.get("{home}/dinners?eating=2")
     expect menu.int_at("dinners.0.ingredients.1.replacement_id") == 1
     expect menu.int_at("dinners.size") == 1 and menu.body.count("replacement_id") == 1
@@ -888,18 +833,18 @@ test "a meal takes what it uses, and one that's short takes nothing" {
     expect ["recipe_id", "eating", "account_id"].map(field => meal.int_at(field)) == [1, 2, 2]
     expect meal.text_at("cooked_at").starts_with("2027-03-01T09:0")
     expect meal.text_at("cooked_at").ends_with("Z")
-    expect portions_at(meal, "took") == "100 g flour, 0.02 kg flour, 15 ml lemon, 275 ml milk"
+    expect portions_at(meal, "took") == "100 g flour, 0.02 kg flour, 15 ml lemon, 285 ml milk"
 
-    expect lacks(cook(ann, home, pancakes, 2, with_lemon)) == "250 ml milk"
-    expect lacks(cook(ann, home, pancakes, 2)) == "240 ml buttermilk, 25 ml milk"
-    expect pantry_of(ann, home) == "0.98 kg flour, 35 ml lemon, 25 ml milk"
+    expect lacks(cook(ann, home, pancakes, 2, with_lemon)) == "270 ml milk"
+    expect lacks(cook(ann, home, pancakes, 2)) == "250 ml buttermilk, 35 ml milk"
+    expect pantry_of(ann, home) == "0.98 kg flour, 35 ml lemon, 15 ml milk"
     expect ann.get("{home}/cooked").json_at("items") == "[{meal.body}]"
   })
 }
 
 test "a meal that isn't in the catalog is refused, by its field" {
-  with_server(() => {
-    (ann, home) = cook_with(for_pancakes)
+  with_catalog(suppers, () => {
+    (ann, home) = member_with(for_pancakes)
     for (replaced, field) in [
       (`[{"line":0,"replacement_id":1}]`, "[0].replacement_id"),
       (`[{"line":1,"replacement_id":2}]`, "[0].replacement_id"),
@@ -925,8 +870,8 @@ test "a meal that isn't in the catalog is refused, by its field" {
 }
 
 test "three thirds empty a row, and the history has them newest first" {
-  with_server(() => {
-    (ann, home) = cook_with("100 g rice")
+  with_catalog(suppers, () => {
+    (ann, home) = member_with("100 g rice")
     meals = ["66.666666666667 g rice", "33.333333333333 g rice", ""].map(left => {
       expect ann.get("{home}/dinners?eating=1").text_at("dinners.0.title") == "Pilaf"
       meal = cook(ann, home, pilaf, 1)
@@ -943,8 +888,8 @@ test "three thirds empty a row, and the history has them newest first" {
 }
 
 test "meals that are recorded at once don't share stock, and a repeat takes nothing more" {
-  with_server(() => {
-    (ann, home) = cook_with("100 g rice")
+  with_catalog(suppers, () => {
+    (ann, home) = member_with("100 g rice")
     replies = tasks.map_index(8, _ => cook(ann, home, pilaf, 1))
     refused = replies.filter(reply => reply.status() != 201)
     expect refused.size == 5 and refused.all(reply => lacks(reply) == "34 g rice")
@@ -962,8 +907,8 @@ test "meals that are recorded at once don't share stock, and a repeat takes noth
 }
 
 test "undoing a meal puts back what it took, apart from what's been measured since" {
-  with_server(() => {
-    ((ann, home), bo) = (cook_with(for_pancakes), add_account("bo", "member").client)
+  with_catalog(suppers, () => {
+    ((ann, home), bo) = (member_with(for_pancakes), add_account("bo", "member").client)
     let_in(ann, home, bo)
     meal = cook(ann, home, pancakes, 2, with_lemon)
     _ = buy(ann, home, "1000 ml milk")
@@ -977,8 +922,8 @@ test "undoing a meal puts back what it took, apart from what's been measured sin
 }
 
 test "only a later, successful measurement in that household keeps a meal from being put back" {
-  with_server(() => {
-    (ann, home) = cook_with("200 g rice")
+  with_catalog(suppers, () => {
+    (ann, home) = member_with("200 g rice")
     earlier = cook(ann, home, pilaf, 3)
     expect ann.delete("{home}/pantry/rice").status() == 204
     _ = buy(ann, home, "0.1 kg rice")
@@ -993,8 +938,8 @@ test "only a later, successful measurement in that household keeps a meal from b
 }
 
 test "a meal is only its household's, and outlasts its recipe" {
-  with_server(() => {
-    (ann, home) = cook_with("1 cup rice, 10 g rice")
+  with_catalog(suppers, () => {
+    (ann, home) = member_with("1 cup rice, 10 g rice")
     refused = cook(ann, home, pilaf, 1)
     expect lacks(refused) == "24 g rice"
     expect buy(ann, home, refused.json_at("lacks")).status() == 204
@@ -1013,8 +958,8 @@ test "a meal is only its household's, and outlasts its recipe" {
 }
 
 test "a meal is put back in the units that it took, whatever has happened to the catalog" {
-  with_server(() => {
-    (ann, home) = cook_with(for_pancakes)
+  with_catalog(suppers, () => {
+    (ann, home) = member_with(for_pancakes)
     meal = cook(ann, home, pancakes, 2, with_lemon)
     expect admin().delete("/replacements/1").status() == 204
     expect put_ingredient(admin(), "flour").status() == 204
@@ -1027,8 +972,8 @@ test "a meal is put back in the units that it took, whatever has happened to the
 }
 
 test "a meal that's sent again under its key is taken once and put back once, whatever failed" {
-  with_server(() => {
-    (ann, home) = cook_with("100 g rice")
+  with_catalog(suppers, () => {
+    (ann, home) = member_with("100 g rice")
     retrying = ann.with_header("idempotency-key", "k")
     _ = simulate(() => cook(retrying, home, pilaf, 1))
     meal = cook(retrying, home, pilaf, 1)
@@ -1044,8 +989,8 @@ test "a meal that's sent again under its key is taken once and put back once, wh
 }
 
 test "a list's meals can be recorded last first, and then nothing is left" {
-  with_server(() => {
-    (ann, home) = cook_with("240 ml buttermilk, 15 ml lemon, 325 ml milk")
+  with_catalog(suppers, () => {
+    (ann, home) = member_with("250 ml buttermilk, 15 ml lemon, 335 ml milk")
     list = list_for(ann, home, List.filled(2, (pancakes, 2)))
     expect portions_at(list, "buy") == "240 g flour" and list.body.count("replacement_id") == 1
     expect list.int_at("meals.1.ingredients.1.replacement_id") == 1
@@ -1276,39 +1221,35 @@ test "an ingredient that was saved before any could be whole isn't, until it's m
 
 const omelette = 1
 
-// Publishes an omelette, a frittata, a glaze and a salad, with whole eggs. Returns a member and her
-// household.
-fn cook_eggs_with(stock: Str) -> (TestClient, Text) {
-  (ed, ann) = (admin(), add_account("ann", "member").client)
-  expect put_unit(ed, "dozen", "count", "12").status() == 204
-  expect put_ingredient(ed, "egg", ["1 each", "50 g"]).status() == 204
-  for name in ["milk", "onion", "mayonnaise", "flax", "oil"] {
-    expect put_ingredient(ed, name).status() == 204
-  }
+// Makes the catalog's eggs whole, and adds recipes and replacements that use them.
+fn with_whole_eggs(scene: fn()) {
+  with_catalog([], () => {
+    expect put_unit(admin(), "dozen", "count", "12").status() == 204
+    for name in ["onion", "mayonnaise", "flax"] {
+      expect put_ingredient(admin(), name).status() == 204
+    }
 
-  for body in [
-    recipe_body("Omelette", 4, "6 each egg, 60 ml milk"),
-    recipe_body("Frittata", 8, "1 dozen egg, 1 each onion"),
-    recipe_body("Glaze", 4, "30 g egg"),
-    recipe_body("Salad", 4, "100 g mayonnaise"),
-  ] {
-    expect ed.post("/recipes", body).status() == 201
-  }
+    for body in [
+      recipe_body("Omelette", 4, "6 each egg, 60 ml milk"),
+      recipe_body("Frittata", 8, "1 dozen egg, 1 each onion"),
+      recipe_body("Glaze", 4, "30 g egg"),
+      recipe_body("Salad", 4, "100 g mayonnaise"),
+    ] {
+      expect admin().post("/recipes", body).status() == 201
+    }
 
-  expect add_replacement(ed, "1 each egg", "7 g flax").status() == 201
-  expect add_replacement(ed, "200 g mayonnaise", "1 each egg, 160 ml oil").status() == 201
-  expect set_whole(ed, "egg", true) == 204
-
-  home = add_household(ann)
-  expect buy(ann, home, stock).status() == 204
-  (ann, home)
+    expect add_replacement(admin(), "1 each egg", "7 g flax").status() == 201
+    expect add_replacement(admin(), "200 g mayonnaise", "1 each egg, 160 ml oil").status() == 201
+    expect set_whole(admin(), "egg", true) == 204
+    scene()
+  })
 }
 
 const for_omelettes: Str = "12 each egg, 500 ml milk, 2 each onion"
 
 test "dinners call for whole eggs for as long as eggs are marked, and recipes stay as written" {
-  with_server(() => {
-    (ann, home) = cook_eggs_with(for_omelettes)
+  with_whole_eggs(() => {
+    (ann, home) = member_with(for_omelettes)
     expect dinner_lines(ann, home, 3)
       == ["5 each egg, 45 ml milk", "5 each egg, 0.375 each onion", "22.5 g egg"]
     expect dinner_lines(ann, home, 2)[0] == "3 each egg, 30 ml milk"
@@ -1321,8 +1262,8 @@ test "dinners call for whole eggs for as long as eggs are marked, and recipes st
 }
 
 test "an omelette for three takes five eggs, whether or not they have a conversion" {
-  with_server(() => {
-    (ann, home) = cook_eggs_with(for_omelettes)
+  with_whole_eggs(() => {
+    (ann, home) = member_with(for_omelettes)
     for change in [`{}`, `{"conversion":[]}`] {
       expect admin().put("/ingredients/egg", change).status() == 204
       meal = cook(ann, home, omelette, 3)
@@ -1334,8 +1275,8 @@ test "an omelette for three takes five eggs, whether or not they have a conversi
 }
 
 test "whole eggs are taken by weight, and the record stays when they're no longer whole" {
-  with_server(() => {
-    (ann, home) = cook_eggs_with("1000 g egg, 500 ml milk")
+  with_whole_eggs(() => {
+    (ann, home) = member_with("1000 g egg, 500 ml milk")
     meal = cook(ann, home, omelette, 3)
     expect portions_at(meal, "took") == "250 g egg, 45 ml milk"
 
@@ -1346,8 +1287,8 @@ test "whole eggs are taken by weight, and the record stays when they're no longe
 }
 
 test "a pantry may hold half an egg, and gives five whole ones in its own units" {
-  with_server(() => {
-    (ann, home) = cook_eggs_with("4.5 each egg, 45 ml milk")
+  with_whole_eggs(() => {
+    (ann, home) = member_with("4.5 each egg, 45 ml milk")
     expect lacks(cook(ann, home, omelette, 3)) == "1 each egg"
     _ = buy(ann, home, "1 dozen egg")
     expect portions_at(cook(ann, home, omelette, 3), "took")
@@ -1357,8 +1298,8 @@ test "a pantry may hold half an egg, and gives five whole ones in its own units"
 }
 
 test "a removed member who repeats a meal is shown nothing, and takes nothing" {
-  with_server(() => {
-    (ann, home) = cook_eggs_with("1 dozen egg, 500 ml milk")
+  with_whole_eggs(() => {
+    (ann, home) = member_with("1 dozen egg, 500 ml milk")
     bo = add_account("bo", "member")
     let_in(ann, home, bo.client)
     retrying = bo.client.with_header("idempotency-key", "k")
@@ -1386,8 +1327,8 @@ test "a replacement stands in for whole eggs, or calls for them, and is recorded
     ),
   )
 
-  with_server(() => {
-    (ann, home) = cook_eggs_with(stock)
+  with_whole_eggs(() => {
+    (ann, home) = member_with(stock)
     at = dinner_lines(ann, home, eating).find(lines) else panic("that dinner is listed")
     menu = ann.get("{home}/dinners?eating={eating}")
     expect portions_at(menu, "dinners.{at}.ingredients.0.replaced_by") == parts
@@ -1396,8 +1337,8 @@ test "a replacement stands in for whole eggs, or calls for them, and is recorded
 }
 
 test "a list buys whole eggs, and shows them in its meal" {
-  with_server(() => {
-    (ann, home) = cook_eggs_with("")
+  with_whole_eggs(() => {
+    (ann, home) = member_with("")
     list = list_for(ann, home, [(omelette, 3)])
     expect portions_at(list, "buy") == "5 each egg, 45 ml milk"
     expect portions_at(list, "meals.0.ingredients") == "5 each egg, 45 ml milk"
@@ -1432,14 +1373,9 @@ test "whole eggs are bought by the egg, even if their conversion starts with the
 
 // ## Small amounts
 
-fn publish_kg_and(names: [Str]) {
-  expect put_unit(admin(), "kg", "weight", "1000").status() == 204
-  for name in names { expect put_ingredient(admin(), name).status() == 204 }
-}
-
 test "a risotto for one isn't shown with ten times its saffron" {
-  with_server(() => {
-    publish_kg_and(["saffron", "rice"])
+  with_catalog([], () => {
+    expect put_ingredient(admin(), "saffron").status() == 204
     risotto = recipe_body("Risotto", 4, "0.0004 kg saffron, 0.35 kg rice")
     (id, home) = (admin().post("/recipes", risotto).int_at("id"), add_household(admin()))
     _ = buy(admin(), home, "0.4 g saffron, 1 kg rice")
@@ -1455,8 +1391,8 @@ test "a risotto for one isn't shown with ten times its saffron" {
 }
 
 test "a small line or part is shown to three digits, half up, and never as zero" {
-  with_server(() => {
-    publish_kg_and(["butter", "oil", "salt"])
+  with_catalog([], () => {
+    for name in ["butter", "salt"] { expect put_ingredient(admin(), name).status() == 204 }
     expect add_replacement(admin(), "1 kg butter", "0.8 kg oil").status() == 201
     brine = "0.09996 kg salt, 0.01245 kg salt, 0.000000000001 kg salt"
     for body in [recipe_body("Sauce", 3, "0.1 kg butter"), recipe_body("Brine", 4, brine)] {
@@ -1475,18 +1411,13 @@ test "a small line or part is shown to three digits, half up, and never as zero"
   })
 }
 
-fn with_catalog(scene: fn()) {
-  with_server(() => {
-    _ = editor_with_recipes()
-    scene()
-  })
-}
+fn with_brunch(scene: fn()) { with_catalog(brunch, scene) }
 
 // The test below knows a leak by a customer's name, and these answers have none. So this compares
 // all that outsiders are sent when Ann's pantry has something in it, and when it doesn't.
 test "nothing that an outsider is sent depends on a household's pantry" {
   set_time_limit(5m)
-  two_worlds.run(with_catalog, worlds => {
+  two_worlds.run(with_brunch, worlds => {
     // Bo is as close as an outsider gets: an admin, who used to live with Ann.
     (ann, bo) = (add_account("ann", "member").client, add_account("bo", "admin"))
     (home, next_door) = (add_household(ann), add_household(bo.client, "Next door"))
@@ -1518,7 +1449,7 @@ fn set_up_household(name: Str) -> Customer {
   _ = owner.client.get("{home}/dinners?eating=2")
   _ = owner.client.get("{home}/best-purchase?eating=2")
   _ = list_for(owner.client, home, three_meals)
-  _ = cook(owner.client, home, pancakes, 1, with_lemon)
+  _ = cook(owner.client, home, 1, eating: 1, replaced: with_lemon)
   Customer {
     people: [owner.client, other.client],
     leavers: [(spare.client, owner.client.new_request("DELETE", "{home}/members/{spare.id}", ""))],
@@ -1528,7 +1459,7 @@ fn set_up_household(name: Str) -> Customer {
 // This finds each route by itself, and fails if one household can see or change another's data.
 test "each route keeps households apart" {
   set_time_limit(5m)
-  access_test.run(with_catalog, set_up_household, [
+  access_test.run(with_brunch, set_up_household, [
     :shared("/units/*"),
     :shared("/ingredients/*"),
     :shared("/recipes/*"),
@@ -1558,7 +1489,7 @@ fn set_up_editor(name: Str) -> Customer {
 test "no generated request gets a 500" (seed: request_search.Seed) {
   set_time_limit(5m)
   request_search.run(
-    with_catalog,
+    with_brunch,
     seed,
     set_up_editor,
     except: [
