@@ -1,15 +1,10 @@
-// These tests run the real server beside an empty database, on a simulated network and clock.
-import json { Json }
-import keys { FakeKeys }
+// The scenes that have no file of their own yet.
+import json
 import random
 import sql
 import tasks
-import server/access_test { Customer }
-import server/db { Schema }
-import server/request_search
-import server/scenarios { Reply, TestClient, anonymous, start }
+import server/scenarios { Reply, TestClient, anonymous }
 import server/test_db
-import server/two_worlds
 import ./advice
 import ./amount { Amount }
 import ./fraction { Fraction }
@@ -19,120 +14,14 @@ import ./model { Larder, Model, Row, random_model, random_people, shown_rows }
 import ./name { Name }
 import ./quota
 import ./samples { amount_of, portion, portions, written }
-import ./scenes/catalog { Dish, brunch, member_with, publish_catalog, with_lemon }
+import ./scenes/catalog { Dish, brunch, member_with, three_meals, with_catalog, with_lemon }
 import ./scenes/requests {
-  Account, add_account, add_household, add_replacement, admin, admin_token, buy, cook,
-  cook_as_shown, dinner_lines, dinners_at, history_size, invitation, lacks, let_in, list_for,
-  measure, pantry_of, portions_at, put_ingredient, put_unit, recipe_body, replaced_lines, set_whole,
-  undo, with_token,
+  add_account, add_household, add_replacement, admin, buy, cook, cook_as_shown, dinner_lines,
+  dinners_at, history_size, lacks, let_in, list_for, measure, pantry_of, portions_at,
+  put_ingredient, put_unit, recipe_body, replaced_lines, set_whole, undo,
 }
 
-with scenarios
-
-// The test database accepts any client, so its password is empty.
-with Keys, KeyChecks =
-  FakeKeys.with_keys([("DATABASE_URL", "".bytes), ("ADMIN_TOKEN", admin_token.bytes)])
-
-// How many migrations the database had run before the one that each of these is named for.
-const before_add_stock_less = 10
-const before_add_ingredient_whole = 13
-const before_forbid_first_admin_token = 14
-
-// Starts the server on what an earlier version of it saved.
-fn with_old_data(migrations: Size, rows: Sql, scene: fn()) {
-  test_db.run(main, database.Migrations.steps[..migrations], inserts: [rows], scene)
-}
-
-fn with_server(scene: fn()) { test_db.run(main, database.Migrations.steps, scene) }
-
-fn with_catalog(dishes: [Dish], scene: fn()) {
-  with_server(() => {
-    publish_catalog(dishes)
-    scene()
-  })
-}
-
-test "only an admin hands out tokens, and a new token ends the last one" {
-  with_server(() => {
-    for role in ["member", "editor"] {
-      ann = add_account("ann", role)
-      expect ann.client.post("/accounts/{ann.id}/token", "").status() == 403
-      expect admin().post("/accounts/{ann.id}/token", "").status() == 201
-      expect ann.client.post("/accounts/{ann.id}/token", "").status() == 401
-    }
-  })
-}
-
-test "no admin gets a token for the first admin's account" {
-  with_server(() => {
-    expect put_ingredient(admin(), "oil").status() == 204
-    home = add_household(admin())
-    expect buy(admin(), home, "5 g oil").status() == 204
-    second = add_account("bo", "admin").client
-    for client in [admin(), second] {
-      reply = client.post("/accounts/1/token", "")
-      expect reply.status() == 409 and reply.text_at("code") == "first_admin"
-    }
-
-    (ed, ann) = (add_account("ed", "editor"), add_account("ann", "member"))
-    for other in [ed, ann] {
-      expect other.client.post("/accounts/1/token", "").status() == 403
-    }
-
-    expect pantry_of(admin(), home) == "5 g oil" and second.get("{home}/pantry").status() == 404
-
-    expect second.post("/accounts/{ann.id}/token", "").status() == 201
-    expect ann.client.get("/households").status() == 401
-  })
-}
-
-const old_tokens: Sql = """
-  update account set token_hash = sha256('the-token-for-account-1') where id = 1;
-  insert into account (name, role, token_hash) values ('ann', 'member', sha256('the-token-for-ann'));
-  insert into household (id, name, owner_id) values ('tenant:1', 'Old', '1');
-  insert into st_seat (tenant, who, role) values ('tenant:1', '1', 'owner')
-  """
-
-test "only the present ADMIN_TOKEN opens the first admin's account, whatever was issued before" {
-  with_old_data(before_forbid_first_admin_token, old_tokens, () => {
-    pantry = "/households/tenant:1/pantry"
-    expect with_token("ann", "the-token-for-ann").get("/households").status() == 200
-    expect with_token("bo", "the-token-for-account-1").get(pantry).status() == 401
-    expect admin().get(pantry).status() == 200
-
-    Keys.put("ADMIN_TOKEN", "another token for the admin")
-    start([])
-    expect with_token("admin", "another token for the admin").get(pantry).status() == 200
-    expect admin().get(pantry).status() == 401
-  })
-}
-
-test "one token opens each account, whichever tokens admins ask for at once" (seed: u64) {
-  with_server(() => {
-    others = Role.all.map(role => add_account(role.name, role.name))
-    accounts: List<Account> = [Account { id: 1, client: admin() }] + others
-    admins = [admin(), add_account("bo", "admin").client]
-
-    // Each account has a household, which shows whose a token is.
-    homes = accounts.map(account => add_household(account.client))
-    var holders = accounts.map(account => List.filled(1, account.client)), rng = random.new(seed)
-    for _ in 0..4 {
-      asked = admins.map(_ => rng.below(accounts.size))
-      replies = tasks.map_index(admins.size, at => {
-        admins[at].post("/accounts/{accounts[asked[at]].id}/token", "")
-      })
-
-      for at, reply in replies {
-        if reply.status() != 201 { continue }
-        holders[asked[at]].push(with_token("holder", reply.text_at("token")))
-      }
-
-      for at, home in homes {
-        expect holders[at].count(client => client.get("{home}/pantry").status() == 200) == 1
-      }
-    }
-  })
-}
+with main
 
 test "an editor publishes a unit, and can correct its size but not its kind" {
   with_server(() => {
@@ -341,45 +230,6 @@ test "editors who publish at once can't pass a quota together" {
   })
 }
 
-test "only the owner's latest invitation lets someone in, and only once" {
-  with_server(() => {
-    ann = add_account("ann", "member").client
-    guests = [add_account("bo", "member").client, add_account("cy", "member").client]
-    home = add_household(ann)
-    expect admin().post("{home}/invitation", "").status() == 404
-
-    (earlier, latest) = (invitation(ann, home), invitation(ann, home))
-    expect guests[0].post("/memberships", earlier).status() == 404
-    statuses = tasks.map_index(2, at => guests[at].post("/memberships", latest).status())
-    expect statuses.sorted() == [201, 404]
-
-    joined = guests[statuses.find(201) else panic("one joined")]
-    expect joined.get("/households").text_at("items.0.name") == "Home"
-    expect joined.post("{home}/invitation", "").status() == 403
-  })
-}
-
-test "an owner removes members, and the others may only leave" {
-  with_server(() => {
-    ann = add_account("ann", "member")
-    (bo, cy) = (add_account("bo", "member"), add_account("cy", "member"))
-    home = add_household(ann.client)
-    members = "{home}/members"
-    for guest in [bo, bo, ann] { let_in(ann.client, home, guest.client) }
-    expect bo.client.get(members).json_at("items")
-      == `[{"account_id":2,"role":"owner"},{"account_id":3,"role":"member"}]`
-
-    let_in(ann.client, home, cy.client)
-    unused = invitation(ann.client, home)
-    expect bo.client.delete("{members}/{cy.id}").status() == 403
-    expect ann.client.delete("{members}/{ann.id}").status() == 403
-    expect ann.client.delete("{members}/{cy.id}").status() == 204
-    expect cy.client.post("/memberships", unused).status() == 404
-    expect bo.client.delete("{members}/{bo.id}").status() == 204
-    expect bo.client.get(members).status() == 404 and cy.client.get(members).status() == 404
-  })
-}
-
 test "a purchase adds to the pantry, and a new measurement replaces what was there" {
   with_catalog([], () => {
     ann = add_account("ann", "member").client
@@ -483,8 +333,6 @@ test "older replacements are tried first, and the next takes over when one is wi
     expect ann.get("{home}/dinners?eating=1").int_at("dinners.size") == 0
   })
 }
-
-const three_meals: List<(Int, Int)> = [(1, 3), (2, 2), (1, 1)]
 
 test "buying exactly the shopping list makes its meals possible together" {
   with_catalog(brunch, () => {
@@ -795,8 +643,6 @@ test "the most that a household can be told to buy can be recorded" {
     expect ann.get("{tent}/pantry").json_at("items") == refused.json_at("lacks")
   })
 }
-
-// ## Cooked meals
 
 const old_pantry: Sql = """
   insert into ingredient values ('rice');
@@ -1143,8 +989,6 @@ test "members who cook, buy, measure and undo at once are answered as if in turn
   })
 }
 
-// ## Whole ingredients
-
 // Returns an ingredient's conversion, and whether it's whole.
 fn definition_of(name: Str) -> (Text, Bool) {
   all = json.decode<List<Ingredient>>(admin().get("/ingredients").json_at("items"))
@@ -1371,8 +1215,6 @@ test "whole eggs are bought by the egg, even if their conversion starts with the
   })
 }
 
-// ## Small amounts
-
 test "a risotto for one isn't shown with ten times its saffron" {
   with_catalog([], () => {
     expect put_ingredient(admin(), "saffron").status() == 204
@@ -1409,94 +1251,4 @@ test "a small line or part is shown to three digits, half up, and never as zero"
     expect dinner_lines(admin(), home, 1)[1]
       == "0.025 kg salt, 0.00311 kg salt, 0.000000000001 kg salt"
   })
-}
-
-fn with_brunch(scene: fn()) { with_catalog(brunch, scene) }
-
-// The test below knows a leak by a customer's name, and these answers have none. So this compares
-// all that outsiders are sent when Ann's pantry has something in it, and when it doesn't.
-test "nothing that an outsider is sent depends on a household's pantry" {
-  set_time_limit(5m)
-  two_worlds.run(with_brunch, worlds => {
-    // Bo is as close as an outsider gets: an admin, who used to live with Ann.
-    (ann, bo) = (add_account("ann", "member").client, add_account("bo", "admin"))
-    (home, next_door) = (add_household(ann), add_household(bo.client, "Next door"))
-    let_in(ann, home, bo.client)
-    expect ann.delete("{home}/members/{bo.id}").status() == 204
-    _ = buy(bo.client, next_door, "40 g sugar")
-
-    stock = "1 kg flour, 1000 ml milk, 100 ml lemon, 1 kg sugar"
-    _ = worlds.secretly(owner: ann, outsiders: [bo.client], () => buy(ann, home, stock))
-
-    // Ann asks first, in case her answer is kept for the next caller.
-    for client in [ann, bo.client] {
-      for path in [home, next_door] {
-        _ = client.get("{path}/dinners?eating=2")
-        _ = client.get("{path}/best-purchase?eating=2")
-        _ = list_for(client, path, three_meals)
-      }
-    }
-  })
-}
-
-fn set_up_household(name: Str) -> Customer {
-  owner = add_account(name, "member")
-  (other, spare) = (add_account("{name} two", "member"), add_account("{name} three", "member"))
-  home = add_household(owner.client, name)
-  for guest in [other, spare] { let_in(owner.client, home, guest.client) }
-  _ = buy(owner.client, home, "1 kg flour, 1000 ml milk, 100 ml lemon")
-  _ = measure(owner.client, home, "1 kg sugar")
-  _ = owner.client.get("{home}/dinners?eating=2")
-  _ = owner.client.get("{home}/best-purchase?eating=2")
-  _ = list_for(owner.client, home, three_meals)
-  _ = cook(owner.client, home, 1, eating: 1, replaced: with_lemon)
-  Customer {
-    people: [owner.client, other.client],
-    leavers: [(spare.client, owner.client.new_request("DELETE", "{home}/members/{spare.id}", ""))],
-  }
-}
-
-// This finds each route by itself, and fails if one household can see or change another's data.
-test "each route keeps households apart" {
-  set_time_limit(5m)
-  access_test.run(with_brunch, set_up_household, [
-    :shared("/units/*"),
-    :shared("/ingredients/*"),
-    :shared("/recipes/*"),
-    :shared("/replacements/*"),
-    :shared_input("POST /memberships", "code"),  // An invitation is for whoever is given it.
-    :untested("/accounts/*"),  // Only an admin can call these, which the first test checks.
-  ])
-}
-
-fn set_up_editor(name: Str) -> Customer {
-  var customer = set_up_household(name)
-  ed = add_account("{name} editor", "editor").client
-  guest = add_account("{name} guest", "member")
-  home = add_household(ed, name)
-  let_in(ed, home, guest.client)
-  _ = ed.delete("{home}/members/{guest.id}")
-  let_in(ed, home, guest.client)
-  _ = put_unit(ed, "spoon", "volume", "15")
-  _ = put_ingredient(ed, "sugar", ["200 g", "1 cup"])
-  _ = add_replacement(ed, "1 cup milk", "1 cup buttermilk")
-  draft = recipe_body(name, 1, "1 spoon sugar")
-  _ = ed.put("/recipes/{ed.post("/recipes", draft).int_at("id")}", draft)
-  customer.people.push(ed)
-  customer
-}
-
-test "no generated request gets a 500" (seed: request_search.Seed) {
-  set_time_limit(5m)
-  request_search.run(
-    with_brunch,
-    seed,
-    set_up_editor,
-    except: [
-      "POST /accounts",
-      "POST /accounts/:id/token",
-      "POST /households/:household/shopping-list",
-    ],
-    requests: 250,
-  )
 }

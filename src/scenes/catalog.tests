@@ -1,5 +1,6 @@
 // The one catalog that scenes share. Each scene chooses which of its recipes are published.
 import server/scenarios { TestClient }
+import ../main { with_server }
 import ./requests {
   add_account, add_household, add_replacement, admin, buy, put_ingredient, put_unit, recipe_body,
 }
@@ -14,11 +15,14 @@ pub table Dish | title: Str | serves: Int | lines: Str {
 
 pub const brunch: List<Dish> = [:pancakes, :scones, :lemonade]
 
+// A list from those recipes, with pancakes on it twice.
+pub const three_meals: List<(Int, Int)> = [(1, 3), (2, 2), (1, 1)]
+
 // What a meal of pancakes sends to say that milk and lemon stood in for its buttermilk.
 pub const with_lemon: Str = `[{"line":1,"replacement_id":1}]`
 
 // The recipes' ids count from 1. Keep this small, since the tests of access send it many times.
-pub fn publish_catalog(dishes: [Dish]) {
+fn publish_catalog(dishes: [Dish]) {
   for (name, kind, size) in [
     ("kg", "weight", "1000"),
     ("cup", "volume", "250"),
@@ -38,6 +42,13 @@ pub fn publish_catalog(dishes: [Dish]) {
     body = recipe_body(dish.title, dish.serves, dish.lines)
     expect admin().post("/recipes", body).int_at("id") == at + 1
   }
+}
+
+pub fn with_catalog(dishes: [Dish], scene: fn()) {
+  with_server(() => {
+    publish_catalog(dishes)
+    scene()
+  })
 }
 
 // Returns a new member, and her household with this in its pantry.

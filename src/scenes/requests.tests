@@ -2,12 +2,11 @@
 // "1 cup flour, 2 each egg", and `home` is a household's path.
 import json { Json }
 import server/scenarios { Reply, TestClient, as_user }
+import ../main { admin_token }
 import ../measures { Portion }
 import ../samples { portion, portions, quantity, written }
 
 // ## Accounts
-
-pub const admin_token: Str = "the admin's token for tests"
 
 pub fn with_token(name: Str, token: Str) -> TestClient {
   as_user(name).with_header("authorization", "Bearer {token}")
