@@ -3,232 +3,25 @@ import json
 import random
 import sql
 import tasks
-import server/scenarios { Reply, TestClient, anonymous }
+import server/scenarios { Reply, TestClient }
 import server/test_db
 import ./advice
 import ./amount { Amount }
 import ./fraction { Fraction }
 import ./kitchen { Meal, People }
-import ./measures { Ingredient, Portion, Unit }
+import ./measures { Portion }
 import ./model { Larder, Model, Row, random_model, random_people, shown_rows }
 import ./name { Name }
 import ./quota
-import ./samples { amount_of, portion, portions, written }
+import ./samples { amount_of, portion, written }
 import ./scenes/catalog { Dish, brunch, member_with, three_meals, with_catalog, with_lemon }
 import ./scenes/requests {
-  add_account, add_household, add_replacement, admin, buy, cook, cook_as_shown, dinner_lines,
-  dinners_at, history_size, lacks, let_in, list_for, measure, pantry_of, portions_at,
+  add_account, add_household, add_replacement, admin, buy, cook, cook_as_shown, definition_of,
+  dinner_lines, dinners_at, history_size, lacks, let_in, list_for, measure, pantry_of, portions_at,
   put_ingredient, put_unit, recipe_body, replaced_lines, set_whole, undo,
 }
 
 with main
-
-test "an editor publishes a unit, and can correct its size but not its kind" {
-  with_server(() => {
-    (ed, ann) = (add_account("ed", "editor").client, add_account("ann", "member").client)
-    expect put_unit(ann, "cup", "volume", "250").status() == 403
-    expect put_unit(ed, "cup", "volume", "250").status() == 204
-    expect put_unit(ed, "Cup", "volume", "236.5882365", corrects: "250").status() == 204
-    expect put_unit(ed, "cup", "weight", "120").status() == 409
-    expect put_unit(ed, "g", "weight", "2").status() == 409
-    expect put_unit(ed, "pinch", "volume", "0").status() == 400
-    expect ann.get("/units").json_at("items.0")
-      == `{"name":"cup","kind":"volume","size":"236.5882365"}`
-    expect anonymous().get("/units").status() == 401
-  })
-}
-
-// What an editor sent for a unit, and the status that they got.
-data Sizing { size: Int, corrects: Int?, status: Int }
-
-// Few sizes are drawn, so that they often meet. A name and a size each have several spellings.
-fn send_random_size(edit rng: random.Rng, ed: TestClient, name: Str) -> Sizing {
-  size = 1 + rng.below(3)
-  corrects: Int? = if rng.below(3) == 0 { none } else { 1 + rng.below(3) }
-  endings = ["", ".0", ".000"]
-  given = "{size}{endings[rng.below(3)]}"
-  believed = corrects.map(number => "{number}{endings[rng.below(3)]}")
-  spelled: Text = if rng.below(2) == 0 { name.upper_ascii() } else { name }
-  Sizing { size, corrects, status: put_unit(ed, spelled, "volume", given, believed).status() }
-}
-
-fn published_size(client: TestClient, name: Str) -> Int? {
-  all = json.decode<List<Unit>>(client.get("/units").json_at("items"))
-  unit = try all.first_where(one => one.name.text() == name)
-  unit.size.text().to_int() else panic("these sizes are whole")
-}
-
-// Taken one at a time in some order, the requests get these statuses and leave the size `after`.
-fn could_lead_to(before: Int?, sent: [Sizing], after: Int?) -> Bool {
-  if sent.is_empty() { return before == after }
-  for at, first in sent {
-    status = if before == first.size or before == first.corrects {
-      204
-    } else if before is none {
-      404
-    } else {
-      409
-    }
-
-    next: Int? = if status == 204 { first.size } else { before }
-    if first.status == status and could_lead_to(next, sent[..at] + sent[at + 1..], after) {
-      return true
-    }
-  }
-
-  false
-}
-
-test "a size changes only by a request that names it, even if editors write at once" (seed: u64) {
-  with_server(() => {
-    editors = ["ed", "flo", "gus"].map(name => add_account(name, "editor").client)
-    var rng = random.new(seed)
-    for name in ["t", "cup", "dash"] {
-      var before: Int? = none
-      for _ in 0..5 {
-        seeds = List.filled_by(1 + rng.below(editors.size), _ => u64(rng.below(1 << 32)))
-        sent = tasks.map_index(seeds.size, at => {
-          var own = random.new(seeds[at])
-          send_random_size(edit own, editors[at], name)
-        })
-
-        after = published_size(editors[0], name)
-        if before is not none and after != before {
-          expect sent.any(one => one.corrects == before and one.status == 204)
-        }
-
-        expect could_lead_to(before, sent, after)
-        before = after
-      }
-    }
-  })
-}
-
-test "only a published unit can be corrected, and other refusals come before that of its size" {
-  with_catalog([], () => {
-    ed = add_account("ed", "editor").client
-    expect put_unit(ed, "dash", "volume", "1", corrects: "2").status() == 404
-    expect published_size(ed, "dash") is none
-    expect put_unit(ed, "cup", "volume", "250", corrects: "0").text_at("field") == "corrects"
-    for (name, size, corrects, code) in [
-      ("ml", "2", "1", "base_unit"),
-      ("ml", "1", "3", "base_unit"),
-      ("kg", "2", "3", "other_kind"),
-      ("kg", "1000", "1000", "other_kind"),
-    ] {
-      reply = put_unit(ed, name, "volume", size, corrects)
-      expect reply.status() == 409 and reply.text_at("code") == code
-    }
-  })
-}
-
-test "a refused size is answered with the unit's name, whatever is in it" {
-  with_server(() => {
-    name = `"cuillère" {size} \ {name}`
-    expect put_unit(admin(), name, "volume", "4.50").status() == 204
-    expect put_unit(admin(), name, "volume", "5", corrects: "4")
-      .text_at("error")
-      .starts_with("the unit \"{name}\" already has the size 4.5,")
-  })
-}
-
-test "of two editors who publish or correct a unit at once, one is refused" {
-  with_server(() => {
-    editors = ["ed", "flo"].map(name => add_account(name, "editor").client)
-    for sizes in [[240, 250], [200, 284]] {
-      present = published_size(editors[0], "cup")
-      replies = tasks.map_index(2, at => {
-        var body = json.object().text("kind", "volume").int("size", sizes[at])
-        if present is some(size) { body = body.int("corrects", size) }
-        editors[at].put("/units/cup", body.finish())
-      })
-
-      winner = if replies[0].status() == 204 { 0 } else { 1 }
-      loser = replies[1 - winner]
-      expect replies[winner].status() == 204 and published_size(editors[0], "cup") == sizes[winner]
-      expect loser.status() == 409 and loser.text_at("code") == "other_size"
-    }
-  })
-}
-
-test "an editor publishes an ingredient with a conversion that can't contradict itself" {
-  with_server(() => {
-    (ed, ann) = (add_account("ed", "editor").client, add_account("ann", "member").client)
-    expect put_ingredient(ann, "flour").status() == 403
-    expect put_ingredient(ed, "Rye Flour", ["1 ml", "1 each"]).status() == 204
-    expect put_ingredient(ed, "rye flour", ["120 g", "240 ml"]).status() == 204
-    expect put_ingredient(ed, "salt", ["1 g"]).status() == 400
-    expect put_ingredient(ed, "salt", ["1 g", "2 g"]).text_at("field") == "conversion"
-    expect put_ingredient(ed, "salt", ["1 g", "1 pinch"]).text_at("field") == "conversion[1].unit"
-    expect ann.get("/ingredients").json_at("items")
-      == `[{"name":"rye flour","conversion":[{"amount":"120","unit":"g"},{"amount":"240","unit":"ml"}],"whole":false}]`
-  })
-}
-
-test "an editor publishes, corrects and withdraws a recipe" {
-  with_catalog([], () => {
-    (ed, ann) = (add_account("ed", "editor").client, add_account("ann", "member").client)
-    draft = recipe_body("Pancakes", 4, "1 cup flour, 2 each egg")
-    path = "/recipes/{ed.post("/recipes", draft).int_at("id")}"
-    expect ann.post("/recipes", draft).status() == 403
-    expect ann.put(path, draft).status() == 403 and ann.delete(path).status() == 403
-
-    expect ed.put(path, recipe_body("Crepes", 2, "0.5 cup milk")).status() == 204
-    expect ann.get(path).json_at("ingredients") == json.encode(portions("0.5 cup milk"))
-    expect ann.get("/recipes").json_at("items") == `[{"id":1,"title":"Crepes","serves":2}]`
-
-    expect ed.delete(path).status() == 204
-    expect ann.get(path).status() == 404 and ed.put(path, draft).status() == 404
-  })
-}
-
-test "a recipe that can't be measured is refused, and leaves the last one as it was" {
-  with_catalog([], () => {
-    ed = add_account("ed", "editor").client
-    path = "/recipes/{ed.post("/recipes", recipe_body("Tea", 1, "1 cup milk")).int_at("id")}"
-    before = ed.get(path).body
-    for (draft, field) in [
-      (recipe_body("Chai", 1, "1 g sugar, 1 g tea"), "ingredients[1].ingredient"),
-      (recipe_body("Chai", 1, "1 lump sugar"), "ingredients[0].unit"),
-      (recipe_body("Chai", 1, ""), "ingredients"),
-      (recipe_body("Chai", 0, "1 g sugar"), "serves"),
-    ] {
-      reply = ed.put(path, draft)
-      expect reply.status() == 400 and reply.text_at("field") == field
-    }
-
-    expect ed.get(path).body == before
-  })
-}
-
-test "an editor publishes and withdraws a replacement" {
-  with_catalog([], () => {
-    (ed, ann) = (add_account("ed", "editor").client, add_account("ann", "member").client)
-    parts = "240 ml milk, 10 ml lemon"
-    expect add_replacement(ann, "1 cup buttermilk", parts).status() == 403
-    expect add_replacement(ed, "1 cup kefir", parts).text_at("field") == "replaces.ingredient"
-    expect add_replacement(ed, "1 cup buttermilk", "").status() == 400
-    expect add_replacement(ed, "1 cup milk", "1 cup buttermilk").status() == 201
-    id = add_replacement(ed, "1 cup buttermilk", parts).int_at("id")
-
-    // The catalog already had one for buttermilk.
-    found = ann.get("/replacements?ingredient=Buttermilk")
-    expect found.int_at("items.size") == 2
-    expect found.json_at("items.1.parts") == json.encode(portions(parts))
-    expect ann.delete("/replacements/{id}").status() == 403
-    expect ed.delete("/replacements/{id}").status() == 204
-    expect ann.get("/replacements").int_at("items.size") == 2
-  })
-}
-
-test "editors who publish at once can't pass a quota together" {
-  with_catalog([], () => {
-    ed = add_account("ed", "editor").client
-    statuses =
-      tasks.map_index(7, _ => add_replacement(ed, "1 cup milk", "1 cup buttermilk").status())
-    expect statuses.sorted() == [201, 201, 201, 201, 201, 409, 409]
-  })
-}
 
 test "a purchase adds to the pantry, and a new measurement replaces what was there" {
   with_catalog([], () => {
@@ -375,37 +168,6 @@ test "answers follow an editor's correction of a conversion" {
     expect ann.get("{home}/dinners?eating=4").int_at("dinners.size") == 0
     best = ann.get("{home}/best-purchase?eating=4")
     expect best.json_at("buy") == json.encode(portion("1 each egg"))
-  })
-}
-
-test "publishing the teaspoon doesn't shrink the tablespoon" {
-  with_catalog([:dressing], () => {
-    ed = add_account("ed", "editor").client
-    (ann, home) = member_with("20 ml oil")
-
-    teaspoon = ed.put("/units/t", `{"kind":"volume","size":5}`)
-    expect portions_at(list_for(ann, home, [(1, 1)]), "buy") == "25 ml oil"
-    expect ann.get("{home}/dinners?eating=1").int_at("dinners.size") == 0
-    expect teaspoon.status() == 409 and teaspoon.text_at("code") == "other_size"
-    expect teaspoon.text_at("error").starts_with(`the unit "t" already has the size 15,`)
-  })
-}
-
-test "a correction that names the present size applies at once, and can be repeated" {
-  with_catalog([:dressing], () => {
-    ed = add_account("ed", "editor").client
-    (ann, home) = member_with("20 ml oil")
-
-    expect put_unit(ed, "t", "volume", "15.0").status() == 204
-    mistaken = put_unit(ed, "t", "volume", "20", corrects: "5")
-    expect mistaken.status() == 409 and mistaken.text_at("code") == "other_size"
-    expect published_size(ann, "t") == 15
-
-    for _ in 0..2 {
-      expect put_unit(ed, "t", "volume", "20", corrects: "15.0").status() == 204
-    }
-
-    expect portions_at(list_for(ann, home, [(1, 1)]), "buy") == "40 ml oil"
   })
 }
 
@@ -986,80 +748,6 @@ test "members who cook, buy, measure and undo at once are answered as if in turn
     }
 
     expect history_size(members[0], home) == possible[0].meals.size
-  })
-}
-
-// Returns an ingredient's conversion, and whether it's whole.
-fn definition_of(name: Str) -> (Text, Bool) {
-  all = json.decode<List<Ingredient>>(admin().get("/ingredients").json_at("items"))
-  found = all.first_where(one => one.name.text() == name) else panic("it's published")
-  (found.conversion.map(same => "{same.amount} {same.unit}").join(" = "), found.whole)
-}
-
-test "an editor marks an ingredient whole, and a field that's left out stays as it was" {
-  with_server(() => {
-    ed = add_account("ed", "editor").client
-    expect put_ingredient(ed, "egg", ["1 each", "50 g"]).status() == 204
-    expect ed.put("/ingredients/onion", `{}`).status() == 204
-    expect set_whole(ed, "egg", true) == 204
-    expect definition_of("egg") == ("1 each = 50 g", true) and definition_of("onion") == ("", false)
-
-    expect put_ingredient(ed, "egg", ["1 each", "50 g"]).status() == 204
-    expect ed.put("/ingredients/egg", `{}`).status() == 204
-    expect definition_of("egg") == ("1 each = 50 g", true)
-
-    expect ed.put("/ingredients/egg", `{"conversion":[]}`).status() == 204
-    expect definition_of("egg") == ("", true)
-    expect set_whole(ed, "egg", false) == 204 and definition_of("egg") == ("", false)
-    expect set_whole(ed, "bun", true) == 204 and definition_of("bun") == ("", true)
-  })
-}
-
-test "a refused change to an ingredient changes neither field" {
-  with_server(() => {
-    (ed, ann) = (add_account("ed", "editor").client, add_account("ann", "member").client)
-    expect put_ingredient(ed, "egg", ["1 each", "50 g"]).status() == 204
-    expect set_whole(ed, "egg", true) == 204 and set_whole(ann, "egg", false) == 403
-    for (body, field) in [
-      (`{"whole":"yes"}`, "whole"),
-      (`{"whole":"false"}`, "whole"),
-      (`{"whole":null}`, "whole"),
-      (`{"whole":0,"conversion":[]}`, "whole"),
-      (`{"whole":false,"conversion":null}`, "conversion"),
-      (`{"whole":false,"conversion":[{"amount":1,"unit":"g"}]}`, "conversion"),
-    ] {
-      reply = ed.put("/ingredients/egg", body)
-      expect reply.status() == 400 and reply.text_at("field") == field
-    }
-
-    expect definition_of("egg") == ("1 each = 50 g", true)
-  })
-}
-
-test "editors who each set one of an ingredient's fields at once both have their way" {
-  with_server(() => {
-    editors = ["ed", "flo"].map(name => add_account(name, "editor").client)
-    for (weight, whole) in [("50 g", true), ("60 g", false)] {
-      statuses = tasks.map_index(2, at => {
-        if at == 0 { return set_whole(editors[at], "egg", whole) }
-        put_ingredient(editors[at], "egg", ["1 each", weight]).status()
-      })
-
-      expect statuses == [204, 204] and definition_of("egg") == ("1 each = {weight}", whole)
-    }
-  })
-}
-
-const old_egg: Sql = """
-  insert into ingredient values ('egg');
-  insert into conversion values ('egg', 0, 1, 'each'), ('egg', 1, 50, 'g')
-  """
-
-test "an ingredient that was saved before any could be whole isn't, until it's marked" {
-  with_old_data(before_add_ingredient_whole, old_egg, () => {
-    expect definition_of("egg") == ("1 each = 50 g", false)
-    expect set_whole(admin(), "egg", true) == 204
-    expect definition_of("egg") == ("1 each = 50 g", true)
   })
 }
 

@@ -3,7 +3,7 @@
 import json { Json }
 import server/scenarios { Reply, TestClient, as_user }
 import ../main { admin_token }
-import ../measures { Portion }
+import ../measures { Ingredient, Portion }
 import ../samples { portion, portions, quantity, written }
 
 // ## Accounts
@@ -46,6 +46,13 @@ pub fn put_ingredient(client: TestClient, name: Str, conversion: [Str] = []) -> 
 
 pub fn set_whole(client: TestClient, name: Str, whole: Bool) -> Int {
   client.put("/ingredients/{name}", json.object().put("whole", whole).finish()).status()
+}
+
+// Returns an ingredient's conversion, and whether it's whole.
+pub fn definition_of(name: Str) -> (Text, Bool) {
+  all = json.decode<List<Ingredient>>(admin().get("/ingredients").json_at("items"))
+  found = all.first_where(one => one.name.text() == name) else panic("it's published")
+  (found.conversion.map(same => "{same.amount} {same.unit}").join(" = "), found.whole)
 }
 
 pub fn recipe_body(title: Str, serves: Int, lines: Str) -> Text {
