@@ -1,11 +1,9 @@
 // The scenes that have no file of their own yet.
 import json
 import random
-import sql
 import tasks
 import server/scenarios { Reply, TestClient }
 import server/test_db
-import ./advice
 import ./amount { Amount }
 import ./fraction { Fraction }
 import ./kitchen { Meal, People }
@@ -14,7 +12,7 @@ import ./model { Larder, Model, Row, random_model, random_people, shown_rows }
 import ./name { Name }
 import ./quota
 import ./samples { amount_of, portion, written }
-import ./scenes/catalog { Dish, brunch, member_with, three_meals, with_catalog, with_lemon }
+import ./scenes/catalog { Dish, member_with, publish_model, with_catalog, with_lemon }
 import ./scenes/requests {
   add_account, add_household, add_replacement, admin, buy, cook, cook_as_shown, definition_of,
   dinner_lines, dinners_at, history_size, lacks, let_in, list_for, measure, pantry_of, portions_at,
@@ -22,154 +20,6 @@ import ./scenes/requests {
 }
 
 with main
-
-test "a purchase adds to the pantry, and a new measurement replaces what was there" {
-  with_catalog([], () => {
-    ann = add_account("ann", "member").client
-    home = add_household(ann)
-    expect buy(ann, home, "0.1 kg flour, 1 cup flour, 0.2 kg flour, 2 each egg").status() == 204
-    expect buy(ann, home, "1 each egg, 1 g saffron").text_at("field") == "items[1].ingredient"
-    expect pantry_of(ann, home) == "2 each egg, 1 cup flour, 0.3 kg flour"
-
-    expect measure(ann, home, "250 g Flour").status() == 204
-    expect measure(ann, home, "1 sack flour").status() == 400
-    expect measure(ann, home, "1 g saffron").status() == 404
-    expect ann.delete("{home}/pantry/egg").status() == 204
-    expect pantry_of(ann, home) == "250 g flour"
-  })
-}
-
-test "purchases that members record at once all count" {
-  with_catalog([], () => {
-    (ann, bo) = (add_account("ann", "member"), add_account("bo", "member"))
-    home = add_household(ann.client)
-    let_in(ann.client, home, bo.client)
-    statuses = tasks.map_index(6, at => {
-      if at % 2 == 0 {
-        buy(ann.client, home, "1 each egg, 100 ml milk").status()
-      } else {
-        buy(bo.client, home, "10 ml milk, 2 each egg").status()
-      }
-    })
-
-    expect statuses.all(status => status == 204)
-    expect pantry_of(bo.client, home) == "9 each egg, 330 ml milk"
-  })
-}
-
-test "a purchase that's sent again under its key counts once, whatever failed" {
-  with_catalog([], () => {
-    ann = add_account("ann", "member").client
-    (home, retrying) = (add_household(ann), ann.with_header("idempotency-key", "k"))
-    _ = simulate(() => buy(retrying, home, "6 each egg, 1 kg flour"))
-    expect buy(retrying, home, "6 each egg, 1 kg flour").status() == 204
-    expect pantry_of(ann, home) == "6 each egg, 1 kg flour"
-  })
-}
-
-test "a key stands for one member's purchase, even while its repeats overlap" {
-  with_catalog([], () => {
-    (ann, bo) = (add_account("ann", "member"), add_account("bo", "member"))
-    (home, cabin) = (add_household(ann.client), add_household(ann.client, "Cabin"))
-    let_in(ann.client, home, bo.client)
-
-    // Both happen to choose the same key, and each sends the purchase twice at once.
-    members = [ann, bo].map(member => member.client.with_header("idempotency-key", "k"))
-    statuses = tasks.map_index(4, at => buy(members[at % 2], home, "6 each egg").status())
-    expect statuses == [204, 204, 204, 204]
-    expect pantry_of(ann.client, home) == "12 each egg"
-
-    // Another purchase under a used key is refused, and isn't passed off as done.
-    expect buy(members[0], home, "1 kg flour").text_at("code") == "key_reused"
-    expect buy(members[0], cabin, "6 each egg").text_at("code") == "key_reused"
-    expect pantry_of(ann.client, home) == "12 each egg" and pantry_of(ann.client, cabin) == ""
-  })
-}
-
-test "a household is told what it can cook, a page at a time" {
-  with_catalog(brunch, () => {
-    (ann, home) = member_with("120 g flour, 284 ml milk, 50 ml lemon, 1 kg sugar")
-    expect ann.get("{home}/dinners?eating=2").int_at("dinners.size") == 1
-
-    // The pancakes take 50 ml of milk directly, and 235 ml in place of buttermilk.
-    _ = buy(ann, home, "1 ml milk")
-    first = ann.get("{home}/dinners?eating=2&limit=1")
-    expect first.text_at("dinners.0.title") == "Pancakes"
-    expect portions_at(first, "dinners.0.ingredients")
-      == "1 cup flour, 1 cup buttermilk, 50 ml milk"
-    expect portions_at(first, "dinners.0.ingredients.1.replaced_by") == "235 ml milk, 15 ml lemon"
-    second = ann.get("{home}/dinners?eating=2&after={first.int_at("next")}")
-    expect second.int_at("dinners.size") == 1 and second.text_at("dinners.0.title") == "Lemonade"
-
-    expect ann.get("{home}/dinners?eating=3").int_at("dinners.size") == 0
-    for query in ["", "?eating=0"] { expect ann.get("{home}/dinners{query}").status() == 400 }
-  })
-}
-
-test "older replacements are tried first, and the next takes over when one is withdrawn" {
-  with_catalog([], () => {
-    (ed, ann) = (add_account("ed", "editor").client, add_account("ann", "member").client)
-    expect ed.post("/recipes", recipe_body("Lassi", 1, "1 cup buttermilk")).status() == 201
-
-    // Neither the names nor the amounts are in the order of age.
-    published = ["200 ml milk", "300 g sugar", "2 each egg"]
-    ids = published.map(parts => add_replacement(ed, "1 cup buttermilk", parts).int_at("id"))
-    home = add_household(ann)
-    _ = buy(ann, home, published.join(", "))
-    for at, parts in published {
-      menu = ann.get("{home}/dinners?eating=1")
-      expect portions_at(menu, "dinners.0.ingredients.0.replaced_by") == parts
-      expect menu.int_at("dinners.0.ingredients.0.replacement_id") == ids[at]
-      expect ed.delete("/replacements/{ids[at]}").status() == 204
-    }
-
-    expect ann.get("{home}/dinners?eating=1").int_at("dinners.size") == 0
-  })
-}
-
-test "buying exactly the shopping list makes its meals possible together" {
-  with_catalog(brunch, () => {
-    (ann, home) = member_with("1 cup flour, 300 ml milk, 20 ml lemon")
-
-    // The spare 200 ml of milk stands in for the buttermilk of the two smaller meals.
-    list = list_for(ann, home, three_meals)
-    expect portions_at(list, "buy") == "375 ml buttermilk, 1 each egg, 220 g flour"
-    expect portions_at(list, "meals.1.ingredients.1.replaced_by") == "47 ml milk, 3 ml lemon"
-    expect list.int_at("meals.1.ingredients.1.replacement_id") == 1
-    expect buy(ann, home, portions_at(list, "buy")).status() == 204
-    expect list_for(ann, home, three_meals).int_at("buy.size") == 0
-
-    unknown = list_for(ann, home, [(9, 1)])
-    expect unknown.status() == 400 and unknown.text_at("field") == "meals[0].recipe_id"
-  })
-}
-
-test "the suggested purchase makes its dinners possible" {
-  with_catalog(brunch, () => {
-    ann = add_account("ann", "member").client
-    home = add_household(ann)
-    expect ann.get("{home}/best-purchase?eating=4").json_at("buy") == "null"
-
-    _ = buy(ann, home, "1 kg flour, 1000 ml milk, 6 each egg, 1 kg sugar")
-    best = ann.get("{home}/best-purchase?eating=4")
-    expect best.json_at("buy") == json.encode(portion("100 ml lemon"))
-    expect best.int_at("new_dinners.size") == 3
-    _ = buy(ann, home, "100 ml lemon")
-    expect ann.get("{home}/dinners?eating=4").int_at("dinners.size") == 3
-  })
-}
-
-test "answers follow an editor's correction of a conversion" {
-  with_catalog(brunch, () => {
-    ed = add_account("ed", "editor").client
-    (ann, home) = member_with("1 kg flour, 1000 ml milk, 1000 ml buttermilk")
-    expect ann.get("{home}/dinners?eating=4").int_at("dinners.size") == 1
-    expect put_ingredient(ed, "flour").status() == 204
-    expect ann.get("{home}/dinners?eating=4").int_at("dinners.size") == 0
-    best = ann.get("{home}/best-purchase?eating=4")
-    expect best.json_at("buy") == json.encode(portion("1 each egg"))
-  })
-}
 
 test "a list or a best purchase with more than 12 digits can be recorded" {
   with_catalog([:dressing], () => {
@@ -237,67 +87,6 @@ test "no other request takes 13 digits" {
   })
 }
 
-test "someone in two households is answered from the pantry that they ask about" {
-  with_catalog(brunch, () => {
-    ann = add_account("ann", "member").client
-    (home, cabin) = (add_household(ann), add_household(ann, "Cabin"))
-    _ = buy(ann, home, "50 ml lemon")
-    _ = buy(ann, cabin, "40 g sugar")
-    for (path, lacking) in [(home, "40 g sugar"), (cabin, "50 ml lemon")] {
-      expect ann.get("{path}/dinners?eating=2").int_at("dinners.size") == 0
-      expect ann.get("{path}/best-purchase?eating=2").json_at("buy")
-        == json.encode(portion(lacking))
-    }
-  })
-}
-
-// Each ingredient is first given another conversion, so that the real one is a correction.
-fn publish(ed: TestClient, model: Model) {
-  for unit in model.units {
-    if unit.name.text() == unit.kind.base_unit { continue }
-    expect put_unit(ed, unit.name.text(), unit.kind.name, unit.size.text()).status() == 204
-  }
-
-  for ingredient in model.ingredients {
-    expect put_ingredient(ed, ingredient.name.text(), ["7 ml", "5 each", "3 g"]).status() == 204
-    body = json.object().put("conversion", ingredient.conversion).put("whole", ingredient.whole)
-    expect ed.put("/ingredients/{ingredient.name}", body.finish()).status() == 204
-  }
-
-  for one in model.replacements {
-    expect add_replacement(ed, written([one.replaces]), written(one.parts)).int_at("id") == one.id
-  }
-
-  for recipe in model.recipes {
-    body = recipe_body(recipe.title, recipe.serves, written(recipe.ingredients))
-    expect ed.post("/recipes", body).int_at("id") == recipe.id
-  }
-}
-
-// advice.tests has the model judge these answers. This shows that saving and loading loses nothing.
-test "the server answers from just what was published and recorded" (seed: u64) {
-  with_server(() => {
-    var rng = random.new(seed)
-    (model, ann) = (random_model(edit rng), add_account("ann", "member").client)
-    publish(admin(), model)
-    for _ in 0..3 {
-      stocked = Model { ..model, stock: model.random_stock(edit rng) }
-      (home, kitchen) = (add_household(ann), stocked.kitchen())
-      expect buy(ann, home, written(stocked.stock)).status() == 204
-
-      eating = random_people(edit rng)
-      expect ann.get("{home}/dinners?eating={eating}").body
-        == json.encode(advice.menu(kitchen, model.recipes, eating, 100))
-      expect ann.get("{home}/best-purchase?eating={eating}").body
-        == json.encode(advice.best_purchase(kitchen, model.recipes, eating))
-
-      meals = model.random_meals(edit rng)
-      expect list_for(ann, home, meals.map(meal => (meal.recipe.id, Int(meal.eating)))).body
-        == json.encode(advice.shopping_list(kitchen, meals))
-    }
-  })
-}
-
 const least_amount: Str = "0.000000000001"
 const most_amount: Str = "999999999999.999999999999"
 const most_people = 1_000
@@ -344,7 +133,7 @@ test "whatever a household is told to buy can be recorded as it was given" (seed
   with_server(() => {
     var rng = random.new(seed)
     (model, ann) = (extreme_model(edit rng), add_account("ann", "member").client)
-    publish(admin(), model)
+    publish_model(model)
     home = add_household(ann)
     expect buy(ann, home, written(model.stock)).status() == 204
     for recipe in model.recipes {
@@ -403,23 +192,6 @@ test "the most that a household can be told to buy can be recorded" {
     expect ann.get("{tent}/cooked").json_at("items") == "[{meal.body}]"
     expect undo(ann, tent, meal) == 204
     expect ann.get("{tent}/pantry").json_at("items") == refused.json_at("lacks")
-  })
-}
-
-const old_pantry: Sql = """
-  insert into ingredient values ('rice');
-  insert into household (id, name, owner_id) values ('tenant:1', 'Old', '1');
-  insert into st_seat (tenant, who, role) values ('tenant:1', '1', 'owner');
-  insert into stock values ('tenant:1', 'rice', 'g', 33.333333333333), ('tenant:1', 'rice', 'ml', 2.50)
-  """
-
-test "a pantry that was saved before meals were recorded keeps its amounts" {
-  with_old_data(before_add_stock_less, old_pantry, () => {
-    expect pantry_of(admin(), "/households/tenant:1") == "33.333333333333 g rice, 2.5 ml rice"
-
-    // That's just short of a third of 100 g, though a third would be shown the same.
-    expect admin().post("/recipes", recipe_body("Pilaf", 3, "100 g rice")).status() == 201
-    expect portions_at(list_for(admin(), "/households/tenant:1", [(1, 1)]), "buy") == "1 g rice"
   })
 }
 
@@ -622,7 +394,7 @@ test "whatever is offered can be recorded as it was shown, and undone exactly" (
   with_server(() => {
     var rng = random.new(seed)
     (model, ann) = (random_model(edit rng), add_account("ann", "member").client)
-    publish(admin(), model)
+    publish_model(model)
     home = add_household(ann)
 
     // The second round begins with the fractions that the first one left.
@@ -723,7 +495,7 @@ test "members who cook, buy, measure and undo at once are answered as if in turn
   with_server(() => {
     var rng = random.new(seed)
     model = random_model(edit rng)
-    publish(admin(), model)
+    publish_model(model)
     members = ["ann", "bo", "cy"].map(name => add_account(name, "member").client)
     home = add_household(members[0])
     for guest in members[1..] { let_in(members[0], home, guest) }

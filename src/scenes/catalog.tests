@@ -1,6 +1,9 @@
 // The one catalog that scenes share. Each scene chooses which of its recipes are published.
+import json
 import server/scenarios { TestClient }
 import ../main { with_server }
+import ../model { Model }
+import ../samples { written }
 import ./requests {
   add_account, add_household, add_replacement, admin, buy, put_ingredient, put_unit, recipe_body,
 }
@@ -49,6 +52,32 @@ pub fn with_catalog(dishes: [Dish], scene: fn()) {
     publish_catalog(dishes)
     scene()
   })
+}
+
+// Publishes a drawn catalog in place of the shared one. Each ingredient is first given another
+// conversion, so that the real one is a correction.
+pub fn publish_model(model: Model) {
+  for unit in model.units {
+    if unit.name.text() == unit.kind.base_unit { continue }
+    expect put_unit(admin(), unit.name.text(), unit.kind.name, unit.size.text()).status() == 204
+  }
+
+  for ingredient in model.ingredients {
+    expect put_ingredient(admin(), ingredient.name.text(), ["7 ml", "5 each", "3 g"]).status()
+      == 204
+    body = json.object().put("conversion", ingredient.conversion).put("whole", ingredient.whole)
+    expect admin().put("/ingredients/{ingredient.name}", body.finish()).status() == 204
+  }
+
+  for one in model.replacements {
+    expect add_replacement(admin(), written([one.replaces]), written(one.parts)).int_at("id")
+      == one.id
+  }
+
+  for recipe in model.recipes {
+    body = recipe_body(recipe.title, recipe.serves, written(recipe.ingredients))
+    expect admin().post("/recipes", body).int_at("id") == recipe.id
+  }
 }
 
 // Returns a new member, and her household with this in its pantry.
