@@ -1,16 +1,17 @@
-// The scenes that have no file of their own yet.
+// Recording what was cooked, and undoing that.
 import random
 import tasks
 import server/scenarios { Reply, TestClient }
 import server/test_db
-import ./fraction { Fraction }
-import ./kitchen { Meal }
-import ./measures { Portion }
-import ./model { Larder, Model, Row, random_model, random_people, shown_rows }
-import ./name { Name }
-import ./samples { written }
-import ./scenes/catalog { Dish, member_with, publish_model, with_catalog, with_lemon }
-import ./scenes/requests {
+import ../fraction { Fraction }
+import ../kitchen { Meal }
+import ../main { with_server }
+import ../measures { Portion }
+import ../model { Larder, Model, Row, random_model, random_people, shown_rows }
+import ../name { Name }
+import ../samples { written }
+import ./catalog { Dish, member_with, publish_model, with_catalog, with_lemon }
+import ./requests {
   add_account, add_household, add_replacement, admin, buy, cook, cook_as_shown, dinners_at,
   history_size, lacks, let_in, list_for, measure, pantry_of, portions_at, put_ingredient, put_unit,
   recipe_body, replaced_lines, undo,
@@ -90,24 +91,22 @@ test "three thirds empty a row, and the history has them newest first" {
   })
 }
 
-test "meals that are recorded at once don't share stock, and a repeat takes nothing more" {
+test "a list's meals can be recorded last first, and then nothing is left" {
   with_catalog(suppers, () => {
-    (ann, home) = member_with("100 g rice")
-    replies = tasks.map_index(8, _ => cook(ann, home, pilaf, 1))
-    refused = replies.filter(reply => reply.status() != 201)
-    expect refused.size == 5 and refused.all(reply => lacks(reply) == "34 g rice")
-    expect pantry_of(ann, home) == ""
+    (ann, home) = member_with("250 ml buttermilk, 15 ml lemon, 335 ml milk")
+    list = list_for(ann, home, List.filled(2, (pancakes, 2)))
+    expect portions_at(list, "buy") == "240 g flour" and list.body.count("replacement_id") == 1
+    expect list.int_at("meals.1.ingredients.1.replacement_id") == 1
+    expect buy(ann, home, list.json_at("buy")).status() == 204
+    for dinner in reverse dinners_at(list, "meals") {
+      expect cook_as_shown(ann, home, dinner).status() == 201
+    }
 
-    // A refusal doesn't use up its key.
-    retrying = ann.with_header("idempotency-key", "k")
-    expect lacks(cook(retrying, home, pilaf, 1)) == "34 g rice"
-    _ = buy(ann, home, "100 g rice")
-    (first, second) = (cook(retrying, home, pilaf, 1), cook(retrying, home, pilaf, 1))
-    expect second.status() == 201 and second.body == first.body
-    expect cook(retrying, home, pilaf, 2).text_at("code") == "key_reused"
-    expect pantry_of(ann, home) == "66.666666666667 g rice" and history_size(ann, home) == 4
+    expect pantry_of(ann, home) == ""
   })
 }
+
+// ## Undoing a meal
 
 test "undoing a meal puts back what it took, apart from what's been measured since" {
   with_catalog(suppers, () => {
@@ -174,6 +173,27 @@ test "a meal is put back in the units that it took, whatever has happened to the
   })
 }
 
+// ## Races and repeats
+
+test "meals that are recorded at once don't share stock, and a repeat takes nothing more" {
+  with_catalog(suppers, () => {
+    (ann, home) = member_with("100 g rice")
+    replies = tasks.map_index(8, _ => cook(ann, home, pilaf, 1))
+    refused = replies.filter(reply => reply.status() != 201)
+    expect refused.size == 5 and refused.all(reply => lacks(reply) == "34 g rice")
+    expect pantry_of(ann, home) == ""
+
+    // A refusal doesn't use up its key.
+    retrying = ann.with_header("idempotency-key", "k")
+    expect lacks(cook(retrying, home, pilaf, 1)) == "34 g rice"
+    _ = buy(ann, home, "100 g rice")
+    (first, second) = (cook(retrying, home, pilaf, 1), cook(retrying, home, pilaf, 1))
+    expect second.status() == 201 and second.body == first.body
+    expect cook(retrying, home, pilaf, 2).text_at("code") == "key_reused"
+    expect pantry_of(ann, home) == "66.666666666667 g rice" and history_size(ann, home) == 4
+  })
+}
+
 test "a meal that's sent again under its key is taken once and put back once, whatever failed" {
   with_catalog(suppers, () => {
     (ann, home) = member_with("100 g rice")
@@ -191,20 +211,24 @@ test "a meal that's sent again under its key is taken once and put back once, wh
   })
 }
 
-test "a list's meals can be recorded last first, and then nothing is left" {
+test "a removed member who repeats a meal is shown nothing, and takes nothing" {
   with_catalog(suppers, () => {
-    (ann, home) = member_with("250 ml buttermilk, 15 ml lemon, 335 ml milk")
-    list = list_for(ann, home, List.filled(2, (pancakes, 2)))
-    expect portions_at(list, "buy") == "240 g flour" and list.body.count("replacement_id") == 1
-    expect list.int_at("meals.1.ingredients.1.replacement_id") == 1
-    expect buy(ann, home, list.json_at("buy")).status() == 204
-    for dinner in reverse dinners_at(list, "meals") {
-      expect cook_as_shown(ann, home, dinner).status() == 201
-    }
+    (ann, home) = member_with("1 kg rice")
+    bo = add_account("bo", "member")
+    let_in(ann, home, bo.client)
+    retrying = bo.client.with_header("idempotency-key", "k")
+    expect portions_at(cook(retrying, home, pilaf, 1), "took") == "0.033333333333 kg rice"
 
-    expect pantry_of(ann, home) == ""
+    expect ann.delete("{home}/members/{bo.id}").status() == 204
+    again = cook(retrying, home, pilaf, 1)
+    expect again.status() == 409 and again.text_at("code") == "already_done"
+    expect not again.contains("rice") and not again.contains("Pilaf")
+    expect pantry_of(ann, home) == "0.966666666667 kg rice"
+    expect bo.client.get("{home}/pantry").status() == 404
   })
 }
+
+// ## On drawn catalogs
 
 // The pantry's rows as they're saved, with nothing rounded.
 fn exact_stock() -> List<(List<Text?>, Fraction?)> {
@@ -343,22 +367,5 @@ test "members who cook, buy, measure and undo at once are answered as if in turn
     }
 
     expect history_size(members[0], home) == possible[0].meals.size
-  })
-}
-
-test "a removed member who repeats a meal is shown nothing, and takes nothing" {
-  with_catalog(suppers, () => {
-    (ann, home) = member_with("1 kg rice")
-    bo = add_account("bo", "member")
-    let_in(ann, home, bo.client)
-    retrying = bo.client.with_header("idempotency-key", "k")
-    expect portions_at(cook(retrying, home, pilaf, 1), "took") == "0.033333333333 kg rice"
-
-    expect ann.delete("{home}/members/{bo.id}").status() == 204
-    again = cook(retrying, home, pilaf, 1)
-    expect again.status() == 409 and again.text_at("code") == "already_done"
-    expect not again.contains("rice") and not again.contains("Pilaf")
-    expect pantry_of(ann, home) == "0.966666666667 kg rice"
-    expect bo.client.get("{home}/pantry").status() == 404
   })
 }
