@@ -1,11 +1,11 @@
 // Recording purchases and measurements.
 import sql
 import tasks
-import ../main { before_add_stock_less, with_old_data }
-import ./catalog { with_catalog }
+import ../main { before_add_stock_less, with_old_data, with_server }
+import ./catalog { member_with, with_catalog }
 import ./requests {
   add_account, add_household, admin, buy, let_in, list_for, measure, pantry_of, portions_at,
-  recipe_body,
+  put_ingredient, recipe_body,
 }
 
 with main
@@ -23,6 +23,31 @@ test "a purchase adds to the pantry, and a new measurement replaces what was the
     expect measure(ann, home, "1 g saffron").status() == 404
     expect ann.delete("{home}/pantry/egg").status() == 204
     expect pantry_of(ann, home) == "250 g flour"
+  })
+}
+
+test "a measurement replaces the stock of every kind, even one that it doesn't convert to" {
+  with_catalog([], () => {
+    tart =
+      admin().post("/recipes", recipe_body("Tart", 4, "2 each lemon, 30 ml lemon")).int_at("id")
+    (ann, home) = member_with("3 each lemon, 20 ml lemon")
+    expect portions_at(list_for(ann, home, [(tart, 4)]), "buy") == "10 ml lemon"
+
+    expect measure(ann, home, "50 ml lemon").status() == 204
+    expect pantry_of(ann, home) == "50 ml lemon"
+    expect portions_at(list_for(ann, home, [(tart, 4)]), "buy") == "2 each lemon"
+  })
+}
+
+test "a name with ß is one ingredient, however it's spelled" {
+  with_server(() => {
+    expect put_ingredient(admin(), "Weißwurst").status() == 204
+
+    // These are JSON, so that it's the server that reads the names.
+    (ann, home) = member_with(`[{"ingredient":"WEISSWURST","amount":2,"unit":"each"}]`)
+    expect buy(ann, home, `[{"ingredient":"weißwurst","amount":1,"unit":"each"}]`).status() == 204
+    expect ann.get("{home}/pantry").json_at("items")
+      == `[{"ingredient":"weisswurst","amount":"3","unit":"each"}]`
   })
 }
 

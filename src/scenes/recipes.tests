@@ -24,6 +24,30 @@ test "an editor publishes, corrects and withdraws a recipe" {
   })
 }
 
+test "recipes are listed a page at a time, and each keeps its method" {
+  with_catalog([], () => {
+    ed = add_account("ed", "editor").client
+    pilaf = json.object()
+      .text("title", "Pilaf")
+      .int("serves", 3)
+      .put("ingredients", portions("100 g rice"))
+      .text("method", "Rinse.\nBoil.")
+    expect ed.post("/recipes", pilaf.finish()).status() == 201
+    for title in ["Congee", "Risotto"] {
+      expect ed.post("/recipes", recipe_body(title, 3, "100 g rice")).status() == 201
+    }
+
+    first = ed.get("/recipes?limit=2")
+    expect first.json_at("items")
+      == `[{"id":1,"title":"Pilaf","serves":3},{"id":2,"title":"Congee","serves":3}]`
+    second = ed.get("/recipes?limit=2&after={first.text_at("next")}")
+    expect second.body == `{"items":[{"id":3,"title":"Risotto","serves":3}]}`
+
+    expect ed.get("/recipes/1").text_at("method") == "Rinse.\nBoil."
+    expect ed.get("/recipes/2").text_at("method") == ""
+  })
+}
+
 test "a recipe that can't be measured is refused, and leaves the last one as it was" {
   with_catalog([], () => {
     ed = add_account("ed", "editor").client

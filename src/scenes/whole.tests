@@ -144,3 +144,18 @@ test "whole eggs are bought by the egg, even if their conversion starts with the
     expect portions_at(list_for(ann, home, [(omelette, 3)]), "buy") == "200 g egg"
   })
 }
+
+test "whole eggs are bought by the egg only while their conversion has a count" {
+  with_server(() => {
+    expect put_ingredient(admin(), "egg", ["50 g", "45 ml", "1 each"]).status() == 204
+    expect set_whole(admin(), "egg", true) == 204
+    custard =
+      admin().post("/recipes", recipe_body("Custard", 4, "100 ml egg, 30 g egg")).int_at("id")
+    (ann, home) = member_with("")
+    expect portions_at(list_for(ann, home, [(custard, 4)]), "buy") == "3 each egg"
+
+    expect put_ingredient(admin(), "egg", ["50 g", "45 ml"]).status() == 204
+    expect definition_of("egg") == ("50 g = 45 ml", true)
+    expect portions_at(list_for(ann, home, [(custard, 4)]), "buy") == "142 g egg"
+  })
+}
