@@ -1,51 +1,12 @@
 #!/usr/bin/env python3
 # Runs the built server on the largest meals, the longest history and the longest fractions.
-import json, os, random, subprocess, sys, time, urllib.error, urllib.request
+import random
 from concurrent.futures import ThreadPoolExecutor
 from fractions import Fraction
 from urllib.parse import quote
+from harness import buy, call, household, item, pantry, psql, running_server, send
 
-TOKEN = "the-admins-token-for-this-script"
 rng = random.Random(1)
-
-
-def send(method, path, body=None):
-    data = None if body is None else json.dumps(body, ensure_ascii=False).encode()
-    headers = {"Authorization": f"Bearer {TOKEN}", "Content-Type": "application/json"}
-    request = urllib.request.Request(os.environ["URL"] + path, data, headers, method=method)
-    try:
-        reply = urllib.request.urlopen(request, timeout=120)
-    except urllib.error.HTTPError as refusal:
-        reply = refusal
-    return reply.status, json.loads(reply.read() or "null")
-
-
-def call(method, path, body=None, status=200):
-    start = time.monotonic()
-    got, reply = send(method, path, body)
-    if time.monotonic() - start > 0.5:
-        print(f"{time.monotonic() - start:6.2f} s  {method} {path.split('/')[-1]}", flush=True)
-    assert got == status, (method, path, got, str(reply)[:300])
-    return reply
-
-
-def psql(statement):
-    subprocess.run(["psql", "-q", "-c", statement, os.environ["DATABASE_URL"]], check=True)
-
-
-def item(ingredient, amount, unit="g"):
-    return {"ingredient": ingredient, "amount": amount, "unit": unit}
-
-
-def household(items):
-    home = "/households/" + call("POST", "/households", {"name": "Home"}, 201)["id"]
-    for at in range(0, len(items), 1200):
-        call("POST", f"{home}/purchases", {"items": items[at : at + 1200]}, 204)
-    return home
-
-
-def pantry(home):
-    return call("GET", f"{home}/pantry")["items"]
 
 
 def history(home):
@@ -132,7 +93,7 @@ def check_largest_meal(foods):
     meal = call("POST", f"{home}/cooked", feast, 201)
     assert len(before) == 20000 and meal["took"] == before and pantry(home) == []
 
-    call("POST", f"{home}/purchases", {"items": [item("rice", 1)]}, 204)
+    buy(home, [item("rice", 1)])
     assert call("DELETE", f"{home}/cooked/{meal['id']}", status=409)["code"] == "full"
     assert pantry(home) == [item("rice", "1")] and list(history(home)) == [meal]
 
@@ -146,18 +107,7 @@ def check_largest_meal(foods):
     assert pantry(home) == before
 
 
-def wait_for_server():
-    for _ in range(300):
-        try:
-            return urllib.request.urlopen(os.environ["URL"] + "/healthz", timeout=5)
-        except OSError:
-            time.sleep(0.2)
-    sys.exit("the server didn't start")
-
-
-server = subprocess.Popen([os.environ["PROGRAM"]], env={**os.environ, "ADMIN_TOKEN": TOKEN})
-try:
-    wait_for_server()
+with running_server():
     foods = [f"food-{at}" for at in range(40)]
     for name in ["rice", *foods]:
         call("PUT", f"/ingredients/{name}", {}, 204)
@@ -166,6 +116,3 @@ try:
     check_longest_history(pilaf)
     check_long_fractions(foods)
     check_largest_meal(foods)
-finally:
-    server.terminate()
-    server.wait()

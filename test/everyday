@@ -1,79 +1,54 @@
 #!/usr/bin/env python3
 # Runs the built server on an everyday catalog, whose commonest ingredients have replacements. The
 # lines of a long shopping list then compete for the same stock, which is what makes a search hard.
-import json, os, random, subprocess, sys, time, urllib.request
+import random, time
+from harness import buy, call, household, item, pantry, running_server
 
-TOKEN = "the-admins-token-for-this-script"
-FOODS, REPLACED, RECIPES, LINES = 150, 50, 300, 9
+FOODS = [f"food-{at}" for at in range(150)]
+REPLACED, RECIPES, LINES = 50, 300, 9
 rng = random.Random(1)
-
-
-def call(method, path, body=None):
-    data = None if body is None else json.dumps(body).encode()
-    headers = {"Authorization": f"Bearer {TOKEN}", "Content-Type": "application/json"}
-    request = urllib.request.Request(os.environ["URL"] + path, data, headers, method=method)
-    text = urllib.request.urlopen(request, timeout=120).read()
-    return json.loads(text) if text else None
-
-
-def grams(food, amount):
-    return {"ingredient": f"food-{food}", "amount": amount, "unit": "g"}
 
 
 def common_foods(count):
     foods = set()
     while len(foods) < count:
-        foods.add(rng.choices(range(FOODS), [1 / (rank + 3) for rank in range(FOODS)])[0])
-    return sorted(foods)
+        foods.add(rng.choices(FOODS, [1 / (rank + 3) for rank in range(len(FOODS))])[0])
+    return sorted(foods, key=FOODS.index)
 
 
 def publish():
-    for food in range(FOODS):
-        call("PUT", f"/ingredients/food-{food}", {})
-    for food in range(REPLACED):
+    for food in FOODS:
+        call("PUT", f"/ingredients/{food}", {}, 204)
+    for food in FOODS[:REPLACED]:
         for _ in range(rng.randint(1, 3)):
-            parts = [grams(part, rng.randint(2, 12) * 10) for part in common_foods(rng.randint(1, 2))]
-            call("POST", "/replacements", {"replaces": grams(food, 100), "parts": parts})
+            parts = [item(part, rng.randint(2, 12) * 10) for part in common_foods(rng.randint(1, 2))]
+            call("POST", "/replacements", {"replaces": item(food, 100), "parts": parts}, 201)
     for at in range(RECIPES):
-        lines = [grams(food, rng.randint(5, 400)) for food in common_foods(LINES)]
-        call("POST", "/recipes", {"title": f"Recipe {at}", "serves": rng.choice([2, 4, 6]), "ingredients": lines})
+        lines = [item(food, rng.randint(5, 400)) for food in common_foods(LINES)]
+        call("POST", "/recipes", {"title": f"Recipe {at}", "serves": rng.choice([2, 4, 6]), "ingredients": lines}, 201)
 
 
 # Restocks the pantry and buys a list. Returns whether that list was known to be the least.
 def shop(home, meals):
-    for item in call("GET", f"{home}/pantry")["items"]:
-        call("DELETE", f"{home}/pantry/{item['ingredient']}")
-    stock = [grams(food, rng.randint(100, 2000)) for food in range(FOODS) if rng.random() < 0.65]
-    call("POST", f"{home}/purchases", {"items": stock})
+    for held in pantry(home):
+        call("DELETE", f"{home}/pantry/{held['ingredient']}", status=204)
+    stock = [item(food, rng.randint(100, 2000)) for food in FOODS if rng.random() < 0.65]
+    buy(home, stock)
 
     ids = rng.sample(range(1, RECIPES + 1), meals)
     chosen = {"meals": [{"recipe_id": id, "eating": rng.randint(2, 6)} for id in ids]}
     first = call("POST", f"{home}/shopping-list", chosen)
-    call("POST", f"{home}/purchases", {"items": first["buy"]})
+    buy(home, first["buy"])
     second = call("POST", f"{home}/shopping-list", chosen)
     assert first["buy"] and second["buy"] == [] and second["is_least"], second["buy"]
     return first["is_least"]
 
 
-def wait_for_server():
-    for _ in range(300):
-        try:
-            return urllib.request.urlopen(os.environ["URL"] + "/healthz", timeout=5)
-        except OSError:
-            time.sleep(0.2)
-    sys.exit("the server didn't start")
-
-
-server = subprocess.Popen([os.environ["PROGRAM"]], env={**os.environ, "ADMIN_TOKEN": TOKEN})
-try:
-    wait_for_server()
+with running_server():
     publish()
-    home = "/households/" + call("POST", "/households", {"name": "Home"})["id"]
+    home = household([])
     for meals, at_least in [(7, 10), (14, 10), (30, 1)]:
         start = time.monotonic()
         least = sum(shop(home, meals) for _ in range(10))
         print(f"{time.monotonic() - start:6.2f} s  {least} of 10 lists of {meals} meals are least", flush=True)
         assert least >= at_least
-finally:
-    server.terminate()
-    server.wait()

@@ -1,61 +1,22 @@
 #!/usr/bin/env python3
 # Runs the built server on lists of 1,200 lines whose 6,000 replacements all divide by different
 # numbers. Exact amounts of what those have in common then run to many thousands of digits.
-import json, os, random, subprocess, sys, time, urllib.error, urllib.request
+import random
+from harness import buy, call, fill, household, item, psql, running_server, send
 
-TOKEN = "the-admins-token-for-this-script"
 FOODS, STAPLES = [f"f{at}" for at in range(1200)], ["water", "oil", "salt", "sugar"]
 rng = random.Random(1)
-
-
-def send(method, path, body=None):
-    data = None if body is None else json.dumps(body).encode()
-    headers = {"Authorization": f"Bearer {TOKEN}", "Content-Type": "application/json"}
-    request = urllib.request.Request(os.environ["URL"] + path, data, headers, method=method)
-    try:
-        reply = urllib.request.urlopen(request, timeout=150)
-    except urllib.error.HTTPError as refusal:
-        reply = refusal
-    return reply.status, json.loads(reply.read() or "null")
-
-
-def call(method, path, body=None):
-    status, reply = send(method, path, body)
-    assert status < 300, (method, path, status, reply)
-    return reply
-
-
-# Replaces the rows of these tables, since so many requests would take minutes.
-def fill(**tables):
-    script = "".join(f"delete from {table};\n" for table in reversed(tables)) + "".join(
-        f"copy {table} from stdin;\n" + "".join("\t".join(map(str, row)) + "\n" for row in rows) + "\\.\n"
-        for table, rows in tables.items()
-    )
-    command = ["psql", "-q", "-v", "ON_ERROR_STOP=1", os.environ["DATABASE_URL"]]
-    subprocess.run(command, input=script + f"analyze {', '.join(tables)};\n", text=True, check=True)
-
-
-def grams(food, amount):
-    return {"ingredient": food, "amount": str(amount), "unit": "g"}
-
-
-def household(items):
-    home = "/households/" + call("POST", "/households", {"name": "Home"})["id"]
-    call("POST", f"{home}/purchases", {"items": items})
-    return home
 
 
 # Returns what to buy, having checked that once it's bought there's nothing more. Returns None if
 # the list is refused as too large.
 def shop(home, meals):
     chosen = {"meals": [{"recipe_id": id, "eating": 4} for id in range(1, meals + 1)]}
-    start = time.monotonic()
     status, reply = send("POST", f"{home}/shopping-list", chosen)
-    print(f"{time.monotonic() - start:6.2f} s  {status} for {meals} meals", flush=True)
     if status == 409 and reply["code"] == "too_large" and "fewer meals" in reply["error"]:
         return None
     assert status == 200, (status, reply)
-    call("POST", f"{home}/purchases", {"items": reply["buy"]})
+    buy(home, reply["buy"])
     assert call("POST", f"{home}/shopping-list", chosen)["buy"] == []
     return reply["buy"]
 
@@ -68,19 +29,19 @@ def check_empty_pantry():
         replacement=[(k + 1, FOODS[k // 5], f"100.{2 * k + 1:012}", "g") for k in range(6000)],
         replacement_part=[(k + 1, at, staple, 25, "g") for k in range(6000) for at, staple in enumerate(STAPLES)],
     )
-    assert shop(household([]), 30) == [grams(food, 100) for food in sorted(FOODS)]
+    assert shop(household([]), 30) == [item(food, "100") for food in sorted(FOODS)]
 
 
 # With every replacement in use, 26 of those meals are the most that fit.
 def check_limit():
-    home = household([grams(staple, 10**6) for staple in STAPLES])
+    home = household([item(staple, 10**6) for staple in STAPLES])
     assert shop(home, 27) is None and shop(home, 26) == []
 
     # Without sugar only one of them can be made, and a list that's too large still uses that one.
-    call("DELETE", "/replacements/1")  # The next that's published gets this id.
-    call("POST", "/replacements", {"replaces": grams("f0", 100), "parts": [grams("oil", 25)]})
-    call("DELETE", f"{home}/pantry/sugar")
-    assert shop(home, 30) == [grams(food, 100) for food in sorted(FOODS[1:])]
+    call("DELETE", "/replacements/1", status=204)  # The next that's published gets this id.
+    call("POST", "/replacements", {"replaces": item("f0", 100), "parts": [item("oil", 25)]}, 201)
+    call("DELETE", f"{home}/pantry/sugar", status=204)
+    assert shop(home, 30) == [item(food, "100") for food in sorted(FOODS[1:])]
 
 
 def longest():
@@ -90,6 +51,7 @@ def longest():
 # Whatever a replacement is divided by has all 24 digits: its amount, its unit's size and both sides
 # of its ingredient's conversion. Each makes about as much as a line needs.
 def draw_catalog(heavy, large, parts):
+    psql("delete from conversion; delete from recipe_line; delete from replacement")
     fill(
         conversion=[(food, at, longest(), rng.choice(kind)) for food in FOODS for at, kind in enumerate([heavy, large])],
         recipe_line=[(1 + at // 40, at % 40, food, longest(), rng.choice(large)) for at, food in enumerate(FOODS)],
@@ -102,30 +64,16 @@ def draw_catalog(heavy, large, parts):
 def check_drawn_catalogs():
     heavy, large = ([f"{kind}-{at}" for at in range(248)] for kind in ["weight", "volume"])
     for unit in heavy + large:
-        call("PUT", f"/units/{unit}", {"kind": unit.split("-")[0], "size": longest()})
+        call("PUT", f"/units/{unit}", {"kind": unit.split("-")[0], "size": longest()}, 204)
     for parts, meals in [(STAPLES, 16), (STAPLES[:1], 30)]:
         draw_catalog(heavy, large, parts)
 
         # That's enough for some of the lines, so the search takes all of its steps.
-        home = household([grams(part, rng.randint(2000, 4000)) for part in parts])
+        home = household([item(part, rng.randint(2000, 4000)) for part in parts])
         assert shop(home, meals) or shop(home, 7)
 
 
-def wait_for_server():
-    for _ in range(300):
-        try:
-            return urllib.request.urlopen(os.environ["URL"] + "/healthz", timeout=5)
-        except OSError:
-            time.sleep(0.2)
-    sys.exit("the server didn't start")
-
-
-server = subprocess.Popen([os.environ["PROGRAM"]], env={**os.environ, "ADMIN_TOKEN": TOKEN})
-try:
-    wait_for_server()
+with running_server():
     check_empty_pantry()
     check_limit()
     check_drawn_catalogs()
-finally:
-    server.terminate()
-    server.wait()
