@@ -6,9 +6,10 @@ import json { Json }
 import ./demand { Demand, bought_is_there, covered_is_met, met_is_covered }
 import ./kitchen { Dinner, Kitchen, Meal, People, Recipe }
 import ./measures { Portion }
-import ./purchases { Purchase, Remedies }
+import ./remedies { Purchase, Remedies, best_of, remedies_of }
 import ./rules { Facts }
 import ./search { Effort }
+import ./shopping
 
 // An everyday recipe takes a few hundred steps.
 const steps_for_a_recipe = 200_000
@@ -137,7 +138,7 @@ pub fn shopping_list(kitchen: Kitchen, meals: [Meal]) -> ShoppingList {
 
   demand = kitchen.demand_within(meals, bytes_for_a_list) else fail TooLarge {}
   longest = demand.supplies.map(supply => supply.bytes_in_a_draw()).max() else 0
-  plan = purchases.shopping_plan(demand, steps_for_a_list / (1 + longest / bytes_in_a_step))
+  plan = shopping.shopping_plan(demand, steps_for_a_list / (1 + longest / bytes_in_a_step))
   (dinners, buy) = answer(kitchen, meals, demand, plan.picks, plan.bought)
   ShoppingList { buy, meals: dinners, is_least: plan.is_least }
 }
@@ -190,8 +191,7 @@ pub fn best_purchase(kitchen: Kitchen, recipes: [Recipe], eating: People) -> Sug
     count_is_at_most(kitchen.facts, recipes, eating, remedies, other)
   }
 
-  best = purchases.best_of(remedies)
-    else return Suggestion { buy: none, new_dinners: [], undecided }
+  best = best_of(remedies) else return Suggestion { buy: none, new_dinners: [], undecided }
   buy = kitchen.portion_to_buy(best.purchase.shelf, best.purchase.amount)
   Suggestion { buy, new_dinners: best.meals.map(at => listed(recipes[at])), undecided }
 }
@@ -225,7 +225,7 @@ fn remedies_for(kitchen: Kitchen, meal: Meal) -> Remedies {
 
   demand = kitchen.demand([meal])
   var effort = Effort { steps_left: steps_for_a_recipe }
-  found = purchases.remedies(demand, edit effort)
+  found = remedies_of(demand, edit effort)
   prove every purchase in found.purchases { is_remedy(kitchen.facts, meal, purchase) } by {
     helped_is_remedy(kitchen.facts, meal, demand, purchase)
   }
