@@ -133,6 +133,10 @@ fn Guesser.moves_off(
 }
 
 // Nothing is short, so a need's own way fits, and each change is to an earlier one.
+//
+// It's `search.earliest_ways` on rounded amounts, and neither can stand in for the other. That one
+// panics unless the picks fit exactly, which a guess's may not, and would work on long numbers for
+// each of a list's hundreds of guesses. This one may take a way that only fits once it's rounded.
 fn Guesser.use_earliest_ways(self, edit shelves: Shelves, edit picks: List<Size>) {
   loop {
     before = copy picks

@@ -43,7 +43,7 @@ pub fn plan_for(demand: Demand, take picks: List<Size>, allowed: [Nat]) -> Plan 
 
 // Lowers what's bought for one supply as far as it can go, without raising anything else. Returns
 // false if it ran out of steps, and then less might have done.
-pub fn Plan.lower(edit self, demand: Demand, at: Size, edit effort: Effort) -> Bool {
+pub fn Plan.search_for_least(edit self, demand: Demand, at: Size, edit effort: Effort) -> Bool {
   proved require @is_just_enough(demand)
   claim @is_just_enough(demand) and is_within(@bought, old @bought)
   claim if result { is_settled(demand, @bought, at) }

@@ -57,7 +57,7 @@ pub fn remedies_of(demand: Demand, edit effort: Effort) -> Remedies {
     match search.fit(demand, allowed, edit effort) {
       :found(picks) => {
         var plan = plan_for(demand, picks, allowed)
-        if not plan.lower(demand, at, edit effort) { found.is_complete = false }
+        if not plan.search_for_least(demand, at, edit effort) { found.is_complete = false }
         prove demand.is_met_with(plan.picks, demand.supplies[at].shelf, plan.bought[at].value())
         found.purchases.push(Purchase { shelf: demand.supplies[at].shelf, amount: plan.bought[at] })
       }

@@ -52,8 +52,9 @@ pub fn is_enough(demand: Demand, picks: [Size], bought: [Nat]) -> Bool {
   every at in 0..missing.size { missing[at].compare(bought[at]) <= 0 }
 }
 
-// Moves each need to its earliest way that fits beside the others, until none can move.
-pub fn earliest(demand: Demand, picks: [Size], bought: [Nat]) -> List<Size> {
+// Moves each need to its earliest way that fits beside the others, until none can move. This
+// counts exactly, where `Guesser.use_earliest_ways` has the guesser's rounded amounts.
+pub fn earliest_ways(demand: Demand, picks: [Size], bought: [Nat]) -> List<Size> {
   proved require demand.is_met(picks, bought)
   claim demand.is_met(result, bought)
 
