@@ -10,15 +10,12 @@ import server/row
 import server/verbs { Verbs }
 import ./access { Member }
 import ./cooking
-import ./ingredients
 import ./kitchen { Kitchen, Meal, People, Recipe }
-import ./measures { Held, Measures, Portion }
-import ./name { Name }
+import ./measures { Held, Portion }
 import ./pantry
 import ./quota
 import ./recipes
-import ./replacements
-import ./units
+import ./snapshot { Snapshot }
 
 pub fn add_routes(edit router: http.Router<Text>) {
   // A meal can draw on every row of a full pantry, which takes more than the usual 250 ms.
@@ -88,38 +85,22 @@ data Report is Json { recipe_id: Int, eating: People, replacements: List<Replace
 fn record_meal(member: Member, edit tx: Tx, report: Report) -> http.Response {
   var found = recipes.load(edit tx, access.recipes().where("id = {report.recipe_id}"))
   recipe = error.check_field("recipe_id", found.pop(), "isn't a published recipe")
-  (kitchen, stock) = load_kitchen(member, edit tx, recipe, report.replacements)
-  meal = Meal { recipe, eating: report.eating }
-  match cooking.cook(kitchen, stock, meal, picks_for(kitchen, recipe, report.replacements)) {
+  ids = Set.of(report.replacements.map(one => one.replacement_id))
+  seen = Snapshot.for_meal(member, edit tx, recipe, ids)
+  (kitchen, meal) = (seen.kitchen(), Meal { recipe, eating: report.eating })
+  match cooking.cook(kitchen, seen.stock, meal, picks_for(kitchen, recipe, report.replacements)) {
     :short(lacks) => {
       body = json.object().text("error", "there isn't enough for that").text("code", "short")
       http.json(409, body.put("lacks", lacks).finish())
     }
     :cooked(parts) => {
-      took = pantry.take_out(member, edit tx, stock, parts)
+      took = pantry.take_out(member, edit tx, seen.stock, parts)
 
       // As with a purchase, a repeat gets the first reply, whatever has happened since.
       http.json(201, json.encode(add_to_history(member, edit tx, meal, took))).any_repeat()
     }
   }
 }
-
-// It reads only the ingredients that the meal uses, so other changes seldom make it run again.
-fn load_kitchen(
-  member: Member,
-  edit tx: Tx,
-  recipe: Recipe,
-  replaced: [Replaced],
-) -> (Kitchen, List<Held>) {
-  (written, ids) = (names_in(recipe.ingredients), Set.of(replaced.map(one => one.replacement_id)))
-  chosen = replacements.load(edit tx, written).filter(one => ids.has(one.id))
-  names = written + chosen.flat_map(one => names_in(one.parts))
-  measures = Measures(units.load(edit tx), ingredients.load_named(edit tx, names))
-  stock = pantry.load_named(member, edit tx, names)
-  (Kitchen(measures, chosen, stock), stock)
-}
-
-fn names_in(portions: [Portion]) -> List<Name> { portions.map(portion => portion.ingredient) }
 
 fn picks_for(kitchen: Kitchen, recipe: Recipe, replaced: [Replaced]) -> List<Size> {
   var picks = List<Size>.filled(recipe.ingredients.size, 0)

@@ -3,21 +3,15 @@
 import error
 import json { Json }
 import sql
-import server/db { Tx }
+import server/db
 import server/http
 import server/slots
 import server/verbs { Verbs }
 import ./access { Member }
 import ./advice { Menu, ShoppingList, Suggestion, TooLarge }
-import ./ingredients
-import ./kitchen { Kitchen, Meal, People, Recipe, Replacement }
-import ./measures { Held, Ingredient, Measures, Unit }
-import ./name { Name }
-import ./pantry
+import ./kitchen { Meal, People }
 import ./quota
-import ./recipes
-import ./replacements
-import ./units
+import ./snapshot { Snapshot, named_in }
 
 // The best purchase takes about ten seconds if the catalog fills every quota.
 const time_limit = 2m
@@ -49,39 +43,8 @@ fn in_turn<R>(work: fn() -> R fails error.Error) -> R {
     else fail error.unavailable("too many questions are waiting")
 }
 
-data Facts {
-  recipes: List<Recipe>,
-  units: List<Unit>,
-  ingredients: List<Ingredient>,
-  replacements: List<Replacement>,
-  stock: List<Held>,
-}
-
-fn Facts.kitchen(self) -> Kitchen {
-  Kitchen(Measures(@units, @ingredients), @replacements, @stock)
-}
-
-fn named_in(all: [Recipe]) -> Set<Name> {
-  var named = Set<Name>()
-  for recipe in all {
-    for line in recipe.ingredients { named.add(line.ingredient) }
-  }
-
-  named
-}
-
-fn read_facts(member: Member, rows: sql.Rows<access.Recipes>) -> Facts {
-  db.snapshot(tx => {
-    found = recipes.load(edit tx, rows)
-    named = named_in(found)
-    Facts {
-      recipes: found,
-      units: units.load(edit tx),
-      ingredients: ingredients.load(edit tx),
-      replacements: replacements.load(edit tx, named.keys()),
-      stock: pantry.load(member, edit tx),
-    }
-  })
+fn read_snapshot(member: Member, rows: sql.Rows<access.Recipes>) -> Snapshot {
+  db.snapshot(tx => Snapshot.for_question(member, edit tx, rows))
 }
 
 type PageSize = Int where 1 <= it <= 100
@@ -92,15 +55,15 @@ fn list_dinners(member: Member, request: http.Request, tonight: Tonight, paging:
   var rows = access.recipes()
   if paging.after is some(id) { rows = rows.where("id > {id}") }
   in_turn(() => {
-    facts = read_facts(member, rows)
-    request.compute(() => advice.menu(facts.kitchen(), facts.recipes, tonight.eating, paging.limit))
+    seen = read_snapshot(member, rows)
+    request.compute(() => advice.menu(seen.kitchen(), seen.recipes, tonight.eating, paging.limit))
   })
 }
 
 fn suggest_purchase(member: Member, request: http.Request, tonight: Tonight) -> Suggestion {
   in_turn(() => {
-    facts = read_facts(member, access.recipes())
-    request.compute(() => advice.best_purchase(facts.kitchen(), facts.recipes, tonight.eating))
+    seen = read_snapshot(member, access.recipes())
+    request.compute(() => advice.best_purchase(seen.kitchen(), seen.recipes, tonight.eating))
   })
 }
 
@@ -112,22 +75,22 @@ data Chosen is Json { meals: Choices }
 fn make_shopping_list(member: Member, request: http.Request, chosen: Chosen) -> ShoppingList {
   ids = chosen.meals.map(choice => choice.recipe_id)
   in_turn(() => {
-    facts = read_facts(member, access.recipes().where("id = any({ids})"))
+    seen = read_snapshot(member, access.recipes().where("id = any({ids})"))
     meals = List.filled_by(ids.size, at => {
-      found = facts.recipes.find_where(recipe => recipe.id == ids[at])
+      found = seen.recipes.find_where(recipe => recipe.id == ids[at])
       position = error.check_field("meals[{at}].recipe_id", found, "isn't a published recipe")
-      Meal { recipe: facts.recipes[position], eating: chosen.meals[at].eating }
+      Meal { recipe: seen.recipes[position], eating: chosen.meals[at].eating }
     })
 
-    request.compute(() => facts.shopping_list(meals))
+    request.compute(() => list_within_limit(seen, meals))
   })
 }
 
 // A list that's too large may fit without the replacements that it could never use. Others keep
 // them, since they have a say in which of several least lists is found.
-fn Facts.shopping_list(self, meals: [Meal]) -> ShoppingList {
-  advice.shopping_list(@kitchen(), meals) catch TooLarge(_) {
-    advice.shopping_list(@without_unusable_replacements().kitchen(), meals) catch TooLarge(_) {
+fn list_within_limit(seen: Snapshot, meals: [Meal]) -> ShoppingList {
+  advice.shopping_list(seen.kitchen(), meals) catch TooLarge(_) {
+    advice.shopping_list(without_unusable_replacements(seen).kitchen(), meals) catch TooLarge(_) {
       fail error.conflict(
         "that list is too large to work out, so ask for fewer meals",
         code: "too_large",
@@ -138,9 +101,9 @@ fn Facts.shopping_list(self, meals: [Meal]) -> ShoppingList {
 
 // A list buys only what its recipes name, so it has no use for a part that's neither named nor in
 // stock. Buying the list doesn't change which those are.
-fn Facts.without_unusable_replacements(self) -> Facts {
-  var at_hand = named_in(@recipes)
-  for row in @stock { at_hand.add(row.ingredient) }
-  usable = @replacements.filter(one => one.parts.all(part => at_hand.has(part.ingredient)))
-  Facts { ..self, replacements: usable }
+fn without_unusable_replacements(seen: Snapshot) -> Snapshot {
+  var at_hand = named_in(seen.recipes)
+  for row in seen.stock { at_hand.add(row.ingredient) }
+  usable = seen.replacements.filter(one => one.parts.all(part => at_hand.has(part.ingredient)))
+  Snapshot { ..seen, replacements: usable }
 }
