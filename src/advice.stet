@@ -18,12 +18,6 @@ const steps_for_a_list = 30_000_000
 // A step on longer numbers than this counts as several, since it takes that much longer.
 const bytes_in_a_step = 2_048
 
-// The most that a list's exact amounts may take. An everyday list's take under 1 MiB. An amount
-// times its unit's size has at most 160 bits, so a replacement adds at most that to its shelf's
-// grains, and a line about twice that. Seven meals then have 5,880 draws of under 40 KB, which
-// leaves 50 KB a draw for the pantry's own fractions.
-pub const bytes_for_a_list = 512 << 20
-
 pub data Listed is Json { recipe_id: Int, title: Text }
 
 fn listed(recipe: Recipe) -> Listed { Listed { recipe_id: recipe.id, title: recipe.title } }
@@ -52,7 +46,7 @@ fn judge(kitchen: Kitchen, meal: Meal) -> Verdict {
   claim if result is :impossible { not kitchen.facts.is_possible([meal], []) }
 
   meals = [meal]
-  demand = kitchen.demand(meals)
+  demand = Demand(kitchen.outline(meals))
   nothing = demand.no_purchases()
   var effort = Effort { steps_left: steps_for_a_recipe }
   match search.fit(demand, nothing, edit effort) {
@@ -128,15 +122,14 @@ fn answer(
 // ran out of steps. The list is then still enough, but less might have done.
 pub data ShoppingList is Json { buy: List<Portion>, meals: List<Dinner>, is_least: Bool }
 
-pub data TooLarge {}
+// Buying the list changes no supply's grains, so asking again gets as many steps.
+pub fn shopping_list(kitchen: Kitchen, meals: [Meal], demand: Demand) -> ShoppingList {
+  proved require demand.stands_for(kitchen.facts.needs(meals))
+  proved require demand.has_stock(kitchen.facts.held())
 
-// Buying the list changes no supply's grains. So asking again isn't refused, and gets as many
-// steps.
-pub fn shopping_list(kitchen: Kitchen, meals: [Meal]) -> ShoppingList {
   // Buying exactly the list makes all of its meals possible together, cooked as it shows them.
-  claim if succeeds { kitchen.facts.allows(result.meals, meals, result.buy) }
+  claim kitchen.facts.allows(result.meals, meals, result.buy)
 
-  demand = kitchen.demand_within(meals, bytes_for_a_list) else fail TooLarge {}
   longest = demand.supplies.map(supply => supply.bytes_in_a_draw()).max() else 0
   plan = shopping.shopping_plan(demand, steps_for_a_list / (1 + longest / bytes_in_a_step))
   (dinners, buy) = answer(kitchen, meals, demand, plan.picks, plan.bought)
@@ -223,7 +216,7 @@ fn remedies_for(kitchen: Kitchen, meal: Meal) -> Remedies {
   claim are_remedies(kitchen.facts, meal, result)
   claim if result.is_complete { are_all_remedies(kitchen.facts, meal, result) }
 
-  demand = kitchen.demand([meal])
+  demand = Demand(kitchen.outline([meal]))
   var effort = Effort { steps_left: steps_for_a_recipe }
   found = remedies_of(demand, edit effort)
   prove every purchase in found.purchases { is_remedy(kitchen.facts, meal, purchase) } by {

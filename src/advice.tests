@@ -1,6 +1,7 @@
 import random
 import ./fraction { Fraction }
 import ./kitchen { Replacement }
+import ./list_limit
 import ./measures { Held, Portion }
 import ./model { Model, one_unit_less, random_model, random_people }
 import ./samples { portion, portions, usual_measures, written }
@@ -115,9 +116,13 @@ test "a recipe that's too hard to decide is named, and doesn't hide the others" 
   expect found.dinners.map(one => one.recipe_id) == [2]
 }
 
+fn list_for(kitchen: Kitchen, meals: [Meal]) -> ShoppingList {
+  list_limit.list_if_it_fits(kitchen, meals) else panic("none of these lists is too large")
+}
+
 fn to_buy(lines: [Str], stock: Str) -> Text {
   meals = lines.map(text => Meal { recipe: recipe(1, 3, text), eating: 1 })
-  list = shopping_list(kitchen_with(stock), meals)
+  list = list_for(kitchen_with(stock), meals)
   expect list.is_least
   written(list.buy)
 }
@@ -141,7 +146,7 @@ test "a replacement that's at home is used once, and the rest is bought" {
 
 fn to_buy_for_repeats(times: Size, lines: Str, stock: Str) -> Text {
   meals = List.filled(times, Meal { recipe: recipe(1, 4, lines), eating: 4 })
-  written(shopping_list(kitchen_with(stock), meals).buy)
+  written(list_for(kitchen_with(stock), meals).buy)
 }
 
 test "a month of pancakes that the pantry covers needs nothing bought" {
@@ -176,7 +181,7 @@ test "thirty meals that lack only saffron need only saffron" {
 
   for (bought, lacking) in [("", "1 g saffron"), ("1 g saffron", "")] {
     stock = portions("{staples(grams)}, {bought}").map(one => one.exact())
-    list = shopping_list(Kitchen(usual_measures(), replacements, stock), meals)
+    list = list_for(Kitchen(usual_measures(), replacements, stock), meals)
     expect list.buy.size <= 1 and written(list.buy) == lacking
   }
 }
@@ -202,9 +207,9 @@ test "once a list is bought, its meals need nothing more" (
     Meal { recipe: recipe(1, serves, described(lines)), eating }
   })
 
-  list = shopping_list(kitchen_with(described(stock)), meals)
+  list = list_for(kitchen_with(described(stock)), meals)
   after = kitchen_with("{described(stock)}, {written(list.buy)}")
-  expect shopping_list(after, meals).buy.is_empty()
+  expect list_for(after, meals).buy.is_empty()
   for meal in meals {
     expect menu(after, [meal.recipe], meal.eating, 1).dinners.size == 1
   }
@@ -239,7 +244,7 @@ test "a tie goes to the first name, and then to weight, volume and count in that
 test "a search that's cut short is reported by the list and by the suggestion" {
   kitchen = kitchen_with(hard_stock)
   expect best_purchase(kitchen, [hard_recipe(1)], 4).undecided.size == 1
-  list = shopping_list(kitchen, [Meal { recipe: hard_recipe(1), eating: 4 }])
+  list = list_for(kitchen, [Meal { recipe: hard_recipe(1), eating: 4 }])
 
   // The cream covers 19 lines, and the other 21 take 42 ml.
   expect not list.is_least and written(list.buy) == "1 ml milk"
@@ -298,7 +303,7 @@ test "a part is rounded apart from the line that shares its stock, and other par
 test "a list and the best purchase buy enough for the rounded counts" {
   (kitchen, omelette) = (with_whole_eggs("4.5 each egg"), recipe(1, 4, "6 each egg"))
   meals = List.filled(2, Meal { recipe: omelette, eating: 3 })
-  expect written(shopping_list(kitchen, meals).buy) == "6 each egg"
+  expect written(list_for(kitchen, meals).buy) == "6 each egg"
   expect best_purchase(kitchen, [omelette], 3).buy == portion("1 each egg")
 }
 
@@ -328,7 +333,7 @@ test "the model can cook a list's meals once it's bought, and not with a unit le
   for _ in 0..catalogs_for_a_seed {
     model = random_model(edit rng)
     meals = model.random_meals(edit rng)
-    list = shopping_list(model.kitchen(), meals)
+    list = list_for(model.kitchen(), meals)
     expect list.is_least and model.after_buying(list.buy).agrees_with(list.meals, meals)
     expect Set.of(list.buy.map(item => (item.ingredient, item.unit))).size == list.buy.size
 

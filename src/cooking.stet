@@ -29,7 +29,7 @@ pub fn cook(kitchen: Kitchen, stock: [Held], meal: Meal, picks: [Size]) -> Outco
     took.size == stock.size and every at, row in stock { is_part_of(took[at], row) }
   }
 
-  demand = kitchen.demand([meal])
+  demand = Demand(kitchen.outline([meal]))
   missing = demand.shortfall(picks)
   lacks = kitchen.portions_to_buy(demand, missing)
   proof can_cook_after_buying(kitchen.facts, [meal], demand, picks, missing, lacks)

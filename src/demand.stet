@@ -81,20 +81,19 @@ pub spec fn need_value(need: [List<Shelved>]) -> List<List<Placed>> {
   need.map(way => way_value(way))
 }
 
-pub fn Demand.new(needs: [List<List<Shelved>>], pantry: Pantry) -> Demand {
-  claim result.stands_for(needs.map(need => need_value(need)))
-  claim every supply in result.supplies { supply.holds(sizes_in(pantry, supply.shelf)) }
-
-  Demand.within(needs, pantry, Int.max_value()) else panic("no memory is that large")
+// A demand whose draws haven't been worked out yet. They take nearly all of its memory, so this
+// can tell how large it will be before it's made.
+pub type Outline {
+  pub readonly needs: List<List<List<Shelved>>>,
+  pub readonly supplies: List<Supply>,
+  index: Index,
 }
+  claim @supplies.size == @index.shelves.size
+    and every at, supply in @supplies { supply.shelf == @index.shelves[at] }
 
-// Returns none if the draws would take more than `most_bytes`. Each is about as long as its
-// supply's grains, which grow with every new denominator on that shelf.
-pub fn Demand.within(needs: [List<List<Shelved>>], pantry: Pantry, most_bytes: Int) -> Demand? {
-  claim if result is some(demand) {
-    demand.stands_for(needs.map(need => need_value(need)))
-      and every supply in demand.supplies { supply.holds(sizes_in(pantry, supply.shelf)) }
-  }
+pub fn Outline.new(take needs: List<List<List<Shelved>>>, pantry: Pantry) -> Outline {
+  claim result.needs == needs
+  claim every supply in result.supplies { supply.holds(sizes_in(pantry, supply.shelf)) }
 
   var index = Index {}
   for need in needs {
@@ -107,10 +106,24 @@ pub fn Demand.within(needs: [List<List<Shelved>>], pantry: Pantry, most_bytes: I
     supply_of(index.shelves[at], index.grains[at], pantry.get(index.shelves[at]) else [])
   })
 
-  var bytes = 0
-  for at, supply in supplies { bytes += index.draws[at] * supply.bytes_in_a_draw() }
-  if bytes > most_bytes { return none }
+  Outline { needs, supplies, index }
+}
 
+pub fn Outline.bytes_in_draws(self) -> Int {
+  var bytes = 0
+  for at, supply in @supplies { bytes += @index.draws[at] * supply.bytes_in_a_draw() }
+  bytes
+}
+
+// A draw is about as long as its supply's grains, which grow with every new denominator on that
+// shelf.
+pub fn Supply.bytes_in_a_draw(self) -> Int { @grains.bit_length().ceil_div(8) }
+
+pub fn Demand.new(take outline: Outline) -> Demand {
+  claim result.stands_for(outline.needs.map(need => need_value(need)))
+  claim result.supplies == outline.supplies
+
+  Outline { needs, supplies, index } = take outline
   draws = needs.map(need => need.map(way => way.map(part => {
     from = index.positions.get(part.shelf) else panic("every shelf was given a position")
     Draw { from, amount: part.size.numerator_over(supplies[from].grains) }
@@ -118,8 +131,6 @@ pub fn Demand.within(needs: [List<List<Shelved>>], pantry: Pantry, most_bytes: I
 
   Demand { supplies, needs: draws }
 }
-
-pub fn Supply.bytes_in_a_draw(self) -> Int { @grains.bit_length().ceil_div(8) }
 
 // The shelves that are needed, each with the grains that its needs can be counted in, and how many
 // draws there are on it.

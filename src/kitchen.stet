@@ -2,7 +2,7 @@
 import big { Nat }
 import json { Json }
 import ./amount { Amount }
-import ./demand { Demand, Pantry, need_value, sizes_in, way_value }
+import ./demand { Demand, Outline, Pantry, need_value, sizes_in, way_value }
 import ./fraction { Fraction, Ratio }
 import ./measures { Held, Measures, Portion, Published, Shelf, Shelved }
 import ./name { Name, each_unit }
@@ -108,19 +108,11 @@ fn shelve_all(measures: Measures, portions: [Portion]) -> List<Shelved> {
 fn Meal.scale(self) -> Fraction { Fraction.of(@eating, @recipe.serves) }
 
 // The needs are the meals' lines, in order.
-pub fn Kitchen.demand(self, meals: [Meal]) -> Demand {
-  claim result.stands_for(@facts.needs(meals))
-  claim result.has_stock(@facts.held())
+pub fn Kitchen.outline(self, meals: [Meal]) -> Outline {
+  claim result.needs.map(need => need_value(need)) == @facts.needs(meals)
+  claim every supply in result.supplies { supply.holds(sizes_on(@facts.held(), supply.shelf)) }
 
-  Demand(@needs(meals), @pantry)
-}
-
-pub fn Kitchen.demand_within(self, meals: [Meal], most_bytes: Int) -> Demand? {
-  claim if result is some(demand) {
-    demand.stands_for(@facts.needs(meals)) and demand.has_stock(@facts.held())
-  }
-
-  Demand.within(@needs(meals), @pantry, most_bytes)
+  Outline(@needs(meals), @pantry)
 }
 
 fn Kitchen.needs(self, meals: [Meal]) -> List<List<List<Shelved>>> {

@@ -8,10 +8,11 @@ import server/http
 import server/slots
 import server/verbs { Verbs }
 import ./access { Member }
-import ./advice { Menu, ShoppingList, Suggestion, TooLarge }
+import ./advice { Menu, ShoppingList, Suggestion }
 import ./kitchen { Meal, People }
+import ./list_limit
 import ./quota
-import ./snapshot { Snapshot, named_in }
+import ./snapshot { Snapshot }
 
 // The best purchase takes about ten seconds if the catalog fills every quota.
 const time_limit = 2m
@@ -20,7 +21,7 @@ const time_limit = 2m
 const memory = 512 << 20
 
 // A list reads at most a quarter of the catalog, but its exact amounts can be very long.
-const memory_for_a_list = advice.bytes_for_a_list + (256 << 20)
+const memory_for_a_list = list_limit.most_bytes + (256 << 20)
 
 pub fn add_routes(edit router: http.Router<Text>) {
   // No question saves anything, so even a POST is dropped if its caller hangs up.
@@ -82,28 +83,6 @@ fn make_shopping_list(member: Member, request: http.Request, chosen: Chosen) -> 
       Meal { recipe: seen.recipes[position], eating: chosen.meals[at].eating }
     })
 
-    request.compute(() => list_within_limit(seen, meals))
+    request.compute(() => list_limit.list_or_refuse(seen, meals))
   })
-}
-
-// A list that's too large may fit without the replacements that it could never use. Others keep
-// them, since they have a say in which of several least lists is found.
-fn list_within_limit(seen: Snapshot, meals: [Meal]) -> ShoppingList {
-  advice.shopping_list(seen.kitchen(), meals) catch TooLarge(_) {
-    advice.shopping_list(without_unusable_replacements(seen).kitchen(), meals) catch TooLarge(_) {
-      fail error.conflict(
-        "that list is too large to work out, so ask for fewer meals",
-        code: "too_large",
-      )
-    }
-  }
-}
-
-// A list buys only what its recipes name, so it has no use for a part that's neither named nor in
-// stock. Buying the list doesn't change which those are.
-fn without_unusable_replacements(seen: Snapshot) -> Snapshot {
-  var at_hand = named_in(seen.recipes)
-  for row in seen.stock { at_hand.add(row.ingredient) }
-  usable = seen.replacements.filter(one => one.parts.all(part => at_hand.has(part.ingredient)))
-  Snapshot { ..seen, replacements: usable }
 }

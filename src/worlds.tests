@@ -1,7 +1,7 @@
 // Small made-up kitchens, and a slow model that tries every choice of replacements in them.
 import big { Nat }
 import random
-import ./demand { Demand, Pantry }
+import ./demand { Demand, Outline, Pantry }
 import ./fraction { Fraction }
 import ./measures { Shelf, Shelved }
 import ./samples { named }
@@ -76,7 +76,7 @@ pub fn World.demand(self) -> Demand {
     Shelved { shelf: shelf_at(use.shelf), size: Fraction.of(use.thirds, 3) }
   })))
 
-  Demand(needs, pantry)
+  Demand(Outline(needs, pantry))
 }
 
 pub fn shelf_number(shelf: Shelf) -> Size {

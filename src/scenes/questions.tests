@@ -2,6 +2,7 @@
 import json
 import random
 import ../advice
+import ../list_limit
 import ../main { with_server }
 import ../model { Model, random_model, random_people }
 import ../samples { portion, written }
@@ -131,7 +132,7 @@ test "the server answers from just what was published and recorded" (seed: u64) 
 
       meals = model.random_meals(edit rng)
       expect list_for(ann, home, meals.map(meal => (meal.recipe.id, Int(meal.eating)))).body
-        == json.encode(advice.shopping_list(kitchen, meals))
+        == json.encode(list_limit.list_if_it_fits(kitchen, meals))
     }
   })
 }
