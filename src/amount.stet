@@ -104,7 +104,8 @@ pub spec fn Amount.is_close_to(self, exact: Ratio) -> Bool {
   10_000_000_000 * exact.top < exact.bottom or 199 * wanted <= 200 * told <= 201 * wanted
 }
 
-// Returns the nearest amount of `most` places. So with three, a trace is shown as 0.001.
+// Returns the nearest amount of `most` places. An amount is never zero, so one that would round to
+// that is 1 in the last place.
 pub fn Amount.nearest(exact: Fraction, most: Places) -> Amount {
   claim result.shows(exact.value(), most)
 

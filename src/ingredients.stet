@@ -19,27 +19,26 @@ pub fn add_routes(edit router: http.Router<Text>) {
 data IngredientRow is Row { name: Name, whole: Bool }
 data ConversionRow is Row { ingredient: Name, position: Int, quantity: Quantity }
 
-fn with_conversions(rows: [IngredientRow], quantities: [ConversionRow]) -> List<Ingredient> {
-  conversions = quantities.group_by(one => one.ingredient)
-  rows.map(row => {
-    conversion = (conversions.get(row.name) else []).map(one => one.quantity)
-    Ingredient { name: row.name, conversion, whole: row.whole }
-  })
-}
-
 pub fn load(edit tx: Tx) -> List<Ingredient> {
-  quantities =
-    tx.all<ConversionRow>("select * from {access.conversions()} order by ingredient, position")
-  rows = tx.all<IngredientRow>("select * from {access.ingredients()} order by name")
-  with_conversions(rows, quantities)
+  load_rows(edit tx, access.ingredients(), access.conversions())
 }
 
 pub fn load_named(edit tx: Tx, names: [Name]) -> List<Ingredient> {
-  quantities = tx.all<ConversionRow>(
-    "select * from {access.conversions()} where ingredient = any({names}) order by position"
-  )
-  rows = tx.all<IngredientRow>("select * from {access.ingredients()} where name = any({names})")
-  with_conversions(rows, quantities)
+  rows = access.ingredients().where("name = any({names})")
+  load_rows(edit tx, rows, access.conversions().where("ingredient = any({names})"))
+}
+
+fn load_rows(
+  edit tx: Tx,
+  rows: sql.Rows<access.Ingredients>,
+  quantities: sql.Rows<access.Conversions>,
+) -> List<Ingredient> {
+  conversions = tx.all<ConversionRow>("select * from {quantities} order by ingredient, position")
+    .group_by(one => one.ingredient)
+  tx.all<IngredientRow>("select * from {rows} order by name").map(row => {
+    conversion = (conversions.get(row.name) else []).map(one => one.quantity)
+    Ingredient { name: row.name, conversion, whole: row.whole }
+  })
 }
 
 pub fn is_published(edit tx: Tx, name: Name) -> Bool {

@@ -54,7 +54,7 @@ fn list_recipes(_: SignedIn<Text>, paging: owned.Wanted<100>) -> Page<Heading> {
 
 data RecipeRow is Row { id: Int, title: Text, serves: People, method: Text }
 
-data Published is Json {
+data RecipeWithMethod is Json {
   id: Int,
   title: Text,
   serves: People,
@@ -62,12 +62,12 @@ data Published is Json {
   method: Text,
 }
 
-fn show_recipe(_: SignedIn<Text>, edit tx: Tx, id: Int) -> Published {
+fn show_recipe(_: SignedIn<Text>, edit tx: Tx, id: Int) -> RecipeWithMethod {
   RecipeRow { title, serves, method, .. } = error.found(tx.find<RecipeRow>(access.recipes(), id))
   lines = tx.all<Portion>(
     "select * from {access.recipe_lines()} where recipe_id = {id} order by position"
   )
-  Published { id, title, serves, ingredients: lines, method }
+  RecipeWithMethod { id, title, serves, ingredients: lines, method }
 }
 
 type Title = Text

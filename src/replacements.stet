@@ -37,7 +37,7 @@ fn with_parts(edit tx: Tx, rows: [ReplacementRow]) -> List<Replacement> {
 }
 
 // Returns the replacements for these ingredients, oldest first.
-pub fn load(edit tx: Tx, names: [Name]) -> List<Replacement> {
+pub fn load_named(edit tx: Tx, names: [Name]) -> List<Replacement> {
   rows = tx.all<ReplacementRow>(
     "select * from {access.replacements()} where ingredient = any({names}) order by id"
   )

@@ -47,7 +47,7 @@ pub fn Snapshot.for_question(
     recipes: found,
     units: units.load(edit tx),
     ingredients: ingredients.load(edit tx),
-    replacements: replacements.load(edit tx, named.keys()),
+    replacements: replacements.load_named(edit tx, named.keys()),
     stock: pantry.load(member, edit tx),
   }
 }
@@ -61,7 +61,7 @@ pub fn Snapshot.for_meal(
   replacement_ids: Set<Int>,
 ) -> Snapshot {
   written = named_in([recipe]).keys()
-  chosen = replacements.load(edit tx, written).filter(one => replacement_ids.has(one.id))
+  chosen = replacements.load_named(edit tx, written).filter(one => replacement_ids.has(one.id))
   names = written + chosen.flat_map(one => one.parts.map(part => part.ingredient))
   Snapshot {
     recipes: [recipe],
