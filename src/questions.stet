@@ -14,7 +14,8 @@ import ./list_limit
 import ./quota
 import ./snapshot { Snapshot }
 
-// The best purchase takes about ten seconds if the catalog fills every quota.
+// If the catalog fills every quota, the best purchase takes about 22 s, or up to 45 s with the
+// longest amounts in the pantry.
 const time_limit = 2m
 
 // Such a catalog doesn't fit in the usual 256 MiB if its names are as long as they may be.

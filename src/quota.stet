@@ -1,4 +1,4 @@
-// How much may be stored. These keep a question about the whole catalog to a few seconds.
+// How much may be stored. These keep a question about the whole catalog within its time limit.
 import error
 import server/row
 
