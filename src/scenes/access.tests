@@ -1,7 +1,6 @@
 // These find each route by themselves, and look for one that leaks a household's data or fails.
 import server/access_test { Customer }
 import server/request_search
-import server/scenarios
 import server/two_worlds
 import ../main
 import ./catalog { brunch, three_meals, with_catalog, with_lemon }

@@ -1,6 +1,5 @@
 // Starting, joining and leaving a household.
 import tasks
-import server/scenarios
 import ../main { with_server }
 import ./requests { add_account, add_household, admin, invitation, let_in }
 
